@@ -1,6 +1,7 @@
 // Helpers that the tests share.
 import addr
 import ./block { Block }
+import ./tree { Reading, Tree }
 
 pub fn net(text: Str) -> addr.Net { addr.parse_net(text) else panic("that's no network") }
 
@@ -25,4 +26,30 @@ pub data Prefix { host: Host, length: u8 }
 pub fn Prefix.net(self) -> addr.Net {
   length = @length % if @host.is_v6 { 129 } else { 33 }
   addr.Net.new(@host.address(), length) else panic("the length is in range")
+}
+
+pub data Sample { host: Host, bytes: u16 }
+
+pub fn tree_of(samples: [Sample]) -> Tree {
+  Tree.of(samples.map(sample => {
+    Reading { address: Block.of_address(sample.host.address()), bytes: sample.bytes }
+  }))
+}
+
+// Makes a tree from addresses and their bytes.
+pub fn tree_with(counts: [(Str, Int)]) -> Tree {
+  Tree.of(counts.map(((address, bytes)) => Reading { address: block_at(address), bytes }))
+}
+
+// The model: adds up the samples that are in a network and in none of its holes.
+pub fn true_bytes(samples: [Sample], inside: addr.Net, holes: [addr.Net] = []) -> Int {
+  var total = 0
+  for sample in samples {
+    address = sample.host.address()
+    if inside.contains(address) and not holes.any(hole => hole.contains(address)) {
+      total += sample.bytes
+    }
+  }
+
+  total
 }

@@ -1,0 +1,82 @@
+// A summary of traffic, as a tree of address blocks. A node says that so many bytes came from
+// somewhere in its block. So a block's traffic is at least that of the nodes inside it, and at most
+// that plus the nodes above it.
+import json { Json }
+import server/store
+import ./block { Block }
+import ./region { Region }
+
+pub type Bytes = Int where it >= 0
+
+// What an appliance counted for one address.
+pub data Reading { address: Block, bytes: Bytes } where address.is_address()
+
+pub data Node { block: Block, bytes: Bytes }
+
+pub data Bounds is Json { at_least: Int, at_most: Int }
+
+pub type Tree { pub readonly nodes: List<Node>, pub readonly total: Bytes }
+  claim @total == @nodes.sum(node => node.bytes)
+
+pub Tree is store.Row
+
+// The region's true traffic, if these are all the readings.
+pub spec fn traffic(readings: [Reading], region: Region) -> Int {
+  readings.sum(reading => if region.has(reading.address) { reading.bytes } else { 0 })
+}
+
+pub spec fn surely_in(nodes: [Node], region: Region) -> Int {
+  nodes.sum(node => if region.contains(node.block) { node.bytes } else { 0 })
+}
+
+pub spec fn possibly_in(nodes: [Node], region: Region) -> Int {
+  nodes.sum(node => if region.may_overlap(node.block) { node.bytes } else { 0 })
+}
+
+// Whether the tree has every byte of these readings, and its bounds hold for every region.
+pub spec fn Tree.summarizes(self, readings: [Reading]) -> Bool {
+  @total == readings.sum(reading => reading.bytes) and every region: Region {
+    surely_in(@nodes, region) <= traffic(readings, region) <= possibly_in(@nodes, region)
+  }
+}
+
+pub fn Tree.empty() -> Tree {
+  claim result.summarizes([])
+
+  Tree { nodes: [], total: 0 }
+}
+
+pub fn Tree.of(readings: [Reading]) -> Tree {
+  claim result.summarizes(readings)
+
+  Tree {
+    nodes: readings.map(reading => Node { block: reading.address, bytes: reading.bytes }),
+    total: readings.sum(reading => reading.bytes),
+  }
+}
+
+// Adds another tree's traffic to this one's.
+pub fn Tree.merge(edit self, other: Tree) {
+  claim @total == old @total + other.total
+  claim every mine: List<Reading>, theirs: List<Reading> {
+    if (old self).summarizes(mine) and other.summarizes(theirs) { @summarizes(mine + theirs) }
+  }
+
+  @nodes.extend(other.nodes)
+  @total += other.total
+}
+
+pub fn Tree.bounds(self, region: Region) -> Bounds {
+  claim result.at_least == surely_in(@nodes, region)
+  claim result.at_most == possibly_in(@nodes, region)
+  claim every readings: List<Reading> {
+    if @summarizes(readings) {
+      result.at_least <= traffic(readings, region) <= result.at_most
+    }
+  }
+
+  Bounds {
+    at_least: @nodes.sum(node => if region.contains(node.block) { node.bytes } else { 0 }),
+    at_most: @nodes.sum(node => if region.may_overlap(node.block) { node.bytes } else { 0 }),
+  }
+}
