@@ -1,9 +1,11 @@
 // A summary of traffic, as a tree of address blocks. A node says that so many bytes came from
 // somewhere in its block. So a block's traffic is at least that of the nodes inside it, and at most
 // that plus the nodes above it.
+part fold
+
 import json { Json }
 import server/store
-import ./block { Block }
+import ./block { Block, common_parent }
 import ./region { Region }
 
 pub type Bytes = Int where it >= 0

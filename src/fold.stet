@@ -1,0 +1,131 @@
+// Keeps a tree small, by folding light branches into their parents.
+part of tree
+
+// A tree that's folded at some resolution has at most twice that many nodes, and folding puts at
+// most one part in that many of its total in any one node.
+pub type Resolution = Int where 1 <= it <= 1_000_000
+
+// Leaves one node for each block, in tree order, and folds the tree if that's still too many.
+pub fn Tree.fold(edit self, resolution: Resolution) {
+  claim @total == old @total
+  claim @nodes.size <= 2 * resolution
+  claim every readings: List<Reading> {
+    if (old self).summarizes(readings) { @summarizes(readings) }
+  }
+
+  nodes = combined(@nodes)
+  if nodes.size <= 2 * resolution {
+    @nodes = nodes
+    return
+  }
+
+  limit = @total / resolution
+  first_v6 = nodes.partition_point(node => node.block.family is :v4)
+  @nodes = combined(fold_family(nodes[..first_v6], limit) + fold_family(nodes[first_v6..], limit))
+}
+
+// Whether `folded` has the same bytes as `nodes`, and bounds that are at least as wide.
+spec fn loosens(folded: [Node], nodes: [Node]) -> Bool {
+  weight(folded) == weight(nodes) and every region: Region {
+    surely_in(folded, region) <= surely_in(nodes, region)
+      and possibly_in(folded, region) >= possibly_in(nodes, region)
+  }
+}
+
+spec fn weight(nodes: [Node]) -> Int { nodes.sum(node => node.bytes) }
+
+// Sorts the nodes into tree order, and adds up those of the same block.
+fn combined(nodes: [Node]) -> List<Node> {
+  claim loosens(result, nodes)
+  claim result.size <= nodes.size
+
+  sorted = nodes.sorted_by(node => node.block.tree_order())
+  var distinct = List<Node>()
+  for at, node in sorted {
+    invariant loosens(distinct, sorted[..at]) and distinct.size <= at
+
+    if distinct.last()?.block == node.block {
+      distinct[distinct.size - 1].bytes += node.bytes
+    } else if node.bytes > 0 {
+      distinct.push(node)
+    }
+  }
+
+  distinct
+}
+
+fn fold_family(nodes: [Node], limit: Bytes) -> List<Node> {
+  claim loosens(result, nodes)
+  claim result.size <= 2 * (weight(nodes) / (limit + 1)) + 1
+
+  if nodes.is_empty() { return [] }
+
+  var settled = List<Node>()
+  if fold_branch(nodes, limit, edit settled) is some(loose) { settled.push(loose) }
+  settled
+}
+
+// Folds a branch from its leaves up. Two neighbors become one node, at their common parent, if they
+// weigh no more than `limit` together. Otherwise both are settled where they are, so every two
+// settled nodes use up more than `limit` of the total, which is what bounds their number.
+//
+// Returns the one node that's still free to join a neighbor further up, if there is one. A node is
+// never moved up unless that saves a node.
+fn fold_branch(nodes: [Node], limit: Bytes, edit settled: List<Node>) -> Node? {
+  require not nodes.is_empty()
+  claim weight(settled) + weight(listed(result)) == weight(old settled) + weight(nodes)
+  claim every region: Region {
+    surely_in(settled, region) + surely_in(listed(result), region)
+      <= surely_in(old settled, region) + surely_in(nodes, region)
+  }
+
+  claim every region: Region {
+    possibly_in(settled, region) + possibly_in(listed(result), region)
+      >= possibly_in(old settled, region) + possibly_in(nodes, region)
+  }
+
+  claim (settled.size - (old settled).size) % 2 == 0
+  claim (settled.size - (old settled).size) * (limit + 1)
+    <= 2 * (weight(settled) - weight(old settled))
+
+  if nodes.size == 1 { return nodes[0] }
+
+  middle = fork(nodes)
+  from_left = fold_branch(nodes[..middle], limit, edit settled)
+  from_right = fold_branch(nodes[middle..], limit, edit settled)
+  left = from_left else return from_right
+  right = from_right else return left
+  if left.bytes + right.bytes <= limit { return joined(left, right) }
+
+  settled.push(left)
+  settled.push(right)
+  none
+}
+
+fn joined(a: Node, b: Node) -> Node {
+  claim result.bytes == a.bytes + b.bytes
+  claim every region: Region {
+    if region.contains(result.block) { region.contains(a.block) and region.contains(b.block) }
+  }
+
+  claim every region: Region {
+    if region.may_overlap(a.block) or region.may_overlap(b.block) {
+      region.may_overlap(result.block)
+    }
+  }
+
+  Node { block: common_parent(a.block, b.block), bytes: a.bytes + b.bytes }
+}
+
+spec fn listed(node: Node?) -> [Node] {
+  if node is some(found) { [found] } else { [] }
+}
+
+// Returns where to split a branch of two or more nodes: before its upper half, or if that's empty,
+// after its top node. The top node thus meets its children one at a time. If they were joined
+// first, they'd land in its block whatever it already held, and that could grow without limit.
+fn fork(nodes: [Node]) -> Int {
+  lower = common_parent(nodes[0].block, nodes[nodes.size - 1].block).lower_half()
+  upper_start = 1 + nodes[1..].partition_point(node => lower.contains(node.block))
+  if upper_start == nodes.size { 1 } else { upper_start }
+}
