@@ -4,10 +4,10 @@
 import cores
 import settings
 import system
-import server/auth
 import server/config
 import server/http
 import server/saved_state
+import ./access
 import ./admin
 import ./state { admin_role, database }
 
@@ -21,7 +21,11 @@ fn main() {
   host = settings.host("HOST") else "127.0.0.1"
   port = settings.port("PORT") else 8080
   admins = config.tokens_from_env("ADMIN_TOKENS")
-  http_config = http.Config { max_body: 65_536, staff_role: admin_role }
+  http_config = http.Config {
+    max_body: 65_536,
+    staff_role: admin_role,
+    logged_params: ["customer", "id"],
+  }
 
   // Check the settings first, since opening the data may upgrade it, and that can't be undone.
   http_config.validate(host)
@@ -31,7 +35,7 @@ fn main() {
         host,
         port,
         http_config,
-        request => auth.by_proof(auth.verify_token(request.bearer(), admins), admin_role),
+        request => access.sign_in(request, admins),
         http.coded_errors,
         add_routes,
         store: database.upkeep(),

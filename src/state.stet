@@ -1,4 +1,6 @@
 // The stored data, and the rules that every change to it follows.
+import error
+import json { Json }
 import server/saved_state { Tx }
 import server/store
 
@@ -6,21 +8,49 @@ pub type Name = Text where 1 <= it.char_count() <= 100
 
 pub data Customer { name: Name }
 
-pub type State { pub customers: store.Table<Text, Customer> = store.Table() }
+// An appliance posts its customer's traffic, and an operator reads it.
+pub type Role is Json = appliance | operator
+
+// How one appliance or operator signs in. `hash` is its token's SHA-256, in hex.
+pub data Key { customer: Text, role: Role, name: Name, hash: Text }
+
+pub data KeyIndexes { hash: store.Index<Text>, customer: store.Index<Text> }
+
+KeyIndexes is store.Indexes<Text, Key> {
+  fn add_keys(edit self, _id: Text, key: Key) {
+    @hash.add_unique(key.hash)
+    @customer.add(key.customer)
+  }
+}
+
+pub type State {
+  pub customers: store.Table<Text, Customer> = store.Table(),
+  pub keys: store.Table<Text, Key, store.InMemory, KeyIndexes> = store.Table(),
+}
+
 pub State is store.Tables
 
 pub const database = saved_state.Database<State>.new()
 
-// The role of the builder's administrator, who signs in with a token from ADMIN_TOKENS.
+// The role of the builder's administrator, who signs in with a token from ADMIN_TOKENS. Everyone
+// else signs in with a key, as that key's id, and has role 0.
 pub const admin_role = 1
 
 pub State is saved_state.Stored {
+  // A key may be revoked while a request that used it is still on its way.
+  fn check_caller(self, user: saved_state.AppUser, _now: Moment) {
+    if user.key_hash is not none and not @keys.has(user.id) {
+      fail error.new(401, code: "key_revoked")
+    }
+  }
+
   fn rules(before: State, after: State, edit tx: Tx) {
     // A new table won't compile until it's listed here.
-    State { customers } = after
+    State { customers, keys } = after
 
     is_admin = tx.role == admin_role
     only_admin = customers.all_changes(before.customers, (_, _, _) => is_admin)
-    tx.guard_rule("only the administrator changes customers", only_admin)
+      and keys.all_changes(before.keys, (_, _, _) => is_admin)
+    tx.guard_rule("only the administrator changes customers and keys", only_admin)
   }
 }
