@@ -1,9 +1,11 @@
-// Who is calling.
+// Who is calling, and for which customer.
 import codec
+import error
 import server/auth
 import server/config
 import server/http
-import ./state { admin_role, database }
+import server/verbs
+import ./state { admin_role, database, Role }
 
 pub fn sign_in(request: http.SignInRequest, admins: config.Tokens) -> auth.SignIn<Text> {
   if auth.verify_token(request.bearer(), admins) is some(proof) {
@@ -14,4 +16,19 @@ pub fn sign_in(request: http.SignInRequest, admins: config.Tokens) -> auth.SignI
     (id, _) = database.state().keys.find(it => it.hash, codec.hex(hash)) else return :unknown
     :found(id, 0)
   })
+}
+
+pub check Appliance { pub readonly caller: http.SignedIn<Text>, pub readonly customer: Text }
+
+pub Appliance is verbs.Caller<Text> {
+  checks = ["appliance"]
+  fn admit(take by: http.SignedIn<Text>, _given: (), edit _tx: verbs.NoDatabase) -> Appliance {
+    Appliance { customer: customer_of(by, :appliance), caller: by }
+  }
+}
+
+// Refuses anyone who has no key with this role, including the administrator.
+fn customer_of(caller: http.SignedIn<Text>, role: Role) -> Text {
+  if database.state().keys.get(caller.id) is some(key) and key.role == role { return key.customer }
+  fail error.forbidden("This takes an {role}'s key.", code: "wrong_role")
 }

@@ -7,14 +7,20 @@ import system
 import server/config
 import server/http
 import server/saved_state
+import server/saved_state_disk
 import ./access
 import ./admin
+import ./ingest
 import ./state { admin_role, database }
 
 fn add_routes(edit router: http.Router<Text>) {
   admin.add_routes(edit router)
+  ingest.add_routes(edit router)
   router.health("/healthz", () => true)
 }
+
+// An appliance that loses its link may retry a post days later.
+const store_options = saved_state.Options { idempotency_key_ttl: 7 * 24h }
 
 fn main() {
   system.private_file_modes()  // so that this machine's other users can't read what it saves
@@ -29,7 +35,7 @@ fn main() {
 
   // Check the settings first, since opening the data may upgrade it, and that can't be undone.
   http_config.validate(host)
-  with saved_state.Store = database.open() {
+  with saved_state.Store = saved_state_disk.open(database, store_options) {
     cores.each(config.core_count(port), _ => {
       http.serve(
         host,

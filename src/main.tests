@@ -25,6 +25,25 @@ fn add_key(customer: Str, name: Str, role: Str) -> Reply {
 
 fn holder_of(key: Reply) -> TestClient { as_user(key.text_at("name")).with_login(key) }
 
+// A customer, with a client for each role.
+type Site { id: Text, appliance: TestClient, operator: TestClient }
+
+fn add_site(name: Str) -> Site {
+  id = add_customer(name)
+  appliance = holder_of(add_key(id, "{name}-box", "appliance"))
+  Site { id, appliance, operator: holder_of(add_key(id, "{name}-ann", "operator")) }
+}
+
+// A scene starts just after 09:00 on this day.
+fn at(clock_time: Str) -> Text { "2027-03-01T{clock_time}:00Z" }
+
+data SentCount is json.Json { address: Text, bytes: Int }
+
+fn post_counts(client: TestClient, time: Str, counts: [(Str, Int)]) -> Reply {
+  sent = counts.map(((address, bytes)) => SentCount { address, bytes })
+  client.post("/traffic", json.object().put("time", time).put("counts", sent).finish())
+}
+
 test "only the administrator adds a customer" {
   with_server(() => {
     expect anonymous().post("/customers", `{"name":"Acme"}`).status() == 401
@@ -51,5 +70,33 @@ test "a key signs in until it's revoked, and is never the administrator" {
     expect root().delete("/customers/{other}/keys/{key.text_at("id")}").status() == 404
     expect root().delete("/customers/{acme}/keys/{key.text_at("id")}").status() == 204
     expect holder_of(key).get("/customers").status() == 401
+  })
+}
+
+test "only an appliance posts, and only counts that make sense" {
+  with_server(() => {
+    site = add_site("acme")
+    counts = [("192.0.2.1", 7), ("2001:db8::1", 5)]
+    expect post_counts(site.appliance, at("09:00"), counts).int_at("bytes") == 12
+    expect post_counts(site.appliance, at("09:00"), []).int_at("bytes") == 0
+
+    expect post_counts(site.operator, at("09:00"), counts).status() == 403
+    expect post_counts(root(), at("09:00"), counts).status() == 403
+    expect post_counts(anonymous(), at("09:00"), counts).status() == 401
+    expect post_counts(site.appliance, at("10:05"), counts).status() == 422
+    expect post_counts(site.appliance, "yesterday", counts).status() == 400
+    for bad in [("192.0.2.0/24", 1), ("192.0.2.1", -1), ("192.0.2.1", 10_000_000_000_001)] {
+      expect post_counts(site.appliance, at("09:00"), [bad]).status() == 400
+    }
+  })
+}
+
+test "a minute that's full refuses more, and the next one doesn't" {
+  with_server(() => {
+    site = add_site("acme")
+    most = List.filled(100, ("192.0.2.1", 10_000_000_000_000))
+    expect post_counts(site.appliance, at("09:00"), most).status() == 200
+    expect post_counts(site.appliance, at("09:00"), [("192.0.2.1", 1)]).status() == 422
+    expect post_counts(site.appliance, at("09:01"), [("192.0.2.1", 1)]).status() == 200
   })
 }

@@ -3,6 +3,7 @@ import error
 import json { Json }
 import server/saved_state { Tx }
 import server/store
+import ./history { History }
 
 pub type Name = Text where 1 <= it.char_count() <= 100
 
@@ -26,6 +27,7 @@ KeyIndexes is store.Indexes<Text, Key> {
 pub type State {
   pub customers: store.Table<Text, Customer> = store.Table(),
   pub keys: store.Table<Text, Key, store.InMemory, KeyIndexes> = store.Table(),
+  pub history: History = History.empty(),
 }
 
 pub State is store.Tables
@@ -46,11 +48,22 @@ pub State is saved_state.Stored {
 
   fn rules(before: State, after: State, edit tx: Tx) {
     // A new table won't compile until it's listed here.
-    State { customers, keys } = after
+    State { customers, keys, history } = after
 
     is_admin = tx.role == admin_role
     only_admin = customers.all_changes(before.customers, (_, _, _) => is_admin)
       and keys.all_changes(before.keys, (_, _, _) => is_admin)
     tx.guard_rule("only the administrator changes customers and keys", only_admin)
+
+    added = history.bytes_added_since(before.history)
+    tx.guard_rule("the total never goes down", added >= 0)
+
+    is_own_traffic = match before.keys.get(tx.user_id) {
+      some(key) if key.role is :appliance => history.changed_only_for(before.history, key.customer)
+      else => added == 0
+    }
+
+    tx.guard_rule("only a customer's appliances add to its traffic", is_own_traffic)
+    tx.guard_rule("a stored tree is small", history.stayed_small_since(before.history))
   }
 }

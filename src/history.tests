@@ -1,0 +1,52 @@
+// The routes never break a rule in `State.rules`, so these tests do it on purpose.
+import server/saved_state
+import ./block { Block }
+import ./samples { tree_with }
+import ./state { admin_role, Customer, Key, State }
+import ./tree { Reading }
+
+fn slot_at(customer: Str, after_epoch: Duration) -> Slot {
+  (customer, Moment.epoch() + after_epoch)
+}
+
+fn tree_weighing(bytes: Int) -> Tree { tree_with([("192.0.2.1", bytes)]) }
+
+// Returns whether the rules let a caller make this edit, when Acme has 5 bytes in its first minute.
+fn is_allowed(caller: Str, make_edit: fn(edit State)) -> Bool {
+  var before = State {}
+  before.keys.put("box", Key { customer: "acme", role: :appliance, name: "box", hash: "1" })
+  before.keys.put("ann", Key { customer: "acme", role: :operator, name: "ann", hash: "2" })
+  before.history.minutes.put(slot_at("acme", 0s), tree_weighing(5))
+
+  role = if caller == "root" { admin_role } else { 0 }
+  var after = copy before, tx = saved_state.fake_tx(caller, Moment.epoch(), role)
+  make_edit(edit after)
+  saved_state.run_rules(before, after, edit tx)
+  tx.broken_rule is none
+}
+
+fn may_put(caller: Str, customer: Str, tree: Tree) -> Bool {
+  is_allowed(caller, state => state.history.minutes.put(slot_at(customer, 0s), tree))
+}
+
+test "only the administrator changes customers and keys" {
+  for caller in ["root", "ann", "box", ""] {
+    is_admin = caller == "root"
+    expect is_allowed(caller, state => state.keys.remove("ann")) == is_admin
+    expect is_allowed(caller, state => state.customers.put("c", Customer { name: "c" })) == is_admin
+  }
+}
+
+test "only a customer's appliances add to its traffic, and nobody takes from it" {
+  for caller in ["root", "ann", "box", ""] {
+    expect may_put(caller, "acme", tree_weighing(6)) == (caller == "box")
+    expect not may_put(caller, "other", tree_weighing(6))
+    expect not may_put(caller, "acme", tree_weighing(4))
+  }
+}
+
+test "a stored tree is small" {
+  size = each(2_000, 2_001)
+  readings = List.filled_by(size, i => Reading { address: Block.of_address(:v4(u32(i))), bytes: 1 })
+  expect may_put("box", "acme", Tree.of(readings)) == (size == 2_000)
+}

@@ -1,0 +1,52 @@
+// The route to which appliances post their byte counts.
+import addr
+import error
+import json { Json }
+import server/http { Request, Response }
+import server/verbs { Verbs }
+import ./access { Appliance }
+import ./block { Block }
+import ./history { stored_resolution }
+import ./state { database }
+import ./tree { Reading, Tree }
+
+pub fn add_routes(edit router: http.Router<Text>) {
+  router.with(http.Options { max_body: 10 << 20, cpu: 1s, slow: :finish }, group => {
+    group.write("POST /traffic", post)
+  })
+}
+
+// These two limits keep a post's total within an Int.
+type CountedBytes = Int where 0 <= it <= 10_000_000_000_000
+type Counts = List<Count> where it.size <= 100_000
+
+data Count is Json { address: addr.Addr, bytes: CountedBytes }
+data Post is Json { time: Moment, counts: Counts }
+data Receipt is Json { bytes: Int }
+
+// How far ahead of ours an appliance's clock may be.
+const max_clock_lead = 1h
+
+fn post(appliance: Appliance, request: Request, posted: Post) -> Response {
+  // Other writers wait for a change, so a large post is folded before that begins.
+  added = request.compute(() => summary_of(posted.counts))
+  database.write(request, appliance.caller, (state, tx) => {
+    if posted.time > tx.now + max_clock_lead {
+      fail error.new(422, "The time is more than an hour from now.", code: "time_in_future")
+    }
+
+    state.history.record(appliance, posted.time, added)
+    http.json_of(200, Receipt { bytes: added.total })
+  })
+}
+
+fn summary_of(counts: [Count]) -> Tree {
+  claim result.total == counts.sum(count => count.bytes)
+
+  var tree = Tree.of(counts.map(count => {
+    Reading { address: Block.of_address(count.address), bytes: count.bytes }
+  }))
+
+  tree.fold(stored_resolution)
+  tree
+}
