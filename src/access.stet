@@ -27,6 +27,16 @@ pub Appliance is verbs.Caller<Text> {
   }
 }
 
+pub check Operator { pub readonly customer: Text }
+
+pub Operator is verbs.Caller<Text> {
+  checks = ["operator"]
+  may_write = false
+  fn admit(take by: http.SignedIn<Text>, _given: (), edit _tx: verbs.NoDatabase) -> Operator {
+    Operator { customer: customer_of(by, :operator) }
+  }
+}
+
 // Refuses anyone who has no key with this role, including the administrator.
 fn customer_of(caller: http.SignedIn<Text>, role: Role) -> Text {
   if database.state().keys.get(caller.id) is some(key) and key.role == role { return key.customer }

@@ -8,6 +8,7 @@ pub type Resolution = Int where 1 <= it <= 1_000_000
 // Leaves one node for each block, in tree order, and folds the tree if that's still too many.
 pub fn Tree.fold(edit self, resolution: Resolution) {
   claim @total == old @total
+  claim loosens(@nodes, old @nodes)
   claim @nodes.size <= 2 * resolution
   claim every readings: List<Reading> {
     if (old self).summarizes(readings) { @summarizes(readings) }
@@ -25,7 +26,7 @@ pub fn Tree.fold(edit self, resolution: Resolution) {
 }
 
 // Whether `folded` has the same bytes as `nodes`, and bounds that are at least as wide.
-spec fn loosens(folded: [Node], nodes: [Node]) -> Bool {
+pub spec fn loosens(folded: [Node], nodes: [Node]) -> Bool {
   weight(folded) == weight(nodes) and every region: Region {
     surely_in(folded, region) <= surely_in(nodes, region)
       and possibly_in(folded, region) >= possibly_in(nodes, region)
@@ -73,6 +74,7 @@ fn fold_family(nodes: [Node], limit: Bytes) -> List<Node> {
 // never moved up unless that saves a node.
 fn fold_branch(nodes: [Node], limit: Bytes, edit settled: List<Node>) -> Node? {
   require not nodes.is_empty()
+  claim terminates
   claim weight(settled) + weight(listed(result)) == weight(old settled) + weight(nodes)
   claim every region: Region {
     surely_in(settled, region) + surely_in(listed(result), region)
@@ -91,6 +93,8 @@ fn fold_branch(nodes: [Node], limit: Bytes, edit settled: List<Node>) -> Node? {
   if nodes.size == 1 { return nodes[0] }
 
   middle = fork(nodes)
+
+  // allow(deep-input): every two calls go at least one bit down, and an address has 128 at most
   from_left = fold_branch(nodes[..middle], limit, edit settled)
   from_right = fold_branch(nodes[middle..], limit, edit settled)
   left = from_left else return from_right
@@ -125,6 +129,9 @@ spec fn listed(node: Node?) -> [Node] {
 // after its top node. The top node thus meets its children one at a time. If they were joined
 // first, they'd land in its block whatever it already held, and that could grow without limit.
 fn fork(nodes: [Node]) -> Int {
+  require nodes.size >= 2
+  claim 0 < result < nodes.size
+
   lower = common_parent(nodes[0].block, nodes[nodes.size - 1].block).lower_half()
   upper_start = 1 + nodes[1..].partition_point(node => lower.contains(node.block))
   if upper_start == nodes.size { 1 } else { upper_start }

@@ -2,8 +2,10 @@
 // to them takes its customer from the caller's key.
 import error
 import server/store
-import ./access { Appliance }
-import ./tree { Tree }
+import ./access { Appliance, Operator }
+import ./period { Period }
+import ./traffic { Traffic }
+import ./tree { Reading, Tree }
 
 // A stored tree has at most 2,000 nodes.
 pub const stored_resolution = 1_000
@@ -34,6 +36,13 @@ pub fn History.record(edit self, appliance: Appliance, time: Moment, added: Tree
 
 fn with_added(take stored: Tree, added: Tree, max_total: Int) -> Tree {
   claim if succeeds { result.total == old stored.total + added.total }
+  claim if succeeds {
+    every before: List<Reading>, new: List<Reading> {
+      if (old stored).summarizes(before) and added.summarizes(new) {
+        result.summarizes(before + new)
+      }
+    }
+  }
 
   if added.total > max_total - stored.total {
     fail error.new(422, "That's more traffic than fits in that time.", code: "too_many_bytes")
@@ -42,6 +51,18 @@ fn with_added(take stored: Tree, added: Tree, max_total: Int) -> Tree {
   stored.merge(added)
   stored.fold(stored_resolution)
   stored
+}
+
+pub fn History.traffic(self, operator: Operator, period: Period) -> Traffic {
+  var traffic = Traffic.new(period)
+  customer = operator.customer
+  for row in @minutes.all()
+      .from((customer, period.from.round_down(1m)))
+      .before((customer, period.to)) {
+    traffic.add(Period.starting(row.key().1, 1m), row.value())
+  }
+
+  traffic
 }
 
 // These are for `State.rules`, and look only at the rows that changed.

@@ -3,7 +3,6 @@ import server/saved_state
 import ./block { Block }
 import ./samples { tree_with }
 import ./state { admin_role, Customer, Key, State }
-import ./tree { Reading }
 
 fn slot_at(customer: Str, after_epoch: Duration) -> Slot {
   (customer, Moment.epoch() + after_epoch)

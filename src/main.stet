@@ -11,11 +11,13 @@ import server/saved_state_disk
 import ./access
 import ./admin
 import ./ingest
+import ./reports
 import ./state { admin_role, database }
 
 fn add_routes(edit router: http.Router<Text>) {
   admin.add_routes(edit router)
   ingest.add_routes(edit router)
+  reports.add_routes(edit router)
   router.health("/healthz", () => true)
 }
 

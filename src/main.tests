@@ -1,6 +1,7 @@
 // These tests run the real server on a simulated network, disk and clock.
 import json
-import server/scenarios { Reply, kill, start, TestClient, anonymous, as_user }
+import tasks
+import server/scenarios { Reply, kill, power_loss, start, TestClient, anonymous, as_user }
 
 with scenarios
 
@@ -42,6 +43,16 @@ data SentCount is json.Json { address: Text, bytes: Int }
 fn post_counts(client: TestClient, time: Str, counts: [(Str, Int)]) -> Reply {
   sent = counts.map(((address, bytes)) => SentCount { address, bytes })
   client.post("/traffic", json.object().put("time", time).put("counts", sent).finish())
+}
+
+fn between(from: Str, to: Str) -> Text { "from={at(from)}&to={at(to)}" }
+
+fn bounds_at(reply: Reply, path: Str) -> (Int, Int) {
+  (reply.int_at("{path}.at_least"), reply.int_at("{path}.at_most"))
+}
+
+fn Site.bytes(self, block: Str, period: Str) -> (Int, Int) {
+  bounds_at(@operator.get("/traffic?block={block}&{period}"), "bytes")
 }
 
 test "only the administrator adds a customer" {
@@ -98,5 +109,62 @@ test "a minute that's full refuses more, and the next one doesn't" {
     expect post_counts(site.appliance, at("09:00"), most).status() == 200
     expect post_counts(site.appliance, at("09:00"), [("192.0.2.1", 1)]).status() == 422
     expect post_counts(site.appliance, at("09:01"), [("192.0.2.1", 1)]).status() == 200
+  })
+}
+
+test "an operator gets a block's traffic, for their own customer and just that period" {
+  with_server(() => {
+    (site, other) = (add_site("acme"), add_site("other"))
+    _ = post_counts(site.appliance, at("08:59"), [("192.0.2.1", 1)])
+    _ = post_counts(site.appliance, at("09:00"), [("192.0.2.1", 10), ("2001:db8::1", 20)])
+    _ = post_counts(site.appliance, "2027-03-01T17:00:59+08:00", [("::ffff:192.0.2.9", 100)])
+    _ = post_counts(site.appliance, at("09:01"), [("192.0.2.1", 1_000)])
+    _ = post_counts(other.appliance, at("09:00"), [("192.0.2.1", 10_000)])
+
+    power_loss()
+    start([])
+    period = between("09:00", "09:01")
+    expect site.bytes("192.0.2.0/24", period) == (110, 110)
+    expect site.bytes("::/0", period) == (20, 20)
+    expect site.bytes("192.0.2.1", between("08:00", "10:00")) == (1_011, 1_011)
+    expect other.bytes("0.0.0.0/0", period) == (10_000, 10_000)
+
+    expect site.appliance.get("/traffic?block=::/0&{period}").status() == 403
+    expect root().get("/traffic?block=::/0&{period}").status() == 403
+    expect site.operator.get("/traffic?block=192.0.2.1/24&{period}").status() == 400
+    expect site.operator.get("/traffic?block=::/0&{between("09:00", "09:00")}").status() == 400
+  })
+}
+
+test "a minute that the period cuts through counts only toward upper bounds" {
+  with_server(() => {
+    site = add_site("acme")
+    _ = post_counts(site.appliance, at("09:00"), [("192.0.2.1", 10)])
+    _ = post_counts(site.appliance, at("09:01"), [("192.0.2.1", 100)])
+    reply = site.operator.get("/traffic?block=192.0.2.1&from=2027-03-01T09:00:30Z&to={at("09:02")}")
+    expect bounds_at(reply, "bytes") == (100, 110)
+      and bounds_at(reply, "period.total") == (100, 110)
+    expect reply.text_at("period.uncut.from") == "2027-03-01T09:00:00.000Z"
+  })
+}
+
+fn post_once(site: Site, number: Int) -> Reply {
+  client = site.appliance.with_header("idempotency-key", "post-{number}")
+  post_counts(client, at("09:00"), [("192.0.2.{number}", 1 << number)])
+}
+
+test "whatever fails, posts that are sent together and then retried are each counted once" {
+  with_server(() => {
+    site = add_site("acme")
+    period = between("09:00", "09:01")
+    replies = simulate(() => tasks.map_index(3, number => post_once(site, number)))
+    for number, reply in replies {
+      if reply.end is :status(200) {
+        expect site.bytes("192.0.2.{number}", period).0 == 1 << number
+      }
+    }
+
+    expect tasks.map_index(3, number => post_once(site, number)).all(reply => reply.status() == 200)
+    expect site.bytes("0.0.0.0/0", period) == (7, 7)
   })
 }

@@ -60,6 +60,7 @@ pub fn Tree.of(readings: [Reading]) -> Tree {
 // Adds another tree's traffic to this one's.
 pub fn Tree.merge(edit self, other: Tree) {
   claim @total == old @total + other.total
+  claim @nodes == old @nodes + other.nodes
   claim every mine: List<Reading>, theirs: List<Reading> {
     if (old self).summarizes(mine) and other.summarizes(theirs) { @summarizes(mine + theirs) }
   }
