@@ -1,5 +1,5 @@
-// Each customer's stored traffic, as a tree for each minute. The tables are private, and every way
-// to them takes its customer from the caller's key.
+// Each customer's stored traffic, as a tree for each recent minute and for each older hour. The
+// tables are private, and a route can reach only the customer of its caller's key.
 import error
 import server/store
 import ./access { Appliance, Operator }
@@ -13,25 +13,51 @@ pub const stored_resolution = 1_000
 // This is 133 Tbit/s for one customer, and keeps an hour's total well within an Int.
 const max_minute_total = 1_000_000_000_000_000
 
+// How long after an hour ends its minutes are merged.
+const minutes_kept_for = 24h
+
 // A customer, and the time at which a stored tree's traffic starts.
 type Slot = (Text, Moment)
 
-pub type History { minutes: store.Table<Slot, Tree, store.OnDisk> = store.Table() }
+type Trees<By: store.Indexes<(Text, Moment), Tree>> = store.Table<Slot, Tree, store.OnDisk, By>
+
+// Each byte is in just one row, which is either its minute's or its hour's.
+pub type History {
+  minutes: Trees<MinuteIndexes> = store.Table(),
+  hours: Trees<store.NoIndexes> = store.Table(),
+}
 
 pub History is store.Tables
 
+data MinuteIndexes { merges: store.Due }
+
+MinuteIndexes is store.Indexes<Slot, Tree> {
+  fn add_keys(edit self, slot: Slot, _tree: Tree) { @merges.add(merge_time(slot.1)) }
+}
+
+fn merge_time(time: Moment) -> Moment { time.round_down(1h) + 1h + minutes_kept_for }
+
 pub fn History.empty() -> History { History {} }
 
-// Adds traffic to the minute that `time` is in.
-pub fn History.record(edit self, appliance: Appliance, time: Moment, added: Tree) {
-  claim if succeeds {
-    @minutes.sum_change(old @minutes, tree => tree.total) == added.total
-  }
+spec fn History.total(self) -> Int { total_of(@minutes) + total_of(@hours) }
+
+spec fn total_of<By: store.Indexes<Slot, Tree>>(rows: Trees<By>) -> Int {
+  rows.sum(tree => tree.total)
+}
+
+// Adds traffic to the minute that `time` is in, or to its hour if it's too late for minutes.
+pub fn History.record(edit self, appliance: Appliance, time: Moment, added: Tree, now: Moment) {
+  claim if succeeds { @total() == (old self).total() + added.total }
 
   if added.total == 0 { return }
 
-  slot: Slot = (appliance.customer, time.round_down(1m))
-  @minutes.put(slot, with_added(@minutes.get(slot) else Tree.empty(), added, max_minute_total))
+  if now < merge_time(time) {
+    slot: Slot = (appliance.customer, time.round_down(1m))
+    @minutes.put(slot, with_added(@minutes.get(slot) else Tree.empty(), added, max_minute_total))
+  } else {
+    slot: Slot = (appliance.customer, time.round_down(1h))
+    @hours.put(slot, with_added(@hours.get(slot) else Tree.empty(), added, 60 * max_minute_total))
+  }
 }
 
 fn with_added(take stored: Tree, added: Tree, max_total: Int) -> Tree {
@@ -53,28 +79,60 @@ fn with_added(take stored: Tree, added: Tree, max_total: Int) -> Tree {
   stored
 }
 
-pub fn History.traffic(self, operator: Operator, period: Period) -> Traffic {
-  var traffic = Traffic.new(period)
-  customer = operator.customer
-  for row in @minutes.all()
-      .from((customer, period.from.round_down(1m)))
-      .before((customer, period.to)) {
-    traffic.add(Period.starting(row.key().1, 1m), row.value())
+pub fn History.merge_times(self) -> store.Times<Slot> { @minutes.times(it => it.merges) }
+
+// Replaces all the minutes of this minute's hour with one tree.
+pub fn History.merge_hour(edit self, minute: Slot) {
+  claim @total() == (old self).total()
+
+  (customer, start) = (minute.0, minute.1.round_down(1h))
+  var hour = @hours.get((customer, start)) else Tree.empty()
+  spec total_before = hour.total + total_of(@minutes)
+  for slot in @minutes.all().from((customer, start)).before((customer, start + 1h)).keys() {
+    invariant hour.total + total_of(@minutes) == total_before
+
+    hour.merge(@minutes.get(slot) else panic("a row that was just listed is there"))
+    @minutes.remove(slot)
   }
 
+  hour.fold(stored_resolution)
+  @hours.put((customer, start), hour)
+}
+
+pub fn History.traffic(self, operator: Operator, period: Period) -> Traffic {
+  var traffic = Traffic.new(period)
+  add_rows(edit traffic, @hours, operator, 1h)
+  add_rows(edit traffic, @minutes, operator, 1m)
   traffic
+}
+
+// Adds the customer's rows that overlap the period, from a table whose rows each cover `length`.
+fn add_rows<By: store.Indexes<Slot, Tree>>(
+  edit traffic: Traffic,
+  rows: Trees<By>,
+  operator: Operator,
+  length: Duration,
+) {
+  first: Slot = (operator.customer, traffic.period.from.round_down(length))
+  end: Slot = (operator.customer, traffic.period.to)
+  for row in rows.all().from(first).before(end) {
+    traffic.add(Period.starting(row.key().1, length), row.value())
+  }
 }
 
 // These are for `State.rules`, and look only at the rows that changed.
 
 pub fn History.bytes_added_since(self, before: History) -> i128 {
   @minutes.total_change(before.minutes, tree => tree.total)
+    + @hours.total_change(before.hours, tree => tree.total)
 }
 
 pub fn History.changed_only_for(self, before: History, customer: Str) -> Bool {
   @minutes.all_changes(before.minutes, ((owner, _), _, _) => owner == customer)
+    and @hours.all_changes(before.hours, ((owner, _), _, _) => owner == customer)
 }
 
 pub fn History.stayed_small_since(self, before: History) -> Bool {
   @minutes.all_new_values(before.minutes, tree => tree.nodes.size, size => size <= 2_000)
+    and @hours.all_new_values(before.hours, tree => tree.nodes.size, size => size <= 2_000)
 }

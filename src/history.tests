@@ -49,3 +49,27 @@ test "a stored tree is small" {
   readings = List.filled_by(size, i => Reading { address: Block.of_address(:v4(u32(i))), bytes: 1 })
   expect may_put("box", "acme", Tree.of(readings)) == (size == 2_000)
 }
+
+test "a merge may move bytes from a minute to its hour, but not lose or invent any" {
+  bytes = each(4, 5, 6)
+  is_merged = is_allowed("", state => {
+    state.history.minutes.remove(slot_at("acme", 0s))
+    state.history.hours.put(slot_at("acme", 0s), tree_weighing(bytes))
+  })
+
+  expect is_merged == (bytes == 5)
+}
+
+test "a merge takes all of one customer's minutes in one hour, and no others" {
+  var history = History.empty()
+  history.hours.put(slot_at("acme", 1h), tree_weighing(1))
+  for (start, bytes) in [(59m, 2), (60m, 4), (90m, 8), (119m, 16), (120m, 32)] {
+    history.minutes.put(slot_at("acme", start), tree_weighing(bytes))
+  }
+
+  history.minutes.put(slot_at("other", 90m), tree_weighing(64))
+  history.merge_hour(slot_at("acme", 90m))
+  expect history.hours.all().to_list() == [(slot_at("acme", 1h), tree_weighing(29))]
+  expect history.minutes.all().keys()
+    == [slot_at("acme", 59m), slot_at("acme", 120m), slot_at("other", 90m)]
+}

@@ -35,7 +35,7 @@ fn post(appliance: Appliance, request: Request, posted: Post) -> Response {
       fail error.new(422, "The time is more than an hour from now.", code: "time_in_future")
     }
 
-    state.history.record(appliance, posted.time, added)
+    state.history.record(appliance, posted.time, added, tx.now)
     http.json_of(200, Receipt { bytes: added.total })
   })
 }

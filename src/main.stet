@@ -6,6 +6,7 @@ import settings
 import system
 import server/config
 import server/http
+import server/jobs
 import server/saved_state
 import server/saved_state_disk
 import ./access
@@ -18,6 +19,14 @@ fn add_routes(edit router: http.Router<Text>) {
   admin.add_routes(edit router)
   ingest.add_routes(edit router)
   reports.add_routes(edit router)
+  router.background(
+    () => jobs.when_due(
+      database,
+      state => state.history.merge_times(),
+      (state, _, minute) => state.history.merge_hour(minute),
+    )
+  )
+
   router.health("/healthz", () => true)
 }
 

@@ -1,7 +1,7 @@
 // These tests run the real server on a simulated network, disk and clock.
 import json
 import tasks
-import server/scenarios { Reply, kill, power_loss, start, TestClient, anonymous, as_user }
+import server/scenarios { Reply, kill, power_loss, start, wait, TestClient, anonymous, as_user }
 
 with scenarios
 
@@ -166,5 +166,52 @@ test "whatever fails, posts that are sent together and then retried are each cou
 
     expect tasks.map_index(3, number => post_once(site, number)).all(reply => reply.status() == 200)
     expect site.bytes("0.0.0.0/0", period) == (7, 7)
+  })
+}
+
+test "a day after an hour ends, its minutes are merged and late posts go straight into it" {
+  with_server(() => {
+    site = add_site("acme")
+    _ = post_counts(site.appliance, at("08:10"), [("192.0.2.1", 1)])
+    _ = post_counts(site.appliance, at("08:50"), [("192.0.2.1", 10)])
+    _ = post_counts(site.appliance, at("09:00"), [("192.0.2.1", 100)])
+
+    wait(23h + 58m)
+    expect site.bytes("192.0.2.1", between("08:00", "08:30")) == (1, 1)
+
+    wait(4m)
+    expect site.bytes("192.0.2.1", between("08:00", "08:30")) == (0, 11)
+    expect site.bytes("192.0.2.1", between("08:00", "09:00")) == (11, 11)
+    expect site.bytes("192.0.2.1", between("08:30", "09:01")) == (100, 111)
+
+    _ = post_counts(site.appliance, at("08:20"), [("192.0.2.1", 1_000)])
+    expect site.bytes("192.0.2.1", between("08:00", "08:30")) == (0, 1_011)
+    expect site.bytes("192.0.2.1", between("08:00", "10:00")) == (1_111, 1_111)
+  })
+}
+
+test "whatever fails during a merge, and whoever posts or reads then, the total is kept" {
+  with_server(() => {
+    site = add_site("acme")
+    _ = post_counts(site.appliance, at("09:10"), [("192.0.2.1", 10)])
+    _ = post_counts(site.appliance, at("09:50"), [("192.0.2.1", 100)])
+    wait(Moment.from_seconds(1_803_981_599) - Clock.now())  // 09:59:59 on the next day
+
+    path = "/traffic?block=0.0.0.0/0&{between("09:00", "10:00")}"
+    simulate(() => {
+      wait(1s)
+      replies =
+        tasks.map_index(2, i => if i == 0 { post_once(site, 0) } else { site.operator.get(path) })
+      if replies[1].end is :status(200) {
+        expect bounds_at(replies[1], "bytes") is (110, 110) | (111, 111)
+      }
+
+      wait(2s)
+    })
+
+    expect post_once(site, 0).status() == 200
+    wait(2m)
+    expect bounds_at(site.operator.get(path), "bytes") == (111, 111)
+    expect site.bytes("0.0.0.0/0", between("09:00", "09:30")) == (0, 111)
   })
 }
