@@ -103,6 +103,7 @@ pub fn History.traffic(self, operator: Operator, period: Period) -> Traffic {
   var traffic = Traffic.new(period)
   add_rows(edit traffic, @hours, operator, 1h)
   add_rows(edit traffic, @minutes, operator, 1m)
+  traffic.compact()
   traffic
 }
 

@@ -2,7 +2,7 @@
 import error
 import ./period { Period }
 import ./region { Region }
-import ./tree { Bounds, Reading, Tree, traffic }
+import ./tree { Bounds, Reading, Tree, possibly_in, surely_in, bytes_in }
 
 // A period may begin or end partway through a stored tree's time. Any amount of that tree's traffic
 // may be in the period, so it's kept apart, in `partial`, and counts only toward upper bounds.
@@ -50,15 +50,58 @@ pub fn Traffic.total(self) -> Bounds {
   Bounds { at_least: @whole.total, at_most: @whole.total + @partial.total }
 }
 
-// The least and the most that a region may have had, whichever of the partial trees' readings were
-// in the period.
+// Whether the bounds hold of these readings, for every region.
+pub spec fn Traffic.allows(self, readings: [Reading]) -> Bool {
+  every region: Region {
+    surely_in(@whole.nodes, region)
+      <= bytes_in(readings, region)
+      <= possibly_in(@whole.nodes, region) + possibly_in(@partial.nodes, region)
+  }
+}
+
+// The bounds hold whichever of the partial trees' readings were in the period.
+pub proof fn edges_are_allowed_for(
+  gathered: Traffic,
+  inside: [Reading],
+  edge_inside: [Reading],
+  edge_outside: [Reading],
+) {
+  require gathered.whole.summarizes(inside)
+  require gathered.partial.summarizes(edge_inside + edge_outside)
+  claim gathered.allows(inside + edge_inside)
+}
+
+// Makes the trees small, once all are added, since a report reads them for each block that it
+// lists.
+pub fn Traffic.compact(edit self) {
+  claim @total() == (old self).total()
+  claim every readings: List<Reading> {
+    if (old self).allows(readings) { @allows(readings) }
+  }
+
+  @whole.fold(gathered_resolution)
+  @partial.fold(gathered_resolution)
+}
+
 pub fn Traffic.bounds(self, region: Region) -> Bounds {
-  claim every inside: List<Reading>, edge_inside: List<Reading>, edge_outside: List<Reading> {
-    if @whole.summarizes(inside) and @partial.summarizes(edge_inside + edge_outside) {
-      result.at_least <= traffic(inside, region) + traffic(edge_inside, region) <= result.at_most
+  claim every readings: List<Reading> {
+    if @allows(readings) {
+      result.at_least <= bytes_in(readings, region) <= result.at_most
     }
   }
 
   whole = @whole.bounds(region)
   Bounds { at_least: whole.at_least, at_most: whole.at_most + @partial.bounds(region).at_most }
+}
+
+// How many more bytes a region had in the later period than in the earlier.
+pub fn growth(earlier: Traffic, later: Traffic, region: Region) -> Bounds {
+  claim every before: List<Reading>, after: List<Reading> {
+    if earlier.allows(before) and later.allows(after) {
+      result.at_least <= bytes_in(after, region) - bytes_in(before, region) <= result.at_most
+    }
+  }
+
+  (was, now) = (earlier.bounds(region), later.bounds(region))
+  Bounds { at_least: now.at_least - was.at_most, at_most: now.at_most - was.at_least }
 }

@@ -23,7 +23,7 @@ pub type Tree { pub readonly nodes: List<Node>, pub readonly total: Bytes }
 pub Tree is store.Row
 
 // The region's true traffic, if these are all the readings.
-pub spec fn traffic(readings: [Reading], region: Region) -> Int {
+pub spec fn bytes_in(readings: [Reading], region: Region) -> Int {
   readings.sum(reading => if region.has(reading.address) { reading.bytes } else { 0 })
 }
 
@@ -38,7 +38,7 @@ pub spec fn possibly_in(nodes: [Node], region: Region) -> Int {
 // Whether the tree has every byte of these readings, and its bounds hold for every region.
 pub spec fn Tree.summarizes(self, readings: [Reading]) -> Bool {
   @total == readings.sum(reading => reading.bytes) and every region: Region {
-    surely_in(@nodes, region) <= traffic(readings, region) <= possibly_in(@nodes, region)
+    surely_in(@nodes, region) <= bytes_in(readings, region) <= possibly_in(@nodes, region)
   }
 }
 
@@ -74,7 +74,7 @@ pub fn Tree.bounds(self, region: Region) -> Bounds {
   claim result.at_most == possibly_in(@nodes, region)
   claim every readings: List<Reading> {
     if @summarizes(readings) {
-      result.at_least <= traffic(readings, region) <= result.at_most
+      result.at_least <= bytes_in(readings, region) <= result.at_most
     }
   }
 
