@@ -215,3 +215,66 @@ test "whatever fails during a merge, and whoever posts or reads then, the total 
     expect site.bytes("0.0.0.0/0", between("09:00", "09:30")) == (0, 111)
   })
 }
+
+fn blocks_in(reply: Reply) -> List<Text> {
+  List.filled_by(reply.int_at("blocks.size"), i => reply.text_at("blocks.{i}.block"))
+}
+
+test "the heavy blocks are listed with their bounds, the heaviest first" {
+  with_server(() => {
+    site = add_site("acme")
+    _ = post_counts(site.appliance, at("09:00"), [("192.0.2.1", 600), ("192.0.2.2", 60)])
+    _ = post_counts(site.appliance, at("09:01"), [("192.0.2.200", 41), ("2001:db8::1", 300)])
+
+    period = between("09:00", "10:00")
+    reply = site.operator.get("/heavy?{period}&percent=10")
+    expect reply.int_at("threshold") == 101 and bounds_at(reply, "period.total") == (1_001, 1_001)
+    expect blocks_in(reply) == ["192.0.2.1/32", "2001:db8::1/128", "192.0.2.0/24"]
+    expect bounds_at(reply, "blocks.2.bytes") == (701, 701)
+    expect bounds_at(reply, "blocks.2.without_children") == (101, 101)
+
+    expect blocks_in(site.operator.get("/heavy?{period}&percent=10.1")).size == 2
+    expect blocks_in(site.operator.get("/heavy?{period}")).size == 4
+    expect blocks_in(site.operator.get("/heavy?{between("07:00", "08:00")}")).is_empty()
+    for percent in ["0", "0.09", "100.01", "much"] {
+      expect site.operator.get("/heavy?{period}&percent={percent}").status() == 400
+    }
+  })
+}
+
+const from_eight_to_nine = "before_from=2027-03-01T08:00:00Z&before_to=2027-03-01T09:00:00Z"
+  + "&after_from=2027-03-01T09:00:00Z&after_to=2027-03-01T10:00:00Z"
+
+test "the blocks that grew most are listed, and not those that are just large" {
+  with_server(() => {
+    site = add_site("acme")
+    _ = post_counts(site.appliance, at("08:00"), [("192.0.2.1", 550), ("198.51.100.1", 10)])
+    _ = post_counts(site.appliance, at("09:00"), [
+      ("192.0.2.1", 540),
+      ("198.51.100.1", 310),
+      ("198.51.100.2", 70),
+      ("198.51.100.200", 80),
+    ])
+
+    reply = site.operator.get("/growth?{from_eight_to_nine}&percent=10")
+    expect blocks_in(reply) == ["198.51.100.1/32", "198.51.100.0/24"]
+    expect bounds_at(reply, "blocks.1.before") == (10, 10)
+    expect bounds_at(reply, "blocks.1.after") == (460, 460)
+    expect bounds_at(reply, "blocks.1.growth") == (450, 450)
+    expect bounds_at(reply, "blocks.1.growth_without_children") == (150, 150)
+  })
+}
+
+test "a block hasn't grown if an hour that the earlier period cuts through may explain it" {
+  with_server(() => {
+    site = add_site("acme")
+    _ = post_counts(site.appliance, "2027-02-01T08:10:00Z", [("192.0.2.1", 500), ("::1", 100)])
+    _ = post_counts(site.appliance, at("09:00"), [("192.0.2.1", 500), ("::1", 500)])
+    reply = site.operator.get(
+      "/growth?before_from=2027-02-01T08:00:00Z&before_to=2027-02-01T08:30:00Z"
+        + "&after_from={at("09:00")}&after_to={at("09:30")}"
+    )
+
+    expect blocks_in(reply) == ["::1/128"] and bounds_at(reply, "blocks.0.growth") == (400, 500)
+  })
+}
