@@ -1,7 +1,12 @@
 // These tests run the real server on a simulated network, disk and clock.
+import addr
 import json
+import random
 import tasks
+import server/access_test { Customer }
+import server/request_search
 import server/scenarios { Reply, kill, power_loss, start, wait, TestClient, anonymous, as_user }
+import ./samples
 
 with scenarios
 
@@ -41,8 +46,11 @@ fn at(clock_time: Str) -> Text { "2027-03-01T{clock_time}:00Z" }
 data SentCount is json.Json { address: Text, bytes: Int }
 
 fn post_counts(client: TestClient, time: Str, counts: [(Str, Int)]) -> Reply {
-  sent = counts.map(((address, bytes)) => SentCount { address, bytes })
-  client.post("/traffic", json.object().put("time", time).put("counts", sent).finish())
+  post_sent(client, time, counts.map(((address, bytes)) => SentCount { address, bytes }))
+}
+
+fn post_sent(client: TestClient, time: Str, counts: [SentCount]) -> Reply {
+  client.post("/traffic", json.object().put("time", time).put("counts", counts).finish())
 }
 
 fn between(from: Str, to: Str) -> Text { "from={at(from)}&to={at(to)}" }
@@ -276,5 +284,94 @@ test "a block hasn't grown if an hour that the earlier period cuts through may e
     )
 
     expect blocks_in(reply) == ["::1/128"] and bounds_at(reply, "blocks.0.growth") == (400, 500)
+  })
+}
+
+fn set_up_customer(name: Str) -> Customer {
+  site = add_site(name)
+  spare = add_key(site.id, "{name}-spare", "operator")
+
+  // Each customer's count is different, so that the test can tell whose it's shown.
+  _ = post_counts(site.appliance, at("09:00"), [("192.0.2.1", name.bytes.sum(b => Int(b) * 1_009))])
+  _ = site.operator.get("/traffic?block=0.0.0.0/0&{between("09:00", "10:00")}")
+  _ = site.operator.get("/heavy?{between("09:00", "10:00")}")
+  _ = site.operator.get("/growth?{from_eight_to_nine}")
+
+  revoke = root().new_request("DELETE", "/customers/{site.id}/keys/{spare.text_at("id")}", "")
+  Customer {
+    people: [site.operator, site.appliance],
+    staff: [root()],
+    staff_only: ["/customers/*"],
+    refused: [(site.operator, "POST /*"), (site.appliance, "GET /* except /healthz")],
+    leavers: [(holder_of(spare), revoke)],
+  }
+}
+
+test "each route keeps customers apart" {
+  set_time_limit(5m)
+  access_test.run(with_server, set_up_customer)
+}
+
+test "no sequence of requests breaks a rule" (seed: request_search.Seed) {
+  request_search.run(with_server, seed, set_up_customer)
+}
+
+// The model of the whole server is a list of these.
+data Posted { address: addr.Addr, bytes: Int, minute: Int }
+
+// Checks the heavy blocks of some minutes after 08:00 against everything that was posted.
+fn check_heavy_blocks(site: Site, posted: [Posted], first: Int, end: Int) {
+  reply = site.operator.get("/heavy?{between(clock_time(first), clock_time(end))}&percent=5")
+  listed = blocks_in(reply).map(block => samples.net(block))
+  in_period = posted.filter(it => first <= it.minute < end)
+  expect is_within(in_period.sum(it => it.bytes), bounds_at(reply, "period.total"))
+  expect listed.has(samples.net("10.1.1.1"))
+
+  for i, block in listed {
+    children = listed.filter(other => other != block and block.contains_net(other))
+    inside = in_period.filter(it => block.contains(it.address))
+    rest = inside.filter(it => not children.any(child => child.contains(it.address)))
+    expect is_within(inside.sum(it => it.bytes), bounds_at(reply, "blocks.{i}.bytes"))
+    expect is_within(rest.sum(it => it.bytes), bounds_at(reply, "blocks.{i}.without_children"))
+    expect rest.sum(it => it.bytes) * 20 >= in_period.sum(it => it.bytes)
+  }
+}
+
+fn clock_time(minute: Int) -> Text {
+  "{(8 + minute / 60).zero_pad(2)}:{(minute % 60).zero_pad(2)}"
+}
+
+fn is_within(bytes: Int, bounds: (Int, Int)) -> Bool { bounds.0 <= bytes <= bounds.1 }
+
+test "reports are true of what was posted, when it's been folded and when it's been merged" {
+  set_time_limit(120s)
+  with_server(() => {
+    site = add_site("acme")
+    var rng = random.new(7), posted = List<Posted>()
+    for minute in [0, 0, 20, 59, 60, 70] {
+      var batch: List<Posted> = [Posted { address: :v4(0x0a01_0101), bytes: 300_000, minute }]
+      for _ in 0..2_500 {
+        low_bits = rng.below(1 << (8 * (1 + rng.below(3))))
+        address: addr.Addr = if rng.below(4) == 0 {
+          :v6(0x2001 << 48, u64(low_bits))
+        } else {
+          :v4(u32(0x0a00_0000 + low_bits))
+        }
+
+        batch.push(Posted { address, bytes: rng.below(1_000), minute })
+      }
+
+      counts = batch.map(it => SentCount { address: "{it.address}", bytes: it.bytes })
+      expect post_sent(site.appliance, at(clock_time(minute)), counts).status() == 200
+      posted.extend(batch)
+    }
+
+    for _ in 0..2 {
+      for (first, end) in [(0, 120), (0, 60), (0, 65), (15, 120)] {
+        check_heavy_blocks(site, posted, first, end)
+      }
+
+      wait(26h)
+    }
   })
 }
