@@ -1,0 +1,88 @@
+// Sends the built server the largest post that it allows, kills it, and asks for the longest
+// reports. Tests of behavior, races and failures are in src/main.tests.
+import exec
+import json { Json }
+import random
+import settings
+import web
+
+data Created is Json { id: Text, token: Text = "" }
+data Count is Json { address: Text, bytes: Int }
+data Post is Json { time: Text, counts: List<Count> }
+data Receipt is Json { bytes: Int }
+data Bounds is Json { at_least: Int, at_most: Int }
+data Listed is Json { block: Text }
+data Report is Json { blocks: List<Listed> }
+data BlockReport is Json { bytes: Bounds }
+
+const admin_token = "a-long-token-for-the-script"
+const most_counts = 100_000
+const most_bytes = 10_000_000_000_000
+
+// Starts the server, and waits until it says that it's ready.
+fn start() -> exec.Child {
+  program = settings.program("PROGRAM") else panic("PROGRAM isn't set")
+  options = exec.Start {
+    output: :pipe,
+    error: :inherit,
+    settings: [exec.EnvVar { name: "ADMIN_TOKENS", value: "root:a-long-token-for-the-script" }],
+    overrides: exec.any_environment(),
+  }
+
+  :started(server) = exec.start(program, options) else panic("the server didn't start")
+  if Exec.stream(server, :output)?.next() is none { panic("the server didn't start") }
+  server
+}
+
+fn client_with(token: Str) -> web.Client {
+  url = settings.url("URL") else panic("URL isn't set")
+  web.Client { site: web.site(url), auth: web.bearer_from_secret(token, url) }
+}
+
+fn client_for(customer: Str, role: Str) -> web.Client {
+  body = json.object().put("name", role).put("role", role).finish()
+  client_with(client_with(admin_token).post_json<Created>("/customers/{customer}/keys", body).token)
+}
+
+// One address with the most bytes, among others that are as long and as scattered as they can be.
+fn largest_counts() -> List<Count> {
+  var rng = random.new(1), counts: List<Count> = [Count { address: "192.0.2.1", bytes: most_bytes }]
+  while counts.size < most_counts {
+    address = List.filled_by(8, _ => (0x1000 + rng.below(0xf000)).hex(4)).join(":")
+    counts.push(Count { address, bytes: rng.below(2_000_000_000) })
+  }
+
+  counts
+}
+
+fn main() {
+  var server = start()
+  customer = client_with(admin_token).post_json<Created>("/customers", `{"name":"Acme"}`).id
+  (appliance, operator) = (client_for(customer, "appliance"), client_for(customer, "operator"))
+
+  counts = largest_counts()
+  total = counts.sum(count => count.bytes)
+  post = json.encode(Post { time: "2020-01-01T00:00:00Z", counts })
+  if appliance.post_json<Receipt>("/traffic", post).bytes != total { panic("the receipt is wrong") }
+
+  _ = exec.stop(server, :kill, 0s)
+  server = start()
+
+  (from, to) = ("2020-01-01T00:00:00Z", "9999-01-01T00:00:00Z")
+  in_v6 = operator.get_json<BlockReport>("/traffic?block=::/0&from={from}&to={to}").bytes
+  if in_v6 != Bounds { at_least: total - most_bytes, at_most: total - most_bytes } {
+    panic("bytes were lost")
+  }
+
+  heavy = operator.get_json<Report>("/heavy?percent=0.1&from={from}&to={to}").blocks
+  if heavy.size < 400 or heavy[0].block != "192.0.2.1/32" { panic("the heavy blocks are wrong") }
+
+  first = "0001-01-01T00:00:00Z"
+  grown = operator.get_json<Report>(
+    "/growth?percent=0.1&before_from={first}&before_to={from}&after_from={from}&after_to={to}"
+  )
+
+  if grown.blocks != heavy { panic("growth from nothing should list the heavy blocks") }
+
+  if exec.stop(server, :term, 10s) is not :exited(0) { panic("the server didn't stop cleanly") }
+}
