@@ -81,6 +81,7 @@ fn Block.widened(self, free_bits: FreeBits) -> Block {
   require free_bits >= @free_bits
   claim result.contains(self)
 
+  // In each word, the first address can only go down, and the last only up.
   proof wider_mask_covers(@high, @free_bits - 64, free_bits - 64)
   proof wider_mask_covers(@low, @free_bits, free_bits)
   Block {
