@@ -16,3 +16,18 @@
 3. A parent block is listed only if it still qualifies after its listed children are subtracted.
 4. A minute or an hour takes bounded space, however many addresses it saw.
 5. A customer's traffic is added only by its own appliances, and seen only by its own operators.
+
+## Other rules
+- An IPv4 address that's written as ::ffff:192.0.2.1 counts as IPv4. No block spans both families,
+  so the widest are 0.0.0.0/0 and ::/0.
+- All of a customer's appliances add to the same trees, so reports don't tell them apart.
+- Minutes and hours are UTC's. A post belongs to its whole minute, whatever its seconds are.
+- A post may be any amount late. If its hour is already due to be merged, it goes into that hour.
+- A post whose time is over an hour ahead is refused with 422 `time_in_future`.
+- A post that would take a minute past 10^15 bytes, or a merged hour past 60 times that, is refused
+  whole, with 422 `too_many_bytes`. So is a report on a period with 2^63 bytes or more.
+- If a period's total isn't exact, the threshold is a share of its upper bound. It's rounded up.
+- Growth is in bytes and not in rates, so periods of different lengths aren't scaled. They may
+  overlap, or come in either order.
+- Revoking an appliance's key keeps what it posted. A customer can't be deleted.
+- The administrator can't read or post traffic, except by issuing a key.
