@@ -199,6 +199,7 @@ test "a day after an hour ends, its minutes are merged and late posts go straigh
 }
 
 test "whatever fails during a merge, and whoever posts or reads then, the total is kept" {
+  set_time_limit(120s)
   with_server(() => {
     site = add_site("acme")
     _ = post_counts(site.appliance, at("09:10"), [("192.0.2.1", 10)])
