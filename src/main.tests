@@ -120,6 +120,22 @@ test "a minute that's full refuses more, and the next one doesn't" {
   })
 }
 
+test "a merged hour takes late posts up to 60 times a minute's limit, and no more" {
+  with_server(() => {
+    site = add_site("acme")
+    most = List.filled(100, ("192.0.2.1", 10_000_000_000_000))
+    late = "2027-02-01T08:10:00Z"
+    expect post_counts(site.appliance, late, List.filled(59, most).flat_map(it => it)).status()
+      == 200
+    expect post_counts(site.appliance, late, most).status() == 200
+
+    refusal = post_counts(site.appliance, late, [("192.0.2.1", 1)])
+    expect refusal.status() == 422 and refusal.contains("too_many_bytes")
+    expect site.bytes("192.0.2.1", "from=2027-02-01T08:00:00Z&to=2027-02-01T09:00:00Z")
+      == (60_000_000_000_000_000, 60_000_000_000_000_000)
+  })
+}
+
 test "an operator gets a block's traffic, for their own customer and just that period" {
   with_server(() => {
     (site, other) = (add_site("acme"), add_site("other"))
@@ -174,6 +190,30 @@ test "whatever fails, posts that are sent together and then retried are each cou
 
     expect tasks.map_index(3, number => post_once(site, number)).all(reply => reply.status() == 200)
     expect site.bytes("0.0.0.0/0", period) == (7, 7)
+  })
+}
+
+test "a retry is counted once for seven days, even after a merge and a power failure" {
+  with_server(() => {
+    site = add_site("acme")
+    expect post_once(site, 3).int_at("bytes") == 8
+
+    wait(7 * 24h - 1m)
+    power_loss()
+    start([])
+    expect post_once(site, 3).int_at("bytes") == 8
+    expect site.bytes("0.0.0.0/0", between("09:00", "10:00")) == (8, 8)
+  })
+}
+
+test "appliances that happen to use the same idempotency key are each counted" {
+  with_server(() => {
+    (site, other) = (add_site("acme"), add_site("other"))
+    second_box = Site { ..site, appliance: holder_of(add_key(site.id, "box-2", "appliance")) }
+    for poster in [site, second_box, other] { expect post_once(poster, 3).status() == 200 }
+
+    expect site.bytes("0.0.0.0/0", between("09:00", "10:00")) == (16, 16)
+    expect other.bytes("0.0.0.0/0", between("09:00", "10:00")) == (8, 8)
   })
 }
 
@@ -288,6 +328,33 @@ test "a block hasn't grown if an hour that the earlier period cuts through may e
   })
 }
 
+test "each figure for a grown block allows for the hours that the periods cut through" {
+  with_server(() => {
+    site = add_site("acme")
+    for (time, bytes) in [
+      ("01T07:10", 1),
+      ("01T08:10", 20),
+      ("02T07:10", 4_000),
+      ("02T08:10", 300),
+    ] {
+      _ = post_counts(site.appliance, "2027-02-{time}:00Z", [("192.0.2.1", bytes)])
+    }
+
+    reply = site.operator.get(
+      "/growth?before_from=2027-02-01T07:00:00Z&before_to=2027-02-01T08:30:00Z"
+        + "&after_from=2027-02-02T07:00:00Z&after_to=2027-02-02T08:30:00Z"
+    )
+
+    expect bounds_at(reply, "before.total") == (1, 21)
+    expect bounds_at(reply, "after.total") == (4_000, 4_300) and reply.int_at("threshold") == 43
+    expect blocks_in(reply) == ["192.0.2.1/32"]
+    expect bounds_at(reply, "blocks.0.before") == (1, 21)
+    expect bounds_at(reply, "blocks.0.after") == (4_000, 4_300)
+    expect bounds_at(reply, "blocks.0.growth") == (3_979, 4_299)
+    expect bounds_at(reply, "blocks.0.growth_without_children") == (3_979, 4_299)
+  })
+}
+
 fn set_up_customer(name: Str) -> Customer {
   site = add_site(name)
   spare = add_key(site.id, "{name}-spare", "operator")
@@ -370,6 +437,43 @@ test "reports are true of what was posted, when it's been folded and when it's b
     for _ in 0..2 {
       for (first, end) in [(0, 120), (0, 60), (0, 65), (15, 120)] {
         check_heavy_blocks(site, posted, first, end)
+      }
+
+      wait(26h)
+    }
+  })
+}
+
+// Each post has too many addresses to keep, and each minute, hour and late post is folded.
+test "a random address's bounds stay within 1% of the total, before and after a merge" {
+  set_time_limit(120s)
+  with_server(() => {
+    site = add_site("acme")
+    var rng = random.new(3), addresses = List<Text>()
+    for time in [at("08:00"), at("08:00"), at("08:30"), at("09:00"), "2027-02-01T08:00:00Z"] {
+      batch = List.filled_by(3_000, _ => "{addr.Addr.v4(u32(rng.below(1 << 32)))}")
+      expect post_sent(site.appliance, time, batch.map(address => SentCount {
+        address,
+        bytes: 1_000,
+      })).status() == 200
+
+      addresses.extend(batch[..4])
+    }
+
+    periods = [
+      between("08:00", "09:00"),
+      between("09:00", "10:00"),
+      "from=2027-02-01T08:00:00Z&to=2027-02-01T09:00:00Z",
+      "from=2027-02-01T08:00:00Z&to={at("10:00")}",
+    ]
+
+    for _ in 0..2 {
+      for period in periods {
+        for address in addresses {
+          reply = site.operator.get("/traffic?block={address}&{period}")
+          (at_least, at_most) = bounds_at(reply, "bytes")
+          expect (at_most - at_least) * 100 <= reply.int_at("period.total.at_least")
+        }
       }
 
       wait(26h)
