@@ -123,9 +123,27 @@ fn add_rows<By: store.Indexes<Slot, Tree>>(
 
 // These are for `State.rules`, and look only at the rows that changed.
 
-pub fn History.bytes_added_since(self, before: History) -> i128 {
-  @minutes.total_change(before.minutes, tree => tree.total)
-    + @hours.total_change(before.hours, tree => tree.total)
+// Returns the bytes that each changed row has gained, which are negative if it lost some. A minute
+// that's gone is charged to its own customer's row for its own hour, so a merge gains just nothing.
+pub fn History.gains_since(self, before: History) -> List<i128> {
+  var minute_gains = List<i128>(), hour_gains = Map<Slot, i128>()
+  _ = @minutes.all_changes(before.minutes, ((customer, start), was, now) => {
+    gain = i128(now?.total else 0) - (was?.total else 0)
+    if now is none {
+      hour_gains.get_or_insert((customer, start.round_down(1h)), 0) += gain
+    } else {
+      minute_gains.push(gain)
+    }
+
+    true
+  })
+
+  _ = @hours.all_changes(before.hours, (slot, was, now) => {
+    hour_gains.get_or_insert(slot, 0) += i128(now?.total else 0) - (was?.total else 0)
+    true
+  })
+
+  minute_gains + hour_gains.values()
 }
 
 pub fn History.changed_only_for(self, before: History, customer: Str) -> Bool {

@@ -10,12 +10,14 @@ fn slot_at(customer: Str, after_epoch: Duration) -> Slot {
 
 fn tree_weighing(bytes: Int) -> Tree { tree_with([("192.0.2.1", bytes)]) }
 
-// Returns whether the rules let a caller make this edit, when Acme has 5 bytes in its first minute.
+// Returns whether the rules let a caller make this edit, when Acme has 5 bytes in its first minute
+// and 7 in its third hour.
 fn is_allowed(caller: Str, make_edit: fn(edit State)) -> Bool {
   var before = State {}
   before.keys.put("box", Key { customer: "acme", role: :appliance, name: "box", hash: "1" })
   before.keys.put("ann", Key { customer: "acme", role: :operator, name: "ann", hash: "2" })
   before.history.minutes.put(slot_at("acme", 0s), tree_weighing(5))
+  before.history.hours.put(slot_at("acme", 2h), tree_weighing(7))
 
   role = if caller == "root" { admin_role } else { 0 }
   var after = copy before, tx = saved_state.fake_tx(caller, Moment.epoch(), role)
@@ -58,6 +60,45 @@ test "a merge may move bytes from a minute to its hour, but not lose or invent a
   })
 
   expect is_merged == (bytes == 5)
+}
+
+test "nobody moves a minute's bytes to another customer, or to another hour" {
+  (caller, customer) = (each("root", "ann", "box", ""), each("acme", "other"))
+  start = each(-1h, 0s, 1h)
+  is_moved = is_allowed(caller, state => {
+    state.history.minutes.remove(slot_at("acme", 0s))
+    state.history.hours.put(slot_at(customer, start), tree_weighing(5))
+  })
+
+  expect is_moved == (customer == "acme" and start == 0s)
+}
+
+test "nobody moves bytes to another minute, even in the same hour" {
+  (caller, moved) = (each("root", "ann", "box", ""), each(2, 5))
+  expect not is_allowed(caller, state => {
+    state.history.minutes.remove(slot_at("acme", 0s))
+    if moved < 5 {
+      state.history.minutes.put(slot_at("acme", 0s), tree_weighing(5 - moved))
+    }
+
+    state.history.minutes.put(slot_at("acme", 1m), tree_weighing(moved))
+  })
+}
+
+test "nobody moves an hour's bytes to another hour or customer, or back into a minute" {
+  caller = each("root", "ann", "box", "")
+  (customer, start) = (each("acme", "other"), each(2h, 3h))
+  is_to_minute = each(false, true)
+  is_moved = is_allowed(caller, state => {
+    state.history.hours.remove(slot_at("acme", 2h))
+    if is_to_minute {
+      state.history.minutes.put(slot_at(customer, start), tree_weighing(7))
+    } else {
+      state.history.hours.put(slot_at(customer, start), tree_weighing(7))
+    }
+  })
+
+  expect is_moved == (customer == "acme" and start == 2h and not is_to_minute)
 }
 
 test "a merge takes all of one customer's minutes in one hour, and no others" {

@@ -55,12 +55,12 @@ pub State is saved_state.Stored {
       and keys.all_changes(before.keys, (_, _, _) => is_admin)
     tx.guard_rule("only the administrator changes customers and keys", only_admin)
 
-    added = history.bytes_added_since(before.history)
-    tx.guard_rule("the total never goes down", added >= 0)
+    gains = history.gains_since(before.history)
+    tx.guard_rule("bytes leave a row only from a minute to its hour", gains.all(gain => gain >= 0))
 
     is_own_traffic = match before.keys.get(tx.user_id) {
       some(key) if key.role is :appliance => history.changed_only_for(before.history, key.customer)
-      else => added == 0
+      else => gains.all(gain => gain == 0)
     }
 
     tx.guard_rule("only a customer's appliances add to its traffic", is_own_traffic)
