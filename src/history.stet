@@ -155,3 +155,13 @@ pub fn History.stayed_small_since(self, before: History) -> Bool {
   @minutes.all_new_values(before.minutes, tree => tree.nodes.size, size => size <= 2_000)
     and @hours.all_new_values(before.hours, tree => tree.nodes.size, size => size <= 2_000)
 }
+
+pub fn History.stayed_tight_since(self, before: History) -> Bool {
+  @minutes.all_new_values(before.minutes, is_tight, holds => holds)
+    and @hours.all_new_values(before.hours, is_tight, holds => holds)
+}
+
+// Whether no folded node has over 0.1% of the total, which is what keeps the bounds close.
+fn is_tight(tree: Tree) -> Bool {
+  tree.nodes.all(node => node.block.is_address() or node.bytes <= tree.total / 1_000)
+}

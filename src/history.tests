@@ -1,7 +1,7 @@
 // The routes never break a rule in `State.rules`, so these tests do it on purpose.
 import server/saved_state
 import ./block { Block }
-import ./samples { tree_with }
+import ./samples { block_at, tree_with }
 import ./state { admin_role, Customer, Key, State }
 
 fn slot_at(customer: Str, after_epoch: Duration) -> Slot {
@@ -50,6 +50,25 @@ test "a stored tree is small" {
   size = each(2_000, 2_001)
   readings = List.filled_by(size, i => Reading { address: Block.of_address(:v4(u32(i))), bytes: 1 })
   expect may_put("box", "acme", Tree.of(readings)) == (size == 2_000)
+}
+
+test "no folded node of a stored tree has over 0.1% of its total" {
+  (bytes, is_hour) = (each(10, 11), each(false, true))
+  var tree = tree_with([("10.0.0.1", 1), ("10.0.0.2", 1), ("10.0.0.3", bytes - 2)])
+  tree.fold(1)
+  tree.merge(tree_weighing(10_000 - bytes))
+  expect tree.nodes.any(node => node.block == block_at("10.0.0.0/30") and node.bytes == bytes)
+
+  is_saved = is_allowed("box", state => {
+    slot = slot_at("acme", 0s)
+    if is_hour {
+      state.history.hours.put(slot, tree)
+    } else {
+      state.history.minutes.put(slot, tree)
+    }
+  })
+
+  expect is_saved == (bytes == 10)
 }
 
 test "a merge may move bytes from a minute to its hour, but not lose or invent any" {

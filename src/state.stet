@@ -65,5 +65,6 @@ pub State is saved_state.Stored {
 
     tx.guard_rule("only a customer's appliances add to its traffic", is_own_traffic)
     tx.guard_rule("a stored tree is small", history.stayed_small_since(before.history))
+    tx.guard_rule("a stored tree is tight", history.stayed_tight_since(before.history))
   }
 }
