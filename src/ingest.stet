@@ -42,6 +42,7 @@ fn post(appliance: Appliance, request: Request, posted: Post) -> Response {
 
 fn summary_of(counts: [Count]) -> Tree {
   claim result.total == counts.sum(count => count.bytes)
+  claim result.summarizes(readings_of(counts))
 
   var tree = Tree.of(counts.map(count => {
     Reading { address: Block.of_address(count.address), bytes: count.bytes }
@@ -49,4 +50,8 @@ fn summary_of(counts: [Count]) -> Tree {
 
   tree.fold(stored_resolution)
   tree
+}
+
+spec fn readings_of(counts: [Count]) -> [Reading] {
+  counts.map(count => Reading { address: Block.of_address(count.address), bytes: count.bytes })
 }

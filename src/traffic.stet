@@ -2,7 +2,7 @@
 import error
 import ./period { Period }
 import ./region { Region }
-import ./tree { Bounds, Reading, Tree, possibly_in, surely_in, bytes_in }
+import ./tree { Bounds, Reading, Scope, Tree, possibly_in, surely_in, bytes_in }
 
 // A period may begin or end partway through a stored tree's time. Any amount of that tree's traffic
 // may be in the period, so it's kept apart, in `partial`, and counts only toward upper bounds.
@@ -21,11 +21,31 @@ const gathered_resolution = 4_000
 const max_unfolded_nodes = 50_000
 
 pub fn Traffic.new(period: Period) -> Traffic {
+  claim result.period == period and result.allows([])
+  claim every scope: Scope { result.least(scope) == 0 and result.most(scope) == 0 }
+
   Traffic { period, whole: Tree.empty(), partial: Tree.empty(), uncut_period: period }
 }
 
 // Adds a stored tree whose time, `stored_for`, overlaps the period.
 pub fn Traffic.add(edit self, stored_for: Period, stored: Tree) {
+  claim fails == ((old self).most(:everything) + stored.total > Int.max_value())
+  claim @period == old @period
+
+  // A tree counts toward lower bounds only if all of its time is in the period.
+  spec is_whole = (old @period).from <= stored_for.from and stored_for.to <= (old @period).to
+  claim if succeeds {
+    every scope: Scope {
+      @least(scope) <= (old self).least(scope) + (if is_whole { stored.least(scope) } else { 0 })
+        and @most(scope) >= (old self).most(scope) + stored.most(scope)
+    }
+  }
+
+  claim if succeeds {
+    @whole.total == old @whole.total + (if is_whole { stored.total } else { 0 })
+      and @partial.total == old @partial.total + (if is_whole { 0 } else { stored.total })
+  }
+
   if stored.total > Int.max_value() - @whole.total - @partial.total {
     fail error.new(422, "That period has too many bytes to add up.", code: "too_many_bytes")
   }
@@ -36,6 +56,7 @@ pub fn Traffic.add(edit self, stored_for: Period, stored: Tree) {
 }
 
 fn gather(edit gathered: Tree, stored: Tree) {
+  claim gathered.covers(old gathered, stored)
   claim every before: List<Reading>, added: List<Reading> {
     if (old gathered).summarizes(before) and stored.summarizes(added) {
       gathered.summarizes(before + added)
@@ -46,7 +67,13 @@ fn gather(edit gathered: Tree, stored: Tree) {
   if gathered.nodes.size > max_unfolded_nodes { gathered.fold(gathered_resolution) }
 }
 
+pub spec fn Traffic.least(self, scope: Scope) -> Int { @whole.least(scope) }
+
+pub spec fn Traffic.most(self, scope: Scope) -> Int { @whole.most(scope) + @partial.most(scope) }
+
 pub fn Traffic.total(self) -> Bounds {
+  claim result.at_least == @least(:everything) and result.at_most == @most(:everything)
+
   Bounds { at_least: @whole.total, at_most: @whole.total + @partial.total }
 }
 
@@ -74,7 +101,11 @@ pub proof fn edges_are_allowed_for(
 // Makes the trees small, once all are added, since a report reads them for each block that it
 // lists.
 pub fn Traffic.compact(edit self) {
-  claim @total() == (old self).total()
+  claim @total() == (old self).total() and @period == old @period
+  claim every scope: Scope {
+    @least(scope) <= (old self).least(scope) and @most(scope) >= (old self).most(scope)
+  }
+
   claim every readings: List<Reading> {
     if (old self).allows(readings) { @allows(readings) }
   }

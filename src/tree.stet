@@ -42,8 +42,39 @@ pub spec fn Tree.summarizes(self, readings: [Reading]) -> Bool {
   }
 }
 
+// What a figure counts. No one region has both families, so a total is a case of its own.
+pub type Scope = everything | within(Region)
+
+pub spec fn true_bytes_in(readings: [Reading], scope: Scope) -> Int {
+  match scope {
+    :everything => readings.sum(reading => reading.bytes)
+    :within(region) => bytes_in(readings, region)
+  }
+}
+
+pub spec fn Tree.least(self, scope: Scope) -> Int {
+  claim 0 <= result <= @total
+
+  if scope is :within(region) { surely_in(@nodes, region) } else { @total }
+}
+
+pub spec fn Tree.most(self, scope: Scope) -> Int {
+  claim result >= 0
+
+  if scope is :within(region) { possibly_in(@nodes, region) } else { @total }
+}
+
+// Whether the tree has just the bytes of `first` and `second`, and bounds that are no narrower than
+// the sums of theirs.
+pub spec fn Tree.covers(self, first: Tree, second: Tree) -> Bool {
+  @total == first.total + second.total and every scope: Scope {
+    @least(scope) <= first.least(scope) + second.least(scope)
+      and @most(scope) >= first.most(scope) + second.most(scope)
+  }
+}
+
 pub fn Tree.empty() -> Tree {
-  claim result.summarizes([])
+  claim result.summarizes([]) and result.nodes.is_empty()
 
   Tree { nodes: [], total: 0 }
 }
@@ -61,6 +92,7 @@ pub fn Tree.of(readings: [Reading]) -> Tree {
 pub fn Tree.merge(edit self, other: Tree) {
   claim @total == old @total + other.total
   claim @nodes == old @nodes + other.nodes
+  claim @covers(old self, other)
   claim every mine: List<Reading>, theirs: List<Reading> {
     if (old self).summarizes(mine) and other.summarizes(theirs) { @summarizes(mine + theirs) }
   }
