@@ -1,11 +1,14 @@
 // Each customer's stored traffic, as a tree for each recent minute and for each older hour. The
 // tables are private, and a route can reach only the customer of its caller's key.
+part history_bounds
+
 import error
 import server/store
 import ./access { Appliance, Operator }
 import ./period { Period }
+import ./posted { Posted, Question, answer_after_post, as_posted, true_answer }
 import ./traffic { Traffic }
-import ./tree { Reading, Tree }
+import ./tree { Reading, Tree, true_bytes_in }
 
 // A stored tree has at most 2,000 nodes.
 pub const stored_resolution = 1_000
@@ -15,6 +18,11 @@ const max_minute_total = 1_000_000_000_000_000
 
 // How long after an hour ends its minutes are merged.
 const minutes_kept_for = 24h
+
+// Arithmetic on times is clamped at the ends of their range, which are over twice as far off as
+// these.
+const first_minute = Moment.from_seconds(-(1 << 38))
+const last_minute = Moment.from_seconds(1 << 38)
 
 // A customer, and the time at which a stored tree's traffic starts.
 type Slot = (Text, Moment)
@@ -47,21 +55,80 @@ spec fn total_of<By: store.Indexes<Slot, Tree>>(rows: Trees<By>) -> Int {
 
 // Adds traffic to the minute that `time` is in, or to its hour if it's too late for minutes.
 pub fn History.record(edit self, appliance: Appliance, time: Moment, added: Tree, now: Moment) {
+  require now > first_minute + 26h and time < last_minute
   claim if succeeds { @total() == (old self).total() + added.total }
+  claim if succeeds { @follows(old self, appliance.customer, time, added) }
+  claim if succeeds {
+    every log: List<Posted>, readings: List<Reading> {
+      if (old self).accounts_for(log) and added.summarizes(readings) {
+        @accounts_for(log + as_posted(appliance.customer, time, readings))
+      }
+    }
+  }
+
+  // The bytes go in their own row, and are refused only if they don't fit there.
+  spec is_late = now >= time.round_down(1h) + 25h
+  spec minute = (appliance.customer, time.round_down(1m))
+  spec hour = (appliance.customer, time.round_down(1h))
+  spec in_minute = ((old @minutes).row(minute)?.total else 0) + added.total
+  spec in_hour = ((old @hours).row(hour)?.total else 0) + added.total
+  spec fits = if is_late { in_hour <= 60 * 10.power(15) } else { in_minute <= 10.power(15) }
+  claim succeeds == (fits or added.total == 0)
+  claim if succeeds and is_late { (@hours.row(hour)?.total else 0) == in_hour }
+  claim if succeeds and not is_late { (@minutes.row(minute)?.total else 0) == in_minute }
 
   if added.total == 0 { return }
 
   if now < merge_time(time) {
-    slot: Slot = (appliance.customer, time.round_down(1m))
-    @minutes.put(slot, with_added(@minutes.get(slot) else Tree.empty(), added, max_minute_total))
+    add_to_row(edit @minutes, 1m, appliance.customer, time, added, max_minute_total)
   } else {
-    slot: Slot = (appliance.customer, time.round_down(1h))
-    @hours.put(slot, with_added(@hours.get(slot) else Tree.empty(), added, 60 * max_minute_total))
+    add_to_row(edit @hours, 1h, appliance.customer, time, added, 60 * max_minute_total)
   }
 }
 
+// Adds traffic to the row that `time` is in, in a table whose rows each cover `length`.
+fn add_to_row<By: store.Indexes<Slot, Tree>>(
+  edit rows: Trees<By>,
+  length: Duration,
+  customer: Text,
+  time: Moment,
+  added: Tree,
+  max_total: Int,
+) {
+  require length == 1m or length == 1h, time < last_minute
+  spec changed = (customer, time.round_down(length))
+  claim fails == (((old rows).row(changed)?.total else 0) + added.total > max_total)
+  claim if succeeds {
+    rows.differs_only_at(old rows, changed) and total_of(rows) == total_of(old rows) + added.total
+  }
+
+  claim if succeeds { rows.row(changed) is some(tree) and tree.nodes.size <= 2_000 }
+  claim if succeeds {
+    every question: Question {
+      least_in(rows.entries(), length, question)
+        <= least_in((old rows).entries(), length, question)
+          + least_from(changed, added, length, question)
+    }
+  }
+
+  claim if succeeds {
+    every question: Question {
+      most_in(rows.entries(), length, question)
+        >= most_in((old rows).entries(), length, question)
+          + most_from(changed, added, length, question)
+    }
+  }
+
+  slot: Slot = (customer, time.round_down(length))
+  rows.put(slot, with_added(rows.get(slot) else Tree.empty(), added, max_total))
+}
+
 fn with_added(take stored: Tree, added: Tree, max_total: Int) -> Tree {
-  claim if succeeds { result.total == old stored.total + added.total }
+  claim fails == (old stored.total + added.total > max_total)
+  claim if succeeds {
+    result.covers(old stored, added) and result.nodes.size <= 2_000
+  }
+
   claim if succeeds {
     every before: List<Reading>, new: List<Reading> {
       if (old stored).summarizes(before) and added.summarizes(new) {

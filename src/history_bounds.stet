@@ -1,0 +1,101 @@
+// What the stored rows say about a question, for the claims in history.stet.
+part of history
+
+// Whether the stored trees are true of this log: whatever the customer, the period and the
+// addresses, the true answer is between the least and the most that they allow.
+pub spec fn History.accounts_for(self, log: [Posted]) -> Bool {
+  @is_aligned() and every question: Question {
+    @least(question) <= true_answer(log, question) <= @most(question)
+  }
+}
+
+pub proof fn empty_history_is_true() { claim History.empty().accounts_for([]) }
+
+pub spec fn History.least(self, question: Question) -> Int {
+  least_in(@minutes.entries(), 1m, question) + least_in(@hours.entries(), 1h, question)
+}
+
+pub spec fn History.most(self, question: Question) -> Int {
+  most_in(@minutes.entries(), 1m, question) + most_in(@hours.entries(), 1h, question)
+}
+
+// These take the rows of a table whose rows each cover `length`.
+
+spec fn least_in(rows: [(Slot, Tree)], length: Duration, question: Question) -> Int {
+  rows.sum(row => least_from(row.0, row.1, length, question))
+}
+
+spec fn most_in(rows: [(Slot, Tree)], length: Duration, question: Question) -> Int {
+  rows.sum(row => most_from(row.0, row.1, length, question))
+}
+
+// A row surely counts if all of its time is in the period.
+spec fn least_from(slot: Slot, tree: Tree?, length: Duration, question: Question) -> Int {
+  stored = tree else return 0
+  is_inside = question.period.from <= slot.1 and slot.1 + length <= question.period.to
+  if slot.0 == question.customer and is_inside { stored.least(question.scope) } else { 0 }
+}
+
+// It may count if any of its time is.
+spec fn most_from(slot: Slot, tree: Tree?, length: Duration, question: Question) -> Int {
+  stored = tree else return 0
+  overlaps = question.period.from.round_down(length) <= slot.1 < question.period.to
+  if slot.0 == question.customer and overlaps { stored.most(question.scope) } else { 0 }
+}
+
+// Whether each row starts on a whole minute or hour.
+pub spec fn History.is_aligned(self) -> Bool {
+  every slot: Slot {
+    (@minutes.row(slot) is none or (slot.1 == slot.1.round_down(1m) and slot.1 > first_minute))
+      and (@hours.row(slot) is none or slot.1 == slot.1.round_down(1h))
+  }
+}
+
+// Whether this is `before` with a tree added for that customer and time. Its bounds may be wider,
+// but the new bytes surely count for no other customer or time.
+pub spec fn History.follows(
+  self,
+  before: History,
+  customer: Text,
+  time: Moment,
+  added: Tree,
+) -> Bool {
+  (@is_aligned() or not before.is_aligned()) and every question: Question {
+    if question.is_about(customer, time) {
+      @least(question) <= before.least(question) + added.least(question.scope)
+        and @most(question) >= before.most(question) + added.most(question.scope)
+    } else {
+      @least(question) <= before.least(question) and @most(question) >= before.most(question)
+    }
+  }
+}
+
+proof fn post_is_accounted_for(
+  before: History,
+  after: History,
+  log: [Posted],
+  customer: Text,
+  time: Moment,
+  added: Tree,
+  readings: [Reading],
+) {
+  about before.accounts_for(log),
+    added.summarizes(readings),
+    after.follows(before, customer, time, added)
+
+  require before.accounts_for(log), added.summarizes(readings)
+  require after.follows(before, customer, time, added)
+
+  claim after.accounts_for(log + as_posted(customer, time, readings))
+
+  prove every question: Question {
+    after.least(question)
+      <= true_answer(log + as_posted(customer, time, readings), question)
+      <= after.most(question)
+  } by {
+    answer_after_post(log, customer, time, readings, question)
+    prove added.least(question.scope)
+      <= true_bytes_in(readings, question.scope)
+      <= added.most(question.scope)
+  }
+}
