@@ -8,7 +8,7 @@ import ./access { Appliance, Operator }
 import ./period { Period }
 import ./posted { Posted, Question, answer_after_post, as_posted, true_answer }
 import ./traffic { Traffic }
-import ./tree { Reading, Tree, true_bytes_in }
+import ./tree { Reading, Scope, Tree, true_bytes_in }
 
 // A stored tree has at most 2,000 nodes.
 pub const stored_resolution = 1_000
@@ -150,20 +150,72 @@ pub fn History.merge_times(self) -> store.Times<Slot> { @minutes.times(it => it.
 
 // Replaces all the minutes of this minute's hour with one tree.
 pub fn History.merge_hour(edit self, minute: Slot) {
+  require minute.1 >= first_minute
   claim @total() == (old self).total()
+  claim if (old self).is_aligned() { @loosens(old self) }
+  claim every log: List<Posted> {
+    if (old self).accounts_for(log) { @accounts_for(log) }
+  }
 
   (customer, start) = (minute.0, minute.1.round_down(1h))
   var hour = @hours.get((customer, start)) else Tree.empty()
   spec total_before = hour.total + total_of(@minutes)
+  spec first_hour = hour
   for slot in @minutes.all().from((customer, start)).before((customer, start + 1h)).keys() {
     invariant hour.total + total_of(@minutes) == total_before
+    invariant every it: Slot {
+      @minutes.row(it) is none or (old @minutes).row(it) is not none
+    }
 
-    hour.merge(@minutes.get(slot) else panic("a row that was just listed is there"))
-    @minutes.remove(slot)
+    invariant if (old self).is_aligned() {
+      is_partly_merged((customer, start), old @minutes, first_hour, @minutes, hour)
+    }
+
+    prove slot.0 == customer and start <= slot.1 < start + 1h
+    prove slot.1.round_down(1h) == start
+    prove if (old self).is_aligned() { is_minute_of(slot, (customer, start)) }
+    spec minutes_before = @minutes
+    spec hour_before = hour
+    move_minute(edit @minutes, slot, edit hour)
+    prove if (old self).is_aligned() {
+      is_partly_merged((customer, start), minutes_before, hour_before, @minutes, hour)
+    }
   }
 
+  spec unfolded = hour
   hour.fold(stored_resolution)
+  prove every scope: Scope {
+    hour.least(scope) <= unfolded.least(scope) and hour.most(scope) >= unfolded.most(scope)
+  }
+
   @hours.put((customer, start), hour)
+  prove every question: Question {
+    most_in(@hours.entries(), 1h, question)
+      >= most_in((old @hours).entries(), 1h, question)
+        + most_from((customer, start), unfolded, 1h, question)
+        - most_from((customer, start), first_hour, 1h, question)
+  }
+
+  prove every question: Question {
+    least_in(@hours.entries(), 1h, question)
+      <= least_in((old @hours).entries(), 1h, question)
+        + least_from((customer, start), unfolded, 1h, question)
+        - least_from((customer, start), first_hour, 1h, question)
+  }
+}
+
+fn move_minute(edit minutes: Trees<MinuteIndexes>, slot: Slot, edit hour: Tree) {
+  claim minutes.differs_only_at(old minutes, slot) and minutes.row(slot) is none
+  claim (old minutes).row(slot) is some(moved) and hour.covers(old hour, moved)
+  claim hour.total + total_of(minutes) == old hour.total + total_of(old minutes)
+  claim every hour_slot: Slot {
+    if is_minute_of(slot, hour_slot) {
+      is_partly_merged(hour_slot, old minutes, old hour, minutes, hour)
+    }
+  }
+
+  hour.merge(minutes.get(slot) else panic("a row that was just listed is there"))
+  minutes.remove(slot)
 }
 
 pub fn History.traffic(self, operator: Operator, period: Period) -> Traffic {

@@ -99,3 +99,31 @@ proof fn post_is_accounted_for(
       <= added.most(question.scope)
   }
 }
+
+// Whether every answer's bounds are at least as wide as they were.
+pub spec fn History.loosens(self, before: History) -> Bool {
+  @is_aligned() and every question: Question {
+    @least(question) <= before.least(question) and @most(question) >= before.most(question)
+  }
+}
+
+// Whether some minutes have been moved into the tree that's to be saved at `slot`, in such a way
+// that no bound is narrower.
+spec fn is_partly_merged(
+  slot: Slot,
+  old_minutes: Trees<MinuteIndexes>,
+  old_hour: Tree,
+  minutes: Trees<MinuteIndexes>,
+  hour: Tree,
+) -> Bool {
+  every question: Question {
+    least_in(minutes.entries(), 1m, question) + least_from(slot, hour, 1h, question)
+        <= least_in(old_minutes.entries(), 1m, question) + least_from(slot, old_hour, 1h, question)
+      and most_in(minutes.entries(), 1m, question) + most_from(slot, hour, 1h, question)
+        >= most_in(old_minutes.entries(), 1m, question) + most_from(slot, old_hour, 1h, question)
+  }
+}
+
+spec fn is_minute_of(minute: Slot, hour: Slot) -> Bool {
+  minute.0 == hour.0 and minute.1 == minute.1.round_down(1m) and minute.1.round_down(1h) == hour.1
+}
