@@ -6,7 +6,8 @@ import error
 import server/store
 import ./access { Appliance, Operator }
 import ./period { Period }
-import ./posted { Posted, Question, answer_after_post, as_posted, true_answer }
+import ./posted { Posted, Question, answer_after_post, as_posted, readings_in, true_answer }
+import ./region { Region }
 import ./traffic { Traffic }
 import ./tree { Reading, Scope, Tree, true_bytes_in }
 
@@ -26,6 +27,9 @@ const last_minute = Moment.from_seconds(1 << 38)
 
 // A customer, and the time at which a stored tree's traffic starts.
 type Slot = (Text, Moment)
+
+// How much time each row of a table covers.
+type RowLength = Duration where it == 1m or it == 1h
 
 type Trees<By: store.Indexes<(Text, Moment), Tree>> = store.Table<Slot, Tree, store.OnDisk, By>
 
@@ -89,13 +93,13 @@ pub fn History.record(edit self, appliance: Appliance, time: Moment, added: Tree
 // Adds traffic to the row that `time` is in, in a table whose rows each cover `length`.
 fn add_to_row<By: store.Indexes<Slot, Tree>>(
   edit rows: Trees<By>,
-  length: Duration,
+  length: RowLength,
   customer: Text,
   time: Moment,
   added: Tree,
   max_total: Int,
 ) {
-  require length == 1m or length == 1h, time < last_minute
+  require time < last_minute
   spec changed = (customer, time.round_down(length))
   claim fails == (((old rows).row(changed)?.total else 0) + added.total > max_total)
   claim if succeeds {
@@ -171,37 +175,33 @@ pub fn History.merge_hour(edit self, minute: Slot) {
       is_partly_merged((customer, start), old @minutes, first_hour, @minutes, hour)
     }
 
-    prove slot.0 == customer and start <= slot.1 < start + 1h
-    prove slot.1.round_down(1h) == start
+    prove slot.0 == customer and slot.1.round_down(1h) == start
     prove if (old self).is_aligned() { is_minute_of(slot, (customer, start)) }
-    spec minutes_before = @minutes
-    spec hour_before = hour
     move_minute(edit @minutes, slot, edit hour)
-    prove if (old self).is_aligned() {
-      is_partly_merged((customer, start), minutes_before, hour_before, @minutes, hour)
-    }
   }
 
-  spec unfolded = hour
+  save_hour(edit @hours, (customer, start), hour)
+}
+
+fn save_hour(edit hours: Trees<store.NoIndexes>, slot: Slot, take hour: Tree) {
+  claim hours.differs_only_at(old hours, slot)
+  claim hours.row(slot) is some(saved)
+    and saved.total == old hour.total
+    and saved.nodes.size <= 2_000
+  claim total_of(hours)
+    == total_of(old hours) - ((old hours).row(slot)?.total else 0) + old hour.total
+  claim every question: Question {
+    least_in(hours.entries(), 1h, question) + least_from(slot, (old hours).row(slot), 1h, question)
+      <= least_in((old hours).entries(), 1h, question) + least_from(slot, old hour, 1h, question)
+  }
+
+  claim every question: Question {
+    most_in(hours.entries(), 1h, question) + most_from(slot, (old hours).row(slot), 1h, question)
+      >= most_in((old hours).entries(), 1h, question) + most_from(slot, old hour, 1h, question)
+  }
+
   hour.fold(stored_resolution)
-  prove every scope: Scope {
-    hour.least(scope) <= unfolded.least(scope) and hour.most(scope) >= unfolded.most(scope)
-  }
-
-  @hours.put((customer, start), hour)
-  prove every question: Question {
-    most_in(@hours.entries(), 1h, question)
-      >= most_in((old @hours).entries(), 1h, question)
-        + most_from((customer, start), unfolded, 1h, question)
-        - most_from((customer, start), first_hour, 1h, question)
-  }
-
-  prove every question: Question {
-    least_in(@hours.entries(), 1h, question)
-      <= least_in((old @hours).entries(), 1h, question)
-        + least_from((customer, start), unfolded, 1h, question)
-        - least_from((customer, start), first_hour, 1h, question)
-  }
+  hours.put(slot, hour)
 }
 
 fn move_minute(edit minutes: Trees<MinuteIndexes>, slot: Slot, edit hour: Tree) {
@@ -219,10 +219,37 @@ fn move_minute(edit minutes: Trees<MinuteIndexes>, slot: Slot, edit hour: Tree) 
 }
 
 pub fn History.traffic(self, operator: Operator, period: Period) -> Traffic {
+  claim if succeeds {
+    every log: List<Posted> {
+      if @accounts_for(log) {
+        result.allows(readings_in(log, operator.customer, period))
+          and result.allows_total(readings_in(log, operator.customer, period))
+      }
+    }
+  }
+
+  // The total, and whether it's too large, depend only on the operator's own customer.
+  spec total = Question { customer: operator.customer, period, scope: :everything }
+  claim fails == (@most(total) > Int.max_value())
+  claim if succeeds {
+    result.period == period
+      and result.least(:everything) == @least(total)
+      and result.most(:everything) == @most(total)
+  }
+
   var traffic = Traffic.new(period)
   add_rows(edit traffic, @hours, operator, 1h)
   add_rows(edit traffic, @minutes, operator, 1m)
   traffic.compact()
+
+  prove every log: List<Posted>, region: Region {
+    if @accounts_for(log) {
+      traffic.least(:within(region))
+        <= true_answer(log, Question { ..total, scope: :within(region) })
+        <= traffic.most(:within(region))
+    }
+  }
+
   traffic
 }
 
@@ -231,13 +258,53 @@ fn add_rows<By: store.Indexes<Slot, Tree>>(
   edit traffic: Traffic,
   rows: Trees<By>,
   operator: Operator,
-  length: Duration,
+  length: RowLength,
 ) {
+  proved require traffic.most(:everything) <= Int.max_value()
+  spec period = (old traffic).period
+  spec total = Question { customer: operator.customer, period, scope: :everything }
+  claim traffic.period == period
+  claim fails
+    == ((old traffic).most(:everything) + most_in(rows.entries(), length, total) > Int.max_value())
+  claim if succeeds {
+    traffic.least(:everything)
+        == (old traffic).least(:everything) + least_in(rows.entries(), length, total)
+      and traffic.most(:everything)
+        == (old traffic).most(:everything) + most_in(rows.entries(), length, total)
+  }
+
+  claim if succeeds {
+    every scope: Scope {
+      question = Question { ..total, scope }
+      traffic.least(scope)
+          <= (old traffic).least(scope) + least_in(rows.entries(), length, question)
+        and traffic.most(scope)
+          >= (old traffic).most(scope) + most_in(rows.entries(), length, question)
+    }
+  }
+
   first: Slot = (operator.customer, traffic.period.from.round_down(length))
   end: Slot = (operator.customer, traffic.period.to)
-  for row in rows.all().from(first).before(end) {
+  walk = rows.all().from(first).before(end)
+  spec var left = walk.rows_left()
+  proof none_read(rows.entries(), left, length, total)
+  for row in walk {
+    invariant traffic.period == period and traffic.most(:everything) <= Int.max_value()
+    invariant every slot: Slot { left.has(slot) == _rest.rows_left().has(slot) }
+    invariant has_gathered(traffic, old traffic, rows.entries(), left, length, operator.customer)
+
+    spec slot = row.key()
+    prove slot.0 == operator.customer and period.from.round_down(length) <= slot.1 < period.to
+    prove identical(rows.row(slot), some(row.value()))
+    proof one_more_read(rows, left, slot, length)
+    spec left = left.without(slot)
+    prove most_read(rows.entries(), left, length, total)
+      == traffic.most(:everything) - (old traffic).most(:everything) + row.value().total
+
     traffic.add(Period.starting(row.key().1, length), row.value())
   }
+
+  proof all_read(rows.entries(), left, length)
 }
 
 // These are for `State.rules`, and look only at the rows that changed.

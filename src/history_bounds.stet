@@ -11,6 +11,28 @@ pub spec fn History.accounts_for(self, log: [Posted]) -> Bool {
 
 pub proof fn empty_history_is_true() { claim History.empty().accounts_for([]) }
 
+// So no byte is lost or counted twice: over whole hours, the bounds on the total are the truth.
+pub proof fn whole_hours_are_exact(
+  history: History,
+  log: [Posted],
+  customer: Text,
+  period: Period,
+) {
+  require history.accounts_for(log), period.from > first_minute
+  require period.from == period.from.round_down(1h), period.to == period.to.round_down(1h)
+
+  spec total = Question { customer, period, scope: :everything }
+  claim history.least(total) == true_answer(log, total) == history.most(total)
+
+  prove every (slot, tree) in history.minutes.entries() {
+    least_from(slot, tree, 1m, total) == most_from(slot, tree, 1m, total)
+  }
+
+  prove every (slot, tree) in history.hours.entries() {
+    least_from(slot, tree, 1h, total) == most_from(slot, tree, 1h, total)
+  }
+}
+
 pub spec fn History.least(self, question: Question) -> Int {
   least_in(@minutes.entries(), 1m, question) + least_in(@hours.entries(), 1h, question)
 }
@@ -19,25 +41,24 @@ pub spec fn History.most(self, question: Question) -> Int {
   most_in(@minutes.entries(), 1m, question) + most_in(@hours.entries(), 1h, question)
 }
 
-// These take the rows of a table whose rows each cover `length`.
-
-spec fn least_in(rows: [(Slot, Tree)], length: Duration, question: Question) -> Int {
+spec fn least_in(rows: [(Slot, Tree)], length: RowLength, question: Question) -> Int {
   rows.sum(row => least_from(row.0, row.1, length, question))
 }
 
-spec fn most_in(rows: [(Slot, Tree)], length: Duration, question: Question) -> Int {
+spec fn most_in(rows: [(Slot, Tree)], length: RowLength, question: Question) -> Int {
   rows.sum(row => most_from(row.0, row.1, length, question))
 }
 
 // A row surely counts if all of its time is in the period.
-spec fn least_from(slot: Slot, tree: Tree?, length: Duration, question: Question) -> Int {
+spec fn least_from(slot: Slot, tree: Tree?, length: RowLength, question: Question) -> Int {
   stored = tree else return 0
-  is_inside = question.period.from <= slot.1 and slot.1 + length <= question.period.to
+  is_inside =
+    question.period.from <= slot.1 < question.period.to and slot.1 + length <= question.period.to
   if slot.0 == question.customer and is_inside { stored.least(question.scope) } else { 0 }
 }
 
 // It may count if any of its time is.
-spec fn most_from(slot: Slot, tree: Tree?, length: Duration, question: Question) -> Int {
+spec fn most_from(slot: Slot, tree: Tree?, length: RowLength, question: Question) -> Int {
   stored = tree else return 0
   overlaps = question.period.from.round_down(length) <= slot.1 < question.period.to
   if slot.0 == question.customer and overlaps { stored.most(question.scope) } else { 0 }
@@ -94,9 +115,6 @@ proof fn post_is_accounted_for(
       <= after.most(question)
   } by {
     answer_after_post(log, customer, time, readings, question)
-    prove added.least(question.scope)
-      <= true_bytes_in(readings, question.scope)
-      <= added.most(question.scope)
   }
 }
 
@@ -126,4 +144,118 @@ spec fn is_partly_merged(
 
 spec fn is_minute_of(minute: Slot, hour: Slot) -> Bool {
   minute.0 == hour.0 and minute.1 == minute.1.round_down(1m) and minute.1.round_down(1h) == hour.1
+}
+
+// Whether `traffic` is `before` with all of the customer's rows added, except those that are
+// `left`. Its totals are exact, and its other bounds no narrower than the rows'.
+spec fn has_gathered(
+  traffic: Traffic,
+  before: Traffic,
+  rows: [(Slot, Tree)],
+  left: SpecMap<Slot, Tree>,
+  length: RowLength,
+  customer: Text,
+) -> Bool {
+  every scope: Scope {
+    question = Question { customer, period: before.period, scope }
+    least = before.least(scope) + least_read(rows, left, length, question)
+    most = before.most(scope) + most_read(rows, left, length, question)
+    traffic.least(scope) <= least
+      and traffic.most(scope) >= most
+      and (scope is :within(_) or (traffic.least(scope) == least and traffic.most(scope) == most))
+  }
+}
+
+spec fn if_read(row: (Slot, Tree), left: SpecMap<Slot, Tree>) -> Tree? {
+  if left.has(row.0) { none } else { row.1 }
+}
+
+spec fn least_read(
+  rows: [(Slot, Tree)],
+  left: SpecMap<Slot, Tree>,
+  length: RowLength,
+  question: Question,
+) -> Int {
+  opaque
+  rows.sum(row => least_from(row.0, if_read(row, left), length, question))
+}
+
+spec fn most_read(
+  rows: [(Slot, Tree)],
+  left: SpecMap<Slot, Tree>,
+  length: RowLength,
+  question: Question,
+) -> Int {
+  opaque
+
+  claim result <= most_in(rows, length, question)
+
+  rows.sum(row => most_from(row.0, if_read(row, left), length, question))
+}
+
+// A walk that leaves out only rows which don't overlap the period has so far missed nothing.
+proof fn none_read(
+  rows: [(Slot, Tree)],
+  left: SpecMap<Slot, Tree>,
+  length: RowLength,
+  total: Question,
+) {
+  require every (slot, _) in rows {
+    left.has(slot)
+      or slot.0 != total.customer
+      or not (total.period.from.round_down(length) <= slot.1 < total.period.to)
+  }
+
+  claim every scope: Scope {
+    least_read(rows, left, length, Question { ..total, scope }) == 0
+  }
+
+  claim every scope: Scope {
+    most_read(rows, left, length, Question { ..total, scope }) == 0
+  }
+}
+
+proof fn one_more_read<By: store.Indexes<Slot, Tree>>(
+  rows: Trees<By>,
+  left: SpecMap<Slot, Tree>,
+  slot: Slot,
+  length: RowLength,
+) {
+  require left.has(slot) and rows.row(slot) is not none
+
+  spec all = rows.entries()
+  spec next = left.without(slot)
+  spec at = all.find_where(row => row.0 == slot) else 0
+  claim every question: Question {
+    least_read(all, next, length, question)
+      == least_read(all, left, length, question)
+        + least_from(slot, rows.row(slot), length, question)
+  } by {
+    sum_differs_at(
+      all,
+      at,
+      row => least_from(row.0, if_read(row, left), length, question),
+      row => least_from(row.0, if_read(row, next), length, question),
+    )
+  }
+
+  claim every question: Question {
+    most_read(all, next, length, question)
+      == most_read(all, left, length, question) + most_from(slot, rows.row(slot), length, question)
+  } by {
+    sum_differs_at(
+      all,
+      at,
+      row => most_from(row.0, if_read(row, left), length, question),
+      row => most_from(row.0, if_read(row, next), length, question),
+    )
+  }
+}
+
+proof fn all_read(rows: [(Slot, Tree)], left: SpecMap<Slot, Tree>, length: RowLength) {
+  require every slot: Slot { not left.has(slot) }
+  claim every question: Question {
+    least_read(rows, left, length, question) == least_in(rows, length, question)
+      and most_read(rows, left, length, question) == most_in(rows, length, question)
+  }
 }

@@ -86,6 +86,10 @@ pub spec fn Traffic.allows(self, readings: [Reading]) -> Bool {
   }
 }
 
+pub spec fn Traffic.allows_total(self, readings: [Reading]) -> Bool {
+  @least(:everything) <= readings.sum(reading => reading.bytes) <= @most(:everything)
+}
+
 // The bounds hold whichever of the partial trees' readings were in the period.
 pub proof fn edges_are_allowed_for(
   gathered: Traffic,
