@@ -15,17 +15,7 @@ pub fn listed_blocks(earlier: Traffic, later: Traffic, threshold: Int) -> List<R
     }
   }
 
-  claim every parent in result {
-    every child in result {
-      if is_below(child.block, parent.block) { parent.holes.has(child.block) }
-    }
-  }
-
-  claim every parent in result {
-    every hole in parent.holes {
-      is_below(hole, parent.block) and any child in result { child.block == hole }
-    }
-  }
+  claim holes_are_children(result)
 
   blocks = proposed(earlier, later, threshold)
   listed = blocks.map(block => Region { block, holes: blocks.filter(it => is_below(it, block)) })
@@ -36,6 +26,18 @@ pub fn listed_blocks(earlier: Traffic, later: Traffic, threshold: Int) -> List<R
   }
 
   listed
+}
+
+// Whether each region's holes are just the listed blocks that are inside its own.
+pub spec fn holes_are_children(listed: [Region]) -> Bool {
+  every parent in listed {
+    every child in listed {
+      if is_below(child.block, parent.block) { parent.holes.has(child.block) }
+    }
+      and every hole in parent.holes {
+        is_below(hole, parent.block) and any child in listed { child.block == hole }
+      }
+  }
 }
 
 fn is_below(child: Block, parent: Block) -> Bool { child != parent and parent.contains(child) }

@@ -1,4 +1,5 @@
-// The routes from which operators get their reports.
+// The routes from which operators get their reports. A claim can't see through `database.read`, so
+// each handler only passes its inputs to a function whose claims are about the whole reply.
 import addr
 import error
 import json { Json }
@@ -7,11 +8,13 @@ import server/verbs { Verbs }
 import ./access { Operator }
 import ./block { Block }
 import ./heavy
+import ./history { History }
 import ./period { Period }
+import ./posted { Posted, Question, readings_in }
 import ./region { Region }
 import ./state { database }
 import ./traffic { Traffic, growth }
-import ./tree { Bounds }
+import ./tree { Bounds, Reading, bytes_in, true_bytes_in }
 
 pub fn add_routes(edit router: http.Router<Text>) {
   // A report on years of traffic reads every hour of them.
@@ -22,6 +25,18 @@ pub fn add_routes(edit router: http.Router<Text>) {
   })
 }
 
+fn show_block(operator: Operator, request: Request, query: BlockQuery) -> BlockReply {
+  database.read(request, state => block_report(state.history, operator, query))
+}
+
+fn list_heavy(operator: Operator, request: Request, query: HeavyQuery) -> HeavyReply {
+  database.read(request, state => heavy_report(state.history, operator, query))
+}
+
+fn list_growth(operator: Operator, request: Request, query: GrowthQuery) -> GrowthReply {
+  database.read(request, state => growth_report(state.history, operator, query))
+}
+
 fn checked_period(from: Moment, to: Moment) -> Period {
   if to <= from {
     fail error.bad_request("A period has to end after it starts.", code: "bad_period")
@@ -30,9 +45,19 @@ fn checked_period(from: Moment, to: Moment) -> Period {
   Period { from, to }
 }
 
+// Whether a report on this period has to be given.
+spec fn is_answerable(history: History, operator: Operator, period: Period) -> Bool {
+  total = Question { customer: operator.customer, period, scope: :everything }
+  period.from < period.to and history.most(total) < 1 << 63
+}
+
 // `uncut` is sent only if the period cuts through a stored minute or hour. It's the period to ask
 // for, to get an exact total.
 data PeriodReply is Json { from: Moment, to: Moment, total: Bounds, uncut: Period? }
+
+spec fn PeriodReply.is_true_of(self, period: Period, readings: [Reading]) -> Bool {
+  @from == period.from and @to == period.to and @total.has(true_bytes_in(readings, :everything))
+}
 
 fn period_reply(traffic: Traffic) -> PeriodReply {
   uncut: Period? = if traffic.uncut_period == traffic.period { none } else { traffic.uncut_period }
@@ -42,14 +67,23 @@ fn period_reply(traffic: Traffic) -> PeriodReply {
 data BlockQuery is http.Query { from: Moment, to: Moment, block: addr.Net }
 data BlockReply is Json { period: PeriodReply, block: addr.Net, bytes: Bounds }
 
-fn show_block(operator: Operator, request: Request, query: BlockQuery) -> BlockReply {
-  period = checked_period(query.from, query.to)
+fn block_report(history: History, operator: Operator, query: BlockQuery) -> BlockReply {
+  spec asked = Period { from: query.from, to: query.to }
+  claim succeeds == is_answerable(history, operator, asked)
+  claim if succeeds {
+    every log: List<Posted> {
+      readings = readings_in(log, operator.customer, asked)
+      if history.accounts_for(log) {
+        result.period.is_true_of(asked, readings)
+          and result.bytes.has(bytes_in(readings, Region { block: Block.of_net(query.block) }))
+      }
+    }
+  }
+
+  traffic = history.traffic(operator, checked_period(query.from, query.to))
   block = Block.of_net(query.block)
-  database.read(request, state => {
-    traffic = state.history.traffic(operator, period)
-    bytes = traffic.bounds(Region { block })
-    BlockReply { period: period_reply(traffic), block: block.net(), bytes }
-  })
+  bytes = traffic.bounds(Region { block })
+  BlockReply { period: period_reply(traffic), block: block.net(), bytes }
 }
 
 // A share of a period's total. Below 0.1%, a folded tree can no longer tell blocks apart.
@@ -65,21 +99,65 @@ fn threshold_for(percent: Percent, total: Bounds) -> Int {
 
 data HeavyQuery is http.Query { from: Moment, to: Moment, percent: Percent = 1 }
 data HeavyBlock is Json { block: addr.Net, bytes: Bounds, without_children: Bounds }
-data HeavyReply is Json { period: PeriodReply, threshold: Int, blocks: List<HeavyBlock> }
 
-fn list_heavy(operator: Operator, request: Request, query: HeavyQuery) -> HeavyReply {
+// `regions` has each listed block less its listed children, for claims to name.
+data HeavyReply {
+  period: PeriodReply,
+  threshold: Int,
+  blocks: List<HeavyBlock>,
+  regions: ProofOnly<List<Region>> = proof_only([]),
+}
+
+HeavyReply is Json { skip regions }
+
+spec fn HeavyBlock.is_true_of(self, rest: Region, readings: [Reading]) -> Bool {
+  @bytes.has(bytes_in(readings, Region { block: rest.block }))
+    and @without_children.has(bytes_in(readings, rest))
+}
+
+fn heavy_report(history: History, operator: Operator, query: HeavyQuery) -> HeavyReply {
+  spec asked = Period { from: query.from, to: query.to }
+  claim succeeds == is_answerable(history, operator, asked)
+  claim if succeeds {
+    heavy.holes_are_children(result.regions)
+      and result.blocks.size == result.regions.size
+      and every i, rest in result.regions { result.blocks[i].block == rest.block.net() }
+  }
+
+  claim if succeeds {
+    every log: List<Posted> {
+      readings = readings_in(log, operator.customer, asked)
+      if history.accounts_for(log) {
+        result.period.is_true_of(asked, readings)
+          and result.threshold * 10_000
+            >= true_bytes_in(readings, :everything) * query.percent.units
+          and every i, rest in result.regions {
+            result.blocks[i].is_true_of(rest, readings)
+              and bytes_in(readings, rest) >= result.threshold
+          }
+      }
+    }
+  }
+
   period = checked_period(query.from, query.to)
-  database.read(request, state => {
-    traffic = state.history.traffic(operator, period)
-    threshold = threshold_for(query.percent, traffic.total())
-    blocks = heavy.listed_blocks(Traffic.new(period), traffic, threshold).map(rest => HeavyBlock {
-      block: rest.block.net(),
-      bytes: traffic.bounds(Region { block: rest.block }),
-      without_children: traffic.bounds(rest),
-    })
+  traffic = history.traffic(operator, period)
+  threshold = threshold_for(query.percent, traffic.total())
+  regions = heavy.listed_blocks(Traffic.new(period), traffic, threshold)
+  blocks = regions.map(rest => heavy_block(traffic, rest))
+  HeavyReply { period: period_reply(traffic), threshold, blocks, regions: proof_only(regions) }
+}
 
-    HeavyReply { period: period_reply(traffic), threshold, blocks }
-  })
+fn heavy_block(traffic: Traffic, rest: Region) -> HeavyBlock {
+  claim result.block == rest.block.net()
+  claim every readings: List<Reading> {
+    if traffic.allows(readings) { result.is_true_of(rest, readings) }
+  }
+
+  HeavyBlock {
+    block: rest.block.net(),
+    bytes: traffic.bounds(Region { block: rest.block }),
+    without_children: traffic.bounds(rest),
+  }
 }
 
 data GrowthQuery is http.Query {
@@ -98,31 +176,78 @@ data GrownBlock is Json {
   growth_without_children: Bounds,
 }
 
-data GrowthReply is Json {
+spec fn GrownBlock.is_true_of(self, rest: Region, before: [Reading], after: [Reading]) -> Bool {
+  all = Region { block: rest.block }
+  @before.has(bytes_in(before, all))
+    and @after.has(bytes_in(after, all))
+    and @growth.has(bytes_in(after, all) - bytes_in(before, all))
+    and @growth_without_children.has(bytes_in(after, rest) - bytes_in(before, rest))
+}
+
+data GrowthReply {
   before: PeriodReply,
   after: PeriodReply,
   threshold: Int,
   blocks: List<GrownBlock>,
+  regions: ProofOnly<List<Region>> = proof_only([]),
 }
 
-fn list_growth(operator: Operator, request: Request, query: GrowthQuery) -> GrowthReply {
+GrowthReply is Json { skip regions }
+
+fn growth_report(history: History, operator: Operator, query: GrowthQuery) -> GrowthReply {
+  spec first = Period { from: query.before_from, to: query.before_to }
+  spec second = Period { from: query.after_from, to: query.after_to }
+  claim succeeds
+    == (is_answerable(history, operator, first) and is_answerable(history, operator, second))
+  claim if succeeds {
+    heavy.holes_are_children(result.regions)
+      and result.blocks.size == result.regions.size
+      and every i, rest in result.regions { result.blocks[i].block == rest.block.net() }
+  }
+
+  claim if succeeds {
+    every log: List<Posted> {
+      was = readings_in(log, operator.customer, first)
+      now = readings_in(log, operator.customer, second)
+      if history.accounts_for(log) {
+        result.before.is_true_of(first, was)
+          and result.after.is_true_of(second, now)
+          and result.threshold * 10_000 >= true_bytes_in(now, :everything) * query.percent.units
+          and every i, rest in result.regions {
+            result.blocks[i].is_true_of(rest, was, now)
+              and bytes_in(now, rest) - bytes_in(was, rest) >= result.threshold
+          }
+      }
+    }
+  }
+
   before = checked_period(query.before_from, query.before_to)
   after = checked_period(query.after_from, query.after_to)
-  database.read(request, state => {
-    earlier = state.history.traffic(operator, before)
-    later = state.history.traffic(operator, after)
-    threshold = threshold_for(query.percent, later.total())
-    blocks = heavy.listed_blocks(earlier, later, threshold).map(rest => {
-      all = Region { block: rest.block }
-      GrownBlock {
-        block: rest.block.net(),
-        before: earlier.bounds(all),
-        after: later.bounds(all),
-        growth: growth(earlier, later, all),
-        growth_without_children: growth(earlier, later, rest),
-      }
-    })
+  (earlier, later) = (history.traffic(operator, before), history.traffic(operator, after))
+  threshold = threshold_for(query.percent, later.total())
+  regions = heavy.listed_blocks(earlier, later, threshold)
+  blocks = regions.map(rest => grown_block(earlier, later, rest))
+  GrowthReply {
+    before: period_reply(earlier),
+    after: period_reply(later),
+    threshold,
+    blocks,
+    regions: proof_only(regions),
+  }
+}
 
-    GrowthReply { before: period_reply(earlier), after: period_reply(later), threshold, blocks }
-  })
+fn grown_block(earlier: Traffic, later: Traffic, rest: Region) -> GrownBlock {
+  claim result.block == rest.block.net()
+  claim every before: List<Reading>, after: List<Reading> {
+    if earlier.allows(before) and later.allows(after) { result.is_true_of(rest, before, after) }
+  }
+
+  all = Region { block: rest.block }
+  GrownBlock {
+    block: rest.block.net(),
+    before: earlier.bounds(all),
+    after: later.bounds(all),
+    growth: growth(earlier, later, all),
+    growth_without_children: growth(earlier, later, rest),
+  }
 }

@@ -17,6 +17,8 @@ pub data Node { block: Block, bytes: Bytes }
 
 pub data Bounds is Json { at_least: Int, at_most: Int }
 
+pub spec fn Bounds.has(self, bytes: Int) -> Bool { @at_least <= bytes <= @at_most }
+
 pub type Tree { pub readonly nodes: List<Node>, pub readonly total: Bytes }
   claim @total == @nodes.sum(node => node.bytes)
 
