@@ -125,6 +125,13 @@ pub spec fn History.loosens(self, before: History) -> Bool {
   }
 }
 
+// Whether this could follow `before` by one post, one merge or no change at all.
+pub spec fn History.is_step_from(self, before: History) -> Bool {
+  not before.is_aligned()
+    or @loosens(before)
+    or any customer: Text, time: Moment, added: Tree { @follows(before, customer, time, added) }
+}
+
 // Whether some minutes have been moved into the tree that's to be saved at `slot`, in such a way
 // that no bound is narrower.
 spec fn is_partly_merged(

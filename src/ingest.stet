@@ -6,7 +6,7 @@ import server/http { Request, Response }
 import server/verbs { Verbs }
 import ./access { Appliance }
 import ./block { Block }
-import ./history { stored_resolution }
+import ./history { History, stored_resolution }
 import ./state { database }
 import ./tree { Reading, Tree }
 
@@ -30,7 +30,15 @@ const max_clock_lead = 1h
 fn post(appliance: Appliance, request: Request, posted: Post) -> Response {
   // Other writers wait for a change, so a large post is folded before that begins.
   added = request.compute(() => summary_of(posted.counts))
+
+  // With the claims below, this says that what's saved is true of what was posted.
+  prove added.summarizes(readings_of(posted.counts))
   database.write(request, appliance.caller, (state, tx) => {
+    claim if succeeds { History.record.calls.size == 1 and History.record returned _ }
+    claim before History.record(_, poster, time, tree, _) {
+      poster.customer == appliance.customer and time == posted.time and tree == added
+    }
+
     if posted.time > tx.now + max_clock_lead {
       fail error.new(422, "The time is more than an hour from now.", code: "time_in_future")
     }

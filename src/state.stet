@@ -64,7 +64,13 @@ pub State is saved_state.Stored {
     }
 
     tx.guard_rule("only a customer's appliances add to its traffic", is_own_traffic)
-    tx.guard_rule("a stored tree is small", history.stayed_small_since(before.history))
+    kept_small = tx.keeps_rule("a stored tree is small", history.stayed_small_since(before.history))
+    proved require kept_small
     tx.guard_rule("a stored tree is tight", history.stayed_tight_since(before.history))
+
+    // So no route or job, even one that's added later, can make a true bound false.
+    if not tx.skips_proof {
+      proved require history.is_step_from(before.history)
+    }
   }
 }
