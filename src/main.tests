@@ -380,6 +380,60 @@ test "each route keeps customers apart" {
   access_test.run(with_server, set_up_customer)
 }
 
+// Every report, on periods that are whole, cut through, empty, backward and as long as can be.
+fn report_paths() -> List<Text> {
+  times = [
+    "0001-01-01T00:00:00Z",
+    "2027-02-01T09:00:00Z",
+    "2027-02-01T09:30:00Z",
+    "2027-03-01T09:00:30Z",
+    "2027-03-01T09:01:30Z",
+    "9999-01-01T00:00:00Z",
+  ]
+
+  var paths = List<Text>()
+  for from in times {
+    for to in times {
+      paths.push("/traffic?block=192.0.2.0/24&from={from}&to={to}")
+      paths.push("/heavy?from={from}&to={to}")
+      paths.push("/growth?before_from={times[0]}&before_to={from}&after_from={from}&after_to={to}")
+    }
+  }
+
+  paths
+}
+
+// `two_worlds` would try every word of the scene in each of a report's inputs, which is more
+// requests than a test may make. So this compares the replies before and after the secret.
+test "no reply to anyone else depends on what a customer has posted, to a minute or to an hour" {
+  with_server(() => {
+    // The outsider's rows come between those of the two others.
+    (first, outsider, last) = (add_site("acme"), add_site("beta"), add_site("core"))
+    times = [at("09:00"), "2027-02-01T09:00:00Z", at("09:01")]
+    for time in times[..2] {
+      _ = post_counts(outsider.appliance, time, [("192.0.2.1", 7)])
+    }
+
+    clients = [outsider.operator, outsider.appliance, root(), anonymous()]
+    paths = report_paths() + ["/customers", "/customers/{first.id}/keys"]
+    before = clients.flat_map(client => paths.map(path => seen(client.get(path))))
+
+    most = List.filled(100, ("192.0.2.1", 10_000_000_000_000))
+    for site in [first, last] {
+      for time in times {
+        expect post_counts(site.appliance, time, most).status() == 200
+      }
+    }
+
+    expect clients.flat_map(client => paths.map(path => seen(client.get(path)))) == before
+
+    // The others' minutes are full, so a limit that customers shared would show here.
+    expect post_counts(outsider.appliance, times[0], [("192.0.2.1", 7)]).int_at("bytes") == 7
+  })
+}
+
+fn seen(reply: Reply) -> (Int, List<u8>) { (reply.status(), reply.bytes()) }
+
 test "no sequence of requests breaks a rule" (seed: request_search.Seed) {
   request_search.run(with_server, seed, set_up_customer)
 }
