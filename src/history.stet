@@ -1,6 +1,6 @@
 // Each customer's stored traffic, as a tree for each recent minute and for each older hour. The
 // tables are private, and a route can reach only the customer of its caller's key.
-part history_bounds
+part history_bounds, history_walk
 
 import error
 import server/store
@@ -8,7 +8,7 @@ import ./access { Appliance, Operator }
 import ./period { Period }
 import ./posted { Posted, Question, answer_after_post, as_posted, readings_in, true_answer }
 import ./region { Region }
-import ./traffic { Traffic }
+import ./traffic { Traffic, too_many_bytes }
 import ./tree { Reading, Scope, Tree, true_bytes_in }
 
 // A stored tree has at most 2,000 nodes.
@@ -237,6 +237,13 @@ pub fn History.traffic(self, operator: Operator, period: Period) -> Traffic {
       and result.most(:everything) == @most(total)
   }
 
+  claim if fails error.Error(refusal) { identical(refusal, too_many_bytes()) }
+  claim if succeeds {
+    identical(some(result), @gathered(operator.customer, period))
+  }
+
+  proof reads_enough(@hours.entries(), operator.customer, period, 1h)
+  proof reads_enough(@minutes.entries(), operator.customer, period, 1m)
   var traffic = Traffic.new(period)
   add_rows(edit traffic, @hours, operator, 1h)
   add_rows(edit traffic, @minutes, operator, 1m)
@@ -263,48 +270,43 @@ fn add_rows<By: store.Indexes<Slot, Tree>>(
   proved require traffic.most(:everything) <= Int.max_value()
   spec period = (old traffic).period
   spec total = Question { customer: operator.customer, period, scope: :everything }
-  claim traffic.period == period
-  claim fails
-    == ((old traffic).most(:everything) + most_in(rows.entries(), length, total) > Int.max_value())
+  spec own = rows_read(rows.entries(), operator.customer, period, length)
+  claim fails == ((old traffic).most(:everything) + most_in(own, length, total) > Int.max_value())
+  claim if fails error.Error(refusal) { identical(refusal, too_many_bytes()) }
   claim if succeeds {
-    traffic.least(:everything)
-        == (old traffic).least(:everything) + least_in(rows.entries(), length, total)
-      and traffic.most(:everything)
-        == (old traffic).most(:everything) + most_in(rows.entries(), length, total)
+    identical(some(traffic), with_rows(old traffic, own, length))
   }
 
   claim if succeeds {
-    every scope: Scope {
-      question = Question { ..total, scope }
-      traffic.least(scope)
-          <= (old traffic).least(scope) + least_in(rows.entries(), length, question)
-        and traffic.most(scope)
-          >= (old traffic).most(scope) + most_in(rows.entries(), length, question)
-    }
+    has_gathered(traffic, old traffic, own, length, operator.customer)
   }
 
   first: Slot = (operator.customer, traffic.period.from.round_down(length))
   end: Slot = (operator.customer, traffic.period.to)
   walk = rows.all().from(first).before(end)
-  spec var left = walk.rows_left()
-  proof none_read(rows.entries(), left, length, total)
+  proof walk_gives_rows_read(rows, walk.rows_left(), operator.customer, period, length)
+  spec var done = 0
   for row in walk {
-    invariant traffic.period == period and traffic.most(:everything) <= Int.max_value()
-    invariant every slot: Slot { left.has(slot) == _rest.rows_left().has(slot) }
-    invariant has_gathered(traffic, old traffic, rows.entries(), left, length, operator.customer)
+    invariant 0 <= done <= own.size and traffic.most(:everything) <= Int.max_value()
+    invariant every i in 0..own.size { _rest.rows_left().has(own[i].0) == (i >= done) }
+    invariant identical(some(traffic), with_rows(old traffic, own[..done], length))
 
-    spec slot = row.key()
-    prove slot.0 == operator.customer and period.from.round_down(length) <= slot.1 < period.to
-    prove identical(rows.row(slot), some(row.value()))
-    proof one_more_read(rows, left, slot, length)
-    spec left = left.without(slot)
-    prove most_read(rows.entries(), left, length, total)
-      == traffic.most(:everything) - (old traffic).most(:everything) + row.value().total
+    // The bounds so far are those of the rows so far.
+    invariant has_gathered(traffic, old traffic, own[..done], length, operator.customer)
 
+    prove done < own.size and own[done].0 == row.key()
+    prove most_in(own[..done], length, total) + own[done].1.total
+        <= most_in(own, length, total) by {
+      next_row_counts(own, done, length, total)
+    }
+
+    spec was = traffic
     traffic.add(Period.starting(row.key().1, length), row.value())
+    proof gathers_next_row(old traffic, was, traffic, own, done, length, operator.customer)
+    spec done += 1
   }
 
-  proof all_read(rows.entries(), left, length)
+  prove done == own.size
 }
 
 // These are for `State.rules`, and look only at the rows that changed.

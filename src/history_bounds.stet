@@ -152,117 +152,3 @@ spec fn is_partly_merged(
 spec fn is_minute_of(minute: Slot, hour: Slot) -> Bool {
   minute.0 == hour.0 and minute.1 == minute.1.round_down(1m) and minute.1.round_down(1h) == hour.1
 }
-
-// Whether `traffic` is `before` with all of the customer's rows added, except those that are
-// `left`. Its totals are exact, and its other bounds no narrower than the rows'.
-spec fn has_gathered(
-  traffic: Traffic,
-  before: Traffic,
-  rows: [(Slot, Tree)],
-  left: SpecMap<Slot, Tree>,
-  length: RowLength,
-  customer: Text,
-) -> Bool {
-  every scope: Scope {
-    question = Question { customer, period: before.period, scope }
-    least = before.least(scope) + least_read(rows, left, length, question)
-    most = before.most(scope) + most_read(rows, left, length, question)
-    traffic.least(scope) <= least
-      and traffic.most(scope) >= most
-      and (scope is :within(_) or (traffic.least(scope) == least and traffic.most(scope) == most))
-  }
-}
-
-spec fn if_read(row: (Slot, Tree), left: SpecMap<Slot, Tree>) -> Tree? {
-  if left.has(row.0) { none } else { row.1 }
-}
-
-spec fn least_read(
-  rows: [(Slot, Tree)],
-  left: SpecMap<Slot, Tree>,
-  length: RowLength,
-  question: Question,
-) -> Int {
-  opaque
-  rows.sum(row => least_from(row.0, if_read(row, left), length, question))
-}
-
-spec fn most_read(
-  rows: [(Slot, Tree)],
-  left: SpecMap<Slot, Tree>,
-  length: RowLength,
-  question: Question,
-) -> Int {
-  opaque
-
-  claim result <= most_in(rows, length, question)
-
-  rows.sum(row => most_from(row.0, if_read(row, left), length, question))
-}
-
-// A walk that leaves out only rows which don't overlap the period has so far missed nothing.
-proof fn none_read(
-  rows: [(Slot, Tree)],
-  left: SpecMap<Slot, Tree>,
-  length: RowLength,
-  total: Question,
-) {
-  require every (slot, _) in rows {
-    left.has(slot)
-      or slot.0 != total.customer
-      or not (total.period.from.round_down(length) <= slot.1 < total.period.to)
-  }
-
-  claim every scope: Scope {
-    least_read(rows, left, length, Question { ..total, scope }) == 0
-  }
-
-  claim every scope: Scope {
-    most_read(rows, left, length, Question { ..total, scope }) == 0
-  }
-}
-
-proof fn one_more_read<By: store.Indexes<Slot, Tree>>(
-  rows: Trees<By>,
-  left: SpecMap<Slot, Tree>,
-  slot: Slot,
-  length: RowLength,
-) {
-  require left.has(slot) and rows.row(slot) is not none
-
-  spec all = rows.entries()
-  spec next = left.without(slot)
-  spec at = all.find_where(row => row.0 == slot) else 0
-  claim every question: Question {
-    least_read(all, next, length, question)
-      == least_read(all, left, length, question)
-        + least_from(slot, rows.row(slot), length, question)
-  } by {
-    sum_differs_at(
-      all,
-      at,
-      row => least_from(row.0, if_read(row, left), length, question),
-      row => least_from(row.0, if_read(row, next), length, question),
-    )
-  }
-
-  claim every question: Question {
-    most_read(all, next, length, question)
-      == most_read(all, left, length, question) + most_from(slot, rows.row(slot), length, question)
-  } by {
-    sum_differs_at(
-      all,
-      at,
-      row => most_from(row.0, if_read(row, left), length, question),
-      row => most_from(row.0, if_read(row, next), length, question),
-    )
-  }
-}
-
-proof fn all_read(rows: [(Slot, Tree)], left: SpecMap<Slot, Tree>, length: RowLength) {
-  require every slot: Slot { not left.has(slot) }
-  claim every question: Question {
-    least_read(rows, left, length, question) == least_in(rows, length, question)
-      and most_read(rows, left, length, question) == most_in(rows, length, question)
-  }
-}

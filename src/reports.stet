@@ -8,7 +8,7 @@ import server/verbs { Verbs }
 import ./access { Operator }
 import ./block { Block }
 import ./heavy
-import ./history { History }
+import ./history { History, others_change_no_traffic }
 import ./period { Period }
 import ./posted { Posted, Question, readings_in }
 import ./region { Region }
@@ -250,4 +250,81 @@ fn grown_block(earlier: Traffic, later: Traffic, rest: Region) -> GrownBlock {
     growth: growth(earlier, later, all),
     growth_without_children: growth(earlier, later, rest),
   }
+}
+
+type Outcome<T> = replied(T) | refused(error.Error)
+
+fn outcome<T>(report: fn() -> T fails error.Error) -> Outcome<T> {
+  :replied(report() catch refusal { return :refused(refusal) })
+}
+
+// Whatever other customers have stored, an operator gets the same reply or the same refusal.
+// Nothing calls these. Add one for each new report.
+
+pub fn block_report_is_private(
+  one: History,
+  other: History,
+  operator: Operator,
+  query: BlockQuery,
+) -> ProofOnly<Bool> fails nothing {
+  proved require one.is_same_for(other, operator.customer)
+  claim result
+
+  proof others_change_no_traffic(one, other, operator.customer, Period {
+    from: query.from,
+    to: query.to,
+  })
+
+  first = outcome(() => block_report(one, operator, query))
+  second = outcome(() => block_report(other, operator, query))
+  prove (first is :replied(_)) == (second is :replied(_))
+  prove if first is :replied(_) { identical(first, second) }
+  proof_only(identical(first, second))
+}
+
+pub fn heavy_report_is_private(
+  one: History,
+  other: History,
+  operator: Operator,
+  query: HeavyQuery,
+) -> ProofOnly<Bool> fails nothing {
+  proved require one.is_same_for(other, operator.customer)
+  claim result
+
+  proof others_change_no_traffic(one, other, operator.customer, Period {
+    from: query.from,
+    to: query.to,
+  })
+
+  first = outcome(() => heavy_report(one, operator, query))
+  second = outcome(() => heavy_report(other, operator, query))
+  prove (first is :replied(_)) == (second is :replied(_))
+  prove if first is :replied(_) { identical(first, second) }
+  proof_only(identical(first, second))
+}
+
+pub fn growth_report_is_private(
+  one: History,
+  other: History,
+  operator: Operator,
+  query: GrowthQuery,
+) -> ProofOnly<Bool> fails nothing {
+  proved require one.is_same_for(other, operator.customer)
+  claim result
+
+  proof others_change_no_traffic(one, other, operator.customer, Period {
+    from: query.before_from,
+    to: query.before_to,
+  })
+
+  proof others_change_no_traffic(one, other, operator.customer, Period {
+    from: query.after_from,
+    to: query.after_to,
+  })
+
+  first = outcome(() => growth_report(one, operator, query))
+  second = outcome(() => growth_report(other, operator, query))
+  prove (first is :replied(_)) == (second is :replied(_))
+  prove if first is :replied(_) { identical(first, second) }
+  proof_only(identical(first, second))
 }

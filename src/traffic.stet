@@ -46,13 +46,15 @@ pub fn Traffic.add(edit self, stored_for: Period, stored: Tree) {
       and @partial.total == old @partial.total + (if is_whole { 0 } else { stored.total })
   }
 
-  if stored.total > Int.max_value() - @whole.total - @partial.total {
-    fail error.new(422, "That period has too many bytes to add up.", code: "too_many_bytes")
-  }
+  if stored.total > Int.max_value() - @whole.total - @partial.total { fail too_many_bytes() }
 
   edit gathered = if @period.contains(stored_for) { @whole } else { @partial }
   gather(edit gathered, stored)
   @uncut_period = @uncut_period.spanning(stored_for)
+}
+
+pub fn too_many_bytes() -> error.Error {
+  error.new(422, "That period has too many bytes to add up.", code: "too_many_bytes")
 }
 
 fn gather(edit gathered: Tree, stored: Tree) {

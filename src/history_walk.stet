@@ -1,0 +1,182 @@
+// Just what a report gathers from a table, for the claims in history.stet. It's worked out from the
+// customer's own rows, which gives both the bounds and that no other customer's rows matter.
+part of history
+
+// Whether the customer has the same rows in both.
+pub spec fn History.is_same_for(self, other: History, customer: Text) -> Bool {
+  identical(own_rows(@minutes.entries(), customer), own_rows(other.minutes.entries(), customer))
+    and identical(own_rows(@hours.entries(), customer), own_rows(other.hours.entries(), customer))
+}
+
+spec fn own_rows(rows: [(Slot, Tree)], customer: Text) -> [(Slot, Tree)] {
+  rows.filter(row => row.0.0 == customer)
+}
+
+// The rows that a report reads from one table, in order.
+spec fn rows_read(
+  rows: [(Slot, Tree)],
+  customer: Text,
+  period: Period,
+  length: RowLength,
+) -> [(Slot, Tree)] {
+  own_rows(rows, customer).filter(row => period.from.round_down(length) <= row.0.1 < period.to)
+}
+
+// The rows that it doesn't read count for nothing.
+proof fn reads_enough(rows: [(Slot, Tree)], customer: Text, period: Period, length: RowLength) {
+  spec read = rows_read(rows, customer, period, length)
+  claim every scope: Scope {
+    question = Question { customer, period, scope }
+    least_in(read, length, question) == least_in(rows, length, question)
+  }
+
+  claim every scope: Scope {
+    question = Question { customer, period, scope }
+    most_in(read, length, question) == most_in(rows, length, question)
+  }
+}
+
+// The traffic that a report is made from, unless it's refused.
+pub spec fn History.gathered(self, customer: Text, period: Period) -> Traffic? {
+  hours = rows_read(@hours.entries(), customer, period, 1h)
+  minutes = rows_read(@minutes.entries(), customer, period, 1m)
+  compacted(try with_rows(try with_rows(Traffic.new(period), hours, 1h), minutes, 1m))
+}
+
+fn compacted(traffic: Traffic) -> Traffic? {
+  var small = copy traffic
+  small.compact()
+  small
+}
+
+pub proof fn others_change_no_traffic(
+  one: History,
+  other: History,
+  customer: Text,
+  period: Period,
+) {
+  require one.is_same_for(other, customer)
+
+  spec total = Question { customer, period, scope: :everything }
+  claim identical(one.gathered(customer, period), other.gathered(customer, period))
+  claim one.most(total) == other.most(total)
+
+  reads_enough(one.hours.entries(), customer, period, 1h)
+  reads_enough(other.hours.entries(), customer, period, 1h)
+  reads_enough(one.minutes.entries(), customer, period, 1m)
+  reads_enough(other.minutes.entries(), customer, period, 1m)
+}
+
+// What comes of adding these rows one by one. It's none if one of them is refused.
+spec fn with_rows(traffic: Traffic, rows: [(Slot, Tree)], length: RowLength) -> Traffic? {
+  (slot, tree) = rows.last() else return traffic
+  before = try with_rows(traffic, rows[..rows.size - 1], length)
+  with_row(before, Period.starting(slot.1, length), tree)
+}
+
+fn with_row(traffic: Traffic, stored_for: Period, stored: Tree) -> Traffic? {
+  var next = copy traffic
+  next.add(stored_for, stored) catch _ { return none }
+  next
+}
+
+// Whether `traffic` is `before` with these rows added. Its totals are exact, and its other bounds
+// are no narrower than the rows'.
+spec fn has_gathered(
+  traffic: Traffic,
+  before: Traffic,
+  rows: [(Slot, Tree)],
+  length: RowLength,
+  customer: Text,
+) -> Bool {
+  opaque
+
+  claim if result { traffic.period == before.period }
+  claim if result {
+    total = Question { customer, period: before.period, scope: :everything }
+    traffic.most(:everything) == before.most(:everything) + most_in(rows, length, total)
+  }
+
+  traffic.period == before.period and every scope: Scope {
+    question = Question { customer, period: before.period, scope }
+    least = before.least(scope) + least_in(rows, length, question)
+    most = before.most(scope) + most_in(rows, length, question)
+    if scope is :everything {
+      traffic.least(scope) == least and traffic.most(scope) == most
+    } else {
+      traffic.least(scope) <= least and traffic.most(scope) >= most
+    }
+  }
+}
+
+spec fn is_read(slot: Slot, length: RowLength, customer: Text, period: Period) -> Bool {
+  slot.0 == customer and period.from.round_down(length) <= slot.1 < period.to
+}
+
+proof fn next_row_counts(rows: [(Slot, Tree)], done: Int, length: RowLength, total: Question) {
+  require 0 <= done < rows.size, total.scope is :everything
+  require is_read(rows[done].0, length, total.customer, total.period)
+  claim most_in(rows[..done], length, total) + rows[done].1.total <= most_in(rows, length, total)
+}
+
+proof fn gathers_next_row(
+  first: Traffic,
+  was: Traffic,
+  traffic: Traffic,
+  rows: [(Slot, Tree)],
+  done: Int,
+  length: RowLength,
+  customer: Text,
+) {
+  require 0 <= done < rows.size, is_read(rows[done].0, length, customer, first.period)
+  require has_gathered(was, first, rows[..done], length, customer)
+  require identical(
+    some(traffic),
+    with_row(was, Period.starting(rows[done].0.1, length), rows[done].1),
+  )
+  claim has_gathered(traffic, first, rows[..done + 1], length, customer)
+}
+
+// A walk that has just the rows in the range gives those of `rows_read`, in that order.
+proof fn walk_gives_rows_read<By: store.Indexes<Slot, Tree>>(
+  rows: Trees<By>,
+  left: SpecMap<Slot, Tree>,
+  customer: Text,
+  period: Period,
+  length: RowLength,
+) {
+  require every slot: Slot {
+    identical(
+      left.get(slot),
+      if is_read(slot, length, customer, period) { rows.row(slot) } else { none },
+    )
+  }
+
+  spec own = rows_read(rows.entries(), customer, period, length)
+  claim is_in_order(own) by { filters_keep_order(rows.entries(), customer, period, length) }
+  claim every (slot, tree) in own {
+    is_read(slot, length, customer, period) and identical(left.get(slot), some(tree))
+  }
+
+  claim every slot: Slot {
+    not left.has(slot) or any i in 0..own.size { own[i].0 == slot }
+  }
+}
+
+spec fn is_in_order(rows: [(Slot, Tree)]) -> Bool {
+  every i in 0..rows.size {
+    every j in 0..i { rows[j].0 < rows[i].0 }
+  }
+}
+
+proof fn filters_keep_order(
+  rows: [(Slot, Tree)],
+  customer: Text,
+  period: Period,
+  length: RowLength,
+) {
+  require is_in_order(rows)
+  claim is_in_order(rows_read(rows, customer, period, length))
+
+  prove is_in_order(own_rows(rows, customer))
+}
