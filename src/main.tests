@@ -5,7 +5,9 @@ import random
 import tasks
 import server/access_test { Customer }
 import server/request_search
-import server/scenarios { Reply, kill, power_loss, start, wait, TestClient, anonymous, as_user }
+import server/scenarios {
+  Reply, kill, move_clock, power_loss, start, wait, TestClient, anonymous, as_user,
+}
 import ./samples
 
 with scenarios
@@ -531,6 +533,175 @@ test "a random address's bounds stay within 1% of the total, before and after a 
       }
 
       wait(26h)
+    }
+  })
+}
+
+// A model of the whole server, which works out each figure exactly. That takes so few addresses
+// that nothing is folded, and times that are so few that posts and periods often meet.
+type Tick = Int where 0 <= it <= 9
+
+fn time_of(tick: Tick) -> Moment {
+  after_seven = [0s, 30s, 1m, 30m, 59m + 59s, 1h, 1h + 30s, 1h + 59m, 2h, 2h + 1m]
+  Moment.from_seconds(1_803_884_400) + after_seven[tick]  // from 07:00 on the scene's first day
+}
+
+type Party = acme | other
+type Speaker = Int where 0 <= it <= 3
+
+data Sent { party: Party, tick: Tick, speaker: Speaker, bytes: u16 }
+data Span { start: Tick, end: Tick }
+
+// After `next_day`, hour 07 is merged and hour 08 has half an hour to go.
+type Action = post(Sent) | next_day | next_hour | clock_set_back | power_cut
+type Actions = List<Action> where it.size <= 14
+
+// `kept_for` is the length of the minute or hour that it's stored in.
+data Stored { sent: Sent, kept_for: Duration = 1m }
+
+fn address_of(speaker: Speaker) -> Text {
+  ["192.0.2.1", "192.0.2.2", "192.0.2.200", "::1"][speaker]
+}
+
+fn Span.first(self) -> Moment { time_of(min(@start, @end)) }
+
+fn Span.last(self) -> Moment {
+  if @start == @end { @first() + 1h } else { time_of(max(@start, @end)) }
+}
+
+fn Span.query(self, prefix: Str) -> Text { "{prefix}from={@first()}&{prefix}to={@last()}" }
+
+fn expected_bounds(stored: [Stored], span: Span, counts: fn(addr.Addr) -> Bool) -> (Int, Int) {
+  var at_least = 0, at_most = 0
+  for it in stored {
+    if not counts(samples.net(address_of(it.sent.speaker)).first) { continue }
+    start = time_of(it.sent.tick).round_down(it.kept_for)
+    if span.first() <= start and start + it.kept_for <= span.last() { at_least += it.sent.bytes }
+    if span.first() < start + it.kept_for and start < span.last() { at_most += it.sent.bytes }
+  }
+
+  (at_least, at_most)
+}
+
+fn is_in_rest(address: addr.Addr, block: addr.Net, listed: [addr.Net]) -> Bool {
+  block.contains(address)
+    and not listed.any(it => it != block and block.contains_net(it) and it.contains(address))
+}
+
+fn difference(after: (Int, Int), before: (Int, Int)) -> (Int, Int) {
+  (after.0 - before.1, after.1 - before.0)
+}
+
+// Every block that the model's addresses could make the most specific one, longest first.
+const candidates: List<Text> = [
+  "::1", "192.0.2.1", "192.0.2.2", "192.0.2.200", "192.0.2.0/30", "192.0.2.0/24",
+]
+
+fn expected_blocks(threshold: Int, gain: fn(addr.Net, [addr.Net]) -> Int) -> Set<addr.Net> {
+  var listed = List<addr.Net>()
+  for block in candidates.map(text => samples.net(text)) {
+    if gain(block, listed) >= threshold { listed.push(block) }
+  }
+
+  Set.of(listed)
+}
+
+fn check_heavy(site: Site, stored: [Stored], span: Span) {
+  reply = site.operator.get("/heavy?{span.query("")}&percent=25")
+  total = expected_bounds(stored, span, _ => true)
+  threshold = max(total.1.ceil_div(4), 1)
+  expect bounds_at(reply, "period.total") == total and reply.int_at("threshold") == threshold
+
+  listed = blocks_in(reply).map(text => samples.net(text))
+  expect Set.of(listed) == expected_blocks(threshold, (block, others) => {
+    expected_bounds(stored, span, it => is_in_rest(it, block, others)).0
+  })
+
+  for i, block in listed {
+    bytes = expected_bounds(stored, span, it => block.contains(it))
+    expect bounds_at(reply, "blocks.{i}.bytes") == bytes
+      and site.bytes("{block}", span.query("")) == bytes
+    expect bounds_at(reply, "blocks.{i}.without_children")
+      == expected_bounds(stored, span, it => is_in_rest(it, block, listed))
+  }
+}
+
+fn expected_growth(
+  stored: [Stored],
+  before: Span,
+  after: Span,
+  block: addr.Net,
+  listed: [addr.Net],
+) -> (Int, Int) {
+  difference(
+    expected_bounds(stored, after, it => is_in_rest(it, block, listed)),
+    expected_bounds(stored, before, it => is_in_rest(it, block, listed)),
+  )
+}
+
+fn check_growth(site: Site, stored: [Stored], before: Span, after: Span) {
+  reply = site.operator.get("/growth?{before.query("before_")}&{after.query("after_")}&percent=25")
+  total = expected_bounds(stored, after, _ => true)
+  threshold = max(total.1.ceil_div(4), 1)
+  expect bounds_at(reply, "after.total") == total and reply.int_at("threshold") == threshold
+  expect bounds_at(reply, "before.total") == expected_bounds(stored, before, _ => true)
+
+  listed = blocks_in(reply).map(text => samples.net(text))
+  expect Set.of(listed) == expected_blocks(threshold, (block, others) => {
+    expected_growth(stored, before, after, block, others).0
+  })
+
+  for i, block in listed {
+    expect bounds_at(reply, "blocks.{i}.before")
+      == expected_bounds(stored, before, it => block.contains(it))
+    expect bounds_at(reply, "blocks.{i}.after")
+      == expected_bounds(stored, after, it => block.contains(it))
+    expect bounds_at(reply, "blocks.{i}.growth")
+      == expected_growth(stored, before, after, block, [])
+    expect bounds_at(reply, "blocks.{i}.growth_without_children")
+      == expected_growth(stored, before, after, block, listed)
+  }
+}
+
+test "the server's figures and lists are the model's" (
+  actions: Actions,
+  before: Span,
+  after: Span,
+) {
+  set_time_limit(120s)
+  with_server(() => {
+    sites = [add_site("acme"), add_site("other")]
+    var stored = List<Stored>(), ahead = 0s
+    for action in actions {
+      var moved = 0s
+      match action {
+        :post(sent) => {
+          counts = [(address_of(sent.speaker)[..], Int(sent.bytes))]
+          reply = post_counts(sites[Int(sent.party)].appliance, "{time_of(sent.tick)}", counts)
+          expect reply.int_at("bytes") == sent.bytes
+          stored.push(Stored { sent })
+        }
+        :next_day => moved = 23h + 30m
+        :next_hour => moved = 1h
+        :clock_set_back => moved = -ahead
+        :power_cut => {
+          power_loss()
+          start([])
+        }
+      }
+
+      move_clock(moved)
+      ahead += moved
+      wait(3s)
+      for edit it in stored {
+        if Clock.now() >= time_of(it.sent.tick).round_down(1h) + 25h { it.kept_for = 1h }
+      }
+
+      for party in Party.all {
+        own = stored.filter(it => it.sent.party == party)
+        check_heavy(sites[Int(party)], own, after)
+        check_growth(sites[Int(party)], own, before, after)
+      }
     }
   })
 }
