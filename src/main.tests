@@ -461,6 +461,12 @@ fn check_heavy_blocks(site: Site, posted: [Posted], first: Int, end: Int) {
   }
 }
 
+// If a store's rule refuses a merge, that's only logged, and the minutes go on answering.
+fn Site.is_merged(self, hour: Str) -> Bool {
+  (at_least, at_most) = @bytes("0.0.0.0/0", between("{hour}:00", "{hour}:59"))
+  at_least == 0 and at_most > 0
+}
+
 fn clock_time(minute: Int) -> Text {
   "{(8 + minute / 60).zero_pad(2)}:{(minute % 60).zero_pad(2)}"
 }
@@ -496,6 +502,7 @@ test "reports are true of what was posted, when it's been folded and when it's b
       }
 
       wait(26h)
+      expect site.is_merged("08")
     }
   })
 }
@@ -533,6 +540,7 @@ test "a random address's bounds stay within 1% of the total, before and after a 
       }
 
       wait(26h)
+      expect site.is_merged("08")
     }
   })
 }
