@@ -39,6 +39,12 @@ pub Operator is verbs.Caller<Text> {
 
 // Refuses anyone who has no key with this role, including the administrator.
 fn customer_of(caller: http.SignedIn<Text>, role: Role) -> Text {
-  if database.state().keys.get(caller.id) is some(key) and key.role == role { return key.customer }
+  match database.state().keys.get(caller.id) {
+    some(key) if key.role == role => return key.customer
+    // The key signed in, so it was revoked while the request's body was arriving.
+    none if caller.role != admin_role => fail error.new(401, code: "key_revoked")
+    else => {}
+  }
+
   fail error.forbidden("This takes an {role}'s key.", code: "wrong_role")
 }

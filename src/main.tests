@@ -6,7 +6,7 @@ import tasks
 import server/access_test { Customer }
 import server/request_search
 import server/scenarios {
-  Reply, kill, move_clock, power_loss, start, wait, TestClient, anonymous, as_user,
+  Reply, kill, move_clock, power_loss, set_disk_fault, start, wait, TestClient, anonymous, as_user,
 }
 import ./samples
 
@@ -94,6 +94,57 @@ test "a key signs in until it's revoked, and is never the administrator" {
   })
 }
 
+test "a post that's still arriving when its key is revoked saves nothing" {
+  with_server(() => {
+    site = add_site("acme")
+    key = add_key(site.id, "stolen", "appliance")
+    statuses = tasks.map_index(2, i => {
+      if i == 0 {
+        return post_counts(holder_of(key).with_slow_body(10s), at("09:00"), [("192.0.2.1", 1)])
+          .status()
+      }
+
+      wait(2s)
+      root().delete("/customers/{site.id}/keys/{key.text_at("id")}").status()
+    })
+
+    expect statuses == [401, 204]
+    expect site.bytes("0.0.0.0/0", between("09:00", "10:00")) == (0, 0)
+  })
+}
+
+test "a post that comes while its key's revocation is being saved saves nothing" {
+  with_server(() => {
+    site = add_site("acme")
+    key = add_key(site.id, "stolen", "appliance")
+    set_disk_fault(:slow(2s))
+    statuses = tasks.map_index(2, i => {
+      if i == 0 {
+        return root().delete("/customers/{site.id}/keys/{key.text_at("id")}").status()
+      }
+
+      wait(1s)
+      post_counts(holder_of(key), at("09:00"), [("192.0.2.1", 1)]).status()
+    })
+
+    expect statuses == [204, 401]
+    expect site.bytes("0.0.0.0/0", between("09:00", "10:00")) == (0, 0)
+  })
+}
+
+test "the administrator's lists have 200 items a page" {
+  with_server(() => {
+    ids = List.filled_by(201, i => add_customer("customer-{i}"))
+    for i in 0..201 { _ = add_key(ids[0], "key-{i}", "operator") }
+    for (path, list) in [("/customers", "customers"), ("/customers/{ids[0]}/keys", "keys")] {
+      first = root().get(path)
+      last = root().get("{path}?cursor={first.text_at("next")}")
+      expect first.int_at("{list}.size") == 200 and last.int_at("{list}.size") == 1
+      expect not first.contains(last.text_at("{list}.0.id")) and not last.body.contains("next")
+    }
+  })
+}
+
 test "only an appliance posts, and only counts that make sense" {
   with_server(() => {
     site = add_site("acme")
@@ -105,6 +156,8 @@ test "only an appliance posts, and only counts that make sense" {
     expect post_counts(root(), at("09:00"), counts).status() == 403
     expect post_counts(anonymous(), at("09:00"), counts).status() == 401
     expect post_counts(site.appliance, at("10:05"), counts).status() == 422
+    expect post_counts(site.appliance, "{Clock.now() + 1h - 1s}", counts).status() == 200
+    expect post_counts(site.appliance, "{Clock.now() + 1h + 1s}", counts).contains("time_in_future")
     expect post_counts(site.appliance, "yesterday", counts).status() == 400
     for bad in [("192.0.2.0/24", 1), ("192.0.2.1", -1), ("192.0.2.1", 10_000_000_000_001)] {
       expect post_counts(site.appliance, at("09:00"), [bad]).status() == 400
@@ -171,6 +224,34 @@ test "a minute that the period cuts through counts only toward upper bounds" {
     expect bounds_at(reply, "bytes") == (100, 110)
       and bounds_at(reply, "period.total") == (100, 110)
     expect reply.text_at("period.uncut.from") == "2027-03-01T09:00:00.000Z"
+  })
+}
+
+test "a period that cuts through trees names one that doesn't, and that has an exact total" {
+  with_server(() => {
+    site = add_site("acme")
+    _ = post_counts(site.appliance, "2027-02-01T08:10:00Z", [("192.0.2.1", 10)])
+    _ = post_counts(site.appliance, at("09:00"), [("192.0.2.1", 100)])
+    cut = site.operator.get("/heavy?from=2027-02-01T08:30:00Z&to=2027-03-01T09:00:30Z")
+    (from, to) = (cut.text_at("period.uncut.from"), cut.text_at("period.uncut.to"))
+    expect from == "2027-02-01T08:00:00.000Z" and to == "2027-03-01T09:01:00.000Z"
+
+    uncut = site.operator.get("/heavy?from={from}&to={to}")
+    expect bounds_at(uncut, "period.total") == (110, 110) and not uncut.contains("uncut")
+  })
+}
+
+test "a post may be any amount late, and a period of any length" {
+  with_server(() => {
+    site = add_site("acme")
+    (first, last) =
+      (Moment.epoch() - Duration.from_ms(1 << 60), Moment.epoch() + Duration.from_ms(1 << 60))
+    for time in [first, Moment.epoch() - 1s, Moment.epoch()] {
+      expect post_counts(site.appliance, "{time}", [("192.0.2.1", 1)]).status() == 200
+    }
+
+    expect site.bytes("192.0.2.1", "from={first}&to={"{last}".percent_encode()}") == (3, 3)
+    expect site.bytes("192.0.2.1", "from=1969-12-31T23:00:00Z&to=1970-01-01T00:00:00Z") == (1, 1)
   })
 }
 
@@ -354,6 +435,15 @@ test "each figure for a grown block allows for the hours that the periods cut th
     expect bounds_at(reply, "blocks.0.after") == (4_000, 4_300)
     expect bounds_at(reply, "blocks.0.growth") == (3_979, 4_299)
     expect bounds_at(reply, "blocks.0.growth_without_children") == (3_979, 4_299)
+  })
+}
+
+test "the threshold is 1% unless another is asked for" {
+  with_server(() => {
+    site = add_site("acme")
+    _ = post_counts(site.appliance, at("09:00"), [("192.0.2.1", 1_000_000)])
+    expect site.operator.get("/heavy?{between("09:00", "10:00")}").int_at("threshold") == 10_000
+    expect site.operator.get("/growth?{from_eight_to_nine}").int_at("threshold") == 10_000
   })
 }
 

@@ -1,5 +1,6 @@
 // Sends the built server the largest post that it allows, kills it, and asks for the longest
 // reports. Tests of behavior, races and failures are in src/main.tests.
+import error
 import exec
 import json { Json }
 import random
@@ -17,6 +18,7 @@ data BlockReport is Json { bytes: Bounds }
 
 const admin_token = "a-long-token-for-the-script"
 const most_counts = 100_000
+const most_body_bytes = 10 << 20
 const most_bytes = 10_000_000_000_000
 
 // Starts the server, and waits until it says that it's ready.
@@ -55,6 +57,11 @@ fn largest_counts() -> List<Count> {
   counts
 }
 
+fn is_bad_request(appliance: web.Client, post: Str) -> Bool {
+  _ = appliance.post_json<Receipt>("/traffic", post) catch error.Error(e) { return e.code == "400" }
+  false
+}
+
 fn main() {
   var server = start()
   customer = client_with(admin_token).post_json<Created>("/customers", `{"name":"Acme"}`).id
@@ -62,8 +69,11 @@ fn main() {
 
   counts = largest_counts()
   total = counts.sum(count => count.bytes)
-  post = json.encode(Post { time: "2020-01-01T00:00:00Z", counts })
+  post = json.encode(Post { time: "2020-01-01T00:00:00Z", counts }).pad_end(most_body_bytes)
   if appliance.post_json<Receipt>("/traffic", post).bytes != total { panic("the receipt is wrong") }
+
+  too_many = Post { time: "2020-01-01T00:00:00Z", counts: counts + counts[..1] }
+  if not is_bad_request(appliance, json.encode(too_many)) { panic("one count too many got in") }
 
   _ = exec.stop(server, :kill, 0s)
   server = start()
