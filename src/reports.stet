@@ -59,6 +59,14 @@ spec fn PeriodReply.is_true_of(self, period: Period, readings: [Reading]) -> Boo
   @from == period.from and @to == period.to and @total.has(true_bytes_in(readings, :everything))
 }
 
+// Whether its total is just what the rows say. With `whole_hours_are_exact`, that rules out a reply
+// that's true only because it's vague.
+spec fn PeriodReply.has_total_of(self, history: History, operator: Operator) -> Bool {
+  period = Period { from: @from, to: @to }
+  total = Question { customer: operator.customer, period, scope: :everything }
+  @total.at_least == history.least(total) and @total.at_most == history.most(total)
+}
+
 fn period_reply(traffic: Traffic) -> PeriodReply {
   uncut: Period? = if traffic.uncut_period == traffic.period { none } else { traffic.uncut_period }
   PeriodReply { from: traffic.period.from, to: traffic.period.to, total: traffic.total(), uncut }
@@ -70,6 +78,7 @@ data BlockReply is Json { period: PeriodReply, block: addr.Net, bytes: Bounds }
 fn block_report(history: History, operator: Operator, query: BlockQuery) -> BlockReply {
   spec asked = Period { from: query.from, to: query.to }
   claim succeeds == is_answerable(history, operator, asked)
+  claim if succeeds { result.period.has_total_of(history, operator) }
   claim if succeeds {
     every log: List<Posted> {
       readings = readings_in(log, operator.customer, asked)
@@ -118,6 +127,7 @@ spec fn HeavyBlock.is_true_of(self, rest: Region, readings: [Reading]) -> Bool {
 fn heavy_report(history: History, operator: Operator, query: HeavyQuery) -> HeavyReply {
   spec asked = Period { from: query.from, to: query.to }
   claim succeeds == is_answerable(history, operator, asked)
+  claim if succeeds { result.period.has_total_of(history, operator) }
   claim if succeeds {
     heavy.holes_are_children(result.regions)
       and result.blocks.size == result.regions.size
@@ -199,6 +209,10 @@ fn growth_report(history: History, operator: Operator, query: GrowthQuery) -> Gr
   spec second = Period { from: query.after_from, to: query.after_to }
   claim succeeds
     == (is_answerable(history, operator, first) and is_answerable(history, operator, second))
+  claim if succeeds {
+    result.before.has_total_of(history, operator) and result.after.has_total_of(history, operator)
+  }
+
   claim if succeeds {
     heavy.holes_are_children(result.regions)
       and result.blocks.size == result.regions.size
