@@ -29,6 +29,10 @@ pub fn Block.of_address(address: addr.Addr) -> Block {
   }
 }
 
+pub proof fn hosts_are_told_apart(a: addr.Addr, b: addr.Addr) {
+  claim Block.of_address(a).contains(Block.of_address(b)) == (a.unmapped() == b.unmapped())
+}
+
 pub fn Block.of_net(net: addr.Net) -> Block {
   width = if net.first is :v4(_) { 32 } else { 128 }
   Block { ..Block.of_address(net.first), free_bits: width - net.prefix_length }

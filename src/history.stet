@@ -161,14 +161,27 @@ pub fn History.merge_hour(edit self, minute: Slot) {
     if (old self).accounts_for(log) { @accounts_for(log) }
   }
 
+  // That hour's minutes are all gone, and no others are touched.
+  spec from = minute.1.round_down(1h)
+  claim every slot: Slot {
+    is_merged = slot.0 == minute.0 and from <= slot.1 < from + 1h
+    identical(@minutes.row(slot), if is_merged { none } else { (old @minutes).row(slot) })
+  }
+
   (customer, start) = (minute.0, minute.1.round_down(1h))
   var hour = @hours.get((customer, start)) else Tree.empty()
   spec total_before = hour.total + total_of(@minutes)
   spec first_hour = hour
-  for slot in @minutes.all().from((customer, start)).before((customer, start + 1h)).keys() {
+  slots = @minutes.all().from((customer, start)).before((customer, start + 1h)).keys()
+  prove every it: Slot {
+    slots.has(it)
+      == (it.0 == customer and start <= it.1 < start + 1h and @minutes.row(it) is not none)
+  }
+
+  for done, slot in slots {
     invariant hour.total + total_of(@minutes) == total_before
     invariant every it: Slot {
-      @minutes.row(it) is none or (old @minutes).row(it) is not none
+      identical(@minutes.row(it), if slots[..done].has(it) { none } else { (old @minutes).row(it) })
     }
 
     invariant if (old self).is_aligned() {

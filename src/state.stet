@@ -68,7 +68,8 @@ pub State is saved_state.Stored {
     proved require kept_small
     tx.guard_rule("a stored tree is tight", history.stayed_tight_since(before.history))
 
-    // So no route or job, even one that's added later, can make a true bound false.
+    // So no route or job, even one that's added later, can make a true bound false, except by
+    // making up a post.
     if not tx.skips_proof {
       proved require history.is_step_from(before.history)
     }
