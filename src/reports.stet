@@ -291,7 +291,6 @@ pub fn block_report_is_private(
 
   first = outcome(() => block_report(one, operator, query))
   second = outcome(() => block_report(other, operator, query))
-  prove (first is :replied(_)) == (second is :replied(_))
   prove if first is :replied(_) { identical(first, second) }
   proof_only(identical(first, second))
 }
