@@ -7,11 +7,13 @@
   qualifies. One that's just over the line can be missed, and its bytes then count for its parent.
 - **What if a period cuts through a stored minute or hour?** The answer is still about exactly that
   period, so that minute or hour counts toward the upper bounds only.
+- **How often may an appliance post?** The store remembers up to 100,000 idempotency keys for each
+  appliance's key, and refuses a new one with 429. Over seven days, that's one post every 6 seconds.
 - **Who makes customers?** The spec doesn't say. The builder's administrator does, and issues keys.
 
 ## What must always hold
 1. No byte that an appliance was told is saved is lost or counted twice, by folding, merging, a
-   crash or a retry.
+   crash or a retry. Nor does it move to another customer, or to another time than its own hour.
 2. A block's true traffic, and its true growth, always lie within the reported bounds.
 3. A parent block is listed only if it still qualifies after its listed children are subtracted.
 4. A minute or an hour takes bounded space, however many addresses it saw.
@@ -29,5 +31,6 @@
 - If a period's total isn't exact, the threshold is a share of its upper bound. It's rounded up.
 - Growth is in bytes and not in rates, so periods of different lengths aren't scaled. They may
   overlap, or come in either order.
-- Revoking an appliance's key keeps what it posted. A customer can't be deleted.
+- Revoking an appliance's key keeps what it posted. A post of its that's still on its way gets 401.
+- A customer can't be deleted.
 - The administrator can't read or post traffic, except by issuing a key.

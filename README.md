@@ -75,26 +75,46 @@ one on a year 5 s, and one on five years 18 s, in about 120 MB of memory. A repo
 ## What's proved, and what isn't
 
 Proved, for calls that return:
-- Folding a tree and merging two keep the total. A post raises the stored total by just its bytes,
-  and merging minutes into an hour doesn't change it. That trusts the store's tables.
-- After any folds and merges of trees, a block's true traffic lies within the bounds that are worked
-  out from them, with or without its listed children, and so does its true growth. That allows for a
-  period that cuts through a tree's time.
-- A folded tree has at most twice its resolution in nodes, which is 2,000 for a stored one.
+- **The stored trees stay true.** For every customer, period and block, what was posted lies between
+  the least and the most that the trees allow. That holds of a new store, and after each post and
+  each merge. Every route and job is proved to change the trees only as a post or a merge might.
+- **Every figure in a report is true** of such trees: the total, a block's traffic with and without
+  its listed children, and its growth. That allows for a period that cuts through a tree's time.
+- **No byte is lost.** Folding and merging keep the total, and the total that's reported for whole
+  hours is exactly what was posted.
+- **A post's summary is true of its counts,** and goes in its own customer's minute, or in its hour
+  if it's late. A merge removes all of one hour's minutes, and no others.
+- **A valid request isn't turned away by the trees.** Saving a post fails only if its minute or hour
+  is full, and a report only if a period doesn't end after it starts, or has 2^63 bytes.
+- **A report doesn't depend on any other customer's trees,** and nor does its refusal. That says
+  nothing of how long it takes.
+- **No route or job stores a tree of over 2,000 nodes.**
+
+Where the proofs stop:
+- They trust the store's tables, and that the data on disk was saved by this program.
+- They start from a request that has been read, and a caller whose customer is known. They end at a
+  reply's fields, before those become JSON. They take each report's one-line handler on trust.
+- They take `Block.contains` as the meaning of "in a block", and `Block.net` and `Block.of_net` as
+  the way that blocks are named.
+- They're about one change at a time, so they say nothing of crashes or retries.
+- They'd allow bounds on a block that are true but wide, and a list that leaves blocks out.
 
 Checked at run time:
 - On every report, each listed block is checked to qualify without its listed children. It's proved
-  that one which passes truly does.
-- On every change, the store checks that the total never goes down, that only an appliance raises
-  it, and only for its own customer, that stored trees are within their size, and that only the
-  administrator changes customers and keys.
+  that one which passes truly does, by a threshold that's at least its share of the true total.
+- On every change, the store checks that:
+  - no tree loses bytes, except a minute to the same customer's tree for the same hour
+  - only an appliance adds bytes, and only for its own customer
+  - no folded node has over 0.1% of its tree's total
+  - only the administrator changes customers and keys
 
 Only tested:
-- That a post goes in the right minute or hour, that a merge and a report read the right trees, that
-  a report knows which of them its period cuts through, and that replies show the right figures.
-- That blocks nest as CIDR networks do, which the proofs take as the meaning of "in a block".
+- That a crash or a retry neither loses nor repeats a post, and that a retry is known for seven days.
+- That a key signs in as its own customer and role, and saves nothing once it's revoked. Also that
+  a post's reply and the administrator's lists don't depend on other customers' traffic.
+- That an hour is merged a day after it ends, the limits on a post's size and time, and `uncut`.
+- That requests are read and replies written rightly, and that blocks nest as CIDR networks do.
 - That the blocks listed are the most specific, in order, and none that surely qualifies is left out.
-- That the bounds are tight. No folded node has over 0.1% of its tree's total, so over whole stored
-  minutes and hours, a block's bounds differ by at most that for each bit of its prefix. For random
-  addresses it's under 1% in all.
-- That a crash or a retry neither loses nor repeats a post, and that customers are kept apart.
+- That folding passes the store's check on heavy nodes, and that the bounds are tight. Over whole
+  stored minutes and hours, a block's bounds differ by at most 0.1% of the total for each bit of its
+  prefix. For random addresses it's under 1% in all.
