@@ -1,10 +1,12 @@
 // Sends the built server the largest post that it allows, kills it, and asks for the longest
-// reports. Tests of behavior, races and failures are in src/main.tests.
+// reports. Then it sends a busy appliance's week of posts, which is more than a scene may send.
+// Tests of behavior, races and failures are in src/main.tests.
 import error
 import exec
 import json { Json }
 import random
 import settings
+import tasks
 import web
 
 data Created is Json { id: Text, token: Text = "" }
@@ -46,6 +48,12 @@ fn client_for(customer: Str, role: Str) -> web.Client {
   client_with(client_with(admin_token).post_json<Created>("/customers/{customer}/keys", body).token)
 }
 
+// Returns the new customer's appliance and operator.
+fn add_customer() -> (web.Client, web.Client) {
+  customer = client_with(admin_token).post_json<Created>("/customers", `{"name":"Acme"}`).id
+  (client_for(customer, "appliance"), client_for(customer, "operator"))
+}
+
 // One address with the most bytes, among others that are as long and as scattered as they can be.
 fn largest_counts() -> List<Count> {
   var rng = random.new(1), counts: List<Count> = [Count { address: "192.0.2.1", bytes: most_bytes }]
@@ -62,10 +70,35 @@ fn is_bad_request(appliance: web.Client, post: Str) -> Bool {
   false
 }
 
+// A week is how long a post's idempotency key is kept. This is one post every five seconds of it.
+const posts_in_a_week = 7 * 24 * 60 * 12
+
+// Posts one byte, at a time in the first week of 2019.
+fn post_with_key(appliance: web.Client, number: Int) {
+  time = Moment.from_seconds(1_546_300_800 + 5 * number)
+  post = json.encode(Post { time: "{time}", counts: [Count { address: "192.0.2.2", bytes: 1 }] })
+  _ = appliance.request("/traffic", web.Request {
+    method: "POST",
+    headers: [("idempotency-key", "post-{number}")],
+    body: :bytes("application/json", post),
+  })
+}
+
+fn check_busy_week() {
+  (appliance, operator) = add_customer()
+  _ = tasks.map_index(posts_in_a_week, max_tasks: 64, number => post_with_key(appliance, number))
+  for retried in [0, posts_in_a_week - 1] { post_with_key(appliance, retried) }
+
+  path: Url = "/traffic?block=192.0.2.2&from=2019-01-01T00:00:00Z&to=2019-01-08T00:00:00Z"
+  counted = operator.get_json<BlockReport>(path).bytes
+  if counted != Bounds { at_least: posts_in_a_week, at_most: posts_in_a_week } {
+    panic("a post was lost or counted twice")
+  }
+}
+
 fn main() {
   var server = start()
-  customer = client_with(admin_token).post_json<Created>("/customers", `{"name":"Acme"}`).id
-  (appliance, operator) = (client_for(customer, "appliance"), client_for(customer, "operator"))
+  (appliance, operator) = add_customer()
 
   counts = largest_counts()
   total = counts.sum(count => count.bytes)
@@ -93,6 +126,8 @@ fn main() {
   )
 
   if grown.blocks != heavy { panic("growth from nothing should list the heavy blocks") }
+
+  check_busy_week()
 
   if exec.stop(server, :term, 10s) is not :exited(0) { panic("the server didn't stop cleanly") }
 }
