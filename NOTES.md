@@ -7,8 +7,6 @@
   qualifies. One that's just over the line can be missed, and its bytes then count for its parent.
 - **What if a period cuts through a stored minute or hour?** The answer is still about exactly that
   period, so that minute or hour counts toward the upper bounds only.
-- **How often may an appliance post?** The store remembers up to 100,000 idempotency keys for each
-  appliance's key, and refuses a new one with 429. Over seven days, that's one post every 6 seconds.
 - **Who makes customers?** The spec doesn't say. The builder's administrator does, and issues keys.
 
 ## What must always hold
@@ -24,6 +22,7 @@
   so the widest are 0.0.0.0/0 and ::/0.
 - All of a customer's appliances add to the same trees, so reports don't tell them apart.
 - Minutes and hours are UTC's. A post belongs to its whole minute, whatever its seconds are.
+- An appliance may post as often as it likes, each time with a new idempotency key.
 - A post may be any amount late. If its hour is already due to be merged, it goes into that hour.
 - A post whose time is over an hour ahead is refused with 422 `time_in_future`.
 - A post that would take a minute past 10^15 bytes, or a merged hour past 60 times that, is refused

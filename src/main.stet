@@ -30,8 +30,12 @@ fn add_routes(edit router: http.Router<Text>) {
   router.health("/healthz", () => true)
 }
 
-// An appliance that loses its link may retry a post days later.
-const store_options = saved_state.Options { idempotency_key_ttl: 7 * 24h }
+// An appliance that loses its link may retry a post days later. Each post has a key of its own, so
+// a limit on keys would shut out an appliance that posts often. They're kept on disk.
+const store_options = saved_state.Options {
+  idempotency_key_ttl: 7 * 24h,
+  max_idempotency_keys_per_caller: system.no_limit,
+}
 
 fn main() {
   system.private_file_modes()  // so that this machine's other users can't read what it saves
