@@ -2,16 +2,32 @@
 
 ## Open questions
 - **How long is history kept?** The spec asks for bounded space, but also for any period and no lost
-  byte. So each minute and each hour is bounded, and hours are never deleted.
+  byte. So each minute and each hour is bounded, and hours are never deleted. A busy customer adds
+  about 0.4 GB a year. There's no quota, so one appliance can fill the disk that all customers share,
+  by posting to old hours.
 - **What if a block may or may not be heavy, within the error?** It's listed only if it surely
-  qualifies. One that's just over the line can be missed, and its bytes then count for its parent.
+  qualifies. So a heavy block can be missed, with no sign in the reply. A host with 1.3% of a minute,
+  sent in 60 posts after a burst, had bounds of 0.5% to 1.9%, and only its /9 was listed at 1%. The
+  alternative is a second list, of the blocks that may qualify.
 - **What if a period cuts through a stored minute or hour?** The answer is still about exactly that
-  period, so that minute or hour counts toward the upper bounds only.
+  period, so that minute or hour counts toward the upper bounds only. So "the last 60 seconds" can
+  list nothing, and so can this half hour's growth over the same one last week, even for a host that
+  grew by 90%. The alternative is to answer for the `uncut` period.
+- **Should a post need an `Idempotency-Key`?** It doesn't, and a retry without one is counted twice.
+- **Should a wrong post be removable?** Nothing removes one. An appliance with a wrong clock files its
+  traffic under 1970, and gets 200. One that fills 154 hours to their limit has every report that
+  covers them all refused, for good.
+- **Should one customer's reports be limited?** They aren't, and all customers share the cores and the
+  memory. 150 reports on a year, sent at once, took 0.9 GB and up to 100 s.
+- **Does the limit on an hour have to be exact?** A post is checked only against the tree that it goes
+  in. So if one comes just before an overdue merge, or after the clock is set back, the merged hour
+  can end up over 60 x 10^15 bytes. No byte is lost.
 - **Who makes customers?** The spec doesn't say. The builder's administrator does, and issues keys.
 
 ## What must always hold
 1. No byte that an appliance was told is saved is lost or counted twice, by folding, merging, a
-   crash or a retry. Nor does it move to another customer, or to another time than its own hour.
+   crash or a retry with the same idempotency key. Nor does it move to another customer, or to
+   another time than its own hour.
 2. A block's true traffic, and its true growth, always lie within the reported bounds.
 3. A parent block is listed only if it still qualifies after its listed children are subtracted.
 4. A minute or an hour takes bounded space, however many addresses it saw.
@@ -25,7 +41,7 @@
 - An appliance may post as often as it likes, each time with a new idempotency key.
 - A post may be any amount late. If its hour is already due to be merged, it goes into that hour.
 - A post whose time is over an hour ahead is refused with 422 `time_in_future`.
-- A post that would take a minute past 10^15 bytes, or a merged hour past 60 times that, is refused
+- A post that would take a minute's tree past 10^15 bytes, or an hour's past 60 times that, is refused
   whole, with 422 `too_many_bytes`. So is a report on a period with 2^63 bytes or more.
 - If a period's total isn't exact, the threshold is a share of its upper bound. It's rounded up.
 - Growth is in bytes and not in rates, so periods of different lengths aren't scaled. They may
