@@ -63,7 +63,8 @@ Post some traffic, and ask which blocks had a tenth of it:
 - **A block is listed** if it surely has `threshold` bytes without the listed blocks inside it, or
   for growth, surely gained that many. The threshold is `percent` of the period's total, or for
   growth, of the `after` period's. It's from 0.1 to 100, and 1 by default. The list is sorted by that
-  same figure, largest first.
+  same figure, largest first. A block whose lower bound is under the threshold isn't listed, even if
+  its true traffic is over it.
 - **If a period cuts through a stored minute or hour,** that one counts toward upper bounds only, so
   half of an old hour lists nothing. The reply's period then has `uncut`, which is the period to ask
   for to avoid that.
@@ -74,18 +75,19 @@ one on a year 5 s, and one on five years 18 s, in about 120 MB of memory. A repo
 
 ## What's proved, and what isn't
 
-Proved, for calls that return:
+Proved, unless a call is stopped by a panic or a limit:
 - **The stored trees stay true.** For every customer, period and block, what was posted lies between
   the least and the most that the trees allow. That holds of a new store, and after each post and
-  each merge. Every route and job is proved to change the trees only as a post or a merge might.
+  each merge. No route or job can change the trees except to add a post or to widen their bounds.
 - **Every figure in a report is true** of such trees: the total, a block's traffic with and without
   its listed children, and its growth. That allows for a period that cuts through a tree's time.
 - **No byte is lost.** Folding and merging keep the total, and the total that's reported for whole
   hours is exactly what was posted.
 - **A post's summary is true of its counts,** and goes in its own customer's minute, or in its hour
   if it's late. A merge removes all of one hour's minutes, and no others.
-- **A valid request isn't turned away by the trees.** Saving a post fails only if its minute or hour
-  is full, and a report only if a period doesn't end after it starts, or has 2^63 bytes.
+- **The trees refuse only what doesn't fit.** They refuse a post only if its minute or hour is full,
+  and a report only if a period doesn't end after it starts, or has 2^63 bytes. The server can still
+  refuse either, as for a full disk, a time limit or one of the checks below.
 - **A report doesn't depend on any other customer's trees,** and nor does its refusal. That says
   nothing of how long it takes.
 - **No route or job stores a tree of over 2,000 nodes.**
@@ -94,10 +96,11 @@ Where the proofs stop:
 - They trust the store's tables, and that the data on disk was saved by this program.
 - They start from a request that has been read, and a caller whose customer is known. They end at a
   reply's fields, before those become JSON. They take each report's one-line handler on trust.
-- They take `Block.contains` as the meaning of "in a block", and `Block.net` and `Block.of_net` as
-  the way that blocks are named.
+- They trust the code that turns addresses into blocks, names blocks, and says which are inside
+  which (src/block.stet).
 - They're about one change at a time, so they say nothing of crashes or retries.
 - They'd allow bounds on a block that are true but wide, and a list that leaves blocks out.
+- They'd allow a new route that makes up a post, or a job that merges an hour early.
 
 Checked at run time:
 - On every report, each listed block is checked to qualify without its listed children. It's proved
@@ -110,6 +113,7 @@ Checked at run time:
 
 Only tested:
 - That a crash or a retry neither loses nor repeats a post, and that a retry is known for seven days.
+- That an appliance isn't shut out for posting often, which is tried with a week of one every 5 s.
 - That a key signs in as its own customer and role, and saves nothing once it's revoked. Also that
   a post's reply and the administrator's lists don't depend on other customers' traffic.
 - That an hour is merged a day after it ends, the limits on a post's size and time, and `uncut`.
@@ -117,4 +121,5 @@ Only tested:
 - That the blocks listed are the most specific, in order, and none that surely qualifies is left out.
 - That folding passes the store's check on heavy nodes, and that the bounds are tight. Over whole
   stored minutes and hours, a block's bounds differ by at most 0.1% of the total for each bit of its
-  prefix. For random addresses it's under 1% in all.
+  prefix, which is 3.2% for an IPv4 address and 12.8% for an IPv6 one. In trials it was under 1% for
+  evenly spread addresses, and up to 1.4% when a burst came first.
