@@ -348,9 +348,11 @@ test "whatever fails during a merge, and whoever posts or reads then, the total 
   })
 }
 
-fn blocks_in(reply: Reply) -> List<Text> {
-  List.filled_by(reply.int_at("blocks.size"), i => reply.text_at("blocks.{i}.block"))
+fn blocks_in(reply: Reply, list: Str = "blocks") -> List<Text> {
+  List.filled_by(reply.int_at("{list}.size"), i => reply.text_at("{list}.{i}.block"))
 }
+
+fn maybe_in(reply: Reply) -> List<Text> { blocks_in(reply, "maybe") }
 
 test "the heavy blocks are listed with their bounds, the heaviest first" {
   with_server(() => {
@@ -444,6 +446,98 @@ test "the threshold is 1% unless another is asked for" {
     _ = post_counts(site.appliance, at("09:00"), [("192.0.2.1", 1_000_000)])
     expect site.operator.get("/heavy?{between("09:00", "10:00")}").int_at("threshold") == 10_000
     expect site.operator.get("/growth?{from_eight_to_nine}").int_at("threshold") == 10_000
+  })
+}
+
+// Counts for `size` addresses, from the one numbered `first`, that are spread over all of IPv4.
+fn scattered(first: Int, size: Int, bytes: Int) -> List<SentCount> {
+  List.filled_by(size, i => {
+    SentCount { address: "{addr.Addr.v4(u32.wrap((first + i) * 2_654_435_761))}", bytes }
+  })
+}
+
+test "a heavy host whose first bytes were folded away is named as maybe heavy" {
+  set_time_limit(120s)
+  with_server(() => {
+    site = add_site("acme")
+    expect post_sent(site.appliance, at("08:58"), scattered(1, 10_000, 1_000)).status() == 200
+    for i in 0..60 {
+      var counts = scattered(10_001 + i * 1_000, 1_000, 1)
+      counts.push(SentCount { address: "203.0.113.7", bytes: 1_800 })
+      expect post_sent(site.appliance, at("08:58"), counts).status() == 200
+    }
+
+    reply = site.operator.get("/heavy?{between("08:58", "08:59")}")
+    expect bounds_at(reply, "period.total") == (10_168_000, 10_168_000)
+    expect reply.int_at("threshold") == 101_680
+    expect reply.contains("203.0.113.7/32")
+
+    i = maybe_in(reply).find("203.0.113.7/32") else panic("the host is in the wrong list")
+    expect is_within(108_000, bounds_at(reply, "maybe.{i}.bytes"))
+    expect is_within(108_000, bounds_at(reply, "maybe.{i}.without_children"))
+  })
+}
+
+// Posts to 08:58 and to 08:59, and asks for the blocks with a tenth of the first 90 seconds.
+fn Site.heavy_when_cut(self, whole: [(Str, Int)], cut: [(Str, Int)]) -> Reply {
+  expect post_counts(@appliance, at("08:58"), whole).status() == 200
+  expect post_counts(@appliance, at("08:59"), cut).status() == 200
+  @operator.get("/heavy?from={at("08:58")}&to=2027-03-01T08:59:30Z&percent=10")
+}
+
+test "a host that's heavy only with a minute that the period cuts through is maybe heavy" {
+  with_server(() => {
+    site = add_site("acme")
+    cut = site.heavy_when_cut([("192.0.2.1", 900), ("198.51.100.1", 60)], [("198.51.100.1", 40)])
+    expect cut.int_at("threshold") == 100 and blocks_in(cut) == ["192.0.2.1/32"]
+    expect maybe_in(cut) == ["198.51.100.1/32"]
+    expect bounds_at(cut, "maybe.0.bytes") == (60, 100)
+    expect bounds_at(cut, "maybe.0.without_children") == (60, 100)
+
+    uncut = site.operator.get("/heavy?{between("08:58", "09:00")}&percent=10")
+    expect blocks_in(uncut) == ["192.0.2.1/32", "198.51.100.1/32"] and maybe_in(uncut).is_empty()
+  })
+}
+
+test "to be maybe heavy, a block may have the threshold and surely has a quarter of it" {
+  (whole, cut, is_named) = each((25, 75, true), (24, 76, false), (60, 39, false))
+  with_server(() => {
+    reply = add_site("acme")
+      .heavy_when_cut([("192.0.2.1", 900), ("198.51.100.1", whole)], [("198.51.100.1", cut)])
+    expect reply.int_at("threshold") == 100
+    expect maybe_in(reply).join(" ") == if is_named { "198.51.100.1/32" } else { "" }
+  })
+}
+
+test "a parent is maybe heavy by what it has without its listed children" {
+  with_server(() => {
+    reply = add_site("acme").heavy_when_cut(
+      [("192.0.2.1", 880), ("192.0.2.2", 15), ("192.0.2.200", 15)],
+      [("192.0.2.2", 45), ("192.0.2.200", 45)],
+    )
+
+    expect blocks_in(reply) == ["192.0.2.1/32"] and maybe_in(reply) == ["192.0.2.0/24"]
+    expect bounds_at(reply, "maybe.0.bytes") == (910, 1_000)
+    expect bounds_at(reply, "maybe.0.without_children") == (30, 120)
+  })
+}
+
+test "a block that may have grown by the threshold is named, with its bounds" {
+  with_server(() => {
+    site = add_site("acme")
+    _ = post_counts(site.appliance, at("08:57"), [("198.51.100.1", 10)])
+    _ = post_counts(site.appliance, at("08:58"), [("198.51.100.1", 70), ("192.0.2.1", 890)])
+    _ = post_counts(site.appliance, at("08:59"), [("198.51.100.1", 40)])
+    reply = site.operator.get(
+      "/growth?before_from={at("08:57")}&before_to={at("08:58")}"
+        + "&after_from={at("08:58")}&after_to=2027-03-01T08:59:30Z&percent=10"
+    )
+
+    expect blocks_in(reply) == ["192.0.2.1/32"] and maybe_in(reply) == ["198.51.100.1/32"]
+    expect bounds_at(reply, "maybe.0.before") == (10, 10)
+    expect bounds_at(reply, "maybe.0.after") == (70, 110)
+    expect bounds_at(reply, "maybe.0.growth") == (60, 100)
+    expect bounds_at(reply, "maybe.0.growth_without_children") == (60, 100)
   })
 }
 
