@@ -627,21 +627,34 @@ test "no sequence of requests breaks a rule" (seed: request_search.Seed) {
 // The model of the whole server is a list of these.
 data Posted { address: addr.Addr, bytes: Int, minute: Int }
 
+fn nets_in(reply: Reply, list: Str) -> List<addr.Net> {
+  blocks_in(reply, list).map(text => samples.net(text))
+}
+
+// Each of a report's lists, with the blocks that count as its entries' children.
+fn subtracted_by_list(reply: Reply) -> List<(Text, List<addr.Net>)> {
+  listed = nets_in(reply, "blocks")
+  [("blocks", listed), ("maybe", listed + nets_in(reply, "maybe"))]
+}
+
 // Checks the heavy blocks of some minutes after 08:00 against everything that was posted.
 fn check_heavy_blocks(site: Site, posted: [Posted], first: Int, end: Int) {
   reply = site.operator.get("/heavy?{between(clock_time(first), clock_time(end))}&percent=5")
-  listed = blocks_in(reply).map(block => samples.net(block))
   in_period = posted.filter(it => first <= it.minute < end)
   expect is_within(in_period.sum(it => it.bytes), bounds_at(reply, "period.total"))
-  expect listed.has(samples.net("10.1.1.1"))
+  expect blocks_in(reply).has("10.1.1.1/32")
+  expect not maybe_in(reply).any(block => blocks_in(reply).has(block))
 
-  for i, block in listed {
-    children = listed.filter(other => other != block and block.contains_net(other))
-    inside = in_period.filter(it => block.contains(it.address))
-    rest = inside.filter(it => not children.any(child => child.contains(it.address)))
-    expect is_within(inside.sum(it => it.bytes), bounds_at(reply, "blocks.{i}.bytes"))
-    expect is_within(rest.sum(it => it.bytes), bounds_at(reply, "blocks.{i}.without_children"))
-    expect rest.sum(it => it.bytes) * 20 >= in_period.sum(it => it.bytes)
+  for (list, subtracted) in subtracted_by_list(reply) {
+    for i, block in nets_in(reply, list) {
+      children = subtracted.filter(other => other != block and block.contains_net(other))
+      inside = in_period.filter(it => block.contains(it.address))
+      rest = inside.filter(it => not children.any(child => child.contains(it.address)))
+      expect is_within(inside.sum(it => it.bytes), bounds_at(reply, "{list}.{i}.bytes"))
+      expect is_within(rest.sum(it => it.bytes), bounds_at(reply, "{list}.{i}.without_children"))
+      expect rest.sum(it => it.bytes) * (if list == "blocks" { 20 } else { 80 })
+        >= in_period.sum(it => it.bytes)
+    }
   }
 }
 
@@ -729,6 +742,35 @@ test "a random address's bounds stay within 1% of the total, before and after a 
   })
 }
 
+// Steady hosts of many sizes, whose first posts are folded away after a burst. Nothing was posted
+// before, so each one has grown by all of its bytes.
+test "a truly heavy host is always named, unless its lower bound is under a quarter" {
+  set_time_limit(120s)
+  var rng = random.new(each(0..4))
+  with_server(() => {
+    site = add_site("acme")
+    hosts = List.filled_by(60, _ => {
+      SentCount { address: "{addr.Addr.v4(u32(rng.below(1 << 32)))}", bytes: rng.below(8_000) }
+    })
+
+    expect post_sent(site.appliance, at("09:00"), scattered(1, 10_000, 1_000)).status() == 200
+    for i in 0..12 {
+      counts = hosts + scattered(10_001 + i * 1_000, 1_000, 1)
+      expect post_sent(site.appliance, at("09:00"), counts).status() == 200
+    }
+
+    period = between("09:00", "10:00")
+    for path in ["/heavy?{period}", "/growth?{from_eight_to_nine}"] {
+      reply = site.operator.get("{path}&percent=0.5")
+      threshold = reply.int_at("threshold")
+      for host in hosts.filter(it => 12 * it.bytes >= threshold) {
+        expect reply.contains("\"{host.address}/32\"")
+          or 4 * site.bytes(host.address, period).0 < threshold
+      }
+    }
+  })
+}
+
 // A model of the whole server, which works out each figure exactly. That takes so few addresses
 // that nothing is folded, and times that are so few that posts and periods often meet.
 type Tick = Int where 0 <= it <= 9
@@ -798,23 +840,45 @@ fn expected_blocks(threshold: Int, gain: fn(addr.Net, [addr.Net]) -> Int) -> Set
   Set.of(listed)
 }
 
+fn expected_maybe(
+  threshold: Int,
+  listed: [addr.Net],
+  gain: fn(addr.Net, [addr.Net]) -> (Int, Int),
+) -> Set<addr.Net> {
+  var maybe = List<addr.Net>()
+  for block in candidates.map(text => samples.net(text)) {
+    (at_least, at_most) = gain(block, listed + maybe)
+    if not listed.has(block) and at_most >= threshold and 4 * at_least >= threshold {
+      maybe.push(block)
+    }
+  }
+
+  Set.of(maybe)
+}
+
 fn check_heavy(site: Site, stored: [Stored], span: Span) {
   reply = site.operator.get("/heavy?{span.query("")}&percent=25")
   total = expected_bounds(stored, span, _ => true)
   threshold = max(total.1.ceil_div(4), 1)
   expect bounds_at(reply, "period.total") == total and reply.int_at("threshold") == threshold
 
-  listed = blocks_in(reply).map(text => samples.net(text))
+  (listed, maybe) = (nets_in(reply, "blocks"), nets_in(reply, "maybe"))
   expect Set.of(listed) == expected_blocks(threshold, (block, others) => {
     expected_bounds(stored, span, it => is_in_rest(it, block, others)).0
   })
 
-  for i, block in listed {
-    bytes = expected_bounds(stored, span, it => block.contains(it))
-    expect bounds_at(reply, "blocks.{i}.bytes") == bytes
-      and site.bytes("{block}", span.query("")) == bytes
-    expect bounds_at(reply, "blocks.{i}.without_children")
-      == expected_bounds(stored, span, it => is_in_rest(it, block, listed))
+  expect Set.of(maybe) == expected_maybe(threshold, listed, (block, others) => {
+    expected_bounds(stored, span, it => is_in_rest(it, block, others))
+  })
+
+  for (list, subtracted) in subtracted_by_list(reply) {
+    for i, block in nets_in(reply, list) {
+      bytes = expected_bounds(stored, span, it => block.contains(it))
+      expect bounds_at(reply, "{list}.{i}.bytes") == bytes
+        and site.bytes("{block}", span.query("")) == bytes
+      expect bounds_at(reply, "{list}.{i}.without_children")
+        == expected_bounds(stored, span, it => is_in_rest(it, block, subtracted))
+    }
   }
 }
 
@@ -838,20 +902,26 @@ fn check_growth(site: Site, stored: [Stored], before: Span, after: Span) {
   expect bounds_at(reply, "after.total") == total and reply.int_at("threshold") == threshold
   expect bounds_at(reply, "before.total") == expected_bounds(stored, before, _ => true)
 
-  listed = blocks_in(reply).map(text => samples.net(text))
+  (listed, maybe) = (nets_in(reply, "blocks"), nets_in(reply, "maybe"))
   expect Set.of(listed) == expected_blocks(threshold, (block, others) => {
     expected_growth(stored, before, after, block, others).0
   })
 
-  for i, block in listed {
-    expect bounds_at(reply, "blocks.{i}.before")
-      == expected_bounds(stored, before, it => block.contains(it))
-    expect bounds_at(reply, "blocks.{i}.after")
-      == expected_bounds(stored, after, it => block.contains(it))
-    expect bounds_at(reply, "blocks.{i}.growth")
-      == expected_growth(stored, before, after, block, [])
-    expect bounds_at(reply, "blocks.{i}.growth_without_children")
-      == expected_growth(stored, before, after, block, listed)
+  expect Set.of(maybe) == expected_maybe(threshold, listed, (block, others) => {
+    expected_growth(stored, before, after, block, others)
+  })
+
+  for (list, subtracted) in subtracted_by_list(reply) {
+    for i, block in nets_in(reply, list) {
+      expect bounds_at(reply, "{list}.{i}.before")
+        == expected_bounds(stored, before, it => block.contains(it))
+      expect bounds_at(reply, "{list}.{i}.after")
+        == expected_bounds(stored, after, it => block.contains(it))
+      expect bounds_at(reply, "{list}.{i}.growth")
+        == expected_growth(stored, before, after, block, [])
+      expect bounds_at(reply, "{list}.{i}.growth_without_children")
+        == expected_growth(stored, before, after, block, subtracted)
+    }
   }
 }
 
