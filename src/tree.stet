@@ -112,8 +112,16 @@ pub fn Tree.bounds(self, region: Region) -> Bounds {
     }
   }
 
-  Bounds {
-    at_least: @nodes.sum(node => if region.contains(node.block) { node.bytes } else { 0 }),
-    at_most: @nodes.sum(node => if region.may_overlap(node.block) { node.bytes } else { 0 }),
+  // A report calls this for each block that it names, and most nodes are far from any one block.
+  var at_least = 0, at_most = 0
+  for at, node in @nodes {
+    invariant at_least == surely_in(@nodes[..at], region)
+    invariant at_most == possibly_in(@nodes[..at], region)
+
+    if not region.may_overlap(node.block) { continue }
+    at_most += node.bytes
+    if region.contains(node.block) { at_least += node.bytes }
   }
+
+  Bounds { at_least, at_most }
 }
