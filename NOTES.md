@@ -5,10 +5,6 @@
   byte. So each minute and each hour is bounded, and hours are never deleted. A busy customer adds
   about 0.4 GB a year. There's no quota, so one appliance can fill the disk that all customers share,
   by posting to old hours.
-- **What if a block may or may not be heavy, within the error?** It's listed only if it surely
-  qualifies. So a heavy block can be missed, with no sign in the reply. A host with 1.3% of a minute,
-  sent in 60 posts after a burst, had bounds of 0.5% to 1.9%, and only its /9 was listed at 1%. The
-  alternative is a second list, of the blocks that may qualify.
 - **What if a period cuts through a stored minute or hour?** The answer is still about exactly that
   period, so that minute or hour counts toward the upper bounds only. So "the last 60 seconds" can
   list nothing, and so can this half hour's growth over the same one last week, even for a host that
@@ -28,10 +24,12 @@
 1. No byte that an appliance was told is saved is lost or counted twice, by folding, merging, a
    crash or a retry with the same idempotency key. Nor does it move to another customer, or to
    another time than its own hour.
-2. A block's true traffic, and its true growth, always lie within the reported bounds.
-3. A parent block is listed only if it still qualifies after its listed children are subtracted.
+2. A block's true traffic, and its true growth, always lie within the reported bounds, in `maybe` as
+   in `blocks`.
+3. A parent block is in `blocks` only if it still qualifies after its children there are subtracted.
 4. A minute or an hour takes bounded space, however many addresses it saw.
 5. A customer's traffic is added only by its own appliances, and seen only by its own operators.
+6. No block is in both `blocks` and `maybe`.
 
 ## Other rules
 - An IPv4 address that's written as ::ffff:192.0.2.1 counts as IPv4. No block spans both families,

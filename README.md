@@ -40,7 +40,8 @@ Post some traffic, and ask which blocks had a tenth of it:
    {"block": "192.0.2.1/32", "bytes": {"at_least": 880, "at_most": 880},
     "without_children": {"at_least": 880, "at_most": 880}},
    {"block": "192.0.2.0/24", "bytes": {"at_least": 1000, "at_most": 1000},
-    "without_children": {"at_least": 120, "at_most": 120}}]}
+    "without_children": {"at_least": 120, "at_most": 120}}],
+ "maybe": []}
 ```
 
 ## Routes
@@ -48,8 +49,8 @@ Post some traffic, and ask which blocks had a tenth of it:
 | Who | Route | What it does |
 |-|-|-|
 | Appliance | `POST /traffic` | Adds `counts` to the minute that `time` is in |
-| Operator | `GET /heavy?from&to&percent` | Lists the heavy blocks |
-| Operator | `GET /growth?before_from&before_to&after_from&after_to&percent` | Lists the blocks that grew most |
+| Operator | `GET /heavy?from&to&percent` | Lists the heavy blocks, and those that may be |
+| Operator | `GET /growth?before_from&before_to&after_from&after_to&percent` | Lists the blocks that grew most, and those that may have |
 | Operator | `GET /traffic?from&to&block` | Gives the bounds for any one block or address |
 | Administrator | `POST /customers`, `GET /customers` | Adds and lists customers |
 | Administrator | `POST /customers/ID/keys`, `GET /customers/ID/keys` | Issues and lists keys. A token is shown only once |
@@ -60,11 +61,16 @@ Post some traffic, and ask which blocks had a tenth of it:
   within seven days is counted once. A post may have 10 MiB, and 100,000 counts of up to 10^13 bytes.
 - **Times** are RFC 3339. In a query, write the `+` of `+08:00` as `%2B`. A period includes its start
   and not its end.
-- **A block is listed** if it surely has `threshold` bytes without the listed blocks inside it, or
-  for growth, surely gained that many. The threshold is `percent` of the period's total, or for
+- **A block is in `blocks`** if it surely has `threshold` bytes without that list's blocks inside it,
+  or for growth, surely gained that many. The threshold is `percent` of the period's total, or for
   growth, of the `after` period's. It's from 0.1 to 100, and 1 by default. The list is sorted by that
-  same figure, largest first. A block whose lower bound is under the threshold isn't listed, even if
-  its true traffic is over it.
+  same lower bound, largest first, and then by address.
+- **Any other block is in `maybe`** if, without the blocks of either list inside it, its upper bound
+  reaches the threshold and its lower bound reaches a quarter of it. Those bounds are its
+  `without_children` or `growth_without_children`, and its other figures are about the whole block.
+  The list has the same fields and order as `blocks`, and nothing in it is subtracted from the figures
+  there. It's empty where all bounds are exact. **A heavy block whose lower bound is under a quarter
+  of the threshold is still in neither list.** `GET /traffic` gives its bounds, if you know its address.
 - **If a period cuts through a stored minute or hour,** that one counts toward upper bounds only, so
   half of an old hour lists nothing. The reply's period then has `uncut`, which is the period to ask
   for to avoid that.
@@ -79,8 +85,10 @@ Proved, unless a call is stopped by a panic or a limit:
 - **The stored trees stay true.** For every customer, period and block, what was posted lies between
   the least and the most that the trees allow. That holds of a new store, and after each post and
   each merge. No route or job can change the trees except to add a post or to widen their bounds.
-- **Every figure in a report is true** of such trees: the total, a block's traffic with and without
-  its listed children, and its growth. That allows for a period that cuts through a tree's time.
+- **Every figure in a report is true** of such trees, in `blocks` and in `maybe`: the total, a block's
+  traffic with and without its listed children, and its growth. That allows for a period that cuts
+  through a tree's time.
+- **No block is in both lists.**
 - **No byte is lost.** Folding and merging keep the total, and the total that's reported for whole
   hours is exactly what was posted.
 - **A post's summary is true of its counts,** and goes in its own customer's minute, or in its hour
@@ -99,12 +107,13 @@ Where the proofs stop:
 - They trust the code that turns addresses into blocks, names blocks, and says which are inside
   which (src/block.stet).
 - They're about one change at a time, so they say nothing of crashes or retries.
-- They'd allow bounds on a block that are true but wide, and a list that leaves blocks out.
+- They'd allow bounds on a block that are true but wide, and lists that leave blocks out.
 - They'd allow a new route that makes up a post, or a job that merges an hour early.
 
 Checked at run time:
-- On every report, each listed block is checked to qualify without its listed children. It's proved
-  that one which passes truly does, by a threshold that's at least its share of the true total.
+- On every report, each block is checked to qualify for its list without its listed children. It's
+  proved that one which passes truly has the threshold, or in `maybe` a quarter of it, and that the
+  threshold is at least its share of the true total.
 - On every change, the store checks that:
   - no tree loses bytes, except a minute to the same customer's tree for the same hour
   - only an appliance adds bytes, and only for its own customer
@@ -118,7 +127,8 @@ Only tested:
   a post's reply and the administrator's lists don't depend on other customers' traffic.
 - That an hour is merged a day after it ends, the limits on a post's size and time, and `uncut`.
 - That requests are read and replies written rightly, and that blocks nest as CIDR networks do.
-- That the blocks listed are the most specific, in order, and none that surely qualifies is left out.
+- That each list has the most specific blocks, in order, and leaves out none that qualifies for it.
+  Also that `maybe` is empty where all bounds are exact.
 - That folding passes the store's check on heavy nodes, and that the bounds are tight. Over whole
   stored minutes and hours, a block's bounds differ by at most 0.1% of the total for each bit of its
   prefix, which is 3.2% for an IPv4 address and 12.8% for an IPv6 one. In trials it was under 1% for

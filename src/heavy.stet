@@ -3,7 +3,7 @@
 import ./block { Block, common_parent }
 import ./region { Region }
 import ./traffic { Traffic, growth }
-import ./tree { Reading, bytes_in }
+import ./tree { Bounds, Reading, bytes_in }
 
 // Returns the blocks that surely gained at least `threshold` bytes from `earlier` to `later`, even
 // without the listed blocks inside them, which are their holes. The largest such gain comes first.
@@ -15,10 +15,10 @@ pub fn listed_blocks(earlier: Traffic, later: Traffic, threshold: Int) -> List<R
     }
   }
 
-  claim holes_are_children(result)
+  claim holes_are_children(result, [])
 
-  blocks = proposed(earlier, later, threshold)
-  listed = blocks.map(block => Region { block, holes: blocks.filter(it => is_below(it, block)) })
+  blocks = proposed(earlier, later, (_, gain) => gain.at_least >= threshold)
+  listed = blocks.map(block => without_children(block, blocks))
 
   // The search isn't proved, so its answer is checked against the bounds, which are.
   for rest in listed {
@@ -28,66 +28,155 @@ pub fn listed_blocks(earlier: Traffic, later: Traffic, threshold: Int) -> List<R
   listed
 }
 
-// Whether each region's holes are just the listed blocks that are inside its own.
-pub spec fn holes_are_children(listed: [Region]) -> Bool {
+// Returns the other blocks that may have gained `threshold` bytes, in the same order. Their holes
+// are the blocks of either list that are inside them.
+pub fn maybe_blocks(
+  earlier: Traffic,
+  later: Traffic,
+  threshold: Int,
+  listed: [Region],
+) -> List<Region> {
+  require threshold > 0
+  claim every before: List<Reading>, after: List<Reading> {
+    if earlier.allows(before) and later.allows(after) {
+      every rest in result {
+        4 * (bytes_in(after, rest) - bytes_in(before, rest)) >= threshold
+      }
+    }
+  }
+
+  claim holes_are_children(result, listed)
+  claim share_no_block(result, listed)
+
+  sure = listed.map(rest => rest.block)
+  blocks = proposed(earlier, later, (block, gain) => sure.has(block) or may_reach(gain, threshold))
+    .filter(block => not sure.has(block))
+  either = sure + blocks
+  maybe = blocks.map(block => without_children(block, either))
+  prove every i, block in blocks { maybe[i].block == block }
+
+  for rest in maybe {
+    if not may_reach(growth(earlier, later, rest), threshold) { panic("a maybe block qualifies") }
+  }
+
+  maybe
+}
+
+// Any block under a node may have all of that node's bytes, so an upper bound alone says too
+// little.
+fn may_reach(gain: Bounds, threshold: Int) -> Bool {
+  gain.at_most >= threshold and 4 * i128(gain.at_least) >= threshold
+}
+
+// Whether each region's holes are just the blocks of `listed` and `others` that are inside its own.
+pub spec fn holes_are_children(listed: [Region], others: [Region]) -> Bool {
   every parent in listed {
-    every child in listed {
+    every child in listed + others {
       if is_below(child.block, parent.block) { parent.holes.has(child.block) }
     }
       and every hole in parent.holes {
-        is_below(hole, parent.block) and any child in listed { child.block == hole }
+        is_below(hole, parent.block) and (names(listed, hole) or names(others, hole))
       }
   }
 }
 
+spec fn names(listed: [Region], block: Block) -> Bool {
+  any rest in listed { rest.block == block }
+}
+
+pub spec fn share_no_block(listed: [Region], others: [Region]) -> Bool {
+  every rest in listed { not names(others, rest.block) }
+}
+
+fn without_children(block: Block, named: [Block]) -> Region {
+  Region { block, holes: named.filter(it => is_below(it, block)) }
+}
+
 fn is_below(child: Block, parent: Block) -> Bool { child != parent and parent.contains(child) }
 
-// A node from either period. `gain` was surely in the later one, and `loss` possibly in the
-// earlier.
-data Change { block: Block, gain: Int = 0, loss: Int = 0 }
+// A node from either period. `inside` is what it adds to the gain of a region that has all of its
+// block, and `straddling` to one that may have only a part.
+data Change { block: Block, inside: Bounds, straddling: Bounds }
 
-data Found { block: Block, gain: Int }
-
-fn proposed(earlier: Traffic, later: Traffic, threshold: Int) -> List<Block> {
-  var changes = later.whole.nodes.map(node => Change { block: node.block, gain: node.bytes })
-  for node in earlier.whole.nodes + earlier.partial.nodes {
-    changes.push(Change { block: node.block, loss: node.bytes })
+// Returns the nodes of both periods in tree order. A partial tree's bytes needn't be in the period
+// at all, so they're no surer inside a region than straddling it.
+fn changes_between(earlier: Traffic, later: Traffic) -> List<Change> {
+  var changes = List<Change>()
+  for (traffic, sign) in [(earlier, -1), (later, 1)] {
+    for (tree, is_whole) in [(traffic.whole, true), (traffic.partial, false)] {
+      for node in tree.nodes {
+        gain = sign * node.bytes
+        all = Bounds { at_least: gain, at_most: gain }
+        part = Bounds { at_least: min(gain, 0), at_most: max(gain, 0) }
+        changes.push(Change {
+          block: node.block,
+          inside: if is_whole { all } else { part },
+          straddling: part,
+        })
+      }
+    }
   }
 
   changes.sort_by(change => change.block.tree_order())
+  changes
+}
+
+data Found { block: Block, gain: Int }
+
+// Returns the blocks that `qualifies` accepts, given their gain without the accepted blocks inside
+// them. The largest sure gain comes first.
+fn proposed(earlier: Traffic, later: Traffic, qualifies: fn(Block, Bounds) -> Bool) -> List<Block> {
+  changes = changes_between(earlier, later)
   var found = List<Found>()
   for family in changes.chunks_by(change => change.block.family) {
-    _ = search(family, 0, threshold, edit found)
+    _ = search(family, no_gain, edit found, qualifies)
   }
 
   found.sort_by(it => (-it.gain, it.block.tree_order()))
   found.map(it => it.block)
 }
 
-// What a branch passes up: the net gain of its nodes that no listed block accounts for.
-data Unlisted { gain: Int = 0, has_listed_block: Bool = false }
+const no_gain = Bounds { at_least: 0, at_most: 0 }
 
-// Searches a branch from its leaves up. `loss_above` is the earlier traffic in the nodes above it,
-// all of which may have been this branch's.
-fn search(changes: [Change], loss_above: Int, threshold: Int, edit found: List<Found>) -> Unlisted {
+fn plus(a: Bounds, b: Bounds) -> Bounds {
+  Bounds { at_least: a.at_least + b.at_least, at_most: a.at_most + b.at_most }
+}
+
+// What a branch passes up: the net gain of its nodes that no listed block accounts for.
+data Unlisted { gain: Bounds = no_gain, has_listed_block: Bool = false }
+
+// Searches a branch from its leaves up. `above` is the gain of the nodes above it, any of which may
+// be this branch's. It tries only the blocks that have a node or a fork, since any other has the
+// same bounds as a block inside it, or no sure gain.
+fn search(
+  changes: [Change],
+  above: Bounds,
+  edit found: List<Found>,
+  qualifies: fn(Block, Bounds) -> Bool,
+) -> Unlisted {
   if changes.is_empty() { return Unlisted {} }
 
   block = common_parent(changes[0].block, changes[changes.size - 1].block)
   own = changes[..changes.partition_point(change => change.block == block)]
   below = changes[own.size..]
-  own_loss = own.sum(change => change.loss)
+  var inside = no_gain, straddling = no_gain
+  for change in own {
+    inside = plus(inside, change.inside)
+    straddling = plus(straddling, change.straddling)
+  }
+
   middle = below.partition_point(change => block.lower_half().contains(change.block))
 
   // allow(may-not-terminate): each call goes at least one bit down, and an address has 128 at most
-  left = search(below[..middle], loss_above + own_loss, threshold, edit found)
-  right = search(below[middle..], loss_above + own_loss, threshold, edit found)
+  left = search(below[..middle], plus(above, straddling), edit found, qualifies)
+  right = search(below[middle..], plus(above, straddling), edit found, qualifies)
 
-  // Bytes that were folded into this node may be a listed child's, so then they don't count.
+  // Bytes that were folded into this node may be a listed child's.
   has_listed_block = left.has_listed_block or right.has_listed_block
-  own_gain = if has_listed_block { 0 } else { own.sum(change => change.gain) }
-  gain = left.gain + right.gain + own_gain - own_loss
-  if gain - loss_above < threshold { return Unlisted { gain, has_listed_block } }
+  gain = plus(plus(left.gain, right.gain), if has_listed_block { straddling } else { inside })
+  bounds = plus(gain, above)
+  if not qualifies(block, bounds) { return Unlisted { gain, has_listed_block } }
 
-  found.push(Found { block, gain: gain - loss_above })
+  found.push(Found { block, gain: bounds.at_least })
   Unlisted { has_listed_block: true }
 }

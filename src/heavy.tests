@@ -86,3 +86,96 @@ test "after folding, each listed block truly qualifies, and none that surely doe
     expect growth(traffic_in(earlier), traffic_in(later), rest).at_least < threshold
   }
 }
+
+fn maybe_between(earlier: Traffic, later: Traffic, threshold: Int) -> List<Region> {
+  maybe_blocks(earlier, later, threshold, listed_blocks(earlier, later, threshold))
+}
+
+test "where all bounds are exact, no block is maybe heavy" (
+  before: Samples,
+  after: Samples,
+  threshold: Threshold,
+) {
+  expect maybe_between(traffic_in(tree_of(before)), traffic_in(tree_of(after)), threshold)
+    .is_empty()
+}
+
+// The period has all of the first tree's time, and half of the second's.
+fn cut_traffic(whole: Tree, partial: Tree) -> Traffic {
+  var gathered = Traffic.new(Period.starting(Moment.epoch(), 90m))
+  gathered.add(Period.starting(Moment.epoch(), 1h), whole)
+  gathered.add(Period.starting(Moment.epoch() + 1h, 1h), partial)
+  gathered
+}
+
+fn maybe_heavy(whole: [(Str, Int)], cut: [(Str, Int)], threshold: Int) -> Text {
+  later = cut_traffic(tree_with(whole), tree_with(cut))
+  "{maybe_between(traffic_in(Tree.empty()), later, threshold).map(rest => rest.block.net())}"
+}
+
+test "maybe blocks go by their lower bounds, and ties in the order of their addresses" {
+  whole = [("::1", 5), ("10.0.0.3", 6), ("10.0.0.2", 5), ("10.0.0.1", 5)]
+  cut = [("::1", 50), ("10.0.0.3", 4), ("10.0.0.2", 20), ("10.0.0.1", 5)]
+  expect maybe_heavy(whole, cut, 10) == "[10.0.0.3/32, 10.0.0.1/32, 10.0.0.2/32, ::1/128]"
+}
+
+test "a block may be heavy by a neighbor that's only in a tree that the period cuts through" {
+  expect maybe_heavy([("10.0.0.1", 3)], [("10.0.0.2", 7)], 10) == "[10.0.0.0/30]"
+}
+
+test "a sure block is subtracted whole from those above it, even if it has a maybe block inside" {
+  whole = [("10.0.0.1", 6), ("10.0.0.2", 4), ("10.0.0.200", 1)]
+  expect heavy(whole, 10) == "[10.0.0.0/30]"
+  expect maybe_heavy(whole, [("10.0.0.1", 4), ("10.0.0.200", 6)], 10) == "[10.0.0.1/32]"
+}
+
+test "a lower bound that's too large to multiply by four is still compared" {
+  half = Int.max_value() / 2
+  expect maybe_heavy([("10.0.0.1", half)], [("10.0.0.1", half)], 2 * half) == "[10.0.0.1/32]"
+}
+
+// What was in a period's whole trees and in its partial ones, and how far they were folded.
+data Drawn { whole: Samples, partial: Samples, resolution: Coarse }
+
+fn Drawn.traffic(self) -> Traffic {
+  var whole = tree_of(@whole), partial = tree_of(@partial)
+  whole.fold(@resolution)
+  partial.fold(@resolution)
+  cut_traffic(whole, partial)
+}
+
+type Share = Int where 1 <= it <= 40
+
+test "with folded and cut trees, both lists are the ones that their definitions give" (
+  before: Drawn?,
+  after: Drawn,
+  share: Share,
+) {
+  (earlier, later) = (before?.traffic() else traffic_in(Tree.empty()), after.traffic())
+  threshold = later.total().at_most * share / 100 + 1
+  prefixes = all_prefixes(after.whole).map(prefix => Block.of_net(prefix))
+
+  var sure = List<Region>(), maybe = List<Region>()
+  for block in prefixes {
+    rest = Region { block, holes: sure.map(it => it.block).filter(it => block.contains(it)) }
+    if growth(earlier, later, rest).at_least >= threshold {
+      sure.push(rest)
+      continue
+    }
+
+    holes = (sure + maybe).map(it => it.block).filter(it => block.contains(it))
+    gain = growth(earlier, later, Region { block, holes })
+    if gain.at_most >= threshold and 4 * gain.at_least >= threshold {
+      maybe.push(Region { block, holes })
+    }
+  }
+
+  for (expected, found) in [
+    (sure, listed_blocks(earlier, later, threshold)),
+    (maybe, maybe_between(earlier, later, threshold)),
+  ] {
+    in_order =
+      expected.sorted_by(rest => (-growth(earlier, later, rest).at_least, rest.block.tree_order()))
+    expect found.map(rest => rest.block.net()) == in_order.map(rest => rest.block.net())
+  }
+}

@@ -109,15 +109,20 @@ fn threshold_for(percent: Percent, total: Bounds) -> Int {
 data HeavyQuery is http.Query { from: Moment, to: Moment, percent: Percent = 1 }
 data HeavyBlock is Json { block: addr.Net, bytes: Bounds, without_children: Bounds }
 
-// `regions` has each listed block less its listed children, for claims to name.
+// `regions` and `maybe_regions` have each entry's block less its children, for claims to name.
 data HeavyReply {
   period: PeriodReply,
   threshold: Int,
   blocks: List<HeavyBlock>,
+  maybe: List<HeavyBlock>,
   regions: ProofOnly<List<Region>> = proof_only([]),
+  maybe_regions: ProofOnly<List<Region>> = proof_only([]),
 }
 
-HeavyReply is Json { skip regions }
+HeavyReply is Json {
+  skip regions
+  skip maybe_regions
+}
 
 spec fn HeavyBlock.is_true_of(self, rest: Region, readings: [Reading]) -> Bool {
   @bytes.has(bytes_in(readings, Region { block: rest.block }))
@@ -129,9 +134,16 @@ fn heavy_report(history: History, operator: Operator, query: HeavyQuery) -> Heav
   claim succeeds == is_answerable(history, operator, asked)
   claim if succeeds { result.period.has_total_of(history, operator) }
   claim if succeeds {
-    heavy.holes_are_children(result.regions)
+    heavy.holes_are_children(result.regions, [])
       and result.blocks.size == result.regions.size
       and every i, rest in result.regions { result.blocks[i].block == rest.block.net() }
+  }
+
+  claim if succeeds {
+    heavy.holes_are_children(result.maybe_regions, result.regions)
+      and heavy.share_no_block(result.maybe_regions, result.regions)
+      and result.maybe.size == result.maybe_regions.size
+      and every i, rest in result.maybe_regions { result.maybe[i].block == rest.block.net() }
   }
 
   claim if succeeds {
@@ -145,6 +157,10 @@ fn heavy_report(history: History, operator: Operator, query: HeavyQuery) -> Heav
             result.blocks[i].is_true_of(rest, readings)
               and bytes_in(readings, rest) >= result.threshold
           }
+          and every i, rest in result.maybe_regions {
+            result.maybe[i].is_true_of(rest, readings)
+              and 4 * bytes_in(readings, rest) >= result.threshold
+          }
       }
     }
   }
@@ -153,8 +169,15 @@ fn heavy_report(history: History, operator: Operator, query: HeavyQuery) -> Heav
   traffic = history.traffic(operator, period)
   threshold = threshold_for(query.percent, traffic.total())
   regions = heavy.listed_blocks(Traffic.new(period), traffic, threshold)
-  blocks = regions.map(rest => heavy_block(traffic, rest))
-  HeavyReply { period: period_reply(traffic), threshold, blocks, regions: proof_only(regions) }
+  maybe_regions = heavy.maybe_blocks(Traffic.new(period), traffic, threshold, regions)
+  HeavyReply {
+    period: period_reply(traffic),
+    threshold,
+    blocks: regions.map(rest => heavy_block(traffic, rest)),
+    maybe: maybe_regions.map(rest => heavy_block(traffic, rest)),
+    regions: proof_only(regions),
+    maybe_regions: proof_only(maybe_regions),
+  }
 }
 
 fn heavy_block(traffic: Traffic, rest: Region) -> HeavyBlock {
@@ -199,10 +222,15 @@ data GrowthReply {
   after: PeriodReply,
   threshold: Int,
   blocks: List<GrownBlock>,
+  maybe: List<GrownBlock>,
   regions: ProofOnly<List<Region>> = proof_only([]),
+  maybe_regions: ProofOnly<List<Region>> = proof_only([]),
 }
 
-GrowthReply is Json { skip regions }
+GrowthReply is Json {
+  skip regions
+  skip maybe_regions
+}
 
 fn growth_report(history: History, operator: Operator, query: GrowthQuery) -> GrowthReply {
   spec first = Period { from: query.before_from, to: query.before_to }
@@ -214,9 +242,16 @@ fn growth_report(history: History, operator: Operator, query: GrowthQuery) -> Gr
   }
 
   claim if succeeds {
-    heavy.holes_are_children(result.regions)
+    heavy.holes_are_children(result.regions, [])
       and result.blocks.size == result.regions.size
       and every i, rest in result.regions { result.blocks[i].block == rest.block.net() }
+  }
+
+  claim if succeeds {
+    heavy.holes_are_children(result.maybe_regions, result.regions)
+      and heavy.share_no_block(result.maybe_regions, result.regions)
+      and result.maybe.size == result.maybe_regions.size
+      and every i, rest in result.maybe_regions { result.maybe[i].block == rest.block.net() }
   }
 
   claim if succeeds {
@@ -231,6 +266,10 @@ fn growth_report(history: History, operator: Operator, query: GrowthQuery) -> Gr
             result.blocks[i].is_true_of(rest, was, now)
               and bytes_in(now, rest) - bytes_in(was, rest) >= result.threshold
           }
+          and every i, rest in result.maybe_regions {
+            result.maybe[i].is_true_of(rest, was, now)
+              and 4 * (bytes_in(now, rest) - bytes_in(was, rest)) >= result.threshold
+          }
       }
     }
   }
@@ -240,13 +279,15 @@ fn growth_report(history: History, operator: Operator, query: GrowthQuery) -> Gr
   (earlier, later) = (history.traffic(operator, before), history.traffic(operator, after))
   threshold = threshold_for(query.percent, later.total())
   regions = heavy.listed_blocks(earlier, later, threshold)
-  blocks = regions.map(rest => grown_block(earlier, later, rest))
+  maybe_regions = heavy.maybe_blocks(earlier, later, threshold, regions)
   GrowthReply {
     before: period_reply(earlier),
     after: period_reply(later),
     threshold,
-    blocks,
+    blocks: regions.map(rest => grown_block(earlier, later, rest)),
+    maybe: maybe_regions.map(rest => grown_block(earlier, later, rest)),
     regions: proof_only(regions),
+    maybe_regions: proof_only(maybe_regions),
   }
 }
 
