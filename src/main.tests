@@ -289,6 +289,51 @@ test "a retry is counted once for seven days, even after a merge and a power fai
   })
 }
 
+fn post_500(client: TestClient, time: Moment) -> Reply {
+  post_counts(client, "{time}", [("192.0.2.1", 500)])
+}
+
+fn Site.total_in_hour_of(self, time: Moment) -> (Int, Int) {
+  start = time.round_down(1h)
+  bounds_at(@operator.get("/heavy?from={start}&to={start + 1h}"), "period.total")
+}
+
+fn is_too_old(reply: Reply) -> Bool { reply.status() == 422 and reply.contains("time_too_old") }
+
+test "a post from a clock at 1970 is refused, and may be sent again under the same key" {
+  with_server(() => {
+    site = add_site("acme")
+    keyed = site.appliance.with_header("idempotency-key", "k")
+    expect is_too_old(post_500(keyed, Moment.epoch() + 5m))
+    expect site.bytes("0.0.0.0/0", "from=1970-01-01T00:00:00Z&to=1971-01-01T00:00:00Z") == (0, 0)
+
+    expect post_counts(keyed, at("08:58"), [("192.0.2.1", 500)]).status() == 200
+    expect site.bytes("0.0.0.0/0", between("08:58", "08:59")) == (500, 500)
+  })
+}
+
+test "a post may be exactly 30 days old, and no older" {
+  with_server(() => {
+    site = add_site("acme")
+    expect post_500(site.appliance, Clock.now() - 30 * 24h).status() == 200
+    expect is_too_old(post_500(site.appliance, Clock.now() - 30 * 24h - 1s))
+  })
+}
+
+test "a retry gets its receipt, even if its time has since become too old" {
+  with_server(() => {
+    site = add_site("acme")
+    (keyed, time) = (site.appliance.with_header("idempotency-key", "k"), Clock.now() - 29 * 24h)
+    receipt = post_500(keyed, time)
+    expect receipt.int_at("bytes") == 500
+
+    wait(48h)
+    expect seen(post_500(keyed, time)) == seen(receipt)
+    expect is_too_old(post_500(site.appliance, time))
+    expect site.total_in_hour_of(time) == (500, 500)
+  })
+}
+
 test "appliances that happen to use the same idempotency key are each counted" {
   with_server(() => {
     (site, other) = (add_site("acme"), add_site("other"))
