@@ -35,8 +35,11 @@ fn post(appliance: Appliance, request: Request, posted: Post) -> Response {
   prove added.summarizes(readings_of(posted.counts))
   database.write(request, appliance.caller, (state, tx) => {
     claim if succeeds { History.record.calls.size == 1 and History.record returned _ }
-    claim before History.record(_, poster, time, tree, _) {
-      poster.customer == appliance.customer and time == posted.time and tree == added
+    claim before History.record(_, poster, time, tree, now) {
+      poster.customer == appliance.customer
+        and time == posted.time
+        and tree == added
+        and now == old tx.now
     }
 
     if posted.time > tx.now + max_clock_lead {
