@@ -3,16 +3,14 @@
 ## Open questions
 - **How long is history kept?** The spec asks for bounded space, but also for any period and no lost
   byte. So each minute and each hour is bounded, and hours are never deleted. A busy customer adds
-  about 0.4 GB a year. There's no quota, so one appliance can fill the disk that all customers share,
-  by posting to old hours.
+  about 0.4 GB a year. There's no quota.
 - **What if a period cuts through a stored minute or hour?** The answer is still about exactly that
   period, so that minute or hour counts toward the upper bounds only. So "the last 60 seconds" can
   list nothing, and so can this half hour's growth over the same one last week, even for a host that
   grew by 90%. The alternative is to answer for the `uncut` period.
 - **Should a post need an `Idempotency-Key`?** It doesn't, and a retry without one is counted twice.
-- **Should a wrong post be removable?** Nothing removes one. An appliance with a wrong clock files its
-  traffic under 1970, and gets 200. One that fills 154 hours to their limit has every report that
-  covers them all refused, for good.
+- **Should a wrong post be removable?** Nothing removes one. An appliance that fills 154 hours to
+  their limit has every report that covers them all refused, for good.
 - **Should one customer's reports be limited?** They aren't, and all customers share the cores and the
   memory. 150 reports on a year, sent at once, took 0.9 GB and up to 100 s.
 - **Does the limit on an hour have to be exact?** A post is checked only against the tree that it goes
@@ -37,8 +35,7 @@
 - All of a customer's appliances add to the same trees, so reports don't tell them apart.
 - Minutes and hours are UTC's. A post belongs to its whole minute, whatever its seconds are.
 - An appliance may post as often as it likes, each time with a new idempotency key.
-- A post may be any amount late. If its hour is already due to be merged, it goes into that hour.
-- A post whose time is over an hour ahead is refused with 422 `time_in_future`.
+- If a post's hour is already due to be merged, it goes into that hour.
 - A post that would take a minute's tree past 10^15 bytes, or an hour's past 60 times that, is refused
   whole, with 422 `too_many_bytes`. So is a report on a period with 2^63 bytes or more.
 - If a period's total isn't exact, the threshold is a share of its upper bound. It's rounded up.

@@ -13,6 +13,7 @@ any period, and the blocks that grew most between two. Each figure comes with bo
     stet build
     export ADMIN=$(python3 -c 'import secrets; print(secrets.token_hex(24))')
     ADMIN_TOKENS=root:$ADMIN tmp/main &
+    curl -s --retry 5 --retry-connrefused 127.0.0.1:8080/healthz
 
 It listens on `HOST` and `PORT` (127.0.0.1:8080), and keeps its data in the folder `DATA` (data).
 `ADMIN_TOKENS` has `name:token` pairs, separated by commas.
@@ -27,13 +28,16 @@ Add a customer, with a key for an appliance and one for an operator:
 
 Post some traffic, and ask which blocks had a tenth of it:
 
-    call $BOX /traffic -H 'Idempotency-Key: post-1' --json '{"time": "2027-01-05T09:00:00Z",
+    HOUR=$(date -u +%Y-%m-%dT%H)
+    call $BOX /traffic -H 'Idempotency-Key: post-1' --json '{"time": "'$HOUR':00:00Z",
       "counts": [{"address": "192.0.2.1", "bytes": 880}, {"address": "192.0.2.2", "bytes": 60},
                  {"address": "192.0.2.200", "bytes": 60}]}'
-    call $ANN '/heavy?from=2027-01-05T09:00:00Z&to=2027-01-05T10:00:00Z&percent=10'
+    call $ANN "/heavy?from=$HOUR:00:00Z&to=$HOUR:01:00Z&percent=10"
+
+The reply is this, with your own date and hour:
 
 ```json
-{"period": {"from": "2027-01-05T09:00:00.000Z", "to": "2027-01-05T10:00:00.000Z",
+{"period": {"from": "2027-01-05T09:00:00.000Z", "to": "2027-01-05T09:01:00.000Z",
             "total": {"at_least": 1000, "at_most": 1000}},
  "threshold": 100,
  "blocks": [
@@ -59,6 +63,10 @@ Post some traffic, and ask which blocks had a tenth of it:
 
 - **Posts add up,** so send each with its own `Idempotency-Key`. A retry with the same key and token
   within seven days is counted once. A post may have 10 MiB, and 100,000 counts of up to 10^13 bytes.
+- **A post's `time`** may be up to 30 days, of 24 hours each, before the server's clock, and up to an
+  hour after it. Any other gets 422, with `time_too_old` or `time_in_future`, and nothing is saved.
+  A refused post may be corrected and sent again under the same key. A retry of a saved post gets its
+  receipt even if its time has since become too old, and what's stored is reported however old it is.
 - **Times** are RFC 3339. In a query, write the `+` of `+08:00` as `%2B`. A period includes its start
   and not its end.
 - **A block is in `blocks`** if it surely has `threshold` bytes without that list's blocks inside it,

@@ -27,6 +27,8 @@ data Receipt is Json { bytes: Int }
 // How far ahead of ours an appliance's clock may be.
 const max_clock_lead = 1h
 
+const max_late_days = 30
+
 fn post(appliance: Appliance, request: Request, posted: Post) -> Response {
   // Other writers wait for a change, so a large post is folded before that begins.
   added = request.compute(() => summary_of(posted.counts))
@@ -40,6 +42,11 @@ fn post(appliance: Appliance, request: Request, posted: Post) -> Response {
         and time == posted.time
         and tree == added
         and now == old tx.now
+    }
+
+    // A retry of a saved post doesn't come in here, so it gets its receipt however old it's become.
+    if posted.time < tx.now - max_late_days * 24h {
+      fail error.new(422, "The time is too long ago. Check the clock.", code: "time_too_old")
     }
 
     if posted.time > tx.now + max_clock_lead {

@@ -241,17 +241,18 @@ test "a period that cuts through trees names one that doesn't, and that has an e
   })
 }
 
-test "a post may be any amount late, and a period of any length" {
+test "a post from long ago is refused, and a period may be of any length" {
   with_server(() => {
     site = add_site("acme")
     (first, last) =
       (Moment.epoch() - Duration.from_ms(1 << 60), Moment.epoch() + Duration.from_ms(1 << 60))
     for time in [first, Moment.epoch() - 1s, Moment.epoch()] {
-      expect post_counts(site.appliance, "{time}", [("192.0.2.1", 1)]).status() == 200
+      expect is_too_old(post_counts(site.appliance, "{time}", [("192.0.2.1", 1)]))
+      expect is_too_old(post_counts(site.appliance, "{time}", []))
     }
 
-    expect site.bytes("192.0.2.1", "from={first}&to={"{last}".percent_encode()}") == (3, 3)
-    expect site.bytes("192.0.2.1", "from=1969-12-31T23:00:00Z&to=1970-01-01T00:00:00Z") == (1, 1)
+    expect post_counts(site.appliance, at("09:00"), [("192.0.2.1", 1)]).status() == 200
+    expect site.bytes("192.0.2.1", "from={first}&to={"{last}".percent_encode()}") == (1, 1)
   })
 }
 

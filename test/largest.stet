@@ -70,12 +70,14 @@ fn is_bad_request(appliance: web.Client, post: Str) -> Bool {
   false
 }
 
+fn days_ago(days: Int) -> Moment { Clock.now().round_down(1h) - days * 24h }
+
 // A week is how long a post's idempotency key is kept. This is one post every five seconds of it.
 const posts_in_a_week = 7 * 24 * 60 * 12
 
-// Posts one byte, at a time in the first week of 2019.
-fn post_with_key(appliance: web.Client, number: Int) {
-  time = Moment.from_seconds(1_546_300_800 + 5 * number)
+// Posts one byte, at a time in the week that begins at `from`.
+fn post_with_key(appliance: web.Client, from: Moment, number: Int) {
+  time = from + 5s * number
   post = json.encode(Post { time: "{time}", counts: [Count { address: "192.0.2.2", bytes: 1 }] })
   _ = appliance.request("/traffic", web.Request {
     method: "POST",
@@ -86,10 +88,11 @@ fn post_with_key(appliance: web.Client, number: Int) {
 
 fn check_busy_week() {
   (appliance, operator) = add_customer()
-  _ = tasks.map_index(posts_in_a_week, max_tasks: 64, number => post_with_key(appliance, number))
-  for retried in [0, posts_in_a_week - 1] { post_with_key(appliance, retried) }
+  from = days_ago(10)
+  _ = tasks.map_index(posts_in_a_week, max_tasks: 64, n => post_with_key(appliance, from, n))
+  for retried in [0, posts_in_a_week - 1] { post_with_key(appliance, from, retried) }
 
-  path: Url = "/traffic?block=192.0.2.2&from=2019-01-01T00:00:00Z&to=2019-01-08T00:00:00Z"
+  path: Url = "/traffic?block=192.0.2.2&from={from}&to={from + 7 * 24h}"
   counted = operator.get_json<BlockReport>(path).bytes
   if counted != Bounds { at_least: posts_in_a_week, at_most: posts_in_a_week } {
     panic("a post was lost or counted twice")
@@ -100,18 +103,18 @@ fn main() {
   var server = start()
   (appliance, operator) = add_customer()
 
+  (from, to) = ("{days_ago(2)}", "9999-01-01T00:00:00Z")
   counts = largest_counts()
   total = counts.sum(count => count.bytes)
-  post = json.encode(Post { time: "2020-01-01T00:00:00Z", counts }).pad_end(most_body_bytes)
+  post = json.encode(Post { time: from, counts }).pad_end(most_body_bytes)
   if appliance.post_json<Receipt>("/traffic", post).bytes != total { panic("the receipt is wrong") }
 
-  too_many = Post { time: "2020-01-01T00:00:00Z", counts: counts + counts[..1] }
+  too_many = Post { time: from, counts: counts + counts[..1] }
   if not is_bad_request(appliance, json.encode(too_many)) { panic("one count too many got in") }
 
   _ = exec.stop(server, :kill, 0s)
   server = start()
 
-  (from, to) = ("2020-01-01T00:00:00Z", "9999-01-01T00:00:00Z")
   in_v6 = operator.get_json<BlockReport>("/traffic?block=::/0&from={from}&to={to}").bytes
   if in_v6 != Bounds { at_least: total - most_bytes, at_most: total - most_bytes } {
     panic("bytes were lost")
