@@ -44,3 +44,4 @@
 - Revoking an appliance's key keeps what it posted. A post of its that's still on its way gets 401.
 - A customer can't be deleted.
 - The administrator can't read or post traffic, except by issuing a key.
+- An empty `MAX_LATE_DAYS` counts as not set, as with the other settings.

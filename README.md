@@ -16,7 +16,9 @@ any period, and the blocks that grew most between two. Each figure comes with bo
     curl -s --retry 5 --retry-connrefused 127.0.0.1:8080/healthz
 
 It listens on `HOST` and `PORT` (127.0.0.1:8080), and keeps its data in the folder `DATA` (data).
-`ADMIN_TOKENS` has `name:token` pairs, separated by commas.
+`ADMIN_TOKENS` has `name:token` pairs, separated by commas. `MAX_LATE_DAYS` (30) is how many days old
+a post may be. Raise it to load old history. It's a whole number from 1 to 36500, and with any other
+value the server doesn't start.
 
 Add a customer, with a key for an appliance and one for an operator:
 
@@ -63,10 +65,11 @@ The reply is this, with your own date and hour:
 
 - **Posts add up,** so send each with its own `Idempotency-Key`. A retry with the same key and token
   within seven days is counted once. A post may have 10 MiB, and 100,000 counts of up to 10^13 bytes.
-- **A post's `time`** may be up to 30 days, of 24 hours each, before the server's clock, and up to an
-  hour after it. Any other gets 422, with `time_too_old` or `time_in_future`, and nothing is saved.
-  A refused post may be corrected and sent again under the same key. A retry of a saved post gets its
-  receipt even if its time has since become too old, and what's stored is reported however old it is.
+- **A post's `time`** may be up to 30 days (`MAX_LATE_DAYS`), of 24 hours each, before the server's
+  clock, and up to an hour after it. Any other gets 422, with `time_too_old` or `time_in_future`, and
+  nothing is saved. A refused post may be corrected and sent again under the same key. A retry of a
+  saved post gets its receipt even if its time has since become too old, and what's stored is
+  reported however old it is.
 - **Times** are RFC 3339. In a query, write the `+` of `+08:00` as `%2B`. A period includes its start
   and not its end.
 - **A block is in `blocks`** if it surely has `threshold` bytes without that list's blocks inside it,

@@ -58,11 +58,18 @@ spec fn total_of<By: store.Indexes<Slot, Tree>>(rows: Trees<By>) -> Int {
 }
 
 // Adds traffic to the minute that `time` is in, or to its hour if it's too late for minutes.
-pub fn History.record(edit self, appliance: Appliance, time: Moment, added: Tree, now: Moment) {
+pub fn History.record(
+  edit self,
+  appliance: Appliance,
+  time: Moment,
+  added: Tree,
+  now: Moment,
+  max_late: Duration,
+) {
   require now > first_minute + 26h and time < last_minute
 
   // No route or job files traffic under a time that's far from the server's clock.
-  proved require now - 30 * 24h <= time <= now + 1h
+  proved require now - max_late <= time <= now + 1h
   claim if succeeds { @total() == (old self).total() + added.total }
   claim if succeeds { @follows(old self, appliance.customer, time, added) }
   claim if succeeds {

@@ -2,6 +2,7 @@
 import addr
 import error
 import json { Json }
+import settings
 import server/http { Request, Response }
 import server/verbs { Verbs }
 import ./access { Appliance }
@@ -27,25 +28,34 @@ data Receipt is Json { bytes: Int }
 // How far ahead of ours an appliance's clock may be.
 const max_clock_lead = 1h
 
-const max_late_days = 30
+// How far behind ours it may be. The limit is raised to load old history.
+pub data Lateness { max: Duration }
+
+pub fn Lateness.from_env() -> Lateness {
+  days = settings.int("MAX_LATE_DAYS", 1, 36_500) else 30
+  Lateness { max: days * 24h }
+}
 
 fn post(appliance: Appliance, request: Request, posted: Post) -> Response {
   // Other writers wait for a change, so a large post is folded before that begins.
   added = request.compute(() => summary_of(posted.counts))
 
+  max_late = settings.Given<Lateness>.get().max
+
   // With the claims below, this says that what's saved is true of what was posted.
   prove added.summarizes(readings_of(posted.counts))
   database.write(request, appliance.caller, (state, tx) => {
     claim if succeeds { History.record.calls.size == 1 and History.record returned _ }
-    claim before History.record(_, poster, time, tree, now) {
+    claim before History.record(_, poster, time, tree, now, limit) {
       poster.customer == appliance.customer
         and time == posted.time
         and tree == added
         and now == old tx.now
+        and limit == max_late
     }
 
     // A retry of a saved post doesn't come in here, so it gets its receipt however old it's become.
-    if posted.time < tx.now - max_late_days * 24h {
+    if posted.time < tx.now - max_late {
       fail error.new(422, "The time is too long ago. Check the clock.", code: "time_too_old")
     }
 
@@ -53,7 +63,7 @@ fn post(appliance: Appliance, request: Request, posted: Post) -> Response {
       fail error.new(422, "The time is more than an hour from now.", code: "time_in_future")
     }
 
-    state.history.record(appliance, posted.time, added, tx.now)
+    state.history.record(appliance, posted.time, added, tx.now, max_late)
     http.json_of(200, Receipt { bytes: added.total })
   })
 }

@@ -42,6 +42,7 @@ fn main() {
   host = settings.host("HOST") else "127.0.0.1"
   port = settings.port("PORT") else 8080
   admins = config.tokens_from_env("ADMIN_TOKENS")
+  lateness = ingest.Lateness.from_env()
   http_config = http.Config {
     max_body: 65_536,
     staff_role: admin_role,
@@ -50,7 +51,8 @@ fn main() {
 
   // Check the settings first, since opening the data may upgrade it, and that can't be undone.
   http_config.validate(host)
-  with saved_state.Store = saved_state_disk.open(database, store_options) {
+  with saved_state.Store = saved_state_disk.open(database, store_options),
+      settings.Given = settings.give(lateness) {
     cores.each(config.core_count(port), _ => {
       http.serve(
         host,

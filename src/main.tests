@@ -335,6 +335,38 @@ test "a retry gets its receipt, even if its time has since become too old" {
   })
 }
 
+test "MAX_LATE_DAYS lets old history in, and it's still reported once the setting is gone" {
+  days = each(365, 36_499)
+  with_server(() => {
+    (site, time) = (add_site("acme"), Clock.now() - days * 24h)
+    start(["MAX_LATE_DAYS={max(400, days + 1)}"])
+    expect post_500(site.appliance, time).status() == 200
+
+    start(["MAX_LATE_DAYS="])
+    expect is_too_old(post_500(site.appliance, time))
+    expect site.total_in_hour_of(time) == (500, 500)
+  })
+}
+
+test "a post may be exactly MAX_LATE_DAYS old, and no older" {
+  days = each(1, 400, 36_500)
+  with_server(() => {
+    site = add_site("acme")
+    start(["MAX_LATE_DAYS={days}"])
+    expect post_500(site.appliance, Clock.now() - days * 24h).status() == 200
+    expect is_too_old(post_500(site.appliance, Clock.now() - days * 24h - 1s))
+  })
+}
+
+test "with any other MAX_LATE_DAYS, the server names the setting and doesn't start" {
+  value = each("0", "soon", "36501", "-1", "1.5", "30d")
+  with_server(() => {
+    kill()
+    ended = scenarios.run_command("MAX_LATE_DAYS={value}")
+    expect ended.exit_code == 2 and ended.stderr.contains("MAX_LATE_DAYS")
+  })
+}
+
 test "appliances that happen to use the same idempotency key are each counted" {
   with_server(() => {
     (site, other) = (add_site("acme"), add_site("other"))
