@@ -28,6 +28,7 @@
 4. A minute or an hour takes bounded space, however many addresses it saw.
 5. A customer's traffic is added only by its own appliances, and seen only by its own operators.
 6. No block is in both `blocks` and `maybe`.
+7. A post that's refused changes no report.
 
 ## Other rules
 - An IPv4 address that's written as ::ffff:192.0.2.1 counts as IPv4. No block spans both families,

@@ -104,6 +104,9 @@ Proved, unless a call is stopped by a panic or a limit:
   hours is exactly what was posted.
 - **A post's summary is true of its counts,** and goes in its own customer's minute, or in its hour
   if it's late. A merge removes all of one hour's minutes, and no others.
+- **A post is saved only if its time is near the server's clock:** no more than the limit before it,
+  or an hour after. A time in between is never what it's refused for.
+- **A post that's refused for its time or its bytes leaves the trees as they were.**
 - **The trees refuse only what doesn't fit.** They refuse a post only if its minute or hour is full,
   and a report only if a period doesn't end after it starts, or has 2^63 bytes. The server can still
   refuse either, as for a full disk, a time limit or one of the checks below.
@@ -119,7 +122,8 @@ Where the proofs stop:
   which (src/block.stet).
 - They're about one change at a time, so they say nothing of crashes or retries.
 - They'd allow bounds on a block that are true but wide, and lists that leave blocks out.
-- They'd allow a new route that makes up a post, or a job that merges an hour early.
+- They'd allow a new route that makes up a post, a clock or a limit on lateness, or a job that merges
+  an hour early.
 
 Checked at run time:
 - On every report, each block is checked to qualify for its list without its listed children. It's
@@ -136,7 +140,9 @@ Only tested:
 - That an appliance isn't shut out for posting often, which is tried with a week of one every 5 s.
 - That a key signs in as its own customer and role, and saves nothing once it's revoked. Also that
   a post's reply and the administrator's lists don't depend on other customers' traffic.
-- That an hour is merged a day after it ends, the limits on a post's size and time, and `uncut`.
+- That an hour is merged a day after it ends, the limits on a post's size, and `uncut`.
+- That the limit on lateness is 30 days or `MAX_LATE_DAYS`, and that a retry outlasts it. Also that a
+  post that's refused for any other reason changes no report.
 - That requests are read and replies written rightly, and that blocks nest as CIDR networks do.
 - That each list has the most specific blocks, in order, and leaves out none that qualifies for it.
   Also that `maybe` is empty where all bounds are exact.

@@ -70,6 +70,7 @@ pub fn History.record(
 
   // No route or job files traffic under a time that's far from the server's clock.
   proved require now - max_late <= time <= now + 1h
+  claim if fails { identical(self, old self) }
   claim if succeeds { @total() == (old self).total() + added.total }
   claim if succeeds { @follows(old self, appliance.customer, time, added) }
   claim if succeeds {

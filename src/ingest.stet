@@ -46,6 +46,8 @@ fn post(appliance: Appliance, request: Request, posted: Post) -> Response {
   prove added.summarizes(readings_of(posted.counts))
   database.write(request, appliance.caller, (state, tx) => {
     claim if succeeds { History.record.calls.size == 1 and History.record returned _ }
+    claim if fails { identical(state.history, old state.history) }
+    claim if old tx.now - max_late <= posted.time <= old tx.now + 1h { History.record called }
     claim before History.record(_, poster, time, tree, now, limit) {
       poster.customer == appliance.customer
         and time == posted.time

@@ -698,6 +698,29 @@ test "no reply to anyone else depends on what a customer has posted, to a minute
 
 fn seen(reply: Reply) -> (Int, List<u8>) { (reply.status(), reply.bytes()) }
 
+test "a post that's refused changes no report, whatever it's refused for" {
+  with_server(() => {
+    site = add_site("acme")
+    keyed = site.appliance.with_header("idempotency-key", "k")
+    most = List.filled(100, ("192.0.2.1", 10_000_000_000_000))
+    expect post_counts(keyed, at("09:00"), most[1..]).status() == 200
+    before = report_paths().map(path => seen(site.operator.get(path)))
+
+    one = [("192.0.2.2", 1)]
+    statuses = [
+      post_counts(site.appliance, "2027-01-01T09:00:00Z", one),
+      post_counts(site.appliance, at("11:00"), one),
+      post_counts(site.appliance, at("09:00"), one + most[..1]),
+      post_counts(site.appliance, at("09:01"), one + [("nowhere", 1)]),
+      post_counts(site.operator, at("09:01"), one),
+      post_counts(keyed, at("09:01"), one),
+    ].map(reply => reply.status())
+
+    expect statuses == [422, 422, 422, 400, 403, 409]
+    expect report_paths().map(path => seen(site.operator.get(path))) == before
+  })
+}
+
 test "no sequence of requests breaks a rule" (seed: request_search.Seed) {
   request_search.run(with_server, seed, set_up_customer)
 }
