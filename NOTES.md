@@ -1,22 +1,7 @@
 # Notes
 
 ## Open questions
-- **How long is history kept?** The spec asks for bounded space, but also for any period and no lost
-  byte. So each minute and each hour is bounded, and hours are never deleted. A busy customer adds
-  about 0.4 GB a year. There's no quota.
-- **What if a period cuts through a stored minute or hour?** The answer is still about exactly that
-  period, so that minute or hour counts toward the upper bounds only. So "the last 60 seconds" can
-  list nothing, and so can this half hour's growth over the same one last week, even for a host that
-  grew by 90%. The alternative is to answer for the `uncut` period.
-- **Should a post need an `Idempotency-Key`?** It doesn't, and a retry without one is counted twice.
-- **Should a wrong post be removable?** Nothing removes one. An appliance that fills 154 hours to
-  their limit has every report that covers them all refused, for good.
-- **Should one customer's reports be limited?** They aren't, and all customers share the cores and the
-  memory. 150 reports on a year, sent at once, took 0.9 GB and up to 100 s.
-- **Does the limit on an hour have to be exact?** A post is checked only against the tree that it goes
-  in. So if one comes just before an overdue merge, or after the clock is set back, the merged hour
-  can end up over 60 x 10^15 bytes. No byte is lost.
-- **Who makes customers?** The spec doesn't say. The builder's administrator does, and issues keys.
+None.
 
 ## What must always hold
 1. No byte that an appliance was told is saved is lost or counted twice, by folding, merging, a
@@ -31,6 +16,14 @@
 7. A post that's refused changes no report.
 
 ## Other rules
+- Hours are kept for good. "Bounded space" is for each minute and hour.
+- A minute or hour that a period cuts through counts toward upper bounds only.
+- `Idempotency-Key` is optional, and a retry without one counts twice.
+- A saved post can't be removed.
+- There's no quota on a customer's disk or reports.
+- The limit on an hour's bytes needn't be exact. A post is checked only against the tree that it goes
+  in, and a merge keeps every byte, even if that takes the hour over the limit.
+- The administrator makes customers, and issues their keys.
 - An IPv4 address that's written as ::ffff:192.0.2.1 counts as IPv4. No block spans both families,
   so the widest are 0.0.0.0/0 and ::/0.
 - All of a customer's appliances add to the same trees, so reports don't tell them apart.

@@ -20,7 +20,7 @@ It listens on `HOST` and `PORT` (127.0.0.1:8080), and keeps its data in the fold
 a post may be. Raise it to load old history. It's a whole number from 1 to 36500, and with any other
 value the server doesn't start.
 
-Add a customer, with a key for an appliance and one for an operator:
+The administrator makes customers. Add one, with a key for an appliance and one for an operator:
 
     call() { curl -s -H "Authorization: Bearer $1" "127.0.0.1:8080$2" "${@:3}"; }
     field() { python3 -c "import json, sys; print(json.load(sys.stdin)['$1'])"; }
@@ -63,8 +63,9 @@ The reply is this, with your own date and hour:
 | Administrator | `DELETE /customers/ID/keys/KEY_ID` | Revokes a key |
 | Anyone | `GET /healthz` | Says whether the server is ready |
 
-- **Posts add up,** so send each with its own `Idempotency-Key`. A retry with the same key and token
-  within seven days is counted once. A post may have 10 MiB, and 100,000 counts of up to 10^13 bytes.
+- **Posts add up, and a saved one can't be removed,** so send each with its own `Idempotency-Key`. A
+  retry with the same key and token within seven days is counted once. The key is optional, but a retry
+  without one counts twice. A post may have 10 MiB, and 100,000 counts of up to 10^13 bytes.
 - **A post's `time`** may be up to 30 days (`MAX_LATE_DAYS`), of 24 hours each, before the server's
   clock, and up to an hour after it. Any other gets 422, with `time_too_old` or `time_in_future`, and
   nothing is saved. A refused post may be corrected and sent again under the same key. A retry of a
@@ -87,8 +88,11 @@ The reply is this, with your own date and hour:
   for to avoid that.
 - **The administrator's lists** have 200 items a page. Pass a reply's `next` as `?cursor=`.
 
-An hour's tree takes some tens of KB at most. With every tree full, a report on a day took 0.6 s,
-one on a year 5 s, and one on five years 18 s, in about 120 MB of memory. A report may take two minutes.
+**Hours are kept for good,** so it's each minute and hour that takes bounded space, and the disk keeps
+growing. With every tree full, a customer's year took 0.5 GB for IPv4 and 0.8 GB for IPv6. A report on
+a day then took 0.6 s, one on a year 5 s, and one on five years 18 s, in about 120 MB of memory. A
+report may take two minutes. **There's no quota** on a customer's disk or reports, and all customers
+share the disk, the cores and the memory.
 
 ## What's proved, and what isn't
 
