@@ -15,7 +15,7 @@ data Post is Json { time: Text, counts: List<Count> }
 data Receipt is Json { bytes: Int }
 data Bounds is Json { at_least: Int, at_most: Int }
 data Listed is Json { block: Text }
-data Report is Json { blocks: List<Listed> }
+data Report is Json { blocks: List<Listed>, maybe: List<Listed> }
 data BlockReport is Json { bytes: Bounds }
 
 const admin_token = "a-long-token-for-the-script"
@@ -103,7 +103,8 @@ fn main() {
   var server = start()
   (appliance, operator) = add_customer()
 
-  (from, to) = ("{days_ago(2)}", "9999-01-01T00:00:00Z")
+  hour = days_ago(3)
+  (from, to) = ("{hour}", "9999-01-01T00:00:00Z")
   counts = largest_counts()
   total = counts.sum(count => count.bytes)
   post = json.encode(Post { time: from, counts }).pad_end(most_body_bytes)
@@ -129,6 +130,13 @@ fn main() {
   )
 
   if grown.blocks != heavy { panic("growth from nothing should list the heavy blocks") }
+
+  // Half of the next hour doubles each upper bound, and so the threshold, but no lower bound.
+  _ = appliance.post_json<Receipt>("/traffic", json.encode(Post { time: "{hour + 1h}", counts }))
+  cut = operator.get_json<Report>("/heavy?percent=0.1&from={from}&to={hour + 90m}")
+  if cut.maybe.size < 400 or cut.maybe.any(it => cut.blocks.has(it)) {
+    panic("the blocks that may be heavy are wrong")
+  }
 
   check_busy_week()
 
