@@ -109,7 +109,7 @@ Proved, unless a call is stopped by a panic or a limit:
 - **A post's summary is true of its counts,** and goes in its own customer's minute, or in its hour
   if it's late. A merge removes all of one hour's minutes, and no others.
 - **A post is saved only if its time is near the server's clock:** no more than the limit before it,
-  or an hour after. A time in between is never what it's refused for.
+  or an hour after. The change that saves it refuses no time in between.
 - **A post that's refused for its time or its bytes leaves the trees as they were.**
 - **The trees refuse only what doesn't fit.** They refuse a post only if its minute or hour is full,
   and a report only if a period doesn't end after it starts, or has 2^63 bytes. The server can still
