@@ -10,14 +10,19 @@ None.
 2. A block's true traffic, and its true growth, always lie within the reported bounds, in `maybe` as
    in `blocks`.
 3. A parent block is in `blocks` only if it still qualifies after its children there are subtracted.
-4. A minute or an hour takes bounded space, however many addresses it saw.
+4. A link's minute or hour takes bounded space, however many addresses it saw.
 5. A customer's traffic is added only by its own appliances, and seen only by its own operators.
 6. No block is in both `blocks` and `maybe`.
 7. A post that's refused changes no report.
+8. Every saved byte stays in the one link that it was posted to. Over whole hours, the links' totals
+   add up to the customer's.
+9. One link's traffic never changes a report on another link.
+10. A link's true total, peak and count of full minutes always lie within their bounds, and merging
+    changes none of these.
 
 ## Other rules
-- Hours are kept for good. "Bounded space" is for each minute and hour.
-- A minute or hour that a period cuts through counts toward upper bounds only.
+- Hours are kept for good. "Bounded space" is for each minute and hour of each link.
+- A minute or hour that a period cuts through counts toward upper bounds only, except in `/links`.
 - `Idempotency-Key` is optional, and a retry without one counts twice.
 - A saved post can't be removed.
 - There's no quota on a customer's disk or reports.
@@ -26,12 +31,14 @@ None.
 - The administrator makes customers, and issues their keys.
 - An IPv4 address that's written as ::ffff:192.0.2.1 counts as IPv4. No block spans both families,
   so the widest are 0.0.0.0/0 and ::/0.
-- All of a customer's appliances add to the same trees, so reports don't tell them apart.
+- All the appliances that post to a link add to the same trees, so reports don't tell them apart.
 - Minutes and hours are UTC's. A post belongs to its whole minute, whatever its seconds are.
 - An appliance may post as often as it likes, each time with a new idempotency key.
-- If a post's hour is already due to be merged, it goes into that hour.
-- A post that would take a minute's tree past 10^15 bytes, or an hour's past 60 times that, is refused
-  whole, with 422 `too_many_bytes`. So is a report on a period with 2^63 bytes or more.
+- If a post's hour is already due to be merged, it goes into that hour's tree, and is held only to the
+  hour's limit. `/links` still counts it in its own minute.
+- A post that would take its link's minute past 10^15 bytes, or its hour past 60 times that, is refused
+  whole, with 422 `too_many_bytes`. So is a report on a period with 2^63 bytes or more, in the links
+  that it covers. `/links` adds no links together, so it's refused only if one link has that many.
 - If a period's total isn't exact, the threshold is a share of its upper bound. It's rounded up.
 - Growth is in bytes and not in rates, so periods of different lengths aren't scaled. They may
   overlap, or come in either order.
@@ -39,3 +46,8 @@ None.
 - A customer can't be deleted.
 - The administrator can't read or post traffic, except by issuing a key.
 - An empty `MAX_LATE_DAYS` counts as not set, as with the other settings.
+- An empty `link` is a name that no customer has, in a post or in a query. A post's `"link": null`
+  gets 400.
+- A post to an unknown link is refused even if it has no counts.
+- A link's speed can be changed, but not taken away. A link with none is listed without
+  `bits_per_second`.
