@@ -5,6 +5,7 @@ import json { Json }
 import server/auth
 import server/http { Created, Reply, Request, Response, Staff }
 import server/verbs { Verbs }
+import ./links { Link, LinkName, Speed }
 import ./state { database, Customer, Key, Name, Role }
 
 pub fn add_routes(edit router: http.Router<Text>) {
@@ -13,6 +14,8 @@ pub fn add_routes(edit router: http.Router<Text>) {
   router.write("POST /customers/:customer/keys", add_key)
   router.read("GET /customers/:customer/keys", list_keys)
   router.write("DELETE /customers/:customer/keys/:id", revoke_key)
+  router.write("PUT /customers/:customer/links/:name*", set_link)
+  router.read("GET /customers/:customer/links", list_links)
 }
 
 const page_size = 200
@@ -73,5 +76,36 @@ fn revoke_key(admin: Staff<Text>, request: Request, customer: Str, id: Str) -> R
     if error.found(state.keys.get(id)).customer != customer { fail error.not_found() }
     state.keys.remove(id)
     http.empty(204)
+  })
+}
+
+data LinkSpeed is Json { bits_per_second: Speed }
+data LinkList is Json { links: List<Link> }
+
+// The name is checked here and not by its type, since a path that doesn't fit gets 404.
+fn set_link(
+  admin: Staff<Text>,
+  request: Request,
+  customer: Str,
+  name: http.WithSlashes,
+  speed: LinkSpeed,
+) -> Response {
+  link_name = error.check_field(
+    "name",
+    LinkName.of(name.text),
+    "must be 1 to 40 lowercase ASCII letters, digits or hyphens",
+  )
+
+  database.write(request, admin, (state, _) => {
+    if not state.customers.has(customer) { fail error.not_found() }
+    state.links.set_speed(customer, link_name, speed.bits_per_second)
+    http.json_of(200, Link { name: link_name, bits_per_second: speed.bits_per_second })
+  })
+}
+
+fn list_links(_: Staff<Text>, request: Request, customer: Str) -> LinkList {
+  database.read(request, state => {
+    if not state.customers.has(customer) { fail error.not_found() }
+    LinkList { links: state.links.of(customer) }
   })
 }

@@ -619,8 +619,83 @@ test "a block that may have grown by the threshold is named, with its bounds" {
   })
 }
 
+fn Site.set_speed(self, link: Str, speed: Int) -> Reply {
+  root().put("/customers/{@id}/links/{link}", json.object().put("bits_per_second", speed).finish())
+}
+
+// A minute of `branch` is full at 54,000 bytes.
+fn add_site_with_links(name: Str) -> Site {
+  site = add_site(name)
+  expect site.set_speed("head", 800_000).status() == 200
+  expect site.set_speed("branch", 8_000).status() == 200
+  site
+}
+
+fn is_refused(reply: Reply, status: Int, code: Str) -> Bool {
+  reply.status() == status and reply.contains(code)
+}
+
+test "the administrator makes links and sets their speeds, and every customer has default" {
+  with_server(() => {
+    (site, other) = (add_site_with_links("acme"), add_site("other"))
+    expect site.set_speed("head", 9).body.trim() == `{"name":"head","bits_per_second":9}`
+
+    power_loss()
+    start([])
+    expect root().get("/customers/{site.id}/links").json_at("links")
+      == `[{"name":"branch","bits_per_second":8000},{"name":"default"},`
+        + `{"name":"head","bits_per_second":9}]`
+    expect root().get("/customers/{other.id}/links").json_at("links") == `[{"name":"default"}]`
+
+    expect other.set_speed("default", 1).status() == 200
+    expect root().get("/customers/{other.id}/links").json_at("links")
+      == `[{"name":"default","bits_per_second":1}]`
+
+    expect root().get("/customers/nobody/links").status() == 404
+    expect Site { ..site, id: "nobody" }.set_speed("head", 1).status() == 404
+    expect site.operator.get("/customers/{site.id}/links").status() == 403
+    for client in [site.operator, site.appliance] {
+      expect client.put("/customers/{site.id}/links/head", `{"bits_per_second":1}`).status() == 403
+    }
+  })
+}
+
+test "a link's name and speed have to make sense" {
+  with_server(() => {
+    site = add_site("acme")
+    for name in ["Branch", "a_b", "a%20b", "a.b", "a%2Fb", "%C3%A9", "a".repeat(41)] {
+      expect site.set_speed(name, 1).status() == 400
+    }
+
+    for speed in ["0", "-1", "1.5", "100000000000001", `"8000"`, "null"] {
+      body = `{"bits_per_second":` + speed + "}"
+      expect root().put("/customers/{site.id}/links/branch", body).status() == 400
+    }
+
+    expect root().get("/customers/{site.id}/links").int_at("links.size") == 1
+    expect site.set_speed("-", 1).status() == 200
+    expect site.set_speed("az-09".repeat(8), 100_000_000_000_000).status() == 200
+  })
+}
+
+test "a customer has 20 links at most, even if more are asked for at once" {
+  has_default_speed = each(false, true)
+  with_server(() => {
+    (site, other) = (add_site_with_links("acme"), add_site("other"))
+    if has_default_speed { _ = site.set_speed("default", 1) }
+    replies = tasks.map_index(18, i => site.set_speed("link-{i}", 1))
+    expect replies.count(reply => reply.status() == 200) == 17
+    expect replies.count(reply => is_refused(reply, 422, "too_many_links")) == 1
+
+    for name in ["branch", "default"] { expect site.set_speed(name, 2).status() == 200 }
+    expect root().get("/customers/{site.id}/links").int_at("links.size") == 20
+    expect other.set_speed("depot", 1).status() == 200
+  })
+}
+
 fn set_up_customer(name: Str) -> Customer {
   site = add_site(name)
+  _ = site.set_speed("{name}-line", 8_000)
   spare = add_key(site.id, "{name}-spare", "operator")
 
   // Each customer's count is different, so that the test can tell whose it's shown.

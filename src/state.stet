@@ -4,6 +4,7 @@ import json { Json }
 import server/saved_state { Tx }
 import server/store
 import ./history { History }
+import ./links { Links }
 
 pub type Name = Text where 1 <= it.char_count() <= 100
 
@@ -27,6 +28,7 @@ KeyIndexes is store.Indexes<Text, Key> {
 pub type State {
   pub customers: store.Table<Text, Customer> = store.Table(),
   pub keys: store.Table<Text, Key, store.InMemory, KeyIndexes> = store.Table(),
+  pub links: Links = Links.empty(),
   pub history: History = History.empty(),
 }
 
@@ -48,12 +50,15 @@ pub State is saved_state.Stored {
 
   fn rules(before: State, after: State, edit tx: Tx) {
     // A new table won't compile until it's listed here.
-    State { customers, keys, history } = after
+    State { customers, keys, links, history } = after
 
     is_admin = tx.role == admin_role
     only_admin = customers.all_changes(before.customers, (_, _, _) => is_admin)
       and keys.all_changes(before.keys, (_, _, _) => is_admin)
-    tx.guard_rule("only the administrator changes customers and keys", only_admin)
+      and (is_admin or links.is_unchanged_since(before.links))
+    tx.guard_rule("only the administrator changes customers, keys and links", only_admin)
+    tx.guard_rule("no link is removed", links.lost_none_since(before.links))
+    tx.guard_rule("a customer has few links", links.stayed_few_since(before.links))
 
     gains = history.gains_since(before.history)
     tx.guard_rule("bytes leave a row only from a minute to its hour", gains.all(gain => gain >= 0))
