@@ -1,10 +1,11 @@
-// Each customer's stored traffic, as a tree for each recent minute and for each older hour. The
+// Each link's stored traffic, as a tree for each recent minute and for each older hour. The
 // tables are private, and a route can reach only the customer of its caller's key.
 part history_bounds, history_walk
 
 import error
 import server/store
 import ./access { Appliance, Operator }
+import ./links { LinkId, Source, default_name }
 import ./period { Period }
 import ./posted { Posted, Question, answer_after_post, as_posted, readings_in, true_answer }
 import ./region { Region }
@@ -14,7 +15,7 @@ import ./tree { Reading, Scope, Tree, true_bytes_in }
 // A stored tree has at most 2,000 nodes.
 pub const stored_resolution = 1_000
 
-// This is 133 Tbit/s for one customer, and keeps an hour's total well within an Int.
+// This is 133 Tbit/s for one link, and keeps an hour's total well within an Int.
 const max_minute_total = 1_000_000_000_000_000
 
 // How long after an hour ends its minutes are merged.
@@ -25,13 +26,13 @@ const minutes_kept_for = 24h
 const first_minute = Moment.from_seconds(-(1 << 38))
 const last_minute = Moment.from_seconds(1 << 38)
 
-// A customer, and the time at which a stored tree's traffic starts.
-type Slot = (Text, Moment)
+// A link, and the time at which a stored tree's traffic starts.
+type Slot = (LinkId, Moment)
 
 // How much time each row of a table covers.
 type RowLength = Duration where it == 1m or it == 1h
 
-type Trees<By: store.Indexes<(Text, Moment), Tree>> = store.Table<Slot, Tree, store.OnDisk, By>
+type Trees<By: store.Indexes<(LinkId, Moment), Tree>> = store.Table<Slot, Tree, store.OnDisk, By>
 
 // Each byte is in just one row, which is either its minute's or its hour's.
 pub type History {
@@ -39,7 +40,15 @@ pub type History {
   hours: Trees<store.NoIndexes> = store.Table(),
 }
 
-pub History is store.Tables
+pub History is store.Tables {
+  minutes as store.key_version(2, by: on_default_link)
+  hours as store.key_version(2, by: on_default_link)
+}
+
+// Before there were links, a key was a customer and a time.
+fn on_default_link(old: (Text, Moment)) -> Slot? {
+  (LinkId { customer: old.0, name: default_name }, old.1)
+}
 
 data MinuteIndexes { merges: store.Due }
 
@@ -57,10 +66,11 @@ spec fn total_of<By: store.Indexes<Slot, Tree>>(rows: Trees<By>) -> Int {
   rows.sum(tree => tree.total)
 }
 
-// Adds traffic to the minute that `time` is in, or to its hour if it's too late for minutes.
+// Adds a link's traffic to the minute that `time` is in, or to its hour if it's late.
 pub fn History.record(
   edit self,
   appliance: Appliance,
+  link_name: Str,
   time: Moment,
   added: Tree,
   now: Moment,
@@ -70,21 +80,22 @@ pub fn History.record(
 
   // No route or job files traffic under a time that's far from the server's clock.
   proved require now - max_late <= time <= now + 1h
+  spec own = LinkId { customer: appliance.customer, name: link_name }
   claim if fails { identical(self, old self) }
   claim if succeeds { @total() == (old self).total() + added.total }
-  claim if succeeds { @follows(old self, appliance.customer, time, added) }
+  claim if succeeds { @follows(old self, own, time, added) }
   claim if succeeds {
     every log: List<Posted>, readings: List<Reading> {
       if (old self).accounts_for(log) and added.summarizes(readings) {
-        @accounts_for(log + as_posted(appliance.customer, time, readings))
+        @accounts_for(log + as_posted(own, time, readings))
       }
     }
   }
 
   // The bytes go in their own row, and are refused only if they don't fit there.
   spec is_late = now >= time.round_down(1h) + 25h
-  spec minute = (appliance.customer, time.round_down(1m))
-  spec hour = (appliance.customer, time.round_down(1h))
+  spec minute = (own, time.round_down(1m))
+  spec hour = (own, time.round_down(1h))
   spec in_minute = ((old @minutes).row(minute)?.total else 0) + added.total
   spec in_hour = ((old @hours).row(hour)?.total else 0) + added.total
   spec fits = if is_late { in_hour <= 60 * 10.power(15) } else { in_minute <= 10.power(15) }
@@ -94,10 +105,11 @@ pub fn History.record(
 
   if added.total == 0 { return }
 
+  link = LinkId { customer: appliance.customer, name: link_name }
   if now < merge_time(time) {
-    add_to_row(edit @minutes, 1m, appliance.customer, time, added, max_minute_total)
+    add_to_row(edit @minutes, 1m, link, time, added, max_minute_total)
   } else {
-    add_to_row(edit @hours, 1h, appliance.customer, time, added, 60 * max_minute_total)
+    add_to_row(edit @hours, 1h, link, time, added, 60 * max_minute_total)
   }
 }
 
@@ -105,13 +117,13 @@ pub fn History.record(
 fn add_to_row<By: store.Indexes<Slot, Tree>>(
   edit rows: Trees<By>,
   length: RowLength,
-  customer: Text,
+  link: LinkId,
   time: Moment,
   added: Tree,
   max_total: Int,
 ) {
   require time < last_minute
-  spec changed = (customer, time.round_down(length))
+  spec changed = (link, time.round_down(length))
   claim fails == (((old rows).row(changed)?.total else 0) + added.total > max_total)
   claim if succeeds {
     rows.differs_only_at(old rows, changed) and total_of(rows) == total_of(old rows) + added.total
@@ -134,7 +146,7 @@ fn add_to_row<By: store.Indexes<Slot, Tree>>(
     }
   }
 
-  slot: Slot = (customer, time.round_down(length))
+  slot: Slot = (link, time.round_down(length))
   rows.put(slot, with_added(rows.get(slot) else Tree.empty(), added, max_total))
 }
 
@@ -179,14 +191,13 @@ pub fn History.merge_hour(edit self, minute: Slot) {
     identical(@minutes.row(slot), if is_merged { none } else { (old @minutes).row(slot) })
   }
 
-  (customer, start) = (minute.0, minute.1.round_down(1h))
-  var hour = @hours.get((customer, start)) else Tree.empty()
+  (link, start) = (minute.0, minute.1.round_down(1h))
+  var hour = @hours.get((link, start)) else Tree.empty()
   spec total_before = hour.total + total_of(@minutes)
   spec first_hour = hour
-  slots = @minutes.all().from((customer, start)).before((customer, start + 1h)).keys()
+  slots = @minutes.all().from((link, start)).before((link, start + 1h)).keys()
   prove every it: Slot {
-    slots.has(it)
-      == (it.0 == customer and start <= it.1 < start + 1h and @minutes.row(it) is not none)
+    slots.has(it) == (it.0 == link and start <= it.1 < start + 1h and @minutes.row(it) is not none)
   }
 
   for done, slot in slots {
@@ -196,15 +207,15 @@ pub fn History.merge_hour(edit self, minute: Slot) {
     }
 
     invariant if (old self).is_aligned() {
-      is_partly_merged((customer, start), old @minutes, first_hour, @minutes, hour)
+      is_partly_merged((link, start), old @minutes, first_hour, @minutes, hour)
     }
 
-    prove slot.0 == customer and slot.1.round_down(1h) == start
-    prove if (old self).is_aligned() { is_minute_of(slot, (customer, start)) }
+    prove slot.0 == link and slot.1.round_down(1h) == start
+    prove if (old self).is_aligned() { is_minute_of(slot, (link, start)) }
     move_minute(edit @minutes, slot, edit hour)
   }
 
-  save_hour(edit @hours, (customer, start), hour)
+  save_hour(edit @hours, (link, start), hour)
 }
 
 fn save_hour(edit hours: Trees<store.NoIndexes>, slot: Slot, take hour: Tree) {
@@ -242,18 +253,20 @@ fn move_minute(edit minutes: Trees<MinuteIndexes>, slot: Slot, edit hour: Tree) 
   minutes.remove(slot)
 }
 
-pub fn History.traffic(self, operator: Operator, period: Period) -> Traffic {
+// Gathers one link's traffic, or with no `link`, that of all the customer's links.
+pub fn History.traffic(self, operator: Operator, link: Text?, period: Period) -> Traffic {
+  spec asked = Source { customer: operator.customer, link }
   claim if succeeds {
     every log: List<Posted> {
       if @accounts_for(log) {
-        result.allows(readings_in(log, operator.customer, period))
-          and result.allows_total(readings_in(log, operator.customer, period))
+        result.allows(readings_in(log, asked, period))
+          and result.allows_total(readings_in(log, asked, period))
       }
     }
   }
 
-  // The total, and whether it's too large, depend only on the operator's own customer.
-  spec total = Question { customer: operator.customer, period, scope: :everything }
+  // The total, and whether it's too large, depend only on the links that were asked for.
+  spec total = Question { source: asked, period, scope: :everything }
   claim fails == (@most(total) > Int.max_value())
   claim if succeeds {
     result.period == period
@@ -262,15 +275,14 @@ pub fn History.traffic(self, operator: Operator, period: Period) -> Traffic {
   }
 
   claim if fails error.Error(refusal) { identical(refusal, too_many_bytes()) }
-  claim if succeeds {
-    identical(some(result), @gathered(operator.customer, period))
-  }
+  claim if succeeds { identical(some(result), @gathered(asked, period)) }
 
-  proof reads_enough(@hours.entries(), operator.customer, period, 1h)
-  proof reads_enough(@minutes.entries(), operator.customer, period, 1m)
+  source = Source { customer: operator.customer, link }
+  proof reads_enough(@hours.entries(), source, period, 1h)
+  proof reads_enough(@minutes.entries(), source, period, 1m)
   var traffic = Traffic.new(period)
-  add_rows(edit traffic, @hours, operator, 1h)
-  add_rows(edit traffic, @minutes, operator, 1m)
+  add_rows(edit traffic, @hours, source, 1h)
+  add_rows(edit traffic, @minutes, source, 1m)
   traffic.compact()
 
   prove every log: List<Posted>, region: Region {
@@ -284,65 +296,79 @@ pub fn History.traffic(self, operator: Operator, period: Period) -> Traffic {
   traffic
 }
 
-// Adds the customer's rows that overlap the period, from a table whose rows each cover `length`.
+// Adds the source's rows that overlap the period, from a table whose rows each cover `length`.
 fn add_rows<By: store.Indexes<Slot, Tree>>(
   edit traffic: Traffic,
   rows: Trees<By>,
-  operator: Operator,
+  source: Source,
   length: RowLength,
 ) {
   proved require traffic.most(:everything) <= Int.max_value()
   spec period = (old traffic).period
-  spec total = Question { customer: operator.customer, period, scope: :everything }
-  spec own = rows_read(rows.entries(), operator.customer, period, length)
+  spec total = Question { source, period, scope: :everything }
+  spec own = rows_read(rows.entries(), source, period, length)
   claim fails == ((old traffic).most(:everything) + most_in(own, length, total) > Int.max_value())
   claim if fails error.Error(refusal) { identical(refusal, too_many_bytes()) }
   claim if succeeds {
     identical(some(traffic), with_rows(old traffic, own, length))
   }
 
-  claim if succeeds {
-    has_gathered(traffic, old traffic, own, length, operator.customer)
-  }
+  claim if succeeds { has_gathered(traffic, old traffic, own, length, source) }
 
-  first: Slot = (operator.customer, traffic.period.from.round_down(length))
-  end: Slot = (operator.customer, traffic.period.to)
-  walk = rows.all().from(first).before(end)
-  proof walk_gives_rows_read(rows, walk.rows_left(), operator.customer, period, length)
   spec var done = 0
-  for row in walk {
-    invariant 0 <= done <= own.size and traffic.most(:everything) <= Int.max_value()
-    invariant every i in 0..own.size { _rest.rows_left().has(own[i].0) == (i >= done) }
-    invariant identical(some(traffic), with_rows(old traffic, own[..done], length))
+  for link in links_to_read(rows, source) {
+    first: Slot = (link, traffic.period.from.round_down(length))
+    end: Slot = (link, traffic.period.to)
+    walk = rows.all().from(first).before(end)
+    proof walk_gives_rows_read(rows, walk.rows_left(), source, period, length)
+    for row in walk {
+      invariant 0 <= done <= own.size and traffic.most(:everything) <= Int.max_value()
+      invariant every i in 0..own.size { _rest.rows_left().has(own[i].0) == (i >= done) }
+      invariant identical(some(traffic), with_rows(old traffic, own[..done], length))
 
-    // The bounds so far are those of the rows so far.
-    invariant has_gathered(traffic, old traffic, own[..done], length, operator.customer)
+      // The bounds so far are those of the rows so far.
+      invariant has_gathered(traffic, old traffic, own[..done], length, source)
 
-    prove done < own.size and own[done].0 == row.key()
-    prove most_in(own[..done], length, total) + own[done].1.total
-        <= most_in(own, length, total) by {
-      next_row_counts(own, done, length, total)
+      prove done < own.size and own[done].0 == row.key()
+      prove most_in(own[..done], length, total) + own[done].1.total
+          <= most_in(own, length, total) by {
+        next_row_counts(own, done, length, total)
+      }
+
+      spec was = traffic
+      traffic.add(Period.starting(row.key().1, length), row.value())
+      proof gathers_next_row(old traffic, was, traffic, own, done, length, source)
+      spec done += 1
     }
-
-    spec was = traffic
-    traffic.add(Period.starting(row.key().1, length), row.value())
-    proof gathers_next_row(old traffic, was, traffic, own, done, length, operator.customer)
-    spec done += 1
   }
 
   prove done == own.size
 }
 
+// Returns the source's links in order, leaving out none that has a row.
+fn links_to_read<By: store.Indexes<Slot, Tree>>(rows: Trees<By>, source: Source) -> List<LinkId> {
+  if source.link is some(name) { return [LinkId { customer: source.customer, name }] }
+
+  var links = List<LinkId>()
+  var next = rows.all().from(LinkId { customer: source.customer, name: "" }).limit(1).keys()
+  while next is [(link, _)] and link.customer == source.customer {
+    links.push(link)
+    next = rows.all().after(link).limit(1).keys()
+  }
+
+  links
+}
+
 // These are for `State.rules`, and look only at the rows that changed.
 
 // Returns the bytes that each changed row has gained, which are negative if it lost some. A minute
-// that's gone is charged to its own customer's row for its own hour, so a merge gains just nothing.
+// that's gone is charged to its own link's row for its own hour, so a merge gains just nothing.
 pub fn History.gains_since(self, before: History) -> List<i128> {
   var minute_gains = List<i128>(), hour_gains = Map<Slot, i128>()
-  _ = @minutes.all_changes(before.minutes, ((customer, start), was, now) => {
+  _ = @minutes.all_changes(before.minutes, ((link, start), was, now) => {
     gain = i128(now?.total else 0) - (was?.total else 0)
     if now is none {
-      hour_gains.get_or_insert((customer, start.round_down(1h)), 0) += gain
+      hour_gains.get_or_insert((link, start.round_down(1h)), 0) += gain
     } else {
       minute_gains.push(gain)
     }
@@ -358,9 +384,9 @@ pub fn History.gains_since(self, before: History) -> List<i128> {
   minute_gains + hour_gains.values()
 }
 
-pub fn History.changed_only_for(self, before: History, customer: Str) -> Bool {
-  @minutes.all_changes(before.minutes, ((owner, _), _, _) => owner == customer)
-    and @hours.all_changes(before.hours, ((owner, _), _, _) => owner == customer)
+pub fn History.changed_only_for(self, before: History, is_own: fn(LinkId) -> Bool) -> Bool {
+  @minutes.all_changes(before.minutes, ((link, _), _, _) => is_own(link))
+    and @hours.all_changes(before.hours, ((link, _), _, _) => is_own(link))
 }
 
 pub fn History.stayed_small_since(self, before: History) -> Bool {

@@ -4,18 +4,19 @@ import ./block { Block }
 import ./samples { block_at, tree_with }
 import ./state { admin_role, Customer, Key, State }
 
-fn slot_at(customer: Str, after_epoch: Duration) -> Slot {
-  (customer, Moment.epoch() + after_epoch)
+fn slot_at(customer: Str, after_epoch: Duration, link: Str = "default") -> Slot {
+  (LinkId { customer, name: link }, Moment.epoch() + after_epoch)
 }
 
 fn tree_weighing(bytes: Int) -> Tree { tree_with([("192.0.2.1", bytes)]) }
 
 // Returns whether the rules let a caller make this edit, when Acme has 5 bytes in its first minute
-// and 7 in its third hour.
+// and 7 in its third hour, on its default link. Its other link is `head`.
 fn is_allowed(caller: Str, make_edit: fn(edit State)) -> Bool {
   var before = State {}
   before.keys.put("box", Key { customer: "acme", role: :appliance, name: "box", hash: "1" })
   before.keys.put("ann", Key { customer: "acme", role: :operator, name: "ann", hash: "2" })
+  before.links.set_speed("acme", "head", 8_000) catch _ { panic("there's room for a link") }
   before.history.minutes.put(slot_at("acme", 0s), tree_weighing(5))
   before.history.hours.put(slot_at("acme", 2h), tree_weighing(7))
 
@@ -44,6 +45,27 @@ test "only a customer's appliances add to its traffic, and nobody takes from it"
     expect not may_put(caller, "other", tree_weighing(6))
     expect not may_put(caller, "acme", tree_weighing(4))
   }
+}
+
+test "an appliance adds only to a link that its customer has" {
+  link = each("head", "depot")
+  is_saved = is_allowed("box", state => {
+    state.history.minutes.put(slot_at("acme", 0s, link), tree_weighing(1))
+  })
+
+  expect is_saved == (link == "head")
+}
+
+test "nobody moves a minute's bytes to another link" {
+  (caller, is_to_hour) = (each("root", "ann", "box", ""), each(false, true))
+  expect not is_allowed(caller, state => {
+    state.history.minutes.remove(slot_at("acme", 0s))
+    if is_to_hour {
+      state.history.hours.put(slot_at("acme", 0s, "head"), tree_weighing(5))
+    } else {
+      state.history.minutes.put(slot_at("acme", 0s, "head"), tree_weighing(5))
+    }
+  })
 }
 
 test "a stored tree is small" {
@@ -120,7 +142,7 @@ test "nobody moves an hour's bytes to another hour or customer, or back into a m
   expect is_moved == (customer == "acme" and start == 2h and not is_to_minute)
 }
 
-test "a merge takes all of one customer's minutes in one hour, and no others" {
+test "a merge takes all of one link's minutes in one hour, and no others" {
   var history = History.empty()
   history.hours.put(slot_at("acme", 1h), tree_weighing(1))
   for (start, bytes) in [(59m, 2), (60m, 4), (90m, 8), (119m, 16), (120m, 32)] {
@@ -128,8 +150,13 @@ test "a merge takes all of one customer's minutes in one hour, and no others" {
   }
 
   history.minutes.put(slot_at("other", 90m), tree_weighing(64))
+  history.minutes.put(slot_at("acme", 90m, "head"), tree_weighing(128))
   history.merge_hour(slot_at("acme", 90m))
   expect history.hours.all().to_list() == [(slot_at("acme", 1h), tree_weighing(29))]
-  expect history.minutes.all().keys()
-    == [slot_at("acme", 59m), slot_at("acme", 120m), slot_at("other", 90m)]
+  expect history.minutes.all().keys() == [
+    slot_at("acme", 59m),
+    slot_at("acme", 120m),
+    slot_at("acme", 90m, "head"),
+    slot_at("other", 90m),
+  ]
 }

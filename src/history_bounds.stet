@@ -1,7 +1,7 @@
 // What the stored rows say about a question, for the claims in history.stet.
 part of history
 
-// Whether the stored trees are true of this log: whatever the customer, the period and the
+// Whether the stored trees are true of this log: whatever the links, the period and the
 // addresses, the true answer is between the least and the most that they allow.
 pub spec fn History.accounts_for(self, log: [Posted]) -> Bool {
   @is_aligned() and every question: Question {
@@ -15,13 +15,13 @@ pub proof fn empty_history_is_true() { claim History.empty().accounts_for([]) }
 pub proof fn whole_hours_are_exact(
   history: History,
   log: [Posted],
-  customer: Text,
+  source: Source,
   period: Period,
 ) {
   require history.accounts_for(log), period.from > first_minute
   require period.from == period.from.round_down(1h), period.to == period.to.round_down(1h)
 
-  spec total = Question { customer, period, scope: :everything }
+  spec total = Question { source, period, scope: :everything }
   claim history.least(total) == true_answer(log, total) == history.most(total)
 
   prove every (slot, tree) in history.minutes.entries() {
@@ -54,14 +54,14 @@ spec fn least_from(slot: Slot, tree: Tree?, length: RowLength, question: Questio
   stored = tree else return 0
   is_inside =
     question.period.from <= slot.1 < question.period.to and slot.1 + length <= question.period.to
-  if slot.0 == question.customer and is_inside { stored.least(question.scope) } else { 0 }
+  if question.source.has(slot.0) and is_inside { stored.least(question.scope) } else { 0 }
 }
 
 // It may count if any of its time is.
 spec fn most_from(slot: Slot, tree: Tree?, length: RowLength, question: Question) -> Int {
   stored = tree else return 0
   overlaps = question.period.from.round_down(length) <= slot.1 < question.period.to
-  if slot.0 == question.customer and overlaps { stored.most(question.scope) } else { 0 }
+  if question.source.has(slot.0) and overlaps { stored.most(question.scope) } else { 0 }
 }
 
 // Whether each row starts on a whole minute or hour.
@@ -72,17 +72,17 @@ pub spec fn History.is_aligned(self) -> Bool {
   }
 }
 
-// Whether this is `before` with a tree added for that customer and time. Its bounds may be wider,
-// but the new bytes surely count for no other customer or time.
+// Whether this is `before` with a tree added for that link and time. Its bounds may be wider,
+// but the new bytes surely count for no other link or time.
 pub spec fn History.follows(
   self,
   before: History,
-  customer: Text,
+  link: LinkId,
   time: Moment,
   added: Tree,
 ) -> Bool {
   (@is_aligned() or not before.is_aligned()) and every question: Question {
-    if question.is_about(customer, time) {
+    if question.is_about(link, time) {
       @least(question) <= before.least(question) + added.least(question.scope)
         and @most(question) >= before.most(question) + added.most(question.scope)
     } else {
@@ -95,26 +95,26 @@ proof fn post_is_accounted_for(
   before: History,
   after: History,
   log: [Posted],
-  customer: Text,
+  link: LinkId,
   time: Moment,
   added: Tree,
   readings: [Reading],
 ) {
   about before.accounts_for(log),
     added.summarizes(readings),
-    after.follows(before, customer, time, added)
+    after.follows(before, link, time, added)
 
   require before.accounts_for(log), added.summarizes(readings)
-  require after.follows(before, customer, time, added)
+  require after.follows(before, link, time, added)
 
-  claim after.accounts_for(log + as_posted(customer, time, readings))
+  claim after.accounts_for(log + as_posted(link, time, readings))
 
   prove every question: Question {
     after.least(question)
-      <= true_answer(log + as_posted(customer, time, readings), question)
+      <= true_answer(log + as_posted(link, time, readings), question)
       <= after.most(question)
   } by {
-    answer_after_post(log, customer, time, readings, question)
+    answer_after_post(log, link, time, readings, question)
   }
 }
 
@@ -129,7 +129,7 @@ pub spec fn History.loosens(self, before: History) -> Bool {
 pub spec fn History.is_step_from(self, before: History) -> Bool {
   not before.is_aligned()
     or @loosens(before)
-    or any customer: Text, time: Moment, added: Tree { @follows(before, customer, time, added) }
+    or any link: LinkId, time: Moment, added: Tree { @follows(before, link, time, added) }
 }
 
 // Whether some minutes have been moved into the tree that's to be saved at `slot`, in such a way

@@ -1,45 +1,45 @@
 // Just what a report gathers from a table, for the claims in history.stet. It's worked out from the
-// customer's own rows, which gives both the bounds and that no other customer's rows matter.
+// source's own rows, which gives both the bounds and that no other link's rows matter.
 part of history
 
-// Whether the customer has the same rows in both.
-pub spec fn History.is_same_for(self, other: History, customer: Text) -> Bool {
-  identical(own_rows(@minutes.entries(), customer), own_rows(other.minutes.entries(), customer))
-    and identical(own_rows(@hours.entries(), customer), own_rows(other.hours.entries(), customer))
+// Whether the source has the same rows in both.
+pub spec fn History.is_same_for(self, other: History, source: Source) -> Bool {
+  identical(own_rows(@minutes.entries(), source), own_rows(other.minutes.entries(), source))
+    and identical(own_rows(@hours.entries(), source), own_rows(other.hours.entries(), source))
 }
 
-spec fn own_rows(rows: [(Slot, Tree)], customer: Text) -> [(Slot, Tree)] {
-  rows.filter(row => row.0.0 == customer)
+spec fn own_rows(rows: [(Slot, Tree)], source: Source) -> [(Slot, Tree)] {
+  rows.filter(row => source.has(row.0.0))
 }
 
 // The rows that a report reads from one table, in order.
 spec fn rows_read(
   rows: [(Slot, Tree)],
-  customer: Text,
+  source: Source,
   period: Period,
   length: RowLength,
 ) -> [(Slot, Tree)] {
-  own_rows(rows, customer).filter(row => period.from.round_down(length) <= row.0.1 < period.to)
+  own_rows(rows, source).filter(row => period.from.round_down(length) <= row.0.1 < period.to)
 }
 
 // The rows that it doesn't read count for nothing.
-proof fn reads_enough(rows: [(Slot, Tree)], customer: Text, period: Period, length: RowLength) {
-  spec read = rows_read(rows, customer, period, length)
+proof fn reads_enough(rows: [(Slot, Tree)], source: Source, period: Period, length: RowLength) {
+  spec read = rows_read(rows, source, period, length)
   claim every scope: Scope {
-    question = Question { customer, period, scope }
+    question = Question { source, period, scope }
     least_in(read, length, question) == least_in(rows, length, question)
   }
 
   claim every scope: Scope {
-    question = Question { customer, period, scope }
+    question = Question { source, period, scope }
     most_in(read, length, question) == most_in(rows, length, question)
   }
 }
 
 // The traffic that a report is made from, unless it's refused.
-pub spec fn History.gathered(self, customer: Text, period: Period) -> Traffic? {
-  hours = rows_read(@hours.entries(), customer, period, 1h)
-  minutes = rows_read(@minutes.entries(), customer, period, 1m)
+pub spec fn History.gathered(self, source: Source, period: Period) -> Traffic? {
+  hours = rows_read(@hours.entries(), source, period, 1h)
+  minutes = rows_read(@minutes.entries(), source, period, 1m)
   compacted(try with_rows(try with_rows(Traffic.new(period), hours, 1h), minutes, 1m))
 }
 
@@ -52,19 +52,19 @@ fn compacted(traffic: Traffic) -> Traffic? {
 pub proof fn others_change_no_traffic(
   one: History,
   other: History,
-  customer: Text,
+  source: Source,
   period: Period,
 ) {
-  require one.is_same_for(other, customer)
+  require one.is_same_for(other, source)
 
-  spec total = Question { customer, period, scope: :everything }
-  claim identical(one.gathered(customer, period), other.gathered(customer, period))
+  spec total = Question { source, period, scope: :everything }
+  claim identical(one.gathered(source, period), other.gathered(source, period))
   claim one.most(total) == other.most(total)
 
-  reads_enough(one.hours.entries(), customer, period, 1h)
-  reads_enough(other.hours.entries(), customer, period, 1h)
-  reads_enough(one.minutes.entries(), customer, period, 1m)
-  reads_enough(other.minutes.entries(), customer, period, 1m)
+  reads_enough(one.hours.entries(), source, period, 1h)
+  reads_enough(other.hours.entries(), source, period, 1h)
+  reads_enough(one.minutes.entries(), source, period, 1m)
+  reads_enough(other.minutes.entries(), source, period, 1m)
 }
 
 // What comes of adding these rows one by one. It's none if one of them is refused.
@@ -87,18 +87,18 @@ spec fn has_gathered(
   before: Traffic,
   rows: [(Slot, Tree)],
   length: RowLength,
-  customer: Text,
+  source: Source,
 ) -> Bool {
   opaque
 
   claim if result { traffic.period == before.period }
   claim if result {
-    total = Question { customer, period: before.period, scope: :everything }
+    total = Question { source, period: before.period, scope: :everything }
     traffic.most(:everything) == before.most(:everything) + most_in(rows, length, total)
   }
 
   traffic.period == before.period and every scope: Scope {
-    question = Question { customer, period: before.period, scope }
+    question = Question { source, period: before.period, scope }
     least = before.least(scope) + least_in(rows, length, question)
     most = before.most(scope) + most_in(rows, length, question)
     if scope is :everything {
@@ -109,13 +109,13 @@ spec fn has_gathered(
   }
 }
 
-spec fn is_read(slot: Slot, length: RowLength, customer: Text, period: Period) -> Bool {
-  slot.0 == customer and period.from.round_down(length) <= slot.1 < period.to
+spec fn is_read(slot: Slot, length: RowLength, source: Source, period: Period) -> Bool {
+  source.has(slot.0) and period.from.round_down(length) <= slot.1 < period.to
 }
 
 proof fn next_row_counts(rows: [(Slot, Tree)], done: Int, length: RowLength, total: Question) {
   require 0 <= done < rows.size, total.scope is :everything
-  require is_read(rows[done].0, length, total.customer, total.period)
+  require is_read(rows[done].0, length, total.source, total.period)
   claim most_in(rows[..done], length, total) + rows[done].1.total <= most_in(rows, length, total)
 }
 
@@ -126,36 +126,36 @@ proof fn gathers_next_row(
   rows: [(Slot, Tree)],
   done: Int,
   length: RowLength,
-  customer: Text,
+  source: Source,
 ) {
-  require 0 <= done < rows.size, is_read(rows[done].0, length, customer, first.period)
-  require has_gathered(was, first, rows[..done], length, customer)
+  require 0 <= done < rows.size, is_read(rows[done].0, length, source, first.period)
+  require has_gathered(was, first, rows[..done], length, source)
   require identical(
     some(traffic),
     with_row(was, Period.starting(rows[done].0.1, length), rows[done].1),
   )
-  claim has_gathered(traffic, first, rows[..done + 1], length, customer)
+  claim has_gathered(traffic, first, rows[..done + 1], length, source)
 }
 
 // A walk that has just the rows in the range gives those of `rows_read`, in that order.
 proof fn walk_gives_rows_read<By: store.Indexes<Slot, Tree>>(
   rows: Trees<By>,
   left: SpecMap<Slot, Tree>,
-  customer: Text,
+  source: Source,
   period: Period,
   length: RowLength,
 ) {
   require every slot: Slot {
     identical(
       left.get(slot),
-      if is_read(slot, length, customer, period) { rows.row(slot) } else { none },
+      if is_read(slot, length, source, period) { rows.row(slot) } else { none },
     )
   }
 
-  spec own = rows_read(rows.entries(), customer, period, length)
-  claim is_in_order(own) by { filters_keep_order(rows.entries(), customer, period, length) }
+  spec own = rows_read(rows.entries(), source, period, length)
+  claim is_in_order(own) by { filters_keep_order(rows.entries(), source, period, length) }
   claim every (slot, tree) in own {
-    is_read(slot, length, customer, period) and identical(left.get(slot), some(tree))
+    is_read(slot, length, source, period) and identical(left.get(slot), some(tree))
   }
 
   claim every slot: Slot {
@@ -171,12 +171,12 @@ spec fn is_in_order(rows: [(Slot, Tree)]) -> Bool {
 
 proof fn filters_keep_order(
   rows: [(Slot, Tree)],
-  customer: Text,
+  source: Source,
   period: Period,
   length: RowLength,
 ) {
   require is_in_order(rows)
-  claim is_in_order(rows_read(rows, customer, period, length))
+  claim is_in_order(rows_read(rows, source, period, length))
 
-  prove is_in_order(own_rows(rows, customer))
+  prove is_in_order(own_rows(rows, source))
 }

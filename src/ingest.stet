@@ -8,6 +8,7 @@ import server/verbs { Verbs }
 import ./access { Appliance }
 import ./block { Block }
 import ./history { History, stored_resolution }
+import ./links { default_name, unknown_link }
 import ./state { database }
 import ./tree { Reading, Tree }
 
@@ -22,7 +23,7 @@ type CountedBytes = Int where 0 <= it <= 10_000_000_000_000
 type Counts = List<Count> where it.size <= 100_000
 
 data Count is Json { address: addr.Addr, bytes: CountedBytes }
-data Post is Json { time: Moment, counts: Counts }
+data Post is Json { time: Moment, counts: Counts, link: Text = default_name }
 data Receipt is Json { bytes: Int }
 
 // How far ahead of ours an appliance's clock may be.
@@ -47,9 +48,14 @@ fn post(appliance: Appliance, request: Request, posted: Post) -> Response {
   database.write(request, appliance.caller, (state, tx) => {
     claim if succeeds { History.record.calls.size == 1 and History.record returned _ }
     claim if fails { identical(state.history, old state.history) }
-    claim if old tx.now - max_late <= posted.time <= old tx.now + 1h { History.record called }
-    claim before History.record(_, poster, time, tree, now, limit) {
+    claim if old tx.now - max_late <= posted.time <= old tx.now + 1h
+        and (old state.links).has(appliance.customer, posted.link) {
+      History.record called
+    }
+
+    claim before History.record(_, poster, link, time, tree, now, limit) {
       poster.customer == appliance.customer
+        and link == posted.link
         and time == posted.time
         and tree == added
         and now == old tx.now
@@ -65,7 +71,9 @@ fn post(appliance: Appliance, request: Request, posted: Post) -> Response {
       fail error.new(422, "The time is more than an hour from now.", code: "time_in_future")
     }
 
-    state.history.record(appliance, posted.time, added, tx.now, max_late)
+    if not state.links.has(appliance.customer, posted.link) { fail unknown_link(422) }
+
+    state.history.record(appliance, posted.link, posted.time, added, tx.now, max_late)
     http.json_of(200, Receipt { bytes: added.total })
   })
 }

@@ -17,6 +17,16 @@ pub type Speed = Int where 1 <= it <= 100_000_000_000_000
 
 pub data Link is Json { name: Text, bits_per_second: Speed? }
 
+// One link of one customer. Stored keys have these fields in this order.
+pub data LinkId is Ordered { customer: Text, name: Text }
+
+// What a report covers: one of a customer's links, or with no `link`, all of them together.
+pub data Source { customer: Text, link: Text? }
+
+pub spec fn Source.has(self, link: LinkId) -> Bool {
+  link.customer == @customer and (@link is none or @link == link.name)
+}
+
 // A row's key is a customer and a link's name.
 pub type Links { speeds: store.Table<(Text, Text), Speed> = store.Table() }
 
@@ -26,6 +36,10 @@ pub fn Links.empty() -> Links { Links {} }
 
 pub fn Links.has(self, customer: Str, name: Str) -> Bool {
   name == default_name or @speeds.has((customer, name))
+}
+
+pub fn unknown_link(status: u16) -> error.Error {
+  error.new(status, "The customer has no link with that name.", code: "unknown_link")
 }
 
 // Returns the customer's links, sorted by name.

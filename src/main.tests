@@ -18,9 +18,11 @@ fn with_server(scene: fn()) {
   scenarios.run(main, settings: ["ADMIN_TOKENS=root:{admin_token}"], scene)
 }
 
-fn root() -> TestClient {
-  as_user("root").with_header("authorization", "Bearer {admin_token}")
+fn with_token(name: Str, token: Str) -> TestClient {
+  as_user(name).with_header("authorization", "Bearer {token}")
 }
+
+fn root() -> TestClient { with_token("root", admin_token) }
 
 fn add_customer(name: Str) -> Text {
   root().post("/customers", `{"name":"` + name + `"}`).text_at("id")
@@ -690,6 +692,110 @@ test "a customer has 20 links at most, even if more are asked for at once" {
     for name in ["branch", "default"] { expect site.set_speed(name, 2).status() == 200 }
     expect root().get("/customers/{site.id}/links").int_at("links.size") == 20
     expect other.set_speed("depot", 1).status() == 200
+  })
+}
+
+// Minute 0 starts the hour that began three to four hours before a scene does.
+fn minute(number: Int) -> Moment { Moment.from_seconds(1_803_880_800) + 1m * number }
+
+fn minutes(first: Int, end: Int) -> Text { "from={minute(first)}&to={minute(end)}" }
+
+fn post_to(client: TestClient, link: Str, time: Moment, counts: [(Str, Int)]) -> Reply {
+  sent = counts.map(((address, bytes)) => SentCount { address, bytes })
+  body = json.object().put("time", "{time}").put("link", link).put("counts", sent)
+  client.post("/traffic", body.finish())
+}
+
+fn Site.post(self, link: Str, number: Int, counts: [(Str, Int)]) {
+  expect post_to(@appliance, link, minute(number), counts).status() == 200
+}
+
+fn Site.post_to_three_links(self) {
+  @post("head", 0, [("192.0.2.1", 1_000_000)])
+  @post("branch", 0, [("203.0.113.7", 900), ("192.0.2.1", 100)])
+  expect post_counts(@appliance, "{minute(0)}", [("198.51.100.1", 50)]).status() == 200
+}
+
+test "a report covers all of a customer's links together, before and after a merge" {
+  with_server(() => {
+    site = add_site_with_links("acme")
+    site.post_to_three_links()
+    for _ in 0..2 {
+      reply = site.operator.get("/heavy?{minutes(0, 60)}&percent=10")
+      expect bounds_at(reply, "period.total") == (1_001_050, 1_001_050)
+      expect reply.int_at("threshold") == 100_105 and blocks_in(reply) == ["192.0.2.1/32"]
+      expect bounds_at(reply, "blocks.0.bytes") == (1_000_100, 1_000_100)
+      expect not reply.body.contains("link")
+
+      wait(26h)
+      expect site.bytes("0.0.0.0/0", minutes(0, 59)) == (0, 1_001_050)
+    }
+  })
+}
+
+test "a post goes only to one of its own customer's links, and its key is for just that link" {
+  with_server(() => {
+    (site, other) = (add_site_with_links("acme"), add_site("other"))
+    _ = other.set_speed("depot", 8_000)
+    (keyed, counts) = (site.appliance.with_header("idempotency-key", "k"), [("192.0.2.1", 7)])
+    for link in ["depot", "Branch", "", "a".repeat(40_000)] {
+      expect is_refused(post_to(keyed, link, minute(0), counts), 422, "unknown_link")
+      expect is_refused(post_to(keyed, link, minute(0), []), 422, "unknown_link")
+    }
+
+    with_null = `{"time":"2027-03-01T09:00:00Z","link":null,"counts":[]}`
+    expect keyed.post("/traffic", with_null).status() == 400
+
+    expect post_to(keyed, "branch", minute(0), counts).status() == 200
+    expect post_to(keyed, "head", minute(0), counts).status() == 409
+    expect site.bytes("0.0.0.0/0", minutes(0, 60)) == (7, 7)
+    expect other.bytes("0.0.0.0/0", minutes(0, 60)) == (0, 0)
+  })
+}
+
+test "each link has its own limit on a minute's bytes, and on an hour's" {
+  (time, size) = each((minute(0), 100), (minute(0) - 72h, 6_000))
+  with_server(() => {
+    site = add_site_with_links("acme")
+    most = List.filled(size, ("192.0.2.1", 10_000_000_000_000))
+    for link in ["head", "branch", "default"] {
+      expect post_to(site.appliance, link, time, most).status() == 200
+      one_more = post_to(site.appliance, link, time, [("192.0.2.1", 1)])
+      expect is_refused(one_more, 422, "too_many_bytes")
+    }
+  })
+}
+
+// The last build without links saved this folder, at 06:12:56 on 2027-01-09. Its one customer had
+// posted 100,000 bytes at 03:10 three days before, and 500 at 03:00 that day under the key `k`.
+// The files of spare room, and the zeros that padded the journal, are left out.
+const data_before_links = embed "../test/before_links/"
+
+fn with_old_data(scene: fn(Site, Moment)) {
+  settings = ["ADMIN_TOKENS=root:{admin_token}"]
+  scenarios.run(main, autostart: false, settings: settings, files: data_before_links, () => {
+    three_oclock = Moment.from_seconds(1_799_463_600)
+    move_clock(three_oclock + 3h + 30m - Clock.now())
+    start([])
+    site = Site {
+      id: "06649cf6a5dd8858744f3bdea3597f77",
+      appliance: with_token("box", "34788d514941311989ab824b982fe6ee"),
+      operator: with_token("ann", "3847807d28a8fea1d981a918d17e1819"),
+    }
+
+    scene(site, three_oclock)
+  })
+}
+
+test "what was saved before there were links is still reported, merged and known to a retry" {
+  with_old_data((site, recent) => {
+    keyed = site.appliance.with_header("idempotency-key", "k")
+    expect post_counts(keyed, "2027-01-09T03:00:00Z", [("192.0.2.1", 500)]).int_at("bytes") == 500
+    expect site.total_in_hour_of(recent - 72h) == (100_000, 100_000)
+    expect site.bytes("192.0.2.1", "from={recent}&to={recent + 1m}") == (500, 500)
+
+    wait(26h)
+    expect site.bytes("192.0.2.1", "from={recent}&to={recent + 1m}") == (0, 500)
   })
 }
 

@@ -9,6 +9,7 @@ import ./access { Operator }
 import ./block { Block }
 import ./heavy
 import ./history { History, others_change_no_traffic }
+import ./links { Source }
 import ./period { Period }
 import ./posted { Posted, Question, readings_in }
 import ./region { Region }
@@ -47,7 +48,12 @@ fn checked_period(from: Moment, to: Moment) -> Period {
 
 // Whether a report on this period has to be given.
 spec fn is_answerable(history: History, operator: Operator, period: Period) -> Bool {
-  total = Question { customer: operator.customer, period, scope: :everything }
+  total = Question {
+    source: Source { customer: operator.customer, link: none },
+    period,
+    scope: :everything,
+  }
+
   period.from < period.to and history.most(total) < 1 << 63
 }
 
@@ -63,7 +69,12 @@ spec fn PeriodReply.is_true_of(self, period: Period, readings: [Reading]) -> Boo
 // that's true only because it's vague.
 spec fn PeriodReply.has_total_of(self, history: History, operator: Operator) -> Bool {
   period = Period { from: @from, to: @to }
-  total = Question { customer: operator.customer, period, scope: :everything }
+  total = Question {
+    source: Source { customer: operator.customer, link: none },
+    period,
+    scope: :everything,
+  }
+
   @total.at_least == history.least(total) and @total.at_most == history.most(total)
 }
 
@@ -81,7 +92,7 @@ fn block_report(history: History, operator: Operator, query: BlockQuery) -> Bloc
   claim if succeeds { result.period.has_total_of(history, operator) }
   claim if succeeds {
     every log: List<Posted> {
-      readings = readings_in(log, operator.customer, asked)
+      readings = readings_in(log, Source { customer: operator.customer, link: none }, asked)
       if history.accounts_for(log) {
         result.period.is_true_of(asked, readings)
           and result.bytes.has(bytes_in(readings, Region { block: Block.of_net(query.block) }))
@@ -89,7 +100,7 @@ fn block_report(history: History, operator: Operator, query: BlockQuery) -> Bloc
     }
   }
 
-  traffic = history.traffic(operator, checked_period(query.from, query.to))
+  traffic = history.traffic(operator, none, checked_period(query.from, query.to))
   block = Block.of_net(query.block)
   bytes = traffic.bounds(Region { block })
   BlockReply { period: period_reply(traffic), block: block.net(), bytes }
@@ -148,7 +159,7 @@ fn heavy_report(history: History, operator: Operator, query: HeavyQuery) -> Heav
 
   claim if succeeds {
     every log: List<Posted> {
-      readings = readings_in(log, operator.customer, asked)
+      readings = readings_in(log, Source { customer: operator.customer, link: none }, asked)
       if history.accounts_for(log) {
         result.period.is_true_of(asked, readings)
           and result.threshold * 10_000
@@ -166,7 +177,7 @@ fn heavy_report(history: History, operator: Operator, query: HeavyQuery) -> Heav
   }
 
   period = checked_period(query.from, query.to)
-  traffic = history.traffic(operator, period)
+  traffic = history.traffic(operator, none, period)
   threshold = threshold_for(query.percent, traffic.total())
   regions = heavy.listed_blocks(Traffic.new(period), traffic, threshold)
   maybe_regions = heavy.maybe_blocks(Traffic.new(period), traffic, threshold, regions)
@@ -256,8 +267,8 @@ fn growth_report(history: History, operator: Operator, query: GrowthQuery) -> Gr
 
   claim if succeeds {
     every log: List<Posted> {
-      was = readings_in(log, operator.customer, first)
-      now = readings_in(log, operator.customer, second)
+      was = readings_in(log, Source { customer: operator.customer, link: none }, first)
+      now = readings_in(log, Source { customer: operator.customer, link: none }, second)
       if history.accounts_for(log) {
         result.before.is_true_of(first, was)
           and result.after.is_true_of(second, now)
@@ -276,7 +287,8 @@ fn growth_report(history: History, operator: Operator, query: GrowthQuery) -> Gr
 
   before = checked_period(query.before_from, query.before_to)
   after = checked_period(query.after_from, query.after_to)
-  (earlier, later) = (history.traffic(operator, before), history.traffic(operator, after))
+  (earlier, later) =
+    (history.traffic(operator, none, before), history.traffic(operator, none, after))
   threshold = threshold_for(query.percent, later.total())
   regions = heavy.listed_blocks(earlier, later, threshold)
   maybe_regions = heavy.maybe_blocks(earlier, later, threshold, regions)
@@ -322,13 +334,15 @@ pub fn block_report_is_private(
   operator: Operator,
   query: BlockQuery,
 ) -> ProofOnly<Bool> fails nothing {
-  proved require one.is_same_for(other, operator.customer)
+  proved require one.is_same_for(other, Source { customer: operator.customer, link: none })
   claim result
 
-  proof others_change_no_traffic(one, other, operator.customer, Period {
-    from: query.from,
-    to: query.to,
-  })
+  proof others_change_no_traffic(
+    one,
+    other,
+    Source { customer: operator.customer, link: none },
+    Period { from: query.from, to: query.to },
+  )
 
   first = outcome(() => block_report(one, operator, query))
   second = outcome(() => block_report(other, operator, query))
@@ -342,13 +356,15 @@ pub fn heavy_report_is_private(
   operator: Operator,
   query: HeavyQuery,
 ) -> ProofOnly<Bool> fails nothing {
-  proved require one.is_same_for(other, operator.customer)
+  proved require one.is_same_for(other, Source { customer: operator.customer, link: none })
   claim result
 
-  proof others_change_no_traffic(one, other, operator.customer, Period {
-    from: query.from,
-    to: query.to,
-  })
+  proof others_change_no_traffic(
+    one,
+    other,
+    Source { customer: operator.customer, link: none },
+    Period { from: query.from, to: query.to },
+  )
 
   first = outcome(() => heavy_report(one, operator, query))
   second = outcome(() => heavy_report(other, operator, query))
@@ -363,18 +379,22 @@ pub fn growth_report_is_private(
   operator: Operator,
   query: GrowthQuery,
 ) -> ProofOnly<Bool> fails nothing {
-  proved require one.is_same_for(other, operator.customer)
+  proved require one.is_same_for(other, Source { customer: operator.customer, link: none })
   claim result
 
-  proof others_change_no_traffic(one, other, operator.customer, Period {
-    from: query.before_from,
-    to: query.before_to,
-  })
+  proof others_change_no_traffic(
+    one,
+    other,
+    Source { customer: operator.customer, link: none },
+    Period { from: query.before_from, to: query.before_to },
+  )
 
-  proof others_change_no_traffic(one, other, operator.customer, Period {
-    from: query.after_from,
-    to: query.after_to,
-  })
+  proof others_change_no_traffic(
+    one,
+    other,
+    Source { customer: operator.customer, link: none },
+    Period { from: query.after_from, to: query.after_to },
+  )
 
   first = outcome(() => growth_report(one, operator, query))
   second = outcome(() => growth_report(other, operator, query))

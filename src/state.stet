@@ -64,11 +64,13 @@ pub State is saved_state.Stored {
     tx.guard_rule("bytes leave a row only from a minute to its hour", gains.all(gain => gain >= 0))
 
     is_own_traffic = match before.keys.get(tx.user_id) {
-      some(key) if key.role is :appliance => history.changed_only_for(before.history, key.customer)
+      some(key) if key.role is :appliance => history.changed_only_for(before.history, link => {
+        link.customer == key.customer and links.has(link.customer, link.name)
+      })
       else => gains.all(gain => gain == 0)
     }
 
-    tx.guard_rule("only a customer's appliances add to its traffic", is_own_traffic)
+    tx.guard_rule("only a customer's appliances add to its links' traffic", is_own_traffic)
     kept_small = tx.keeps_rule("a stored tree is small", history.stayed_small_since(before.history))
     proved require kept_small
     tx.guard_rule("a stored tree is tight", history.stayed_tight_since(before.history))
