@@ -38,6 +38,11 @@ pub fn Links.has(self, customer: Str, name: Str) -> Bool {
   name == default_name or @speeds.has((customer, name))
 }
 
+// Refuses a report on a link that isn't its customer's.
+pub fn Links.check_asked(self, customer: Str, link: Text?) {
+  if link is some(name) and not @has(customer, name) { fail unknown_link(404) }
+}
+
 pub fn unknown_link(status: u16) -> error.Error {
   error.new(status, "The customer has no link with that name.", code: "unknown_link")
 }

@@ -1,5 +1,6 @@
 // The routes from which operators get their reports. A claim can't see through `database.read`, so
-// each handler only passes its inputs to a function whose claims are about the whole reply.
+// each handler only checks the link, and passes its inputs to a function whose claims are about the
+// whole reply.
 import addr
 import error
 import json { Json }
@@ -27,15 +28,24 @@ pub fn add_routes(edit router: http.Router<Text>) {
 }
 
 fn show_block(operator: Operator, request: Request, query: BlockQuery) -> BlockReply {
-  database.read(request, state => block_report(state.history, operator, query))
+  database.read(request, state => {
+    state.links.check_asked(operator.customer, query.link)
+    block_report(state.history, operator, query)
+  })
 }
 
 fn list_heavy(operator: Operator, request: Request, query: HeavyQuery) -> HeavyReply {
-  database.read(request, state => heavy_report(state.history, operator, query))
+  database.read(request, state => {
+    state.links.check_asked(operator.customer, query.link)
+    heavy_report(state.history, operator, query)
+  })
 }
 
 fn list_growth(operator: Operator, request: Request, query: GrowthQuery) -> GrowthReply {
-  database.read(request, state => growth_report(state.history, operator, query))
+  database.read(request, state => {
+    state.links.check_asked(operator.customer, query.link)
+    growth_report(state.history, operator, query)
+  })
 }
 
 fn checked_period(from: Moment, to: Moment) -> Period {
@@ -47,13 +57,8 @@ fn checked_period(from: Moment, to: Moment) -> Period {
 }
 
 // Whether a report on this period has to be given.
-spec fn is_answerable(history: History, operator: Operator, period: Period) -> Bool {
-  total = Question {
-    source: Source { customer: operator.customer, link: none },
-    period,
-    scope: :everything,
-  }
-
+spec fn is_answerable(history: History, source: Source, period: Period) -> Bool {
+  total = Question { source, period, scope: :everything }
   period.from < period.to and history.most(total) < 1 << 63
 }
 
@@ -67,14 +72,9 @@ spec fn PeriodReply.is_true_of(self, period: Period, readings: [Reading]) -> Boo
 
 // Whether its total is just what the rows say. With `whole_hours_are_exact`, that rules out a reply
 // that's true only because it's vague.
-spec fn PeriodReply.has_total_of(self, history: History, operator: Operator) -> Bool {
+spec fn PeriodReply.has_total_of(self, history: History, source: Source) -> Bool {
   period = Period { from: @from, to: @to }
-  total = Question {
-    source: Source { customer: operator.customer, link: none },
-    period,
-    scope: :everything,
-  }
-
+  total = Question { source, period, scope: :everything }
   @total.at_least == history.least(total) and @total.at_most == history.most(total)
 }
 
@@ -83,16 +83,20 @@ fn period_reply(traffic: Traffic) -> PeriodReply {
   PeriodReply { from: traffic.period.from, to: traffic.period.to, total: traffic.total(), uncut }
 }
 
-data BlockQuery is http.Query { from: Moment, to: Moment, block: addr.Net }
-data BlockReply is Json { period: PeriodReply, block: addr.Net, bytes: Bounds }
+// In each query, `link=` is a name that no customer has, and doesn't stand for all links.
+data BlockQuery { from: Moment, to: Moment, block: addr.Net, link: Text? }
+BlockQuery is http.Query { null_is_none = false }
+
+data BlockReply is Json { link: Text?, period: PeriodReply, block: addr.Net, bytes: Bounds }
 
 fn block_report(history: History, operator: Operator, query: BlockQuery) -> BlockReply {
+  spec source = Source { customer: operator.customer, link: query.link }
   spec asked = Period { from: query.from, to: query.to }
-  claim succeeds == is_answerable(history, operator, asked)
-  claim if succeeds { result.period.has_total_of(history, operator) }
+  claim succeeds == is_answerable(history, source, asked)
+  claim if succeeds { result.period.has_total_of(history, source) }
   claim if succeeds {
     every log: List<Posted> {
-      readings = readings_in(log, Source { customer: operator.customer, link: none }, asked)
+      readings = readings_in(log, source, asked)
       if history.accounts_for(log) {
         result.period.is_true_of(asked, readings)
           and result.bytes.has(bytes_in(readings, Region { block: Block.of_net(query.block) }))
@@ -100,10 +104,10 @@ fn block_report(history: History, operator: Operator, query: BlockQuery) -> Bloc
     }
   }
 
-  traffic = history.traffic(operator, none, checked_period(query.from, query.to))
+  traffic = history.traffic(operator, query.link, checked_period(query.from, query.to))
   block = Block.of_net(query.block)
   bytes = traffic.bounds(Region { block })
-  BlockReply { period: period_reply(traffic), block: block.net(), bytes }
+  BlockReply { link: query.link, period: period_reply(traffic), block: block.net(), bytes }
 }
 
 // A share of a period's total. Below 0.1%, a folded tree can no longer tell blocks apart.
@@ -117,11 +121,14 @@ fn threshold_for(percent: Percent, total: Bounds) -> Int {
   max(Int((i128(total.at_most) * percent.units + 9_999) / 10_000), 1)
 }
 
-data HeavyQuery is http.Query { from: Moment, to: Moment, percent: Percent = 1 }
+data HeavyQuery { from: Moment, to: Moment, percent: Percent = 1, link: Text? }
+HeavyQuery is http.Query { null_is_none = false }
+
 data HeavyBlock is Json { block: addr.Net, bytes: Bounds, without_children: Bounds }
 
 // `regions` and `maybe_regions` have each entry's block less its children, for claims to name.
 data HeavyReply {
+  link: Text?,
   period: PeriodReply,
   threshold: Int,
   blocks: List<HeavyBlock>,
@@ -141,9 +148,10 @@ spec fn HeavyBlock.is_true_of(self, rest: Region, readings: [Reading]) -> Bool {
 }
 
 fn heavy_report(history: History, operator: Operator, query: HeavyQuery) -> HeavyReply {
+  spec source = Source { customer: operator.customer, link: query.link }
   spec asked = Period { from: query.from, to: query.to }
-  claim succeeds == is_answerable(history, operator, asked)
-  claim if succeeds { result.period.has_total_of(history, operator) }
+  claim succeeds == is_answerable(history, source, asked)
+  claim if succeeds { result.period.has_total_of(history, source) }
   claim if succeeds {
     heavy.holes_are_children(result.regions, [])
       and result.blocks.size == result.regions.size
@@ -159,7 +167,7 @@ fn heavy_report(history: History, operator: Operator, query: HeavyQuery) -> Heav
 
   claim if succeeds {
     every log: List<Posted> {
-      readings = readings_in(log, Source { customer: operator.customer, link: none }, asked)
+      readings = readings_in(log, source, asked)
       if history.accounts_for(log) {
         result.period.is_true_of(asked, readings)
           and result.threshold * 10_000
@@ -177,11 +185,12 @@ fn heavy_report(history: History, operator: Operator, query: HeavyQuery) -> Heav
   }
 
   period = checked_period(query.from, query.to)
-  traffic = history.traffic(operator, none, period)
+  traffic = history.traffic(operator, query.link, period)
   threshold = threshold_for(query.percent, traffic.total())
   regions = heavy.listed_blocks(Traffic.new(period), traffic, threshold)
   maybe_regions = heavy.maybe_blocks(Traffic.new(period), traffic, threshold, regions)
   HeavyReply {
+    link: query.link,
     period: period_reply(traffic),
     threshold,
     blocks: regions.map(rest => heavy_block(traffic, rest)),
@@ -204,13 +213,16 @@ fn heavy_block(traffic: Traffic, rest: Region) -> HeavyBlock {
   }
 }
 
-data GrowthQuery is http.Query {
+data GrowthQuery {
   before_from: Moment,
   before_to: Moment,
   after_from: Moment,
   after_to: Moment,
   percent: Percent = 1,
+  link: Text?,
 }
+
+GrowthQuery is http.Query { null_is_none = false }
 
 data GrownBlock is Json {
   block: addr.Net,
@@ -229,6 +241,7 @@ spec fn GrownBlock.is_true_of(self, rest: Region, before: [Reading], after: [Rea
 }
 
 data GrowthReply {
+  link: Text?,
   before: PeriodReply,
   after: PeriodReply,
   threshold: Int,
@@ -244,12 +257,13 @@ GrowthReply is Json {
 }
 
 fn growth_report(history: History, operator: Operator, query: GrowthQuery) -> GrowthReply {
+  spec source = Source { customer: operator.customer, link: query.link }
   spec first = Period { from: query.before_from, to: query.before_to }
   spec second = Period { from: query.after_from, to: query.after_to }
   claim succeeds
-    == (is_answerable(history, operator, first) and is_answerable(history, operator, second))
+    == (is_answerable(history, source, first) and is_answerable(history, source, second))
   claim if succeeds {
-    result.before.has_total_of(history, operator) and result.after.has_total_of(history, operator)
+    result.before.has_total_of(history, source) and result.after.has_total_of(history, source)
   }
 
   claim if succeeds {
@@ -267,8 +281,8 @@ fn growth_report(history: History, operator: Operator, query: GrowthQuery) -> Gr
 
   claim if succeeds {
     every log: List<Posted> {
-      was = readings_in(log, Source { customer: operator.customer, link: none }, first)
-      now = readings_in(log, Source { customer: operator.customer, link: none }, second)
+      was = readings_in(log, source, first)
+      now = readings_in(log, source, second)
       if history.accounts_for(log) {
         result.before.is_true_of(first, was)
           and result.after.is_true_of(second, now)
@@ -287,12 +301,13 @@ fn growth_report(history: History, operator: Operator, query: GrowthQuery) -> Gr
 
   before = checked_period(query.before_from, query.before_to)
   after = checked_period(query.after_from, query.after_to)
-  (earlier, later) =
-    (history.traffic(operator, none, before), history.traffic(operator, none, after))
+  earlier = history.traffic(operator, query.link, before)
+  later = history.traffic(operator, query.link, after)
   threshold = threshold_for(query.percent, later.total())
   regions = heavy.listed_blocks(earlier, later, threshold)
   maybe_regions = heavy.maybe_blocks(earlier, later, threshold, regions)
   GrowthReply {
+    link: query.link,
     before: period_reply(earlier),
     after: period_reply(later),
     threshold,
@@ -325,8 +340,8 @@ fn outcome<T>(report: fn() -> T fails error.Error) -> Outcome<T> {
   :replied(report() catch refusal { return :refused(refusal) })
 }
 
-// Whatever other customers have stored, an operator gets the same reply or the same refusal.
-// Nothing calls these. Add one for each new report.
+// Whatever other customers have stored, and other links if one is asked for, an operator gets the
+// same reply or the same refusal. Nothing calls these. Add one for each new report.
 
 pub fn block_report_is_private(
   one: History,
@@ -334,15 +349,11 @@ pub fn block_report_is_private(
   operator: Operator,
   query: BlockQuery,
 ) -> ProofOnly<Bool> fails nothing {
-  proved require one.is_same_for(other, Source { customer: operator.customer, link: none })
+  spec source = Source { customer: operator.customer, link: query.link }
+  proved require one.is_same_for(other, source)
   claim result
 
-  proof others_change_no_traffic(
-    one,
-    other,
-    Source { customer: operator.customer, link: none },
-    Period { from: query.from, to: query.to },
-  )
+  proof others_change_no_traffic(one, other, source, Period { from: query.from, to: query.to })
 
   first = outcome(() => block_report(one, operator, query))
   second = outcome(() => block_report(other, operator, query))
@@ -356,15 +367,11 @@ pub fn heavy_report_is_private(
   operator: Operator,
   query: HeavyQuery,
 ) -> ProofOnly<Bool> fails nothing {
-  proved require one.is_same_for(other, Source { customer: operator.customer, link: none })
+  spec source = Source { customer: operator.customer, link: query.link }
+  proved require one.is_same_for(other, source)
   claim result
 
-  proof others_change_no_traffic(
-    one,
-    other,
-    Source { customer: operator.customer, link: none },
-    Period { from: query.from, to: query.to },
-  )
+  proof others_change_no_traffic(one, other, source, Period { from: query.from, to: query.to })
 
   first = outcome(() => heavy_report(one, operator, query))
   second = outcome(() => heavy_report(other, operator, query))
@@ -379,22 +386,19 @@ pub fn growth_report_is_private(
   operator: Operator,
   query: GrowthQuery,
 ) -> ProofOnly<Bool> fails nothing {
-  proved require one.is_same_for(other, Source { customer: operator.customer, link: none })
+  spec source = Source { customer: operator.customer, link: query.link }
+  proved require one.is_same_for(other, source)
   claim result
 
-  proof others_change_no_traffic(
-    one,
-    other,
-    Source { customer: operator.customer, link: none },
-    Period { from: query.before_from, to: query.before_to },
-  )
+  proof others_change_no_traffic(one, other, source, Period {
+    from: query.before_from,
+    to: query.before_to,
+  })
 
-  proof others_change_no_traffic(
-    one,
-    other,
-    Source { customer: operator.customer, link: none },
-    Period { from: query.after_from, to: query.after_to },
-  )
+  proof others_change_no_traffic(one, other, source, Period {
+    from: query.after_from,
+    to: query.after_to,
+  })
 
   first = outcome(() => growth_report(one, operator, query))
   second = outcome(() => growth_report(other, operator, query))
