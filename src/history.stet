@@ -6,6 +6,7 @@ import error
 import server/store
 import ./access { Appliance, Operator }
 import ./links { LinkId, Source, default_name }
+import ./loads { Loads }
 import ./period { Period }
 import ./posted { Posted, Question, answer_after_post, as_posted, readings_in, true_answer }
 import ./region { Region }
@@ -34,10 +35,11 @@ type RowLength = Duration where it == 1m or it == 1h
 
 type Trees<By: store.Indexes<(LinkId, Moment), Tree>> = store.Table<Slot, Tree, store.OnDisk, By>
 
-// Each byte is in just one row, which is either its minute's or its hour's.
+// Each byte is in just one tree, which is either its minute's or its hour's. `loads` counts it too.
 pub type History {
   minutes: Trees<MinuteIndexes> = store.Table(),
   hours: Trees<store.NoIndexes> = store.Table(),
+  pub readonly loads: Loads = Loads.empty(),
 }
 
 pub History is store.Tables {
@@ -111,6 +113,8 @@ pub fn History.record(
   } else {
     add_to_row(edit @hours, 1h, link, time, added, 60 * max_minute_total)
   }
+
+  @loads.add(link, time, added.total)
 }
 
 // Adds traffic to the row that `time` is in, in a table whose rows each cover `length`.

@@ -12,6 +12,7 @@ import server/saved_state_disk
 import ./access
 import ./admin
 import ./ingest
+import ./link_report
 import ./reports
 import ./state { admin_role, database }
 
@@ -19,6 +20,7 @@ fn add_routes(edit router: http.Router<Text>) {
   admin.add_routes(edit router)
   ingest.add_routes(edit router)
   reports.add_routes(edit router)
+  link_report.add_routes(edit router)
   router.background(
     () => jobs.when_due(
       database,

@@ -276,6 +276,7 @@ test "whatever fails, posts that are sent together and then retried are each cou
 
     expect tasks.map_index(3, number => post_once(site, number)).all(reply => reply.status() == 200)
     expect site.bytes("0.0.0.0/0", period) == (7, 7)
+    expect bounds_at(site.operator.get("/links?{period}"), "links.0.peak") == (7, 7)
   })
 }
 
@@ -425,6 +426,8 @@ test "whatever fails during a merge, and whoever posts or reads then, the total 
     wait(2m)
     expect bounds_at(site.operator.get(path), "bytes") == (111, 111)
     expect site.bytes("0.0.0.0/0", between("09:00", "09:30")) == (0, 111)
+    expect bounds_at(site.operator.get("/links?{between("09:00", "09:30")}"), "links.0.bytes")
+      == (11, 11)
   })
 }
 
@@ -799,7 +802,7 @@ test "a link's reports are those of a customer with only its posts, with the lin
       }
     }
 
-    for path in report_paths() {
+    for path in report_paths().filter(path => not path.starts_with("/links")) {
       (reply, expected) = (site.operator.get("{path}&link=default"), alone.operator.get(path))
       expect reply.status() == expected.status()
       expect reply.body
@@ -862,6 +865,81 @@ test "each link has its own limit on a minute's bytes, and on an hour's" {
   })
 }
 
+// Fills `branch` in six minutes, and all but fills it in minute 12.
+fn Site.fill_branch(self) {
+  for (number, bytes) in [
+    (10, 54_000),
+    (11, 30_000),
+    (12, 53_999),
+    (20, 60_000),
+    (59, 54_000),
+    (60, 55_000),
+    (61, 54_000),
+  ] {
+    @post("branch", number, [("192.0.2.1", bytes)])
+  }
+
+  second_box = holder_of(add_key(@id, "box-2", "appliance"))
+  expect post_to(second_box, "branch", minute(11) + 59s, [("192.0.2.2", 30_000)]).status() == 200
+}
+
+fn Site.links(self, first: Int, end: Int) -> Reply { @operator.get("/links?{minutes(first, end)}") }
+
+test "each link's total and its busiest minute are listed, by name" {
+  with_server(() => {
+    site = add_site_with_links("acme")
+    site.fill_branch()
+    reply = site.links(0, 120)
+    expect reply.text_at("from") == "{minute(0)}" and reply.text_at("to") == "{minute(120)}"
+    expect List.filled_by(reply.int_at("links.size"), i => reply.text_at("links.{i}.name"))
+      == ["branch", "default", "head"]
+    expect bounds_at(reply, "links.0.bytes") == (390_999, 390_999)
+    expect bounds_at(reply, "links.0.peak") == (60_000, 60_000)
+    expect reply.text_at("links.0.peak_at") == "{minute(11)}"
+    expect reply.json_at("links.1")
+      == `{"name":"default","bytes":{"at_least":0,"at_most":0},"peak":{"at_least":0,"at_most":0}}`
+    expect bounds_at(site.links(11, 60), "links.0.bytes") == (227_999, 227_999)
+  })
+}
+
+test "only an operator lists the links, and only for whole minutes that are in order" {
+  with_server(() => {
+    site = add_site_with_links("acme")
+    for (from, to) in [
+      (minute(0) + 30s, minute(120)),
+      (minute(0), minute(120) + 1ms),
+      (Moment.epoch() - 30s, minute(0)),
+      (minute(1), minute(1)),
+      (minute(1), minute(0)),
+    ] {
+      expect is_refused(site.operator.get("/links?from={from}&to={to}"), 400, "bad_period")
+    }
+
+    for client in [site.appliance, root()] {
+      expect client.get("/links?{minutes(0, 1)}").status() == 403
+    }
+
+    site.post("head", 0, [("192.0.2.1", 7)])
+    ever = site.operator.get("/links?from=0001-01-01T00:00:00Z&to=9999-12-31T23:59:00Z")
+    expect bounds_at(ever, "links.2.bytes") == (7, 7)
+  })
+}
+
+test "a minute from before 1970 is told apart from its neighbors" {
+  with_server(() => {
+    (site, time) = (add_site("acme"), Moment.epoch() - 1h - 1m)
+    start(["MAX_LATE_DAYS=36500"])
+    for offset in [-1s, 0s, 59s, 60s] {
+      expect post_500(site.appliance, time + offset).status() == 200
+    }
+
+    reply = site.operator.get("/links?from={time}&to={time + 2m}")
+    expect bounds_at(reply, "links.0.bytes") == (1_500, 1_500)
+    expect bounds_at(reply, "links.0.peak") == (1_000, 1_000)
+    expect reply.text_at("links.0.peak_at") == "{time}"
+  })
+}
+
 // The last build without links saved this folder, at 06:12:56 on 2027-01-09. Its one customer had
 // posted 100,000 bytes at 03:10 three days before, and 500 at 03:00 that day under the key `k`.
 // The files of spare room, and the zeros that padded the journal, are left out.
@@ -906,6 +984,7 @@ fn set_up_customer(name: Str) -> Customer {
   _ = site.operator.get("/heavy?{between("09:00", "10:00")}")
   _ = site.operator.get("/heavy?{between("09:00", "10:00")}&link={name}-line")
   _ = site.operator.get("/growth?{from_eight_to_nine}")
+  _ = site.operator.get("/links?{between("09:00", "10:00")}")
 
   revoke = root().new_request("DELETE", "/customers/{site.id}/keys/{spare.text_at("id")}", "")
   Customer {
@@ -938,6 +1017,7 @@ fn report_paths() -> List<Text> {
     for to in times {
       paths.push("/traffic?block=192.0.2.0/24&from={from}&to={to}")
       paths.push("/heavy?from={from}&to={to}")
+      paths.push("/links?from={from}&to={to}")
       paths.push("/growth?before_from={times[0]}&before_to={from}&after_from={from}&after_to={to}")
     }
   }
@@ -992,9 +1072,10 @@ test "a post that's refused changes no report, whatever it's refused for" {
       post_counts(site.appliance, at("09:01"), one + [("nowhere", 1)]),
       post_counts(site.operator, at("09:01"), one),
       post_counts(keyed, at("09:01"), one),
+      post_to(site.appliance, "depot", Clock.now(), one),
     ].map(reply => reply.status())
 
-    expect statuses == [422, 422, 422, 400, 403, 409]
+    expect statuses == [422, 422, 422, 400, 403, 409, 422]
     expect report_paths().map(path => seen(site.operator.get(path))) == before
   })
 }

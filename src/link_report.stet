@@ -1,0 +1,45 @@
+// The route that tells an operator how busy each link was.
+import error
+import json { Json }
+import server/http { Request }
+import server/verbs { Verbs }
+import ./access { Operator }
+import ./links { Link }
+import ./loads { Loads }
+import ./period { is_whole_minute, minute_number, minute_start }
+import ./state { database }
+import ./tree { Bounds }
+
+pub fn add_routes(edit router: http.Router<Text>) {
+  router.with(http.Options { time_limit: 2m }, group => group.read("GET /links", list_usage))
+}
+
+data LinksQuery is http.Query { from: Moment, to: Moment }
+data LinksReply is Json { from: Moment, to: Moment, links: List<LinkUsage> }
+data LinkUsage is Json { name: Text, bytes: Bounds, peak: Bounds, peak_at: Moment? }
+
+fn list_usage(operator: Operator, request: Request, query: LinksQuery) -> LinksReply {
+  database.read(request, state => {
+    links_report(state.history.loads, operator, state.links.of(operator.customer), query)
+  })
+}
+
+fn links_report(loads: Loads, operator: Operator, links: [Link], query: LinksQuery) -> LinksReply {
+  (first, end) = (minute_number(query.from), minute_number(query.to))
+  if not (is_whole_minute(query.from) and is_whole_minute(query.to) and first < end) {
+    fail error.bad_request("The times have to be whole minutes, in order.", code: "bad_period")
+  }
+
+  entries = links.map(link => link_usage(loads, operator, link, first, end))
+  LinksReply { from: query.from, to: query.to, links: entries }
+}
+
+fn link_usage(loads: Loads, operator: Operator, link: Link, first: Int, end: Int) -> LinkUsage {
+  usage = loads.usage(operator, link.name, first, end)
+  LinkUsage {
+    name: link.name,
+    bytes: usage.bytes,
+    peak: usage.peak,
+    peak_at: usage.peak_at.map(minute => minute_start(minute)),
+  }
+}
