@@ -4,9 +4,9 @@ import json { Json }
 import server/http { Request }
 import server/verbs { Verbs }
 import ./access { Operator }
-import ./links { Link }
+import ./links { Link, Speed }
 import ./loads { Loads }
-import ./period { is_whole_minute, minute_number, minute_start }
+import ./period { Period, is_whole_minute, minute_number, minute_start }
 import ./state { database }
 import ./tree { Bounds }
 
@@ -16,7 +16,17 @@ pub fn add_routes(edit router: http.Router<Text>) {
 
 data LinksQuery is http.Query { from: Moment, to: Moment }
 data LinksReply is Json { from: Moment, to: Moment, links: List<LinkUsage> }
-data LinkUsage is Json { name: Text, bytes: Bounds, peak: Bounds, peak_at: Moment? }
+
+// The last three fields are only for a link that has a speed.
+data LinkUsage is Json {
+  name: Text,
+  bytes: Bounds,
+  peak: Bounds,
+  peak_at: Moment?,
+  bits_per_second: Speed? = none,
+  full_minutes: Bounds? = none,
+  full_periods: List<Period>? = none,
+}
 
 fn list_usage(operator: Operator, request: Request, query: LinksQuery) -> LinksReply {
   database.read(request, state => {
@@ -35,11 +45,22 @@ fn links_report(loads: Loads, operator: Operator, links: [Link], query: LinksQue
 }
 
 fn link_usage(loads: Loads, operator: Operator, link: Link, first: Int, end: Int) -> LinkUsage {
-  usage = loads.usage(operator, link.name, first, end)
-  LinkUsage {
+  usage = loads.usage(operator, link, first, end)
+  entry = LinkUsage {
     name: link.name,
     bytes: usage.bytes,
     peak: usage.peak,
     peak_at: usage.peak_at.map(minute => minute_start(minute)),
+  }
+
+  if link.bits_per_second is none { return entry }
+
+  LinkUsage {
+    ..entry,
+    bits_per_second: link.bits_per_second,
+    full_minutes: usage.full_minutes,
+    full_periods: usage.longest_runs().map(run => {
+      Period { from: minute_start(run.first), to: minute_start(run.end) }
+    }),
   }
 }

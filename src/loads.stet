@@ -2,7 +2,7 @@
 // leaves them exact, and a report on them reads no tree.
 import server/store
 import ./access { Operator }
-import ./links { LinkId }
+import ./links { Link, LinkId }
 import ./period { minute_number }
 import ./tree { Bytes }
 import ./usage { Usage }
@@ -28,10 +28,10 @@ pub fn Loads.add(edit self, link: LinkId, time: Moment, bytes: Bytes) {
 }
 
 // Sums up a link's minutes, from the one numbered `first` until just before `end`.
-pub fn Loads.usage(self, operator: Operator, name: Str, first: Int, end: Int) -> Usage {
-  link = LinkId { customer: operator.customer, name }
-  var usage = Usage.new()
-  for row in @by_hour.all().from((link, first.floor_div(60))).before((link, end.ceil_div(60))) {
+pub fn Loads.usage(self, operator: Operator, link: Link, first: Int, end: Int) -> Usage {
+  id = LinkId { customer: operator.customer, name: link.name }
+  var usage = Usage.new(link.bits_per_second)
+  for row in @by_hour.all().from((id, first.floor_div(60))).before((id, end.ceil_div(60))) {
     start = 60 * row.key().1
     usage.add_minutes(
       max(first, start),

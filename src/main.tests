@@ -8,6 +8,7 @@ import server/request_search
 import server/scenarios {
   Reply, kill, move_clock, power_loss, set_disk_fault, start, wait, TestClient, anonymous, as_user,
 }
+import ./period { Period }
 import ./samples
 
 with scenarios
@@ -899,6 +900,61 @@ test "each link's total and its busiest minute are listed, by name" {
     expect reply.json_at("links.1")
       == `{"name":"default","bytes":{"at_least":0,"at_most":0},"peak":{"at_least":0,"at_most":0}}`
     expect bounds_at(site.links(11, 60), "links.0.bytes") == (227_999, 227_999)
+  })
+}
+
+// Returns one link's `full_periods`, each with the numbers of its first minute and its end.
+fn full_periods(reply: Reply, link: Int = 0) -> List<(Int, Int)> {
+  periods = json.decode<List<Period>>(reply.json_at("links.{link}.full_periods"))
+  periods.map(it => ((it.from - minute(0)).seconds() / 60, (it.to - minute(0)).seconds() / 60))
+}
+
+test "a link's full minutes are counted, and their runs are listed, clipped to the period" {
+  with_server(() => {
+    site = add_site_with_links("acme")
+    site.fill_branch()
+    reply = site.links(0, 120)
+    expect reply.int_at("links.0.bits_per_second") == 8_000
+    expect bounds_at(reply, "links.0.full_minutes") == (6, 6)
+    expect full_periods(reply) == [(59, 62), (10, 12), (20, 21)]
+    expect bounds_at(reply, "links.2.full_minutes") == (0, 0) and full_periods(reply, 2).is_empty()
+
+    clipped = site.links(11, 60)
+    expect bounds_at(clipped, "links.0.full_minutes") == (3, 3)
+    expect full_periods(clipped) == [(11, 12), (20, 21), (59, 60)]
+  })
+}
+
+test "a link's figures stay exact after a merge and a restart, and for a late post" {
+  with_server(() => {
+    site = add_site_with_links("acme")
+    site.fill_branch()
+    before = [seen(site.links(0, 120)), seen(site.links(11, 60))]
+
+    wait(48h)
+    power_loss()
+    start([])
+    expect [seen(site.links(0, 120)), seen(site.links(11, 60))] == before
+    cut = site.operator.get("/heavy?{minutes(10, 12)}&link=branch")
+    expect bounds_at(cut, "period.total") == (0, 281_999)
+
+    site.post("branch", 12, [("192.0.2.1", 1)])
+    reply = site.links(0, 120)
+    expect bounds_at(reply, "links.0.full_minutes") == (7, 7)
+    expect full_periods(reply) == [(10, 13), (59, 62), (20, 21)]
+  })
+}
+
+test "past minutes are judged by the link's present speed" {
+  with_server(() => {
+    site = add_site_with_links("acme")
+    site.fill_branch()
+    expect site.set_speed("branch", 8_001).status() == 200
+    reply = site.links(0, 120)
+    expect bounds_at(reply, "links.0.full_minutes") == (3, 3)
+    expect full_periods(reply) == [(11, 12), (20, 21), (60, 61)]
+    expect bounds_at(reply, "links.0.bytes") == (390_999, 390_999)
+    expect bounds_at(reply, "links.0.peak") == (60_000, 60_000)
   })
 }
 

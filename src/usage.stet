@@ -1,17 +1,28 @@
 // How busy one link was in one period, summed up minute by minute.
+import ./links { Speed }
 import ./traffic { too_many_bytes }
 import ./tree { Bounds, Bytes }
 
+// The minutes from the one numbered `first` until just before `end`.
+pub data Run { first: Int, end: Int }
+
+const max_listed_runs = 10
+
 pub type Usage {
+  // No minute is full if the link has no speed.
+  pub readonly speed: Speed?,
   pub readonly bytes: Bounds,
   pub readonly peak: Bounds,
   // The number of the first minute that surely had `peak.at_least` bytes, unless that's 0.
   pub readonly peak_at: Int?,
+  pub readonly full_minutes: Bounds,
+  // The longest runs of surely full minutes, and then the latest one, which may still grow.
+  runs: List<Run>,
 }
 
-pub fn Usage.new() -> Usage {
+pub fn Usage.new(speed: Speed?) -> Usage {
   zero = Bounds { at_least: 0, at_most: 0 }
-  Usage { bytes: zero, peak: zero, peak_at: none }
+  Usage { speed, bytes: zero, peak: zero, peak_at: none, full_minutes: zero, runs: [] }
 }
 
 // Adds the minutes from the one numbered `first`, which come after all that were added before.
@@ -32,4 +43,32 @@ fn Usage.add_minute(edit self, minute: Int, bytes: Bounds) {
   }
 
   @peak.at_most = max(@peak.at_most, bytes.at_most)
+
+  speed = @speed else return
+  if bytes.at_most >= fewest_bytes_to_fill(speed) { @full_minutes.at_most += 1 }
+  if bytes.at_least >= fewest_bytes_to_fill(speed) {
+    @full_minutes.at_least += 1
+    add_to_runs(edit @runs, minute)
+  }
+}
+
+// That's 90% of what the link carries in 60 seconds.
+fn fewest_bytes_to_fill(speed: Speed) -> Int { (speed * 60 * 90).ceil_div(8 * 100) }
+
+fn add_to_runs(edit runs: List<Run>, minute: Int) {
+  if runs.last()?.end == minute {
+    runs[runs.size - 1].end += 1
+  } else {
+    runs = longest(runs)
+    runs.push(Run { first: minute, end: minute + 1 })
+  }
+}
+
+// Returns the ten longest runs of surely full minutes, the longest first and the earliest on a tie.
+pub fn Usage.longest_runs(self) -> List<Run> { longest(@runs) }
+
+fn longest(runs: [Run]) -> List<Run> {
+  var sorted = runs.sorted_by(run => (run.first - run.end, run.first))
+  sorted.truncate(max_listed_runs)
+  sorted
 }
