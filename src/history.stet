@@ -1,6 +1,6 @@
 // Each link's stored traffic, as a tree for each recent minute and for each older hour. The
 // tables are private, and a route can reach only the customer of its caller's key.
-part history_bounds, history_walk
+part history_bounds, history_upgrade, history_walk
 
 import error
 import server/store
@@ -11,7 +11,7 @@ import ./period { Period }
 import ./posted { Posted, Question, answer_after_post, as_posted, readings_in, true_answer }
 import ./region { Region }
 import ./traffic { Traffic, too_many_bytes }
-import ./tree { Reading, Scope, Tree, true_bytes_in }
+import ./tree { Bytes, Reading, Scope, Tree, true_bytes_in }
 
 // A stored tree has at most 2,000 nodes.
 pub const stored_resolution = 1_000
@@ -40,6 +40,7 @@ pub type History {
   minutes: Trees<MinuteIndexes> = store.Table(),
   hours: Trees<store.NoIndexes> = store.Table(),
   pub readonly loads: Loads = Loads.empty(),
+  uncounted: Uncounted = :minutes_and_hours(none),
 }
 
 pub History is store.Tables {

@@ -1,6 +1,7 @@
 // The routes never break a rule in `State.rules`, so these tests do it on purpose.
 import server/saved_state
 import ./block { Block }
+import ./loads { every_minute, every_unplaced }
 import ./samples { block_at, tree_with }
 import ./state { admin_role, Customer, Key, State }
 
@@ -159,4 +160,18 @@ test "a merge takes all of one link's minutes in one hour, and no others" {
     slot_at("acme", 90m, "head"),
     slot_at("other", 90m),
   ]
+}
+
+test "an upgrade counts each old tree once, however many changes that takes" {
+  var history = History.empty()
+  size = each(0, trees_per_change, 2 * trees_per_change + 1)
+  for i in 0..size {
+    history.minutes.put(slot_at("acme", 1m * i), tree_weighing(1 + i))
+    history.hours.put(slot_at("acme", 1h * i), tree_weighing(1_000 + i))
+  }
+
+  while not history.is_upgraded() { history.upgrade_some() }
+
+  expect every_minute(history.loads) == List.filled_by(size, i => 1 + i)
+  expect every_unplaced(history.loads) == List.filled_by(size, i => 1_000 + i)
 }

@@ -7,6 +7,7 @@ import system
 import server/config
 import server/http
 import server/jobs
+import server/rules
 import server/saved_state
 import server/saved_state_disk
 import ./access
@@ -39,6 +40,14 @@ const store_options = saved_state.Options {
   max_idempotency_keys_per_caller: system.no_limit,
 }
 
+fn upgrade_history() {
+  database.upkeep().run(() => {
+    while not database.state().history.is_upgraded() {
+      database.change(rules.no_caller(), (state, _) => state.history.upgrade_some())
+    }
+  })
+}
+
 fn main() {
   system.private_file_modes()  // so that this machine's other users can't read what it saves
   host = settings.host("HOST") else "127.0.0.1"
@@ -55,6 +64,7 @@ fn main() {
   http_config.validate(host)
   with saved_state.Store = saved_state_disk.open(database, store_options),
       settings.Given = settings.give(lateness) {
+    upgrade_history()
     cores.each(config.core_count(port), _ => {
       http.serve(
         host,

@@ -411,7 +411,11 @@ test "whatever fails during a merge, and whoever posts or reads then, the total 
     _ = post_counts(site.appliance, at("09:50"), [("192.0.2.1", 100)])
     wait(Moment.from_seconds(1_803_981_599) - Clock.now())  // 09:59:59 on the next day
 
+    // This also puts the minutes in the cache. If the disk can't read them, the store stops the
+    // merge and tries it again later, but a scene takes that stop for a panic.
     path = "/traffic?block=0.0.0.0/0&{between("09:00", "10:00")}"
+    expect bounds_at(site.operator.get(path), "bytes") == (110, 110)
+
     simulate(() => {
       wait(1s)
       replies =
@@ -1001,12 +1005,12 @@ test "a minute from before 1970 is told apart from its neighbors" {
 // The files of spare room, and the zeros that padded the journal, are left out.
 const data_before_links = embed "../test/before_links/"
 
+// The scene starts the server itself. It's given the customer, and the time of its later post.
 fn with_old_data(scene: fn(Site, Moment)) {
   settings = ["ADMIN_TOKENS=root:{admin_token}"]
   scenarios.run(main, autostart: false, settings: settings, files: data_before_links, () => {
     three_oclock = Moment.from_seconds(1_799_463_600)
     move_clock(three_oclock + 3h + 30m - Clock.now())
-    start([])
     site = Site {
       id: "06649cf6a5dd8858744f3bdea3597f77",
       appliance: with_token("box", "34788d514941311989ab824b982fe6ee"),
@@ -1019,6 +1023,7 @@ fn with_old_data(scene: fn(Site, Moment)) {
 
 test "what was saved before there were links is still reported, merged and known to a retry" {
   with_old_data((site, recent) => {
+    start([])
     keyed = site.appliance.with_header("idempotency-key", "k")
     expect post_counts(keyed, "2027-01-09T03:00:00Z", [("192.0.2.1", 500)]).int_at("bytes") == 500
     expect site.total_in_hour_of(recent - 72h) == (100_000, 100_000)
@@ -1026,6 +1031,64 @@ test "what was saved before there were links is still reported, merged and known
 
     wait(26h)
     expect site.bytes("192.0.2.1", "from={recent}&to={recent + 1m}") == (0, 500)
+  })
+}
+
+fn Site.links_during(self, from: Moment, length: Duration) -> Reply {
+  @operator.get("/links?from={from}&to={from + length}")
+}
+
+// Returns the bounds on the first link's `bytes`, `peak` and `full_minutes`.
+fn figures(reply: Reply) -> List<(Int, Int)> {
+  ["bytes", "peak", "full_minutes"].map(field => bounds_at(reply, "links.0.{field}"))
+}
+
+test "an old minute stays exact, and any minute of an old merged hour may have all of its bytes" {
+  with_old_data((site, recent) => {
+    start([])
+    expect site.set_speed("default", 8_000).status() == 200
+    for _ in 0..2 {
+      expect figures(site.links_during(recent, 1m)) == [(500, 500), (500, 500), (0, 0)]
+
+      whole = site.links_during(recent - 72h, 1h)
+      expect figures(whole) == [(100_000, 100_000), (0, 100_000), (0, 60)]
+      expect not whole.contains("peak_at") and full_periods(whole).is_empty()
+      expect figures(site.links_during(recent - 72h, 30m)) == [(0, 100_000), (0, 100_000), (0, 30)]
+
+      wait(26h)
+      start([])
+    }
+  })
+}
+
+test "a late post to an old merged hour counts in its own minute" {
+  with_old_data((site, recent) => {
+    start([])
+    hour = recent - 72h
+    expect post_counts(site.appliance, "{hour + 5m}", [("192.0.2.1", 60_000)]).status() == 200
+
+    expect site.set_speed("default", 8_000).status() == 200
+    half = site.links_during(hour, 30m)
+    expect figures(half) == [(60_000, 160_000), (60_000, 160_000), (1, 30)]
+    expect half.text_at("links.0.peak_at") == "{hour + 5m}"
+    expect half.text_at("links.0.full_periods.0.to") == "{hour + 6m}"
+
+    // A minute is now full at 135,000 bytes, which only that one may have.
+    expect site.set_speed("default", 20_000).status() == 200
+    expect figures(site.links_during(hour, 1h)) == [(160_000, 160_000), (60_000, 160_000), (0, 1)]
+    expect figures(site.links_during(hour + 6m, 54m)) == [(0, 100_000), (0, 100_000), (0, 0)]
+  })
+}
+
+test "whatever fails during the first start on old data, each byte is counted once" {
+  set_time_limit(120s)
+  with_old_data((site, recent) => {
+    wait(26h)  // so that the old minute is due to be merged at once
+    simulate(() => start([]))
+    start([])
+    reply = site.links_during(recent - 72h, 72h + 1m)
+    expect bounds_at(reply, "links.0.bytes") == (100_500, 100_500)
+    expect bounds_at(reply, "links.0.peak") == (500, 100_000)
   })
 }
 

@@ -25,14 +25,15 @@ pub fn Usage.new(speed: Speed?) -> Usage {
   Usage { speed, bytes: zero, peak: zero, peak_at: none, full_minutes: zero, runs: [] }
 }
 
-// Adds the minutes from the one numbered `first`, which come after all that were added before.
-pub fn Usage.add_minutes(edit self, first: Int, by_minute: [Bytes]) {
-  total = by_minute.sum()
-  if total > Int.max_value() - @bytes.at_most { fail too_many_bytes() }
-  @bytes.at_least += total
-  @bytes.at_most += total
+// Adds some or all of one hour's minutes, from the one numbered `first`. They come after all that
+// were added before. The hour also had `unplaced` bytes, in minutes that aren't known.
+pub fn Usage.add_minutes(edit self, first: Int, by_minute: [Bytes], unplaced: Bytes = 0) {
+  placed = by_minute.sum()
+  if placed + unplaced > Int.max_value() - @bytes.at_most { fail too_many_bytes() }
+  @bytes.at_least += if by_minute.size == 60 { placed + unplaced } else { placed }
+  @bytes.at_most += placed + unplaced
   for i, bytes in by_minute {
-    @add_minute(first + i, Bounds { at_least: bytes, at_most: bytes })
+    @add_minute(first + i, Bounds { at_least: bytes, at_most: bytes + unplaced })
   }
 }
 
