@@ -1321,6 +1321,37 @@ test "a random address's bounds stay within 1% of the total, before and after a 
   })
 }
 
+// README.md allows 3.2%. There are enough nodes that a report folds them as it gathers.
+test "over 20 busy links together, an address's bounds are true and within 1% of the total" {
+  set_time_limit(120s)
+  with_server(() => {
+    site = add_site("acme")
+    for i in 0..20 {
+      link = if i == 0 { "default" } else { "link-{i}" }
+      expect site.set_speed(link, 8_000).status() == 200
+      for number in 0..2 {
+        counts = scattered(1 + (2 * i + number) * 2_500, 2_500, 1 + i * i)
+        site.post(link, number, counts.map(it => (it.address[..], it.bytes)))
+      }
+    }
+
+    for _ in 0..2 {
+      links = site.links(0, 60)
+      total = List.filled_by(20, i => links.int_at("links.{i}.bytes.at_least")).sum()
+      for i in [0, 7, 19] {
+        address = scattered(1 + i * 5_000, 1, 0)[0].address
+        reply = site.operator.get("/traffic?block={address}&{minutes(0, 60)}")
+        (at_least, at_most) = bounds_at(reply, "bytes")
+        expect bounds_at(reply, "period.total") == (total, total)
+        expect at_least <= 1 + i * i <= at_most and (at_most - at_least) * 100 <= total
+      }
+
+      wait(26h)
+      expect site.bytes("0.0.0.0/0", minutes(0, 59)) == (0, total)
+    }
+  })
+}
+
 // Steady hosts of many sizes, whose first posts are folded away after a burst. Nothing was posted
 // before, so each one has grown by all of its bytes.
 test "a truly heavy host is always named, unless its lower bound is under a quarter" {
@@ -1360,13 +1391,14 @@ fn time_of(tick: Tick) -> Moment {
 }
 
 type Party = acme | other
+type Line = branch | default | head
 type Speaker = Int where 0 <= it <= 3
 
-data Sent { party: Party, tick: Tick, speaker: Speaker, bytes: u16 }
+data Sent { party: Party, line: Line, tick: Tick, speaker: Speaker, bytes: u16 }
 data Span { start: Tick, end: Tick }
 
 // After `next_day`, hour 07 is merged and hour 08 has half an hour to go.
-type Action = post(Sent) | next_day | next_hour | clock_set_back | power_cut
+type Action = post(Sent) | set_speed(Line, u16) | next_day | next_hour | clock_set_back | power_cut
 type Actions = List<Action> where it.size <= 14
 
 // `kept_for` is the length of the minute or hour that it's stored in.
@@ -1435,8 +1467,9 @@ fn expected_maybe(
   Set.of(maybe)
 }
 
-fn check_heavy(site: Site, stored: [Stored], span: Span) {
-  reply = site.operator.get("/heavy?{span.query("")}&percent=25")
+// `link` is the end of a query, which is empty for all links together.
+fn check_heavy(site: Site, stored: [Stored], span: Span, link: Str) {
+  reply = site.operator.get("/heavy?{span.query("")}&percent=25{link}")
   total = expected_bounds(stored, span, _ => true)
   threshold = max(total.1.ceil_div(4), 1)
   expect bounds_at(reply, "period.total") == total and reply.int_at("threshold") == threshold
@@ -1454,7 +1487,7 @@ fn check_heavy(site: Site, stored: [Stored], span: Span) {
     for i, block in nets_in(reply, list) {
       bytes = expected_bounds(stored, span, it => block.contains(it))
       expect bounds_at(reply, "{list}.{i}.bytes") == bytes
-        and site.bytes("{block}", span.query("")) == bytes
+        and site.bytes("{block}", span.query("") + link) == bytes
       expect bounds_at(reply, "{list}.{i}.without_children")
         == expected_bounds(stored, span, it => is_in_rest(it, block, subtracted))
     }
@@ -1474,8 +1507,9 @@ fn expected_growth(
   )
 }
 
-fn check_growth(site: Site, stored: [Stored], before: Span, after: Span) {
-  reply = site.operator.get("/growth?{before.query("before_")}&{after.query("after_")}&percent=25")
+fn check_growth(site: Site, stored: [Stored], before: Span, after: Span, link: Str) {
+  reply =
+    site.operator.get("/growth?{before.query("before_")}&{after.query("after_")}&percent=25{link}")
   total = expected_bounds(stored, after, _ => true)
   threshold = max(total.1.ceil_div(4), 1)
   expect bounds_at(reply, "after.total") == total and reply.int_at("threshold") == threshold
@@ -1504,23 +1538,60 @@ fn check_growth(site: Site, stored: [Stored], before: Span, after: Span) {
   }
 }
 
+// `speeds` has one for each Line. The model of /links pays no heed to `kept_for`.
+fn check_links(site: Site, stored: [Stored], span: Span, speeds: [Int?]) {
+  (from, to) = (span.first().round_down(1m), span.last().round_up(1m))
+  reply = site.operator.get("/links?from={from}&to={to}")
+  for i, line in Line.all {
+    sent = stored.map(it => it.sent).filter(it => it.line == line)
+    by_minute = List.filled_by((to - from).seconds() / 60, n => {
+      sent.filter(it => time_of(it.tick).round_down(1m) == from + 1m * n).sum(it => Int(it.bytes))
+    })
+
+    (total, peak) = (by_minute.sum(), by_minute.max() else panic("a period has a minute"))
+    expect reply.text_at("links.{i}.name") == line.name
+    expect bounds_at(reply, "links.{i}.bytes") == (total, total)
+    expect bounds_at(reply, "links.{i}.peak") == (peak, peak)
+    if peak > 0 and by_minute.find(peak) is some(busiest) {
+      expect reply.text_at("links.{i}.peak_at") == "{from + 1m * busiest}"
+    }
+
+    expect reply.json_at("links.{i}").contains("peak_at") == (peak > 0)
+    expect reply.json_at("links.{i}").contains("full") == (speeds[i] is not none)
+
+    speed = speeds[i] else continue
+    are_full = by_minute.map(bytes => samples.is_full(bytes, speed))
+    count = are_full.count(is_full => is_full)
+    expect bounds_at(reply, "links.{i}.full_minutes") == (count, count)
+    offset = (from - minute(0)).seconds() / 60
+    expect full_periods(reply, i) == samples.longest_runs(are_full, offset)
+  }
+}
+
 test "the server's figures and lists are the model's" (
   actions: Actions,
   before: Span,
   after: Span,
+  asked: Line,
 ) {
   set_time_limit(120s)
   with_server(() => {
-    sites = [add_site("acme"), add_site("other")]
+    sites = [add_site_with_links("acme"), add_site_with_links("other")]
+    var speeds: [[Int?; 3]; 2] = [[8_000, none, 800_000]; 2]
     var stored = List<Stored>(), ahead = 0s
     for action in actions {
       var moved = 0s
       match action {
         :post(sent) => {
           counts = [(address_of(sent.speaker)[..], Int(sent.bytes))]
-          reply = post_counts(sites[Int(sent.party)].appliance, "{time_of(sent.tick)}", counts)
+          reply =
+            post_to(sites[Int(sent.party)].appliance, sent.line.name, time_of(sent.tick), counts)
           expect reply.int_at("bytes") == sent.bytes
           stored.push(Stored { sent })
+        }
+        :set_speed(line, less_one) => {
+          expect sites[0].set_speed(line.name, Int(less_one) + 1).status() == 200
+          speeds[0][Int(line)] = Int(less_one) + 1
         }
         :next_day => moved = 23h + 30m
         :next_hour => moved = 1h
@@ -1540,8 +1611,13 @@ test "the server's figures and lists are the model's" (
 
       for party in Party.all {
         own = stored.filter(it => it.sent.party == party)
-        check_heavy(sites[Int(party)], own, after)
-        check_growth(sites[Int(party)], own, before, after)
+        on_link = own.filter(it => it.sent.line == asked)
+        for (covered, link) in [(own, ""), (on_link, "&link={asked.name}")] {
+          check_heavy(sites[Int(party)], covered, after, link)
+          check_growth(sites[Int(party)], covered, before, after, link)
+        }
+
+        check_links(sites[Int(party)], own, after, speeds[Int(party)])
       }
     }
   })

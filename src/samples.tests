@@ -53,3 +53,24 @@ pub fn true_bytes(samples: [Sample], inside: addr.Net, holes: [addr.Net] = []) -
 
   total
 }
+
+// The model of a full minute, in bits.
+pub fn is_full(bytes: Int, speed: Int) -> Bool { bytes * 8 * 100 >= speed * 60 * 90 }
+
+// The model of `full_periods`, for minutes that are numbered from `first`. It tries every length,
+// from the longest down, at every start.
+pub fn longest_runs(are_full: [Bool], first: Int) -> List<(Int, Int)> {
+  starts =
+    List.filled_by(are_full.size, i => i).filter(i => are_full[i] and are_full.get(i - 1) != true)
+  var runs = List<(Int, Int)>()
+  for length in reverse 1..=are_full.size {
+    for start in starts {
+      end = start + length
+      is_run =
+        end <= are_full.size and are_full.get(end) != true and are_full[start..end].all(it => it)
+      if is_run and runs.size < 10 { runs.push((first + start, first + end)) }
+    }
+  }
+
+  runs
+}
