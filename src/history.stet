@@ -5,7 +5,7 @@ part history_bounds, history_upgrade, history_walk
 import error
 import server/store
 import ./access { Appliance, Operator }
-import ./links { LinkId, Source, default_name }
+import ./links { LinkId, Source, default_name, link_id, other_link_ids }
 import ./loads { Loads }
 import ./period { Period }
 import ./posted { Posted, Question, answer_after_post, as_posted, readings_in, true_answer }
@@ -43,15 +43,7 @@ pub type History {
   uncounted: Uncounted = :minutes_and_hours(none),
 }
 
-pub History is store.Tables {
-  minutes as store.key_version(2, by: on_default_link)
-  hours as store.key_version(2, by: on_default_link)
-}
-
-// Before there were links, a key was a customer and a time.
-fn on_default_link(old: (Text, Moment)) -> Slot? {
-  (LinkId { customer: old.0, name: default_name }, old.1)
-}
+pub History is store.Tables
 
 data MinuteIndexes { merges: store.Due }
 
@@ -83,7 +75,7 @@ pub fn History.record(
 
   // No route or job files traffic under a time that's far from the server's clock.
   proved require now - max_late <= time <= now + 1h
-  spec own = LinkId { customer: appliance.customer, name: link_name }
+  spec own = link_id(appliance.customer, link_name)
   claim if fails { identical(self, old self) }
   claim if succeeds { @total() == (old self).total() + added.total }
   claim if succeeds { @follows(old self, own, time, added) }
@@ -108,7 +100,7 @@ pub fn History.record(
 
   if added.total == 0 { return }
 
-  link = LinkId { customer: appliance.customer, name: link_name }
+  link = link_id(appliance.customer, link_name)
   if now < merge_time(time) {
     add_to_row(edit @minutes, 1m, link, time, added, max_minute_total)
   } else {
@@ -352,16 +344,22 @@ fn add_rows<By: store.Indexes<Slot, Tree>>(
 
 // Returns the source's links in order, leaving out none that has a row.
 fn links_to_read<By: store.Indexes<Slot, Tree>>(rows: Trees<By>, source: Source) -> List<LinkId> {
-  if source.link is some(name) { return [LinkId { customer: source.customer, name }] }
+  if source.link is some(name) { return [link_id(source.customer, name)] }
 
-  var links = List<LinkId>()
-  var next = rows.all().from(LinkId { customer: source.customer, name: "" }).limit(1).keys()
-  while next is [(link, _)] and link.customer == source.customer {
+  (first, end) = other_link_ids(source.customer)
+  var links: List<LinkId> = [link_id(source.customer, default_name)]
+  var next = first_link(rows.all().from(first).before(end))
+  while next is some(link) {
     links.push(link)
-    next = rows.all().after(link).limit(1).keys()
+    next = first_link(rows.all().after(link).before(end))
   }
 
   links
+}
+
+fn first_link(take walk: store.Iter<Slot, Tree, store.OnDisk>) -> LinkId? {
+  for row in take walk { return row.key().0 }
+  none
 }
 
 // These are for `State.rules`, and look only at the rows that changed.

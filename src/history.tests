@@ -6,7 +6,7 @@ import ./samples { block_at, tree_with }
 import ./state { admin_role, Customer, Key, State }
 
 fn slot_at(customer: Str, after_epoch: Duration, link: Str = "default") -> Slot {
-  (LinkId { customer, name: link }, Moment.epoch() + after_epoch)
+  (link_id(customer, link), Moment.epoch() + after_epoch)
 }
 
 fn tree_weighing(bytes: Int) -> Tree { tree_with([("192.0.2.1", bytes)]) }
@@ -44,6 +44,7 @@ test "only a customer's appliances add to its traffic, and nobody takes from it"
   for caller in ["root", "ann", "box", ""] {
     expect may_put(caller, "acme", tree_weighing(6)) == (caller == "box")
     expect not may_put(caller, "other", tree_weighing(6))
+    expect not may_put(caller, "acme2", tree_weighing(6))
     expect not may_put(caller, "acme", tree_weighing(4))
   }
 }

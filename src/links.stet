@@ -17,14 +17,27 @@ pub type Speed = Int where 1 <= it <= 100_000_000_000_000
 
 pub data Link is Json { name: Text, bits_per_second: Speed? }
 
-// One link of one customer. Stored keys have these fields in this order.
-pub data LinkId is Ordered { customer: Text, name: Text }
+// Names one link of one customer in the tables of traffic. It's a single text because a proof knows
+// the order of a table's keys only if they have two parts, and the other part is the time.
+pub type LinkId = Text
+
+// The default link has its customer's own ID, which is what all traffic was stored under before
+// there were links. A customer's ID has no slash.
+pub fn link_id(customer: Str, name: Str) -> LinkId {
+  if name == default_name { customer } else { "{customer}/{name}" }
+}
+
+// The IDs of a customer's other links are from the first of these until just before the second,
+// since 0 is the character after the slash.
+pub fn other_link_ids(customer: Str) -> (LinkId, LinkId) { ("{customer}/", "{customer}0") }
 
 // What a report covers: one of a customer's links, or with no `link`, all of them together.
 pub data Source { customer: Text, link: Text? }
 
 pub spec fn Source.has(self, link: LinkId) -> Bool {
-  link.customer == @customer and (@link is none or @link == link.name)
+  if @link is some(name) { return link == link_id(@customer, name) }
+  (first, end) = other_link_ids(@customer)
+  link == @customer or first <= link < end
 }
 
 // A row's key is a customer and a link's name.
@@ -74,6 +87,11 @@ pub fn Links.set_speed(edit self, customer: Str, name: LinkName, speed: Speed) {
 }
 
 // These are for `State.rules`, and look only at the rows that changed.
+
+pub fn Links.has_id(self, customer: Str, link: LinkId) -> Bool {
+  name = link.cut('/').1 else default_name
+  link == link_id(customer, name) and @has(customer, name)
+}
 
 pub fn Links.is_unchanged_since(self, before: Links) -> Bool {
   @speeds.all_changes(before.speeds, (_, _, _) => false)

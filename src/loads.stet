@@ -2,7 +2,7 @@
 // leaves them exact, and a report on them reads no tree.
 import server/store
 import ./access { Operator }
-import ./links { Link, LinkId }
+import ./links { Link, LinkId, link_id }
 import ./period { minute_number }
 import ./tree { Bytes }
 import ./usage { Usage }
@@ -37,7 +37,7 @@ pub fn Loads.add_unplaced(edit self, link: LinkId, time: Moment, bytes: Bytes) {
 
 // Sums up a link's minutes, from the one numbered `first` until just before `end`.
 pub fn Loads.usage(self, operator: Operator, link: Link, first: Int, end: Int) -> Usage {
-  id = LinkId { customer: operator.customer, name: link.name }
+  id = link_id(operator.customer, link.name)
   var usage = Usage.new(link.bits_per_second)
   for row in @by_hour.all().from((id, first.floor_div(60))).before((id, end.ceil_div(60))) {
     (start, load) = (60 * row.key().1, row.value())

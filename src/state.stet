@@ -64,9 +64,8 @@ pub State is saved_state.Stored {
     tx.guard_rule("bytes leave a row only from a minute to its hour", gains.all(gain => gain >= 0))
 
     is_own_traffic = match before.keys.get(tx.user_id) {
-      some(key) if key.role is :appliance => history.changed_only_for(before.history, link => {
-        link.customer == key.customer and links.has(link.customer, link.name)
-      })
+      some(key) if key.role is :appliance =>
+        history.changed_only_for(before.history, link => links.has_id(key.customer, link))
       else => gains.all(gain => gain == 0)
     }
 
