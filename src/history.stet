@@ -4,8 +4,8 @@ part history_bounds, history_upgrade, history_walk
 
 import error
 import server/store
-import ./access { Appliance, Operator }
-import ./links { LinkId, Source, default_name, link_id, other_link_ids }
+import ./access { Appliance }
+import ./links { LinkId, Source, link_id }
 import ./loads { Loads }
 import ./period { Period }
 import ./posted { Posted, Question, answer_after_post, as_posted, readings_in, true_answer }
@@ -121,6 +121,7 @@ fn add_to_row<By: store.Indexes<Slot, Tree>>(
 ) {
   require time < last_minute
   spec changed = (link, time.round_down(length))
+  claim if fails { identical(rows, old rows) }
   claim fails == (((old rows).row(changed)?.total else 0) + added.total > max_total)
   claim if succeeds {
     rows.differs_only_at(old rows, changed) and total_of(rows) == total_of(old rows) + added.total
@@ -250,20 +251,18 @@ fn move_minute(edit minutes: Trees<MinuteIndexes>, slot: Slot, edit hour: Tree) 
   minutes.remove(slot)
 }
 
-// Gathers one link's traffic, or with no `link`, that of all the customer's links.
-pub fn History.traffic(self, operator: Operator, link: Text?, period: Period) -> Traffic {
-  spec asked = Source { customer: operator.customer, link }
+pub fn History.traffic(self, source: Source, period: Period) -> Traffic {
   claim if succeeds {
     every log: List<Posted> {
       if @accounts_for(log) {
-        result.allows(readings_in(log, asked, period))
-          and result.allows_total(readings_in(log, asked, period))
+        result.allows(readings_in(log, source, period))
+          and result.allows_total(readings_in(log, source, period))
       }
     }
   }
 
   // The total, and whether it's too large, depend only on the links that were asked for.
-  spec total = Question { source: asked, period, scope: :everything }
+  spec total = Question { source, period, scope: :everything }
   claim fails == (@most(total) > Int.max_value())
   claim if succeeds {
     result.period == period
@@ -272,9 +271,8 @@ pub fn History.traffic(self, operator: Operator, link: Text?, period: Period) ->
   }
 
   claim if fails error.Error(refusal) { identical(refusal, too_many_bytes()) }
-  claim if succeeds { identical(some(result), @gathered(asked, period)) }
+  claim if succeeds { identical(some(result), @gathered(source, period)) }
 
-  source = Source { customer: operator.customer, link }
   proof reads_enough(@hours.entries(), source, period, 1h)
   proof reads_enough(@minutes.entries(), source, period, 1m)
   var traffic = Traffic.new(period)
@@ -312,21 +310,46 @@ fn add_rows<By: store.Indexes<Slot, Tree>>(
 
   claim if succeeds { has_gathered(traffic, old traffic, own, length, source) }
 
+  links = links_to_read(rows, source)
+  proof rows_read_are_in_order(rows, source, period, length)
   spec var done = 0
-  for link in links_to_read(rows, source) {
+  for at, link in links {
+    invariant 0 <= done <= own.size and traffic.most(:everything) <= Int.max_value()
+    invariant every i in 0..own.size {
+      (i >= done) == (at < links.size and own[i].0.0 >= links[at])
+    }
+
+    invariant identical(some(traffic), with_rows(old traffic, own[..done], length))
+    invariant has_gathered(traffic, old traffic, own[..done], length, source)
+
     first: Slot = (link, traffic.period.from.round_down(length))
     end: Slot = (link, traffic.period.to)
     walk = rows.all().from(first).before(end)
-    proof walk_gives_rows_read(rows, walk.rows_left(), source, period, length)
+    spec on_link = walk.rows_left()
+    prove source.has(link)
+    prove every slot: Slot {
+      is_walked = slot.0 == link and is_read(slot, length, source, period)
+      identical(on_link.get(slot), if is_walked { rows.row(slot) } else { none })
+    }
+
+    prove every i in 0..own.size { on_link.has(own[i].0) == (own[i].0.0 == link) }
+    prove every i in 0..own.size { (i >= done) == (own[i].0.0 >= link) }
     for row in walk {
       invariant 0 <= done <= own.size and traffic.most(:everything) <= Int.max_value()
-      invariant every i in 0..own.size { _rest.rows_left().has(own[i].0) == (i >= done) }
+      invariant every i in 0..own.size {
+        (i >= done) == (_rest.rows_left().has(own[i].0) or own[i].0.0 > link)
+      }
+
       invariant identical(some(traffic), with_rows(old traffic, own[..done], length))
 
       // The bounds so far are those of the rows so far.
       invariant has_gathered(traffic, old traffic, own[..done], length, source)
 
-      prove done < own.size and own[done].0 == row.key()
+      prove on_link.has(row.key()) and row.key().0 == link
+      prove any i in done..own.size { own[i].0 == row.key() }
+      prove done < own.size and own[done].0 <= row.key()
+      prove own[done].0 == row.key()
+      prove identical(own[done].1, row.value())
       prove most_in(own[..done], length, total) + own[done].1.total
           <= most_in(own, length, total) by {
         next_row_counts(own, done, length, total)
@@ -344,21 +367,55 @@ fn add_rows<By: store.Indexes<Slot, Tree>>(
 
 // Returns the source's links in order, leaving out none that has a row.
 fn links_to_read<By: store.Indexes<Slot, Tree>>(rows: Trees<By>, source: Source) -> List<LinkId> {
-  if source.link is some(name) { return [link_id(source.customer, name)] }
+  claim result.size > 0 and every link in result { source.has(link) }
+  claim every i in 0..result.size {
+    every j in 0..i { result[j] < result[i] }
+  }
 
-  (first, end) = other_link_ids(source.customer)
-  var links: List<LinkId> = [link_id(source.customer, default_name)]
-  var next = first_link(rows.all().from(first).before(end))
+  claim every slot: Slot {
+    if source.has(slot.0) and rows.row(slot) is not none { result.has(slot.0) }
+  }
+
+  var links: List<LinkId> = [source.link]
+  (first, end) = source.others else return links
+  var next = next_link(rows, first, end)
   while next is some(link) {
+    invariant links.size > 0 and every it in links { source.has(it) }
+    invariant if next is some(found) {
+      first < found < end and every it in links { it < found }
+    }
+
+    invariant every i in 0..links.size {
+      every j in 0..i { links[j] < links[i] }
+    }
+
+    invariant every slot: Slot {
+      if source.has(slot.0) and rows.row(slot) is not none {
+        links.has(slot.0) or (next is some(found) and found <= slot.0)
+      }
+    }
+
     links.push(link)
-    next = first_link(rows.all().after(link).before(end))
+    next = next_link(rows, link, end)
   }
 
   links
 }
 
-fn first_link(take walk: store.Iter<Slot, Tree, store.OnDisk>) -> LinkId? {
-  for row in take walk { return row.key().0 }
+// Returns the first link with a row, of those that are between these two.
+fn next_link<By: store.Indexes<Slot, Tree>>(
+  rows: Trees<By>,
+  after: LinkId,
+  end: LinkId,
+) -> LinkId? {
+  claim if result is some(link) { after < link < end }
+  claim every slot: Slot {
+    if after < slot.0 < end and rows.row(slot) is not none {
+      result is some(link) and link <= slot.0
+    }
+  }
+
+  for row in rows.all().after(after).before(end) { return row.key().0 }
   none
 }
 

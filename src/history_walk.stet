@@ -137,29 +137,23 @@ proof fn gathers_next_row(
   claim has_gathered(traffic, first, rows[..done + 1], length, source)
 }
 
-// A walk that has just the rows in the range gives those of `rows_read`, in that order.
-proof fn walk_gives_rows_read<By: store.Indexes<Slot, Tree>>(
+// `rows_read` has just the rows in the range, in the order that walks give them.
+proof fn rows_read_are_in_order<By: store.Indexes<Slot, Tree>>(
   rows: Trees<By>,
-  left: SpecMap<Slot, Tree>,
   source: Source,
   period: Period,
   length: RowLength,
 ) {
-  require every slot: Slot {
-    identical(
-      left.get(slot),
-      if is_read(slot, length, source, period) { rows.row(slot) } else { none },
-    )
-  }
-
   spec own = rows_read(rows.entries(), source, period, length)
   claim is_in_order(own) by { filters_keep_order(rows.entries(), source, period, length) }
   claim every (slot, tree) in own {
-    is_read(slot, length, source, period) and identical(left.get(slot), some(tree))
+    is_read(slot, length, source, period) and identical(rows.row(slot), some(tree))
   }
 
   claim every slot: Slot {
-    not left.has(slot) or any i in 0..own.size { own[i].0 == slot }
+    if is_read(slot, length, source, period) and rows.row(slot) is not none {
+      any i in 0..own.size { own[i].0 == slot }
+    }
   }
 }
 

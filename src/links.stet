@@ -2,6 +2,7 @@
 import error
 import json { Json }
 import server/store
+import ./access { Operator }
 
 // Every customer has this link, whether or not it has a row.
 pub const default_name = "default"
@@ -27,17 +28,60 @@ pub fn link_id(customer: Str, name: Str) -> LinkId {
   if name == default_name { customer } else { "{customer}/{name}" }
 }
 
-// The IDs of a customer's other links are from the first of these until just before the second,
-// since 0 is the character after the slash.
-pub fn other_link_ids(customer: Str) -> (LinkId, LinkId) { ("{customer}/", "{customer}0") }
+// What a report covers: `link`, and any links whose IDs are between the two in `others`.
+pub type Source { pub readonly link: LinkId, pub readonly others: (LinkId, LinkId)? }
+  claim if @others is some((after, _)) { @link < after }
 
-// What a report covers: one of a customer's links, or with no `link`, all of them together.
-pub data Source { customer: Text, link: Text? }
+// Returns one of the operator's customer's links, or with no name, all of them together. This is
+// the only way to make a Source, so a report can't reach another customer.
+pub fn Source.new(operator: Operator, link_name: Text?) -> Source {
+  customer = operator.customer
+  if link_name is some(name) {
+    return Source { link: link_id(customer, name), others: none }
+  }
+
+  // The character after the slash is 0.
+  (after, end) = ("{customer}/", "{customer}0")
+  proof less_past(customer.bytes, after.bytes, customer.size)
+  Source { link: link_id(customer, default_name), others: (after, end) }
+}
 
 pub spec fn Source.has(self, link: LinkId) -> Bool {
-  if @link is some(name) { return link == link_id(@customer, name) }
-  (first, end) = other_link_ids(@customer)
-  link == @customer or first <= link < end
+  link == @link or (@others is some((after, end)) and after < link < end)
+}
+
+// A source has just the links that it's meant to, so no two links share their rows.
+pub proof fn links_are_told_apart(asker: Operator, asked: Text?, customer: Text, name: Text) {
+  require not asker.customer.has('/'), not customer.has('/'), not name.is_empty()
+  claim Source(asker, asked).has(link_id(customer, name))
+    == (customer == asker.customer and (asked is none or asked == name))
+
+  if Source(asker, asked).others is some((after, end)) {
+    between_means_prefix(
+      asker.customer.bytes,
+      after.bytes,
+      link_id(customer, name).bytes,
+      end.bytes,
+    )
+  }
+}
+
+proof fn between_means_prefix(customer: [u8], after: [u8], link: [u8], end: [u8]) {
+  require after == customer + ['/'], end == customer + ['0']
+  claim (after.less(link) and link.less(end))
+    == (link.size > after.size and link[..after.size] == after)
+
+  spec size = min(customer.size, link.size)
+  if link[..size] == customer[..size] {
+    less_past(after, link, size)
+    less_past(link, end, size)
+    if link.size > size and link[size] == '/' { less_past(after, link, size + 1) }
+    if link.size > size and link[size] == '0' { less_past(link, end, size + 1) }
+  } else {
+    less_before(after, link, size)
+    less_before(link, end, size)
+    prove after[..size] == end[..size]
+  }
 }
 
 // A row's key is a customer and a link's name.
@@ -51,9 +95,10 @@ pub fn Links.has(self, customer: Str, name: Str) -> Bool {
   name == default_name or @speeds.has((customer, name))
 }
 
-// Refuses a report on a link that isn't its customer's.
-pub fn Links.check_asked(self, customer: Str, link: Text?) {
-  if link is some(name) and not @has(customer, name) { fail unknown_link(404) }
+// Returns what a report is to cover, unless it names a link that isn't the customer's.
+pub fn Links.source(self, operator: Operator, link_name: Text?) -> Source {
+  if link_name is some(name) and not @has(operator.customer, name) { fail unknown_link(404) }
+  Source(operator, link_name)
 }
 
 pub fn unknown_link(status: u16) -> error.Error {

@@ -1,6 +1,5 @@
 // The routes from which operators get their reports. A claim can't see through `database.read`, so
-// each handler only checks the link, and passes its inputs to a function whose claims are about the
-// whole reply.
+// each handler only passes its inputs to a function whose claims are about the whole reply.
 import addr
 import error
 import json { Json }
@@ -29,22 +28,19 @@ pub fn add_routes(edit router: http.Router<Text>) {
 
 fn show_block(operator: Operator, request: Request, query: BlockQuery) -> BlockReply {
   database.read(request, state => {
-    state.links.check_asked(operator.customer, query.link)
-    block_report(state.history, operator, query)
+    block_report(state.history, state.links.source(operator, query.link), query)
   })
 }
 
 fn list_heavy(operator: Operator, request: Request, query: HeavyQuery) -> HeavyReply {
   database.read(request, state => {
-    state.links.check_asked(operator.customer, query.link)
-    heavy_report(state.history, operator, query)
+    heavy_report(state.history, state.links.source(operator, query.link), query)
   })
 }
 
 fn list_growth(operator: Operator, request: Request, query: GrowthQuery) -> GrowthReply {
   database.read(request, state => {
-    state.links.check_asked(operator.customer, query.link)
-    growth_report(state.history, operator, query)
+    growth_report(state.history, state.links.source(operator, query.link), query)
   })
 }
 
@@ -89,8 +85,7 @@ BlockQuery is http.Query { null_is_none = false }
 
 data BlockReply is Json { link: Text?, period: PeriodReply, block: addr.Net, bytes: Bounds }
 
-fn block_report(history: History, operator: Operator, query: BlockQuery) -> BlockReply {
-  spec source = Source { customer: operator.customer, link: query.link }
+fn block_report(history: History, source: Source, query: BlockQuery) -> BlockReply {
   spec asked = Period { from: query.from, to: query.to }
   claim succeeds == is_answerable(history, source, asked)
   claim if succeeds { result.period.has_total_of(history, source) }
@@ -104,7 +99,7 @@ fn block_report(history: History, operator: Operator, query: BlockQuery) -> Bloc
     }
   }
 
-  traffic = history.traffic(operator, query.link, checked_period(query.from, query.to))
+  traffic = history.traffic(source, checked_period(query.from, query.to))
   block = Block.of_net(query.block)
   bytes = traffic.bounds(Region { block })
   BlockReply { link: query.link, period: period_reply(traffic), block: block.net(), bytes }
@@ -147,8 +142,7 @@ spec fn HeavyBlock.is_true_of(self, rest: Region, readings: [Reading]) -> Bool {
     and @without_children.has(bytes_in(readings, rest))
 }
 
-fn heavy_report(history: History, operator: Operator, query: HeavyQuery) -> HeavyReply {
-  spec source = Source { customer: operator.customer, link: query.link }
+fn heavy_report(history: History, source: Source, query: HeavyQuery) -> HeavyReply {
   spec asked = Period { from: query.from, to: query.to }
   claim succeeds == is_answerable(history, source, asked)
   claim if succeeds { result.period.has_total_of(history, source) }
@@ -185,7 +179,7 @@ fn heavy_report(history: History, operator: Operator, query: HeavyQuery) -> Heav
   }
 
   period = checked_period(query.from, query.to)
-  traffic = history.traffic(operator, query.link, period)
+  traffic = history.traffic(source, period)
   threshold = threshold_for(query.percent, traffic.total())
   regions = heavy.listed_blocks(Traffic.new(period), traffic, threshold)
   maybe_regions = heavy.maybe_blocks(Traffic.new(period), traffic, threshold, regions)
@@ -256,8 +250,7 @@ GrowthReply is Json {
   skip maybe_regions
 }
 
-fn growth_report(history: History, operator: Operator, query: GrowthQuery) -> GrowthReply {
-  spec source = Source { customer: operator.customer, link: query.link }
+fn growth_report(history: History, source: Source, query: GrowthQuery) -> GrowthReply {
   spec first = Period { from: query.before_from, to: query.before_to }
   spec second = Period { from: query.after_from, to: query.after_to }
   claim succeeds
@@ -301,8 +294,8 @@ fn growth_report(history: History, operator: Operator, query: GrowthQuery) -> Gr
 
   before = checked_period(query.before_from, query.before_to)
   after = checked_period(query.after_from, query.after_to)
-  earlier = history.traffic(operator, query.link, before)
-  later = history.traffic(operator, query.link, after)
+  earlier = history.traffic(source, before)
+  later = history.traffic(source, after)
   threshold = threshold_for(query.percent, later.total())
   regions = heavy.listed_blocks(earlier, later, threshold)
   maybe_regions = heavy.maybe_blocks(earlier, later, threshold, regions)
@@ -346,17 +339,16 @@ fn outcome<T>(report: fn() -> T fails error.Error) -> Outcome<T> {
 pub fn block_report_is_private(
   one: History,
   other: History,
-  operator: Operator,
+  source: Source,
   query: BlockQuery,
 ) -> ProofOnly<Bool> fails nothing {
-  spec source = Source { customer: operator.customer, link: query.link }
   proved require one.is_same_for(other, source)
   claim result
 
   proof others_change_no_traffic(one, other, source, Period { from: query.from, to: query.to })
 
-  first = outcome(() => block_report(one, operator, query))
-  second = outcome(() => block_report(other, operator, query))
+  first = outcome(() => block_report(one, source, query))
+  second = outcome(() => block_report(other, source, query))
   prove if first is :replied(_) { identical(first, second) }
   proof_only(identical(first, second))
 }
@@ -364,17 +356,16 @@ pub fn block_report_is_private(
 pub fn heavy_report_is_private(
   one: History,
   other: History,
-  operator: Operator,
+  source: Source,
   query: HeavyQuery,
 ) -> ProofOnly<Bool> fails nothing {
-  spec source = Source { customer: operator.customer, link: query.link }
   proved require one.is_same_for(other, source)
   claim result
 
   proof others_change_no_traffic(one, other, source, Period { from: query.from, to: query.to })
 
-  first = outcome(() => heavy_report(one, operator, query))
-  second = outcome(() => heavy_report(other, operator, query))
+  first = outcome(() => heavy_report(one, source, query))
+  second = outcome(() => heavy_report(other, source, query))
   prove (first is :replied(_)) == (second is :replied(_))
   prove if first is :replied(_) { identical(first, second) }
   proof_only(identical(first, second))
@@ -383,10 +374,9 @@ pub fn heavy_report_is_private(
 pub fn growth_report_is_private(
   one: History,
   other: History,
-  operator: Operator,
+  source: Source,
   query: GrowthQuery,
 ) -> ProofOnly<Bool> fails nothing {
-  spec source = Source { customer: operator.customer, link: query.link }
   proved require one.is_same_for(other, source)
   claim result
 
@@ -400,8 +390,8 @@ pub fn growth_report_is_private(
     to: query.after_to,
   })
 
-  first = outcome(() => growth_report(one, operator, query))
-  second = outcome(() => growth_report(other, operator, query))
+  first = outcome(() => growth_report(one, source, query))
+  second = outcome(() => growth_report(other, source, query))
   prove (first is :replied(_)) == (second is :replied(_))
   prove if first is :replied(_) { identical(first, second) }
   proof_only(identical(first, second))
