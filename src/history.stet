@@ -6,7 +6,7 @@ import error
 import server/store
 import ./access { Appliance }
 import ./links { LinkId, Source, link_id }
-import ./loads { Loads }
+import ./loads { Loads, post_is_in_the_loads }
 import ./period { Period }
 import ./posted { Posted, Question, answer_after_post, as_posted, readings_in, true_answer }
 import ./region { Region }
@@ -83,6 +83,18 @@ pub fn History.record(
     every log: List<Posted>, readings: List<Reading> {
       if (old self).accounts_for(log) and added.summarizes(readings) {
         @accounts_for(log + as_posted(own, time, readings))
+      }
+    }
+  }
+
+  claim if succeeds {
+    @loads.follows(old @loads, own, time, added.total) and @uncounted == old @uncounted
+  }
+
+  claim if succeeds {
+    every log: List<Posted>, readings: List<Reading> {
+      if (old @loads).accounts_for(log) and added.summarizes(readings) {
+        @loads.accounts_for(log + as_posted(own, time, readings))
       }
     }
   }
@@ -177,6 +189,7 @@ pub fn History.merge_times(self) -> store.Times<Slot> { @minutes.times(it => it.
 pub fn History.merge_hour(edit self, minute: Slot) {
   require minute.1 >= first_minute
   claim @total() == (old self).total()
+  claim identical(@loads, old @loads) and @uncounted == old @uncounted
   claim if (old self).is_aligned() { @loosens(old self) }
   claim every log: List<Posted> {
     if (old self).accounts_for(log) { @accounts_for(log) }

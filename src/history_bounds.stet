@@ -125,11 +125,17 @@ pub spec fn History.loosens(self, before: History) -> Bool {
   }
 }
 
-// Whether this could follow `before` by one post, one merge or no change at all.
+// Whether this could follow `before` by one post, one merge or no change at all. Until the upgrade
+// is over, the loads may also change by themselves.
 pub spec fn History.is_step_from(self, before: History) -> Bool {
-  not before.is_aligned()
-    or @loosens(before)
-    or any link: LinkId, time: Moment, added: Tree { @follows(before, link, time, added) }
+  keeps_loads = identical(@loads, before.loads) or not before.is_upgraded()
+  (@is_upgraded() or not before.is_upgraded())
+    and (not before.is_aligned()
+      or (@loosens(before) and keeps_loads)
+      or any link: LinkId, time: Moment, added: Tree {
+        @follows(before, link, time, added)
+          and @loads.follows(before.loads, link, time, added.total)
+      })
 }
 
 // Whether some minutes have been moved into the tree that's to be saved at `slot`, in such a way

@@ -11,6 +11,14 @@ pub fn History.is_upgraded(self) -> Bool { @uncounted is :no_trees }
 
 // Adds some more trees to the loads. It saves its place with them, so a crash loses only time.
 pub fn History.upgrade_some(edit self) {
+  claim identical(@minutes, old @minutes) and identical(@hours, old @hours)
+  claim if (old self).is_upgraded() { identical(self, old self) }
+
+  // So a new store's loads stay empty.
+  claim if every slot: Slot { @minutes.row(slot) is none and @hours.row(slot) is none } {
+    identical(@loads, old @loads)
+  }
+
   match @uncounted {
     :minutes_and_hours(after) => {
       totals = next_totals(@minutes, after)
@@ -34,5 +42,7 @@ fn next_totals<By: store.Indexes<Slot, Tree>>(
   rows: Trees<By>,
   after: Slot?,
 ) -> List<(Slot, Bytes)> {
+  claim every (slot, _) in result { rows.row(slot) is not none }
+
   rows.all().after(after).limit(trees_per_change).map(row => (row.key(), row.value().total))
 }

@@ -4,9 +4,10 @@ import json { Json }
 import server/http { Request }
 import server/verbs { Verbs }
 import ./access { Operator }
-import ./links { Link, Speed }
+import ./links { Link, LinkId, Speed, link_id }
 import ./loads { Loads }
 import ./period { Period, is_whole_minute, minute_number, minute_start }
+import ./posted { Posted, bytes_during, true_full_minutes, true_peak }
 import ./state { database }
 import ./tree { Bounds }
 
@@ -28,6 +29,20 @@ data LinkUsage is Json {
   full_periods: List<Period>? = none,
 }
 
+spec fn LinkUsage.is_true_of(self, log: [Posted], link: LinkId, first: Int, end: Int) -> Bool {
+  @bytes.has(bytes_during(log, link, first, end))
+    and @peak.has(true_peak(log, link, first, end))
+    and match (@bits_per_second, @full_minutes) {
+      (some(speed), some(full)) => full.has(true_full_minutes(log, link, first, end, speed))
+      (none, none) => true
+      else => false
+    }
+}
+
+spec fn LinkUsage.is_exact(self) -> Bool {
+  @bytes.is_exact() and @peak.is_exact() and (@full_minutes?.is_exact() else true)
+}
+
 fn list_usage(operator: Operator, request: Request, query: LinksQuery) -> LinksReply {
   database.read(request, state => {
     links_report(state.history.loads, operator, state.links.of(operator.customer), query)
@@ -35,6 +50,24 @@ fn list_usage(operator: Operator, request: Request, query: LinksQuery) -> LinksR
 }
 
 fn links_report(loads: Loads, operator: Operator, links: [Link], query: LinksQuery) -> LinksReply {
+  spec from = minute_number(query.from)
+  spec to = minute_number(query.to)
+  claim if succeeds {
+    query.from.micros() == 60_000_000 * from and query.to.micros() == 60_000_000 * to
+  }
+
+  claim if succeeds {
+    result.links.size == links.size and every i, link in links {
+      (entry, id) = (result.links[i], link_id(operator.customer, link.name))
+      entry.name == link.name
+        and entry.bits_per_second == link.bits_per_second
+        and (entry.is_exact() or not loads.is_placed(id, from, to))
+        and every log: List<Posted> {
+          if loads.accounts_for(log) { entry.is_true_of(log, id, from, to) }
+        }
+    }
+  }
+
   (first, end) = (minute_number(query.from), minute_number(query.to))
   if not (is_whole_minute(query.from) and is_whole_minute(query.to) and first < end) {
     fail error.bad_request("The times have to be whole minutes, in order.", code: "bad_period")
@@ -45,6 +78,18 @@ fn links_report(loads: Loads, operator: Operator, links: [Link], query: LinksQue
 }
 
 fn link_usage(loads: Loads, operator: Operator, link: Link, first: Int, end: Int) -> LinkUsage {
+  spec id = link_id(operator.customer, link.name)
+  claim if succeeds {
+    result.name == link.name and result.bits_per_second == link.bits_per_second
+  }
+
+  claim if succeeds and loads.is_placed(id, first, end) { result.is_exact() }
+  claim if succeeds {
+    every log: List<Posted> {
+      if loads.accounts_for(log) { result.is_true_of(log, id, first, end) }
+    }
+  }
+
   usage = loads.usage(operator, link, first, end)
   entry = LinkUsage {
     name: link.name,

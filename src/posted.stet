@@ -1,6 +1,6 @@
 // The truth that the bounds are about. The service never keeps it, so only claims use this module.
 import ./links { LinkId, Source }
-import ./period { Period }
+import ./period { Period, minute_number }
 import ./tree { Reading, Scope, true_bytes_in }
 
 // One count from a post that was saved. A list of all of them is called a log.
@@ -38,4 +38,69 @@ pub proof fn answer_after_post(
   claim true_answer(log + as_posted(link, time, readings), question)
     == true_answer(log, question)
       + (if question.is_about(link, time) { true_bytes_in(readings, question.scope) } else { 0 })
+}
+
+// The rest is about one link's minutes, from the one numbered `first` until just before `end`.
+
+pub spec fn bytes_during(log: [Posted], link: LinkId, first: Int, end: Int) -> Int {
+  claim result >= 0
+  claim if end <= first { result == 0 }
+
+  log.sum(it => if it.link == link and first <= minute_number(it.time) < end {
+    it.reading.bytes
+  } else {
+    0
+  })
+}
+
+pub spec fn true_peak(log: [Posted], link: LinkId, first: Int, end: Int) -> Int {
+  decreases end - first
+  claim result >= 0
+
+  if end <= first { return 0 }
+  max(true_peak(log, link, first, end - 1), bytes_during(log, link, end - 1, end))
+}
+
+// A minute is full if its bits are at least 90% of what the link carries in 60 seconds.
+pub spec fn true_full_minutes(
+  log: [Posted],
+  link: LinkId,
+  first: Int,
+  end: Int,
+  speed: Int,
+) -> Int {
+  decreases end - first
+
+  if end <= first { return 0 }
+  is_full = 100 * 8 * bytes_during(log, link, end - 1, end) >= 90 * 60 * speed
+  true_full_minutes(log, link, first, end - 1, speed) + (if is_full { 1 } else { 0 })
+}
+
+pub proof fn bytes_add_up(log: [Posted], link: LinkId, first: Int, middle: Int, end: Int) {
+  require first <= middle <= end
+  claim bytes_during(log, link, first, end)
+    == bytes_during(log, link, first, middle) + bytes_during(log, link, middle, end)
+}
+
+pub proof fn bytes_after_post(
+  log: [Posted],
+  link: LinkId,
+  time: Moment,
+  readings: [Reading],
+  asked: LinkId,
+  first: Int,
+  end: Int,
+) {
+  spec is_asked = asked == link and first <= minute_number(time) < end
+  claim bytes_during(log + as_posted(link, time, readings), asked, first, end)
+    == bytes_during(log, asked, first, end)
+      + (if is_asked { readings.sum(reading => reading.bytes) } else { 0 })
+}
+
+// A link's total in `/links` is about the same bytes as its total in the other reports.
+pub proof fn minutes_are_the_period(log: [Posted], source: Source, period: Period) {
+  require source.others is none
+  require period.from.micros() % 60_000_000 == 0, period.to.micros() % 60_000_000 == 0
+  claim bytes_during(log, source.link, minute_number(period.from), minute_number(period.to))
+    == true_answer(log, Question { source, period, scope: :everything })
 }

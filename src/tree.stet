@@ -19,6 +19,8 @@ pub data Bounds is Json { at_least: Int, at_most: Int }
 
 pub spec fn Bounds.has(self, bytes: Int) -> Bool { @at_least <= bytes <= @at_most }
 
+pub spec fn Bounds.is_exact(self) -> Bool { @at_least == @at_most }
+
 pub type Tree { pub readonly nodes: List<Node>, pub readonly total: Bytes }
   claim @total == @nodes.sum(node => node.bytes)
 
