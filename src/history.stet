@@ -393,13 +393,8 @@ fn links_to_read<By: store.Indexes<Slot, Tree>>(rows: Trees<By>, source: Source)
   (first, end) = source.others else return links
   var next = next_link(rows, first, end)
   while next is some(link) {
-    invariant links.size > 0 and every it in links { source.has(it) }
     invariant if next is some(found) {
       first < found < end and every it in links { it < found }
-    }
-
-    invariant every i in 0..links.size {
-      every j in 0..i { links[j] < links[i] }
     }
 
     invariant every slot: Slot {

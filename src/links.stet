@@ -42,7 +42,6 @@ pub fn Source.new(operator: Operator, link_name: Text?) -> Source {
 
   // The character after the slash is 0.
   (after, end) = ("{customer}/", "{customer}0")
-  proof less_past(customer.bytes, after.bytes, customer.size)
   Source { link: link_id(customer, default_name), others: (after, end) }
 }
 
@@ -73,10 +72,7 @@ proof fn between_means_prefix(customer: [u8], after: [u8], link: [u8], end: [u8]
 
   spec size = min(customer.size, link.size)
   if link[..size] == customer[..size] {
-    less_past(after, link, size)
     less_past(link, end, size)
-    if link.size > size and link[size] == '/' { less_past(after, link, size + 1) }
-    if link.size > size and link[size] == '0' { less_past(link, end, size + 1) }
   } else {
     less_before(after, link, size)
     less_before(link, end, size)

@@ -6,7 +6,7 @@ import server/store
 import ./access { Operator }
 import ./links { Link, LinkId, link_id }
 import ./period { minute_number }
-import ./posted { Posted, as_posted, bytes_add_up, bytes_after_post, bytes_during }
+import ./posted { Posted, as_posted, bytes_add_up, bytes_during }
 import ./tree { Bytes, Reading, Tree }
 import ./usage { Usage, are_true_minutes }
 

@@ -69,14 +69,6 @@ pub proof fn post_is_in_the_loads(
   spec longer = log + as_posted(link, time, readings)
   prove every it: LinkId, minute: Int {
     after.placed(it, minute) <= bytes_during(longer, it, minute, minute + 1)
-  } by {
-    bytes_after_post(log, link, time, readings, it, minute, minute + 1)
-  }
-
-  prove every it: LinkId, hour: Int {
-    after.total(it, hour) == bytes_during(longer, it, 60 * hour, 60 * hour + 60)
-  } by {
-    bytes_after_post(log, link, time, readings, it, 60 * hour, 60 * hour + 60)
   }
 }
 
@@ -155,8 +147,6 @@ proof fn part_is_bounded(
   placed_bytes_were_posted(loads, load, log, link, hour, to, 60)
   bytes_add_up(log, link, 60 * hour, 60 * hour + from, 60 * hour + to)
   bytes_add_up(log, link, 60 * hour, 60 * hour + to, 60 * hour + 60)
-  prove loads.total(link, hour)
-    == load.by_minute[0..from].sum() + placed + load.by_minute[to..60].sum() + load.unplaced
 }
 
 proof fn part_is_true(

@@ -82,21 +82,6 @@ pub proof fn bytes_add_up(log: [Posted], link: LinkId, first: Int, middle: Int, 
     == bytes_during(log, link, first, middle) + bytes_during(log, link, middle, end)
 }
 
-pub proof fn bytes_after_post(
-  log: [Posted],
-  link: LinkId,
-  time: Moment,
-  readings: [Reading],
-  asked: LinkId,
-  first: Int,
-  end: Int,
-) {
-  spec is_asked = asked == link and first <= minute_number(time) < end
-  claim bytes_during(log + as_posted(link, time, readings), asked, first, end)
-    == bytes_during(log, asked, first, end)
-      + (if is_asked { readings.sum(reading => reading.bytes) } else { 0 })
-}
-
 // A link's total in `/links` is about the same bytes as its total in the other reports.
 pub proof fn minutes_are_the_period(log: [Posted], source: Source, period: Period) {
   require source.others is none

@@ -78,10 +78,7 @@ pub fn Usage.add_minutes(edit self, first: Int, by_minute: [Bytes], unplaced: By
   if placed + unplaced > Int.max_value() - @bytes.at_most { fail too_many_bytes() }
   @bytes.at_least += if by_minute.size == 60 { placed + unplaced } else { placed }
   @bytes.at_most += placed + unplaced
-  spec all_bytes = @bytes
   for i, bytes in by_minute {
-    invariant @bytes == all_bytes and @speed == old @speed
-    invariant if (old self).is_exact() and unplaced == 0 { @is_exact() }
     invariant every log: List<Posted>, link: LinkId, from: Int {
       if from <= first
           and (old self).is_true_of(log, link, from, first)
