@@ -1,5 +1,6 @@
 // Sends the built server the largest post that it allows, kills it, and asks for the longest
-// reports. Then it sends a busy appliance's week of posts, which is more than a scene may send.
+// reports. Then it fills 20 links, and sends a busy appliance's week of posts, which are more than
+// a scene may send.
 // Tests of behavior, races and failures are in src/main.tests.
 import error
 import exec
@@ -11,12 +12,14 @@ import web
 
 data Created is Json { id: Text, token: Text = "" }
 data Count is Json { address: Text, bytes: Int }
-data Post is Json { time: Text, counts: List<Count> }
+data Post is Json { time: Text, counts: List<Count>, link: Text? = none }
 data Receipt is Json { bytes: Int }
 data Bounds is Json { at_least: Int, at_most: Int }
 data Listed is Json { block: Text }
 data Report is Json { blocks: List<Listed>, maybe: List<Listed> }
 data BlockReport is Json { bytes: Bounds }
+data LinkUsage is Json { bytes: Bounds, peak: Bounds, full_minutes: Bounds? }
+data LinksReport is Json { links: List<LinkUsage> }
 
 const admin_token = "a-long-token-for-the-script"
 const most_counts = 100_000
@@ -48,9 +51,17 @@ fn client_for(customer: Str, role: Str) -> web.Client {
   client_with(client_with(admin_token).post_json<Created>("/customers/{customer}/keys", body).token)
 }
 
-// Returns the new customer's appliance and operator.
-fn add_customer() -> (web.Client, web.Client) {
-  customer = client_with(admin_token).post_json<Created>("/customers", `{"name":"Acme"}`).id
+// Returns the new customer's appliance and operator. Its links are as fast as a link may be.
+fn add_customer(links: [Text] = []) -> (web.Client, web.Client) {
+  admin = client_with(admin_token)
+  customer = admin.post_json<Created>("/customers", `{"name":"Acme"}`).id
+  for link in links {
+    _ = admin.request("/customers/{customer}/links/{link}", web.Request {
+      method: "PUT",
+      body: :bytes("application/json", `{"bits_per_second":100000000000000}`),
+    })
+  }
+
   (client_for(customer, "appliance"), client_for(customer, "operator"))
 }
 
@@ -99,6 +110,64 @@ fn check_busy_week() {
   }
 }
 
+fn exactly(bytes: Int) -> Bounds { Bounds { at_least: bytes, at_most: bytes } }
+
+const earliest = "0001-01-01T00:00:00Z"
+const latest = "9999-01-01T00:00:00Z"
+
+fn is_too_many_bytes(operator: web.Client, path: Url) -> Bool {
+  _ = operator.get(path) catch error.Error(e) { return e.code == "422" }
+  false
+}
+
+// Sends the largest post to each of 20 links, and then fills one until its total is too large.
+fn check_most_links(counts: List<Count>) {
+  var names = List.filled_by(19, i => "{i.zero_pad(40)}")
+  names.push("default")
+  (appliance, operator) = add_customer(names)
+  total = counts.sum(count => count.bytes)
+  for link in names {
+    _ = appliance.post_json<Receipt>("/traffic", json.encode(Post {
+      time: "{days_ago(3)}",
+      counts,
+      link,
+    }))
+  }
+
+  expected = LinkUsage { bytes: exactly(total), peak: exactly(total), full_minutes: exactly(0) }
+  if operator.get_json<LinksReport>("/links?from={earliest}&to={latest}").links
+      != List.filled(20, expected) {
+    panic("a link's figures are wrong")
+  }
+
+  together = operator.get_json<BlockReport>("/traffic?block=::/0&from={earliest}&to={latest}").bytes
+  heavy = operator.get_json<Report>("/heavy?percent=0.1&from={earliest}&to={latest}").blocks
+  if together != exactly(20 * (total - most_bytes)) or heavy[0].block != "192.0.2.1/32" {
+    panic("the links don't add up")
+  }
+
+  // An hour holds 6,000 of the largest counts, and 154 such hours have over 2^63 bytes.
+  fullest = List.filled(6_000, Count { address: "192.0.2.1", bytes: most_bytes })
+  first = days_ago(20)
+  for hour in 0..154 {
+    post = Post { time: "{first + 1h * hour}", counts: fullest }
+    _ = appliance.post_json<Receipt>("/traffic", json.encode(post))
+  }
+
+  most = operator.get_json<LinksReport>("/links?from={first}&to={first + 153h}").links[19]
+  if most.bytes != exactly(153 * 6_000 * most_bytes) or most.full_minutes != exactly(153) {
+    panic("the fullest link's figures are wrong")
+  }
+
+  if not is_too_many_bytes(operator, "/links?from={earliest}&to={latest}") {
+    panic("a total overflowed")
+  }
+
+  if is_too_many_bytes(operator, "/heavy?link={names[0]}&from={earliest}&to={latest}") {
+    panic("one link's traffic stopped a report on another")
+  }
+}
+
 fn main() {
   var server = start()
   (appliance, operator) = add_customer()
@@ -138,6 +207,7 @@ fn main() {
     panic("the blocks that may be heavy are wrong")
   }
 
+  check_most_links(counts)
   check_busy_week()
 
   if exec.stop(server, :term, 10s) is not :exited(0) { panic("the server didn't stop cleanly") }
