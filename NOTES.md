@@ -51,3 +51,5 @@ None.
 - A post to an unknown link is refused even if it has no counts.
 - A link's speed can be changed, but not taken away. A link with none is listed without
   `bits_per_second`.
+- A `PUT` whose path ends before the link's name, or goes on past it, matches no route, so it gets 404
+  and not 400. A speed of `8000.0` counts as a whole number.

@@ -3,10 +3,11 @@
 An HTTP service that summarizes network traffic in bounded space, and reports the most specific
 address blocks that are responsible for the load.
 
-Appliances post byte counts by IPv4 or IPv6 address. For each customer and minute, the service keeps
-a tree of at most 2,000 blocks, and folds light branches into their parents when there are more. A
-day after an hour ends, its minutes are merged into one such tree. Operators get the heavy blocks of
-any period, and the blocks that grew most between two. Each figure comes with bounds.
+Appliances post byte counts by IPv4 or IPv6 address. For each of a customer's links and each minute,
+the service keeps a tree of at most 2,000 blocks, and folds light branches into their parents when
+there are more. A day after an hour ends, its minutes are merged into one such tree, and only their
+totals are kept apart. Operators see which link was full and when, the heavy blocks of any period, and
+the blocks that grew most between two. Each figure comes with bounds.
 
 ## Running it
 
@@ -50,17 +51,68 @@ The reply is this, with your own date and hour:
  "maybe": []}
 ```
 
+## Finding a full link, and what filled it
+
+That post went to the link `default`, which every customer has. Make a 20 Mbit/s link for a branch,
+and fill it for a minute:
+
+    call $ADMIN /customers/$ID/links/branch-in -X PUT --json '{"bits_per_second": 20000000}'
+    call $BOX /traffic -H 'Idempotency-Key: post-2' --json '{"time": "'$HOUR':05:00Z",
+      "link": "branch-in", "counts": [{"address": "203.0.113.7", "bytes": 140000000},
+                                      {"address": "192.0.2.1", "bytes": 1000000}]}'
+
+First ask which link was full, and when:
+
+    call $ANN "/links?from=$HOUR:00:00Z&to=$HOUR:30:00Z"
+
+```json
+{"from": "2027-01-05T09:00:00.000Z", "to": "2027-01-05T09:30:00.000Z",
+ "links": [
+   {"name": "branch-in", "bytes": {"at_least": 141000000, "at_most": 141000000},
+    "peak": {"at_least": 141000000, "at_most": 141000000}, "peak_at": "2027-01-05T09:05:00.000Z",
+    "bits_per_second": 20000000, "full_minutes": {"at_least": 1, "at_most": 1},
+    "full_periods": [{"from": "2027-01-05T09:05:00.000Z", "to": "2027-01-05T09:06:00.000Z"}]},
+   {"name": "default", "bytes": {"at_least": 1000, "at_most": 1000},
+    "peak": {"at_least": 1000, "at_most": 1000}, "peak_at": "2027-01-05T09:00:00.000Z"}]}
+```
+
+Then ask what filled that link in that period:
+
+    call $ANN "/heavy?link=branch-in&from=$HOUR:05:00Z&to=$HOUR:06:00Z"
+
+```json
+{"link": "branch-in",
+ "period": {"from": "2027-01-05T09:05:00.000Z", "to": "2027-01-05T09:06:00.000Z",
+            "total": {"at_least": 141000000, "at_most": 141000000}},
+ "threshold": 1410000,
+ "blocks": [
+   {"block": "203.0.113.7/32", "bytes": {"at_least": 140000000, "at_most": 140000000},
+    "without_children": {"at_least": 140000000, "at_most": 140000000}}],
+ "maybe": []}
+```
+
+Once the hour is merged, `/links` still gives those minutes, but `/heavy` knows only the whole hour.
+It then lists nothing for a part of it, so ask again for the period in its reply's `uncut`.
+
+- **Post at least once a minute.** All of a post's bytes count in the minute of its `time`, so a post
+  that covers five minutes makes one look full and four look idle.
+- **Make each direction of a line its own link,** such as `branch-in` and `branch-out`. A link has one
+  speed, and two directions that are added together can look full when neither is.
+
 ## Routes
 
 | Who | Route | What it does |
 |-|-|-|
-| Appliance | `POST /traffic` | Adds `counts` to the minute that `time` is in |
-| Operator | `GET /heavy?from&to&percent` | Lists the heavy blocks, and those that may be |
-| Operator | `GET /growth?before_from&before_to&after_from&after_to&percent` | Lists the blocks that grew most, and those that may have |
-| Operator | `GET /traffic?from&to&block` | Gives the bounds for any one block or address |
+| Appliance | `POST /traffic` | Adds `counts` to the minute that `time` is in, on `link` |
+| Operator | `GET /links?from&to` | Says how busy each link was, and when it was full |
+| Operator | `GET /heavy?from&to&percent&link` | Lists the heavy blocks, and those that may be |
+| Operator | `GET /growth?before_from&before_to&after_from&after_to&percent&link` | Lists the blocks that grew most, and those that may have |
+| Operator | `GET /traffic?from&to&block&link` | Gives the bounds for any one block or address |
 | Administrator | `POST /customers`, `GET /customers` | Adds and lists customers |
 | Administrator | `POST /customers/ID/keys`, `GET /customers/ID/keys` | Issues and lists keys. A token is shown only once |
 | Administrator | `DELETE /customers/ID/keys/KEY_ID` | Revokes a key |
+| Administrator | `PUT /customers/ID/links/NAME` | Makes a link or sets its speed, from `bits_per_second` |
+| Administrator | `GET /customers/ID/links` | Lists all of a customer's links, by name |
 | Anyone | `GET /healthz` | Says whether the server is ready |
 
 - **Posts add up, and a saved one can't be removed,** so send each with its own `Idempotency-Key`. A
@@ -71,6 +123,19 @@ The reply is this, with your own date and hour:
   nothing is saved. A refused post may be corrected and sent again under the same key. A retry of a
   saved post gets its receipt even if its time has since become too old, and what's stored is
   reported however old it is.
+- **A link's name** is 1 to 40 lowercase ASCII letters, digits or hyphens, and its speed is a whole
+  number from 1 to 10^14. Links can't be removed, and a customer may have 20, counting `default`.
+  Another gets 422 `too_many_links`. `default` has no speed until one is set.
+- **`link` is optional.** A post without it goes to `default`, and a report without it covers all links
+  together. With it, a report is what a customer with only that link's posts would get, with `link`
+  added. A name that the customer doesn't have gets `unknown_link`, with 422 for a post and 404 for a
+  report. Any of a customer's appliances may post to any of its links.
+- **`/links`** takes whole minutes, in order, or else it's 400 `bad_period`. `bytes` is a link's total,
+  and `peak` is the bytes in its busiest minute. `peak_at` is the earliest minute with the largest lower
+  bound, and is left out if that's 0. A minute is full if it has at least 90% of what the link's present
+  speed carries in 60 seconds. A link with a speed has `full_minutes`, and `full_periods`, which are the
+  ten longest runs of surely full minutes, clipped to the period. The longest comes first, and the
+  earliest on a tie. All of these stay exact after a merge and for late posts.
 - **Times** are RFC 3339. In a query, write the `+` of `+08:00` as `%2B`. A period includes its start
   and not its end.
 - **A block is in `blocks`** if it surely has `threshold` bytes without that list's blocks inside it,
@@ -85,43 +150,69 @@ The reply is this, with your own date and hour:
   of the threshold is still in neither list.** `GET /traffic` gives its bounds, if you know its address.
 - **If a period cuts through a stored minute or hour,** that one counts toward upper bounds only, so
   half of an old hour lists nothing. The reply's period then has `uncut`, which is the period to ask
-  for to avoid that.
-- **The administrator's lists** have 200 items a page. Pass a reply's `next` as `?cursor=`.
+  for to avoid that. `/links` isn't affected.
+- **The administrator's lists of customers and keys** have 200 items a page. Pass a reply's `next` as
+  `?cursor=`.
 
 **Hours are kept for good,** so it's each minute and hour that takes bounded space, and the disk keeps
-growing. With every tree full, a customer's year took 0.5 GB for IPv4 and 0.8 GB for IPv6. A report on
+growing. With every tree full, one link's year took 0.5 GB for IPv4 and 0.8 GB for IPv6. A report on
 a day then took 0.6 s, one on a year 5 s, and one on five years 18 s, in about 120 MB of memory. A
 report may take two minutes. **There's no quota** on a customer's disk or reports, and all customers
 share the disk, the cores and the memory.
 
+**A year of 20 busy links,** with every tree full, took 4.7 GB for IPv4 and 11 GB for IPv6. The server
+used under 170 MB of memory, and reports that end at the present took about this long:
+
+| Report | An hour | A day | A month | A year |
+|-|-|-|-|-|
+| `/links` | 0.01 s | 0.01 s | 0.01 s | 0.1 s |
+| `/heavy` on one link | 0.02 s | 0.4 s | 0.5 s | 2 s |
+| `/heavy` on all 20 together | 0.3 s | 7 s | 9 s | 50 s |
+
+So on all 20 together, a period of much over two years won't finish in the two minutes.
+
+**Data from before there were links** belongs to `default`. The first start reads it all before it
+serves, which took about a second for a busy customer's year, and an older build can't open it after
+that. Bytes that were already in a merged hour have no known minute. So in `/links`, each minute of
+that hour may have none or all of them, and they count toward the lower bound of `bytes` only if the
+whole hour is in the period.
+
 ## What's proved, and what isn't
 
 Proved, unless a call is stopped by a panic or a limit:
-- **The stored trees stay true.** For every customer, period and block, what was posted lies between
-  the least and the most that the trees allow. That holds of a new store, and after each post and
-  each merge. No route or job can change the trees except to add a post or to widen their bounds.
+- **The stored trees stay true.** For every period and block, on one link or on all of a customer's,
+  what was posted lies between the least and the most that the trees allow. That holds of a new store,
+  and after each post and each merge. No route or job can change the trees except to add a post or to
+  widen their bounds.
 - **Every figure in a report is true** of such trees, in `blocks` and in `maybe`: the total, a block's
   traffic with and without its listed children, and its growth. That allows for a period that cuts
   through a tree's time.
 - **No block is in both lists.**
+- **In `/links`, a link's true total, peak and count of full minutes lie within their bounds,** and the
+  bounds are exact unless the period meets an hour that was merged before there were links. The
+  minutes' totals are true of a new store and after each post. Once the first start is over, no route
+  or job can change them except to add a post to its own link and minute, so a merge changes none.
 - **No byte is lost.** Folding and merging keep the total, and the total that's reported for whole
   hours is exactly what was posted.
-- **A post's summary is true of its counts,** and goes in its own customer's minute, or in its hour
-  if it's late. A merge removes all of one hour's minutes, and no others.
+- **A post's summary is true of its counts,** and goes in its own link's minute, or in its hour
+  if it's late. A merge removes all of one link's minutes in one hour, and no others.
 - **A post is saved only if its time is near the server's clock:** no more than the limit before it,
   or an hour after. The change that saves it refuses no time in between.
-- **A post that's refused for its time or its bytes leaves the trees as they were.**
-- **The trees refuse only what doesn't fit.** They refuse a post only if its minute or hour is full,
+- **A post that's refused for its time, its link or its bytes leaves the trees and the minutes' totals
+  as they were.**
+- **The trees refuse only what doesn't fit.** They refuse a post only if its link's tree has no room,
   and a report only if a period doesn't end after it starts, or has 2^63 bytes. The server can still
   refuse either, as for a full disk, a time limit or one of the checks below.
-- **A report doesn't depend on any other customer's trees,** and nor does its refusal. That says
-  nothing of how long it takes.
+- **`/heavy`, `/growth` and `/traffic` don't depend on any other customer's trees,** or with `link`, on
+  any other link's, and nor do their refusals. That says nothing of how long they take.
 - **No route or job stores a tree of over 2,000 nodes.**
 
 Where the proofs stop:
-- They trust the store's tables, and that the data on disk was saved by this program.
+- They trust the store's tables, that the data on disk was saved by this program, and that a
+  customer's ID has no slash. The store makes each ID, of hex digits.
 - They start from a request that has been read, and a caller whose customer is known. They end at a
-  reply's fields, before those become JSON. They take each report's one-line handler on trust.
+  reply's fields, before those become JSON. They take each report's short handler on trust, which
+  looks up the links and their speeds.
 - They trust the code that turns addresses into blocks, names blocks, and says which are inside
   which (src/block.stet).
 - They're about one change at a time, so they say nothing of crashes or retries.
@@ -134,16 +225,22 @@ Checked at run time:
   proved that one which passes truly has the threshold, or in `maybe` a quarter of it, and that the
   threshold is at least its share of the true total.
 - On every change, the store checks that:
-  - no tree loses bytes, except a minute to the same customer's tree for the same hour
-  - only an appliance adds bytes, and only for its own customer
+  - no tree loses bytes, except a minute to the same link's tree for the same hour
+  - only an appliance adds bytes, and only to a link that its own customer has
   - no folded node has over 0.1% of its tree's total
-  - only the administrator changes customers and keys
+  - only the administrator changes customers, keys and links
+  - no link is removed, and no customer has over 20
 
 Only tested:
 - That a crash or a retry neither loses nor repeats a post, and that a retry is known for seven days.
 - That an appliance isn't shut out for posting often, which is tried with a week of one every 5 s.
 - That a key signs in as its own customer and role, and saves nothing once it's revoked. Also that
   a post's reply and the administrator's lists don't depend on other customers' traffic.
+- That the first start on data from before links works out the minutes' totals rightly, even through a
+  crash.
+- `peak_at` and `full_periods`, that `/links` lists every link and refuses only what it should, and that
+  an unknown link is refused. Also that the links' totals add up to the customer's, and that a link's
+  reports are just those of a customer with only its posts.
 - That an hour is merged a day after it ends, the limits on a post's size, and `uncut`.
 - That the limit on lateness is 30 days or `MAX_LATE_DAYS`, and that a retry outlasts it. Also that a
   post that's refused for any other reason changes no report.
