@@ -126,12 +126,10 @@ fn check_most_links(counts: List<Count>) {
   names.push("default")
   (appliance, operator) = add_customer(names)
   total = counts.sum(count => count.bytes)
+  var post = Post { time: "{days_ago(3)}", counts }
   for link in names {
-    _ = appliance.post_json<Receipt>("/traffic", json.encode(Post {
-      time: "{days_ago(3)}",
-      counts,
-      link,
-    }))
+    post.link = link
+    _ = appliance.post_json<Receipt>("/traffic", json.encode(post))
   }
 
   expected = LinkUsage { bytes: exactly(total), peak: exactly(total), full_minutes: exactly(0) }
@@ -147,10 +145,11 @@ fn check_most_links(counts: List<Count>) {
   }
 
   // An hour holds 6,000 of the largest counts, and 154 such hours have over 2^63 bytes.
-  fullest = List.filled(6_000, Count { address: "192.0.2.1", bytes: most_bytes })
+  post.link = "default"
+  post.counts = List.filled(6_000, Count { address: "192.0.2.1", bytes: most_bytes })
   first = days_ago(20)
   for hour in 0..154 {
-    post = Post { time: "{first + 1h * hour}", counts: fullest }
+    post.time = "{first + 1h * hour}"
     _ = appliance.post_json<Receipt>("/traffic", json.encode(post))
   }
 
