@@ -8,7 +8,7 @@ None.
    crash or a retry with the same idempotency key. Nor does it move to another customer, or to
    another time than its own hour.
 2. A block's true traffic, and its true growth, always lie within the reported bounds, in `maybe` as
-   in `blocks`.
+   in `blocks`. With `exclude`, that's its remaining traffic.
 3. A parent block is in `blocks` only if it still qualifies after its children there are subtracted.
 4. A link's minute or hour takes bounded space, however many addresses it saw.
 5. A customer's traffic is added only by its own appliances, and seen only by its own operators.
@@ -19,6 +19,8 @@ None.
 9. One link's traffic never changes a report on another link.
 10. A link's true total, peak and count of full minutes always lie within their bounds, and merging
     changes none of these.
+11. No excluded block, and no block inside one, is ever in `blocks` or `maybe`.
+12. Excluding changes nothing that's stored, and no report that doesn't ask for it.
 
 ## Other rules
 - Hours are kept for good. "Bounded space" is for each minute and hour of each link.
@@ -38,7 +40,8 @@ None.
   hour's limit. `/links` still counts it in its own minute.
 - A post that would take its link's minute past 10^15 bytes, or its hour past 60 times that, is refused
   whole, with 422 `too_many_bytes`. So is a report on a period with 2^63 bytes or more, in the links
-  that it covers. `/links` adds no links together, so it's refused only if one link has that many.
+  that it covers, not counting those that are surely excluded. `/links` adds no links together, so
+  it's refused only if one link has that many.
 - If a period's total isn't exact, the threshold is a share of its upper bound. It's rounded up.
 - Growth is in bytes and not in rates, so periods of different lengths aren't scaled. They may
   overlap, or come in either order.
@@ -53,3 +56,7 @@ None.
   `bits_per_second`.
 - A `PUT` whose path ends before the link's name, or goes on past it, matches no route, so it gets 404
   and not 400. A speed of `8000.0` counts as a whole number.
+- Bytes that were folded into a block around an excluded one may or may not remain, so they count
+  toward upper bounds only, even in `total`. That's so even if several entries cover that block
+  between them, as its two halves do.
+- `uncut` doesn't depend on `exclude`. It's sent even if all that the period cuts through is excluded.
