@@ -1,13 +1,16 @@
-// One customer's traffic in one period, gathered from its stored trees.
+// One customer's traffic in one period, less any excluded blocks, gathered from its stored trees.
 import error
+import ./block { Block }
 import ./period { Period }
 import ./region { Region }
 import ./tree { Bounds, Reading, Scope, Tree, possibly_in, surely_in, bytes_in }
 
 // A period may begin or end partway through a stored tree's time. Any amount of that tree's traffic
 // may be in the period, so it's kept apart, in `partial`, and counts only toward upper bounds.
+// So do the bytes that may be an excluded block's.
 pub type Traffic {
   pub readonly period: Period,
+  pub readonly excluded: List<Block>,
   pub readonly whole: Tree,
   pub readonly partial: Tree,
   // The period, widened just enough to cut through no stored tree.
@@ -20,11 +23,11 @@ const gathered_resolution = 4_000
 // Folding sorts the nodes, so it waits for a batch of them.
 const max_unfolded_nodes = 50_000
 
-pub fn Traffic.new(period: Period) -> Traffic {
+pub fn Traffic.new(period: Period, excluded: [Block] = []) -> Traffic {
   claim result.period == period and result.allows([])
   claim every scope: Scope { result.least(scope) == 0 and result.most(scope) == 0 }
 
-  Traffic { period, whole: Tree.empty(), partial: Tree.empty(), uncut_period: period }
+  Traffic { period, excluded, whole: Tree.empty(), partial: Tree.empty(), uncut_period: period }
 }
 
 // Adds a stored tree whose time, `stored_for`, overlaps the period.
@@ -46,10 +49,22 @@ pub fn Traffic.add(edit self, stored_for: Period, stored: Tree) {
       and @partial.total == old @partial.total + (if is_whole { 0 } else { stored.total })
   }
 
-  if stored.total > Int.max_value() - @whole.total - @partial.total { fail too_many_bytes() }
+  // Copying each tree would make a long report about 5% slower.
+  if @excluded.is_empty() { return @add_remainder(stored_for, stored, Tree.empty()) }
+
+  // This comes before any folding, which would mix excluded bytes with the rest.
+  rest = stored.without(@excluded)
+  @add_remainder(stored_for, rest.sure, rest.unsure)
+}
+
+fn Traffic.add_remainder(edit self, stored_for: Period, sure: Tree, unsure: Tree) {
+  if sure.total + unsure.total > Int.max_value() - @whole.total - @partial.total {
+    fail too_many_bytes()
+  }
 
   edit gathered = if @period.contains(stored_for) { @whole } else { @partial }
-  gather(edit gathered, stored)
+  gather(edit gathered, sure)
+  gather(edit @partial, unsure)
   @uncut_period = @uncut_period.spanning(stored_for)
 }
 

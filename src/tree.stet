@@ -105,6 +105,27 @@ pub fn Tree.merge(edit self, other: Tree) {
   @total += other.total
 }
 
+// What's left of a tree without some blocks. A node that's around one of those may have had its
+// bytes from inside it, so it's kept apart, in `unsure`.
+pub data Remainder { sure: Tree, unsure: Tree }
+
+pub fn Tree.without(self, excluded: [Block]) -> Remainder {
+  var sure = List<Node>(), unsure = List<Node>()
+  for node in @nodes {
+    if not node.block.overlaps_any(excluded) {
+      sure.push(node)
+    } else if not node.block.is_in_any(excluded) {
+      unsure.push(node)
+    }
+  }
+
+  Remainder { sure: tree_of_nodes(sure), unsure: tree_of_nodes(unsure) }
+}
+
+fn tree_of_nodes(take nodes: List<Node>) -> Tree {
+  Tree { total: nodes.sum(node => node.bytes), nodes }
+}
+
 pub fn Tree.bounds(self, region: Region) -> Bounds {
   claim result.at_least == surely_in(@nodes, region)
   claim result.at_most == possibly_in(@nodes, region)
