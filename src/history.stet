@@ -5,6 +5,7 @@ part history_bounds, history_upgrade, history_walk
 import error
 import server/store
 import ./access { Appliance }
+import ./block { Block }
 import ./links { LinkId, Source, link_id }
 import ./loads { Loads, post_is_in_the_loads }
 import ./period { Period }
@@ -264,7 +265,7 @@ fn move_minute(edit minutes: Trees<MinuteIndexes>, slot: Slot, edit hour: Tree) 
   minutes.remove(slot)
 }
 
-pub fn History.traffic(self, source: Source, period: Period) -> Traffic {
+pub fn History.traffic(self, source: Source, period: Period, excluded: [Block] = []) -> Traffic {
   claim if succeeds {
     every log: List<Posted> {
       if @accounts_for(log) {
@@ -288,7 +289,7 @@ pub fn History.traffic(self, source: Source, period: Period) -> Traffic {
 
   proof reads_enough(@hours.entries(), source, period, 1h)
   proof reads_enough(@minutes.entries(), source, period, 1m)
-  var traffic = Traffic.new(period)
+  var traffic = Traffic.new(period, excluded)
   add_rows(edit traffic, @hours, source, 1h)
   add_rows(edit traffic, @minutes, source, 1m)
   traffic.compact()

@@ -1000,6 +1000,130 @@ test "a minute from before 1970 is told apart from its neighbors" {
   })
 }
 
+fn Site.heavy_in_hour(self, query: Str) -> Reply {
+  @operator.get("/heavy?{minutes(0, 60)}&{query}")
+}
+
+// Returns a report's total and the blocks that it lists, where all its bounds should be exact.
+fn exact_report(reply: Reply, period: Str = "period") -> (Int, List<Text>) {
+  (at_least, at_most) = bounds_at(reply, "{period}.total")
+  expect at_least == at_most and maybe_in(reply).is_empty()
+  (at_least, blocks_in(reply))
+}
+
+fn add_site_with_backup() -> Site {
+  site = add_site("acme")
+  site.post("default", 0, [
+    ("198.51.100.1", 5_000),
+    ("198.51.100.2", 4_000),
+    ("192.0.2.1", 880),
+    ("192.0.2.2", 60),
+    ("192.0.2.200", 60),
+  ])
+
+  site
+}
+
+test "the heavy blocks are those of the remaining traffic, however often a block is excluded" {
+  (exclude, excluded) = each(
+    ("198.51.100.0/24", `["198.51.100.0/24"]`),
+    (
+      "198.51.100.1,198.51.100.0/24,198.51.100.1,2001:DB8::/32",
+      `["198.51.100.1/32","198.51.100.0/24","198.51.100.1/32","2001:db8::/32"]`,
+    ),
+    ("::ffff:198.51.100.0/120%2C::1", `["198.51.100.0/24","::1/128"]`),
+  )
+
+  with_server(() => {
+    site = add_site_with_backup()
+    reply = site.heavy_in_hour("percent=10&exclude={exclude}")
+    expect exact_report(reply) == (1_000, ["192.0.2.1/32", "192.0.2.0/24"])
+    expect reply.int_at("threshold") == 100 and reply.json_at("excluded") == excluded
+    expect bounds_at(reply, "blocks.0.bytes") == (880, 880)
+    expect bounds_at(reply, "blocks.1.bytes") == (1_000, 1_000)
+    expect bounds_at(reply, "blocks.1.without_children") == (120, 120)
+
+    all = site.heavy_in_hour("percent=10")
+    expect exact_report(all) == (10_000, ["198.51.100.1/32", "198.51.100.2/32", "192.0.2.0/24"])
+    expect all.int_at("threshold") == 1_000 and not all.body.contains("excluded")
+  })
+}
+
+test "a block that contains an excluded one is listed with what remains of it" {
+  with_server(() => {
+    site = add_site_with_backup()
+    exclude = "exclude=198.51.100.0/24,192.0.2.1"
+    reply = site.heavy_in_hour("percent=60&{exclude}")
+    expect exact_report(reply) == (120, ["192.0.2.0/24"]) and reply.int_at("threshold") == 72
+    expect bounds_at(reply, "blocks.0.bytes") == (120, 120)
+    expect bounds_at(reply, "blocks.0.without_children") == (120, 120)
+  })
+}
+
+test "excluding all of one family leaves the other" {
+  with_server(() => {
+    site = add_site("acme")
+    site.post("default", 0, [("192.0.2.1", 700), ("2001:db8::1", 300)])
+    for exclude in ["0.0.0.0/0", "::ffff:192.0.2.1"] {
+      expect exact_report(site.heavy_in_hour("exclude={exclude}")) == (300, ["2001:db8::1/128"])
+    }
+
+    expect exact_report(site.heavy_in_hour("exclude=::/0")) == (700, ["192.0.2.1/32"])
+
+    nothing = site.heavy_in_hour("exclude=0.0.0.0/0,::/0")
+    expect exact_report(nothing) == (0, []) and nothing.int_at("threshold") == 1
+  })
+}
+
+test "excluding works on one link or all, before and after a merge, and /links pays it no heed" {
+  with_server(() => {
+    site = add_site_with_links("acme")
+    site.post("branch", 0, [("203.0.113.7", 900), ("192.0.2.1", 100)])
+    site.post("default", 0, [("203.0.113.7", 5_000), ("192.0.2.1", 50)])
+    for _ in 0..2 {
+      expect exact_report(site.heavy_in_hour("exclude=203.0.113.7")) == (150, ["192.0.2.1/32"])
+
+      reply = site.heavy_in_hour("exclude=203.0.113.7&link=branch")
+      expect exact_report(reply) == (100, ["192.0.2.1/32"])
+      expect reply.text_at("link") == "branch" and reply.json_at("excluded") == `["203.0.113.7/32"]`
+
+      links = site.operator.get("/links?{minutes(0, 60)}&exclude=203.0.113.7")
+      expect bounds_at(links, "links.0.bytes") == (1_000, 1_000)
+      expect seen(links) == seen(site.links(0, 60))
+
+      wait(48h)
+      expect site.bytes("0.0.0.0/0", minutes(0, 59)) == (0, 6_050)
+    }
+  })
+}
+
+test "a report takes 1 to 20 excluded blocks, which have to be well formed" {
+  with_server(() => {
+    site = add_site("acme")
+    for path in ["/heavy?{minutes(0, 60)}"] {
+      for bad in [
+        "",
+        ",",
+        "192.0.2.1,",
+        ",192.0.2.1",
+        "192.0.2.1,,192.0.2.2",
+        "192.0.2.1,%20192.0.2.2",
+        "192.0.2.1/24",
+        "192.0.2.1/33",
+        "backup",
+        "%FF",
+        "192.0.2.1&exclude=192.0.2.2",
+        List.filled(21, "192.0.2.1").join(","),
+      ] {
+        expect site.operator.get("{path}&exclude={bad}").status() == 400
+      }
+
+      most = site.operator.get("{path}&exclude={List.filled(20, "192.0.2.1").join(",")}")
+      expect most.status() == 200 and most.int_at("excluded.size") == 20
+    }
+  })
+}
+
 // The last build without links saved this folder, at 06:12:56 on 2027-01-09. Its one customer had
 // posted 100,000 bytes at 03:10 three days before, and 500 at 03:00 that day under the key `k`.
 // The files of spare room, and the zeros that padded the journal, are left out.
@@ -1102,6 +1226,7 @@ fn set_up_customer(name: Str) -> Customer {
   _ = site.operator.get("/traffic?block=0.0.0.0/0&{between("09:00", "10:00")}")
   _ = site.operator.get("/heavy?{between("09:00", "10:00")}")
   _ = site.operator.get("/heavy?{between("09:00", "10:00")}&link={name}-line")
+  _ = site.operator.get("/heavy?{between("09:00", "10:00")}&exclude=::1")
   _ = site.operator.get("/growth?{from_eight_to_nine}")
   _ = site.operator.get("/links?{between("09:00", "10:00")}")
 

@@ -7,6 +7,7 @@ import server/http { Request }
 import server/verbs { Verbs }
 import ./access { Operator }
 import ./block { Block }
+import ./exclusions { Exclusions, no_exclusions }
 import ./heavy
 import ./history { History, others_change_no_traffic }
 import ./links { Source }
@@ -116,7 +117,14 @@ fn threshold_for(percent: Percent, total: Bounds) -> Int {
   max(Int((i128(total.at_most) * percent.units + 9_999) / 10_000), 1)
 }
 
-data HeavyQuery { from: Moment, to: Moment, percent: Percent = 1, link: Text? }
+data HeavyQuery {
+  from: Moment,
+  to: Moment,
+  percent: Percent = 1,
+  link: Text?,
+  exclude: Exclusions = no_exclusions,
+}
+
 HeavyQuery is http.Query { null_is_none = false }
 
 data HeavyBlock is Json { block: addr.Net, bytes: Bounds, without_children: Bounds }
@@ -124,6 +132,7 @@ data HeavyBlock is Json { block: addr.Net, bytes: Bounds, without_children: Boun
 // `regions` and `maybe_regions` have each entry's block less its children, for claims to name.
 data HeavyReply {
   link: Text?,
+  excluded: List<addr.Net>?,
   period: PeriodReply,
   threshold: Int,
   blocks: List<HeavyBlock>,
@@ -179,12 +188,13 @@ fn heavy_report(history: History, source: Source, query: HeavyQuery) -> HeavyRep
   }
 
   period = checked_period(query.from, query.to)
-  traffic = history.traffic(source, period)
+  traffic = history.traffic(source, period, query.exclude.blocks)
   threshold = threshold_for(query.percent, traffic.total())
   regions = heavy.listed_blocks(Traffic.new(period), traffic, threshold)
   maybe_regions = heavy.maybe_blocks(Traffic.new(period), traffic, threshold, regions)
   HeavyReply {
     link: query.link,
+    excluded: query.exclude.nets(),
     period: period_reply(traffic),
     threshold,
     blocks: regions.map(rest => heavy_block(traffic, rest)),

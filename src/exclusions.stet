@@ -1,0 +1,33 @@
+// The blocks that an operator leaves out of a report, as a query gives them in `exclude`.
+import addr
+import ./block { Block }
+
+const max_entries = 20
+
+// They're in the order given, and may repeat or overlap. It's empty only if `exclude` wasn't sent.
+pub type Exclusions { pub readonly blocks: List<Block> }
+
+pub const no_exclusions = Exclusions { blocks: [] }
+
+pub Exclusions is FromText {
+  misfit = "must be 1 to 20 blocks or addresses, separated by commas"
+
+  fn read(text: Str) -> Exclusions? {
+    var blocks = List<Block>()
+    for entry in text.split(',') {
+      if blocks.size == max_entries { return none }
+      blocks.push(Block.of_net(try addr.parse_net(entry)))
+    }
+
+    Exclusions { blocks }
+  }
+}
+
+pub Exclusions is Shown {
+  fn text(self) -> Text { @blocks.map(block => "{block.net()}").join(",") }
+}
+
+// Returns a reply's `excluded`.
+pub fn Exclusions.nets(self) -> List<addr.Net>? {
+  if @blocks.is_empty() { none } else { @blocks.map(block => block.net()) }
+}
