@@ -265,7 +265,7 @@ fn move_minute(edit minutes: Trees<MinuteIndexes>, slot: Slot, edit hour: Tree) 
   minutes.remove(slot)
 }
 
-pub fn History.traffic(self, source: Source, period: Period, excluded: [Block] = []) -> Traffic {
+pub fn History.traffic(self, source: Source, period: Period, excluded: [Block]) -> Traffic {
   claim if succeeds {
     every log: List<Posted> {
       if @accounts_for(log) {

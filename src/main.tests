@@ -1057,6 +1057,47 @@ test "a block that contains an excluded one is listed with what remains of it" {
     expect exact_report(reply) == (120, ["192.0.2.0/24"]) and reply.int_at("threshold") == 72
     expect bounds_at(reply, "blocks.0.bytes") == (120, 120)
     expect bounds_at(reply, "blocks.0.without_children") == (120, 120)
+
+    block = site.operator.get("/traffic?block=192.0.2.0/24&{minutes(0, 60)}&{exclude}")
+    expect bounds_at(block, "period.total") == (120, 120)
+      and bounds_at(block, "bytes") == (120, 120)
+    expect block.json_at("excluded") == `["198.51.100.0/24","192.0.2.1/32"]`
+    expect site.bytes("198.51.100.1", "{minutes(0, 60)}&{exclude}") == (0, 0)
+  })
+}
+
+test "an excluded block has no traffic, even if bytes were folded into a block around it" {
+  with_server(() => {
+    site = add_site("acme")
+    expect post_sent(site.appliance, "{minute(0)}", scattered(1, 10_000, 1_000)).status() == 200
+    period = "{minutes(0, 60)}&exclude=158.55.121.0/24"
+    for block in ["158.55.121.0/24", "158.55.121.177"] {
+      expect site.bytes(block, minutes(0, 60)).1 > 1_000 and site.bytes(block, period) == (0, 0)
+    }
+
+    // That address had 1,000 bytes, but the tree no longer knows it.
+    reply = site.operator.get("/traffic?block=0.0.0.0/0&{period}")
+    (at_least, at_most) = bounds_at(reply, "period.total")
+    expect 9_900_000 <= at_least <= 9_999_000 and at_most == 10_000_000
+    expect bounds_at(reply, "bytes") == (at_least, at_most) and not reply.contains("uncut")
+  })
+}
+
+test "growth is that of the remaining traffic, in both periods" {
+  with_server(() => {
+    site = add_site("acme")
+    site.post("default", 0, [("198.51.100.1", 1_000), ("203.0.113.7", 100)])
+    site.post("default", 1, [("198.51.100.1", 99_000), ("203.0.113.7", 700), ("192.0.2.1", 300)])
+    path = "/growth?before_from={minute(0)}&before_to={minute(1)}"
+      + "&after_from={minute(1)}&after_to={minute(2)}"
+    expect exact_report(site.operator.get(path), "after") == (100_000, ["198.51.100.1/32"])
+
+    reply = site.operator.get("{path}&exclude=198.51.100.1")
+    expect exact_report(reply, "after") == (1_000, ["203.0.113.7/32", "192.0.2.1/32"])
+    expect bounds_at(reply, "before.total") == (100, 100) and reply.int_at("threshold") == 10
+    expect bounds_at(reply, "blocks.0.growth") == (600, 600)
+    expect bounds_at(reply, "blocks.1.growth") == (300, 300)
+    expect reply.json_at("excluded") == `["198.51.100.1/32"]`
   })
 }
 
@@ -1100,7 +1141,11 @@ test "excluding works on one link or all, before and after a merge, and /links p
 test "a report takes 1 to 20 excluded blocks, which have to be well formed" {
   with_server(() => {
     site = add_site("acme")
-    for path in ["/heavy?{minutes(0, 60)}"] {
+    for path in [
+      "/heavy?{minutes(0, 60)}",
+      "/traffic?block=::/0&{minutes(0, 60)}",
+      "/growth?{from_eight_to_nine}",
+    ] {
       for bad in [
         "",
         ",",
@@ -1228,6 +1273,8 @@ fn set_up_customer(name: Str) -> Customer {
   _ = site.operator.get("/heavy?{between("09:00", "10:00")}&link={name}-line")
   _ = site.operator.get("/heavy?{between("09:00", "10:00")}&exclude=::1")
   _ = site.operator.get("/growth?{from_eight_to_nine}")
+  _ = site.operator.get("/growth?{from_eight_to_nine}&exclude=::1")
+  _ = site.operator.get("/traffic?block=0.0.0.0/0&{between("09:00", "10:00")}&exclude=::1")
   _ = site.operator.get("/links?{between("09:00", "10:00")}")
 
   revoke = root().new_request("DELETE", "/customers/{site.id}/keys/{spare.text_at("id")}", "")

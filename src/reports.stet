@@ -60,7 +60,7 @@ spec fn is_answerable(history: History, source: Source, period: Period) -> Bool 
 }
 
 // `uncut` is sent only if the period cuts through a stored minute or hour. It's the period to ask
-// for, to get an exact total.
+// for, to cut through none.
 data PeriodReply is Json { from: Moment, to: Moment, total: Bounds, uncut: Period? }
 
 spec fn PeriodReply.is_true_of(self, period: Period, readings: [Reading]) -> Bool {
@@ -81,10 +81,23 @@ fn period_reply(traffic: Traffic) -> PeriodReply {
 }
 
 // In each query, `link=` is a name that no customer has, and doesn't stand for all links.
-data BlockQuery { from: Moment, to: Moment, block: addr.Net, link: Text? }
+data BlockQuery {
+  from: Moment,
+  to: Moment,
+  block: addr.Net,
+  link: Text?,
+  exclude: Exclusions = no_exclusions,
+}
+
 BlockQuery is http.Query { null_is_none = false }
 
-data BlockReply is Json { link: Text?, period: PeriodReply, block: addr.Net, bytes: Bounds }
+data BlockReply is Json {
+  link: Text?,
+  excluded: List<addr.Net>?,
+  period: PeriodReply,
+  block: addr.Net,
+  bytes: Bounds,
+}
 
 fn block_report(history: History, source: Source, query: BlockQuery) -> BlockReply {
   spec asked = Period { from: query.from, to: query.to }
@@ -100,10 +113,24 @@ fn block_report(history: History, source: Source, query: BlockQuery) -> BlockRep
     }
   }
 
-  traffic = history.traffic(source, checked_period(query.from, query.to))
+  traffic = history.traffic(source, checked_period(query.from, query.to), query.exclude.blocks)
   block = Block.of_net(query.block)
-  bytes = traffic.bounds(Region { block })
-  BlockReply { link: query.link, period: period_reply(traffic), block: block.net(), bytes }
+
+  // The bounds would allow an excluded block the bytes of the nodes above it.
+  is_excluded = block.is_in_any(query.exclude.blocks)
+  bytes = if is_excluded {
+    Bounds { at_least: 0, at_most: 0 }
+  } else {
+    traffic.bounds(Region { block })
+  }
+
+  BlockReply {
+    link: query.link,
+    excluded: query.exclude.nets(),
+    period: period_reply(traffic),
+    block: block.net(),
+    bytes,
+  }
 }
 
 // A share of a period's total. Below 0.1%, a folded tree can no longer tell blocks apart.
@@ -224,6 +251,7 @@ data GrowthQuery {
   after_to: Moment,
   percent: Percent = 1,
   link: Text?,
+  exclude: Exclusions = no_exclusions,
 }
 
 GrowthQuery is http.Query { null_is_none = false }
@@ -246,6 +274,7 @@ spec fn GrownBlock.is_true_of(self, rest: Region, before: [Reading], after: [Rea
 
 data GrowthReply {
   link: Text?,
+  excluded: List<addr.Net>?,
   before: PeriodReply,
   after: PeriodReply,
   threshold: Int,
@@ -304,13 +333,14 @@ fn growth_report(history: History, source: Source, query: GrowthQuery) -> Growth
 
   before = checked_period(query.before_from, query.before_to)
   after = checked_period(query.after_from, query.after_to)
-  earlier = history.traffic(source, before)
-  later = history.traffic(source, after)
+  earlier = history.traffic(source, before, query.exclude.blocks)
+  later = history.traffic(source, after, query.exclude.blocks)
   threshold = threshold_for(query.percent, later.total())
   regions = heavy.listed_blocks(earlier, later, threshold)
   maybe_regions = heavy.maybe_blocks(earlier, later, threshold, regions)
   GrowthReply {
     link: query.link,
+    excluded: query.exclude.nets(),
     before: period_reply(earlier),
     after: period_reply(later),
     threshold,
