@@ -227,6 +227,10 @@ test "a minute that the period cuts through counts only toward upper bounds" {
     expect bounds_at(reply, "bytes") == (100, 110)
       and bounds_at(reply, "period.total") == (100, 110)
     expect reply.text_at("period.uncut.from") == "2027-03-01T09:00:00.000Z"
+
+    rest = site.operator.get("/heavy?exclude=192.0.2.1&from=2027-03-01T09:00:30Z&to={at("09:02")}")
+    expect bounds_at(rest, "period.total") == (0, 0)
+    expect rest.json_at("period.uncut") == reply.json_at("period.uncut")
   })
 }
 
@@ -1308,6 +1312,7 @@ fn report_paths() -> List<Text> {
     for to in times {
       paths.push("/traffic?block=192.0.2.0/24&from={from}&to={to}")
       paths.push("/heavy?from={from}&to={to}")
+      paths.push("/heavy?from={from}&to={to}&exclude=192.0.2.200")
       paths.push("/links?from={from}&to={to}")
       paths.push("/growth?before_from={times[0]}&before_to={from}&after_from={from}&after_to={to}")
     }
@@ -1389,15 +1394,22 @@ fn subtracted_by_list(reply: Reply) -> List<(Text, List<addr.Net>)> {
 }
 
 // Checks the heavy blocks of some minutes after 08:00 against everything that was posted.
-fn check_heavy_blocks(site: Site, posted: [Posted], first: Int, end: Int) {
-  reply = site.operator.get("/heavy?{between(clock_time(first), clock_time(end))}&percent=5")
-  in_period = posted.filter(it => first <= it.minute < end)
+fn check_heavy_blocks(site: Site, posted: [Posted], first: Int, end: Int, excluded: [addr.Net]) {
+  exclude = if excluded.is_empty() { "" } else { "&exclude={excluded.map(it => "{it}").join(",")}" }
+  reply =
+    site.operator.get("/heavy?{between(clock_time(first), clock_time(end))}&percent=5{exclude}")
+  in_period = posted.filter(it => {
+    first <= it.minute < end and not excluded.any(block => block.contains(it.address))
+  })
+
   expect is_within(in_period.sum(it => it.bytes), bounds_at(reply, "period.total"))
   expect blocks_in(reply).has("10.1.1.1/32")
   expect not maybe_in(reply).any(block => blocks_in(reply).has(block))
 
   for (list, subtracted) in subtracted_by_list(reply) {
     for i, block in nets_in(reply, list) {
+      expect not excluded.any(it => it.contains_net(block))
+
       children = subtracted.filter(other => other != block and block.contains_net(other))
       inside = in_period.filter(it => block.contains(it.address))
       rest = inside.filter(it => not children.any(child => child.contains(it.address)))
@@ -1444,13 +1456,45 @@ test "reports are true of what was posted, when it's been folded and when it's b
       posted.extend(batch)
     }
 
+    // The first is heavy, and the others are inside folded nodes.
+    excluded =
+      ["10.0.0.0/25", "10.0.200.0/30", "10.77.0.0/24", "2001::7700/120"].map(it => samples.net(it))
     for _ in 0..2 {
       for (first, end) in [(0, 120), (0, 60), (0, 65), (15, 120)] {
-        check_heavy_blocks(site, posted, first, end)
+        check_heavy_blocks(site, posted, first, end, [])
+        check_heavy_blocks(site, posted, first, end, excluded)
       }
 
       wait(26h)
       expect site.is_merged("08")
+    }
+  })
+}
+
+// Forty servers have 90% of each minute, and four hosts have 1.25% each of the rest.
+test "without a backup's block, the hosts that it hid are listed, and no other report changes" {
+  set_time_limit(120s)
+  with_server(() => {
+    site = add_site("acme")
+    hosts = ["192.0.2.1", "192.0.2.200", "198.51.101.1", "203.0.113.7"]
+    known = List.filled_by(40, i => SentCount { address: "198.51.100.{i}", bytes: 900_000 })
+      + hosts.map(address => SentCount { address, bytes: 50_000 })
+    for number in 0..10 {
+      counts = known + scattered(1 + number * 3_800, 3_800, 1_000)
+      expect post_sent(site.appliance, "{minute(number)}", counts).status() == 200
+    }
+
+    for _ in 0..2 {
+      all = site.heavy_in_hour("percent=1")
+      expect not hosts.any(host => all.contains("\"{host}/32"))
+
+      rest = site.heavy_in_hour("exclude=198.51.100.0/24")
+      expect is_within(40_000_000, bounds_at(rest, "period.total"))
+      expect blocks_in(rest).filter(it => it.ends_with("/32")) == hosts.map(host => "{host}/32")
+      expect seen(site.heavy_in_hour("percent=1")) == seen(all)
+
+      wait(26h)
+      expect site.is_merged("06")
     }
   })
 }
@@ -1639,9 +1683,9 @@ fn expected_maybe(
   Set.of(maybe)
 }
 
-// `link` is the end of a query, which is empty for all links together.
-fn check_heavy(site: Site, stored: [Stored], span: Span, link: Str) {
-  reply = site.operator.get("/heavy?{span.query("")}&percent=25{link}")
+// `filters` is the end of a query, with any `link` and `exclude`, and `stored` is what they leave.
+fn check_heavy(site: Site, stored: [Stored], span: Span, filters: Str) {
+  reply = site.operator.get("/heavy?{span.query("")}&percent=25{filters}")
   total = expected_bounds(stored, span, _ => true)
   threshold = max(total.1.ceil_div(4), 1)
   expect bounds_at(reply, "period.total") == total and reply.int_at("threshold") == threshold
@@ -1659,7 +1703,7 @@ fn check_heavy(site: Site, stored: [Stored], span: Span, link: Str) {
     for i, block in nets_in(reply, list) {
       bytes = expected_bounds(stored, span, it => block.contains(it))
       expect bounds_at(reply, "{list}.{i}.bytes") == bytes
-        and site.bytes("{block}", span.query("") + link) == bytes
+        and site.bytes("{block}", span.query("") + filters) == bytes
       expect bounds_at(reply, "{list}.{i}.without_children")
         == expected_bounds(stored, span, it => is_in_rest(it, block, subtracted))
     }
@@ -1679,9 +1723,10 @@ fn expected_growth(
   )
 }
 
-fn check_growth(site: Site, stored: [Stored], before: Span, after: Span, link: Str) {
-  reply =
-    site.operator.get("/growth?{before.query("before_")}&{after.query("after_")}&percent=25{link}")
+fn check_growth(site: Site, stored: [Stored], before: Span, after: Span, filters: Str) {
+  reply = site.operator.get(
+    "/growth?{before.query("before_")}&{after.query("after_")}&percent=25{filters}"
+  )
   total = expected_bounds(stored, after, _ => true)
   threshold = max(total.1.ceil_div(4), 1)
   expect bounds_at(reply, "after.total") == total and reply.int_at("threshold") == threshold
@@ -1740,13 +1785,26 @@ fn check_links(site: Site, stored: [Stored], span: Span, speeds: [Int?]) {
   }
 }
 
+// Positions in `candidates`.
+type Excluded = List<Candidate> where 1 <= it.size <= 3
+type Candidate = Int where 0 <= it <= 5
+
+fn remaining(stored: [Stored], excluded: [Text]) -> List<Stored> {
+  stored.filter(it => {
+    address = samples.net(address_of(it.sent.speaker)).first
+    not excluded.any(block => samples.net(block).contains(address))
+  })
+}
+
 test "the server's figures and lists are the model's" (
   actions: Actions,
   before: Span,
   after: Span,
   asked: Line,
+  left_out: Excluded,
 ) {
   set_time_limit(120s)
+  excluded = left_out.map(i => candidates[i])
   with_server(() => {
     sites = [add_site_with_links("acme"), add_site_with_links("other")]
     var speeds: [[Int?; 3]; 2] = [[8_000, none, 800_000]; 2]
@@ -1785,8 +1843,11 @@ test "the server's figures and lists are the model's" (
         own = stored.filter(it => it.sent.party == party)
         on_link = own.filter(it => it.sent.line == asked)
         for (covered, link) in [(own, ""), (on_link, "&link={asked.name}")] {
-          check_heavy(sites[Int(party)], covered, after, link)
-          check_growth(sites[Int(party)], covered, before, after, link)
+          excluding = (remaining(covered, excluded), "{link}&exclude={excluded.join(",")}")
+          for (counted, filters) in [excluding, (covered, link)] {
+            check_heavy(sites[Int(party)], counted, after, filters)
+            check_growth(sites[Int(party)], counted, before, after, filters)
+          }
         }
 
         check_links(sites[Int(party)], own, after, speeds[Int(party)])
