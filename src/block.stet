@@ -63,11 +63,6 @@ pub fn Block.overlaps(self, other: Block) -> Bool {
     and is_at_most(other.first(), @last())
 }
 
-// Returns whether this block is one of these, or is inside one.
-pub fn Block.is_in_any(self, blocks: [Block]) -> Bool { blocks.any(it => it.contains(self)) }
-
-pub fn Block.overlaps_any(self, blocks: [Block]) -> Bool { blocks.any(it => it.overlaps(self)) }
-
 // Sorting by this puts each block just before the blocks inside it.
 pub fn Block.tree_order(self) -> (Int, u64, u64, Int) { (Int(@family), @high, @low, -@free_bits) }
 

@@ -5,9 +5,14 @@ import ./block { Block }
 const max_entries = 20
 
 // They're in the order given, and may repeat or overlap. It's empty only if `exclude` wasn't sent.
-pub type Exclusions { pub readonly blocks: List<Block> }
+pub data Exclusions { blocks: List<Block> }
 
 pub const no_exclusions = Exclusions { blocks: [] }
+
+// Returns whether this block is one of them, or is inside one.
+pub fn Exclusions.contains(self, block: Block) -> Bool { @blocks.any(it => it.contains(block)) }
+
+pub fn Exclusions.overlaps(self, block: Block) -> Bool { @blocks.any(it => it.overlaps(block)) }
 
 pub Exclusions is FromText {
   misfit = "must be 1 to 20 blocks or addresses, separated by commas"

@@ -5,7 +5,7 @@ part history_bounds, history_upgrade, history_walk
 import error
 import server/store
 import ./access { Appliance }
-import ./block { Block }
+import ./exclusions { Exclusions }
 import ./links { LinkId, Source, link_id }
 import ./loads { Loads, post_is_in_the_loads }
 import ./period { Period }
@@ -265,7 +265,7 @@ fn move_minute(edit minutes: Trees<MinuteIndexes>, slot: Slot, edit hour: Tree) 
   minutes.remove(slot)
 }
 
-pub fn History.traffic(self, source: Source, period: Period, excluded: [Block]) -> Traffic {
+pub fn History.traffic(self, source: Source, period: Period, excluded: Exclusions) -> Traffic {
   claim if succeeds {
     every log: List<Posted> {
       if @accounts_for(log) {

@@ -113,11 +113,11 @@ fn block_report(history: History, source: Source, query: BlockQuery) -> BlockRep
     }
   }
 
-  traffic = history.traffic(source, checked_period(query.from, query.to), query.exclude.blocks)
+  traffic = history.traffic(source, checked_period(query.from, query.to), query.exclude)
   block = Block.of_net(query.block)
 
   // The bounds would allow an excluded block the bytes of the nodes above it.
-  is_excluded = block.is_in_any(query.exclude.blocks)
+  is_excluded = query.exclude.contains(block)
   bytes = if is_excluded {
     Bounds { at_least: 0, at_most: 0 }
   } else {
@@ -215,7 +215,7 @@ fn heavy_report(history: History, source: Source, query: HeavyQuery) -> HeavyRep
   }
 
   period = checked_period(query.from, query.to)
-  traffic = history.traffic(source, period, query.exclude.blocks)
+  traffic = history.traffic(source, period, query.exclude)
   threshold = threshold_for(query.percent, traffic.total())
   regions = heavy.listed_blocks(Traffic.new(period), traffic, threshold)
   maybe_regions = heavy.maybe_blocks(Traffic.new(period), traffic, threshold, regions)
@@ -333,8 +333,8 @@ fn growth_report(history: History, source: Source, query: GrowthQuery) -> Growth
 
   before = checked_period(query.before_from, query.before_to)
   after = checked_period(query.after_from, query.after_to)
-  earlier = history.traffic(source, before, query.exclude.blocks)
-  later = history.traffic(source, after, query.exclude.blocks)
+  earlier = history.traffic(source, before, query.exclude)
+  later = history.traffic(source, after, query.exclude)
   threshold = threshold_for(query.percent, later.total())
   regions = heavy.listed_blocks(earlier, later, threshold)
   maybe_regions = heavy.maybe_blocks(earlier, later, threshold, regions)

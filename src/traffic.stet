@@ -1,6 +1,6 @@
 // One customer's traffic in one period, less any excluded blocks, gathered from its stored trees.
 import error
-import ./block { Block }
+import ./exclusions { Exclusions, no_exclusions }
 import ./period { Period }
 import ./region { Region }
 import ./tree { Bounds, Reading, Scope, Tree, possibly_in, surely_in, bytes_in }
@@ -10,7 +10,7 @@ import ./tree { Bounds, Reading, Scope, Tree, possibly_in, surely_in, bytes_in }
 // So do the bytes that may be an excluded block's.
 pub type Traffic {
   pub readonly period: Period,
-  pub readonly excluded: List<Block>,
+  pub readonly excluded: Exclusions,
   pub readonly whole: Tree,
   pub readonly partial: Tree,
   // The period, widened just enough to cut through no stored tree.
@@ -23,7 +23,7 @@ const gathered_resolution = 4_000
 // Folding sorts the nodes, so it waits for a batch of them.
 const max_unfolded_nodes = 50_000
 
-pub fn Traffic.new(period: Period, excluded: [Block] = []) -> Traffic {
+pub fn Traffic.new(period: Period, excluded: Exclusions = no_exclusions) -> Traffic {
   claim result.period == period and result.allows([])
   claim every scope: Scope { result.least(scope) == 0 and result.most(scope) == 0 }
 
@@ -50,7 +50,7 @@ pub fn Traffic.add(edit self, stored_for: Period, stored: Tree) {
   }
 
   // Copying each tree would make a long report about 5% slower.
-  if @excluded.is_empty() { return @add_remainder(stored_for, stored, Tree.empty()) }
+  if @excluded.blocks.is_empty() { return @add_remainder(stored_for, stored, Tree.empty()) }
 
   // This comes before any folding, which would mix excluded bytes with the rest.
   rest = stored.without(@excluded)

@@ -1,3 +1,4 @@
+import ./block { Block }
 import ./samples { Prefix, Sample, block_at, net, tree_of, tree_with, true_bytes }
 
 fn hour(number: Int) -> Period { Period.starting(Moment.epoch() + 1h * number, 1h) }
@@ -26,6 +27,8 @@ test "a period whose total is too large for an Int is refused" {
   expect gathered.add(hour(1), tree_with([("192.0.2.1", 1)])) fails error.Error { status: 422, .. }
 }
 
+fn excluding(block: Str) -> Exclusions { Exclusions { blocks: [block_at(block)] } }
+
 // Has 9 bytes somewhere in 10.0.0.0/29, and 500 at one address beside that.
 fn folded_tree() -> Tree {
   var tree = tree_with([("10.0.0.1", 4), ("10.0.0.2", 2), ("10.0.0.6", 3)])
@@ -44,7 +47,7 @@ test "bytes that were folded around an excluded block count only toward upper bo
     ("::/0", 509, 509),
   )
 
-  var gathered = Traffic.new(hour(0), [block_at(excluded)])
+  var gathered = Traffic.new(hour(0), excluding(excluded))
   gathered.add(hour(0), folded_tree())
   expect gathered.total() == Bounds { at_least, at_most }
   expect gathered.bounds(Region { block: block_at("10.0.0.0/8") }) == gathered.total()
@@ -60,7 +63,7 @@ test "the bounds are true of the remaining traffic, however the trees were folde
   prefix: Prefix,
 ) {
   nets = excluded.map(it => it.net())
-  var gathered = Traffic.new(hour(0), nets.map(it => Block.of_net(it)))
+  var gathered = Traffic.new(hour(0), Exclusions { blocks: nets.map(it => Block.of_net(it)) })
   for batch in batches {
     var tree = tree_of(batch)
     tree.fold(resolution)
@@ -76,7 +79,7 @@ test "the bounds are true of the remaining traffic, however the trees were folde
 }
 
 test "an excluded block's bytes don't blur the rest when a long period is folded" {
-  var gathered = Traffic.new(hour(0).spanning(hour(29)), [block_at("0.0.16.0/20")])
+  var gathered = Traffic.new(hour(0).spanning(hour(29)), excluding("0.0.16.0/20"))
   for number in 0..30 {
     readings = List.filled_by(2_000, i => {
       host = i * 30 + number
@@ -94,7 +97,7 @@ test "an excluded block's bytes don't blur the rest when a long period is folded
 }
 
 test "excluded bytes don't count toward the limit on a period's total" {
-  var gathered = Traffic.new(hour(0).spanning(hour(2)), [block_at("192.0.2.1")])
+  var gathered = Traffic.new(hour(0).spanning(hour(2)), excluding("192.0.2.1"))
   for number in 0..2 {
     gathered.add(hour(number), tree_with([("192.0.2.1", Int.max_value())]))
   }

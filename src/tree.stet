@@ -6,6 +6,7 @@ part fold
 import json { Json }
 import server/store
 import ./block { Block, common_parent }
+import ./exclusions { Exclusions, no_exclusions }
 import ./region { Region }
 
 pub type Bytes = Int where it >= 0
@@ -109,12 +110,12 @@ pub fn Tree.merge(edit self, other: Tree) {
 // bytes from inside it, so it's kept apart, in `unsure`.
 pub data Remainder { sure: Tree, unsure: Tree }
 
-pub fn Tree.without(self, excluded: [Block]) -> Remainder {
+pub fn Tree.without(self, excluded: Exclusions) -> Remainder {
   var sure = List<Node>(), unsure = List<Node>()
   for node in @nodes {
-    if not node.block.overlaps_any(excluded) {
+    if not excluded.overlaps(node.block) {
       sure.push(node)
-    } else if not node.block.is_in_any(excluded) {
+    } else if not excluded.contains(node.block) {
       unsure.push(node)
     }
   }
