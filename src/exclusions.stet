@@ -14,6 +14,11 @@ pub fn Exclusions.contains(self, block: Block) -> Bool { @blocks.any(it => it.co
 
 pub fn Exclusions.overlaps(self, block: Block) -> Bool { @blocks.any(it => it.overlaps(block)) }
 
+// Whether one address's traffic remains.
+pub spec fn Exclusions.leaves(self, address: Block) -> Bool {
+  every block in @blocks { not block.contains(address) }
+}
+
 pub Exclusions is FromText {
   misfit = "must be 1 to 20 blocks or addresses, separated by commas"
 

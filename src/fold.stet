@@ -27,9 +27,9 @@ pub fn Tree.fold(edit self, resolution: Resolution) {
 
 // Whether `folded` has the same bytes as `nodes`, and bounds that are at least as wide.
 pub spec fn loosens(folded: [Node], nodes: [Node]) -> Bool {
-  weight(folded) == weight(nodes) and every region: Region {
-    surely_in(folded, region) <= surely_in(nodes, region)
-      and possibly_in(folded, region) >= possibly_in(nodes, region)
+  weight(folded) == weight(nodes) and every scope: Scope, excluded: Exclusions {
+    surely_in(folded, scope, excluded) <= surely_in(nodes, scope, excluded)
+      and possibly_in(folded, scope, excluded) >= possibly_in(nodes, scope, excluded)
   }
 }
 
@@ -76,14 +76,14 @@ fn fold_branch(nodes: [Node], limit: Bytes, edit settled: List<Node>) -> Node? {
   require not nodes.is_empty()
   claim terminates
   claim weight(settled) + weight(listed(result)) == weight(old settled) + weight(nodes)
-  claim every region: Region {
-    surely_in(settled, region) + surely_in(listed(result), region)
-      <= surely_in(old settled, region) + surely_in(nodes, region)
+  claim every scope: Scope, excluded: Exclusions {
+    surely_in(settled, scope, excluded) + surely_in(listed(result), scope, excluded)
+      <= surely_in(old settled, scope, excluded) + surely_in(nodes, scope, excluded)
   }
 
-  claim every region: Region {
-    possibly_in(settled, region) + possibly_in(listed(result), region)
-      >= possibly_in(old settled, region) + possibly_in(nodes, region)
+  claim every scope: Scope, excluded: Exclusions {
+    possibly_in(settled, scope, excluded) + possibly_in(listed(result), scope, excluded)
+      >= possibly_in(old settled, scope, excluded) + possibly_in(nodes, scope, excluded)
   }
 
   claim (settled.size - (old settled).size) % 2 == 0
@@ -108,13 +108,15 @@ fn fold_branch(nodes: [Node], limit: Bytes, edit settled: List<Node>) -> Node? {
 
 fn joined(a: Node, b: Node) -> Node {
   claim result.bytes == a.bytes + b.bytes
-  claim every region: Region {
-    if region.contains(result.block) { region.contains(a.block) and region.contains(b.block) }
+  claim every scope: Scope, excluded: Exclusions {
+    if surely_counts(result.block, scope, excluded) {
+      surely_counts(a.block, scope, excluded) and surely_counts(b.block, scope, excluded)
+    }
   }
 
-  claim every region: Region {
-    if region.may_overlap(a.block) or region.may_overlap(b.block) {
-      region.may_overlap(result.block)
+  claim every scope: Scope, excluded: Exclusions {
+    if may_count(a.block, scope, excluded) or may_count(b.block, scope, excluded) {
+      may_count(result.block, scope, excluded)
     }
   }
 

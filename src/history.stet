@@ -12,7 +12,7 @@ import ./period { Period }
 import ./posted { Posted, Question, answer_after_post, as_posted, readings_in, true_answer }
 import ./region { Region }
 import ./traffic { Traffic, too_many_bytes }
-import ./tree { Bytes, Reading, Scope, Tree, true_bytes_in }
+import ./tree { Bytes, Reading, Scope, Tree, remaining, true_bytes_in }
 
 // A stored tree has at most 2,000 nodes.
 pub const stored_resolution = 1_000
@@ -268,15 +268,13 @@ fn move_minute(edit minutes: Trees<MinuteIndexes>, slot: Slot, edit hour: Tree) 
 pub fn History.traffic(self, source: Source, period: Period, excluded: Exclusions) -> Traffic {
   claim if succeeds {
     every log: List<Posted> {
-      if @accounts_for(log) {
-        result.allows(readings_in(log, source, period))
-          and result.allows_total(readings_in(log, source, period))
-      }
+      readings = remaining(readings_in(log, source, period), excluded)
+      if @accounts_for(log) { result.allows(readings) and result.allows_total(readings) }
     }
   }
 
   // The total, and whether it's too large, depend only on the links that were asked for.
-  spec total = Question { source, period, scope: :everything }
+  spec total = Question { source, period, scope: :everything, excluded }
   claim fails == (@most(total) > Int.max_value())
   claim if succeeds {
     result.period == period
@@ -285,7 +283,7 @@ pub fn History.traffic(self, source: Source, period: Period, excluded: Exclusion
   }
 
   claim if fails error.Error(refusal) { identical(refusal, too_many_bytes()) }
-  claim if succeeds { identical(some(result), @gathered(source, period)) }
+  claim if succeeds { identical(some(result), @gathered(source, period, excluded)) }
 
   proof reads_enough(@hours.entries(), source, period, 1h)
   proof reads_enough(@minutes.entries(), source, period, 1m)
@@ -314,7 +312,7 @@ fn add_rows<By: store.Indexes<Slot, Tree>>(
 ) {
   proved require traffic.most(:everything) <= Int.max_value()
   spec period = (old traffic).period
-  spec total = Question { source, period, scope: :everything }
+  spec total = Question { source, period, scope: :everything, excluded: (old traffic).excluded }
   spec own = rows_read(rows.entries(), source, period, length)
   claim fails == ((old traffic).most(:everything) + most_in(own, length, total) > Int.max_value())
   claim if fails error.Error(refusal) { identical(refusal, too_many_bytes()) }
@@ -364,7 +362,7 @@ fn add_rows<By: store.Indexes<Slot, Tree>>(
       prove done < own.size and own[done].0 <= row.key()
       prove own[done].0 == row.key()
       prove identical(own[done].1, row.value())
-      prove most_in(own[..done], length, total) + own[done].1.total
+      prove most_in(own[..done], length, total) + own[done].1.most(:everything, total.excluded)
           <= most_in(own, length, total) by {
         next_row_counts(own, done, length, total)
       }

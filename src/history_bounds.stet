@@ -31,6 +31,10 @@ pub proof fn whole_hours_are_exact(
   prove every (slot, tree) in history.hours.entries() {
     least_from(slot, tree, 1h, total) == most_from(slot, tree, 1h, total)
   }
+
+  prove least_in(history.minutes.entries(), 1m, total)
+    == most_in(history.minutes.entries(), 1m, total)
+  prove least_in(history.hours.entries(), 1h, total) == most_in(history.hours.entries(), 1h, total)
 }
 
 pub spec fn History.least(self, question: Question) -> Int {
@@ -54,14 +58,22 @@ spec fn least_from(slot: Slot, tree: Tree?, length: RowLength, question: Questio
   stored = tree else return 0
   is_inside =
     question.period.from <= slot.1 < question.period.to and slot.1 + length <= question.period.to
-  if question.source.has(slot.0) and is_inside { stored.least(question.scope) } else { 0 }
+  if question.source.has(slot.0) and is_inside {
+    stored.least(question.scope, question.excluded)
+  } else {
+    0
+  }
 }
 
 // It may count if any of its time is.
 spec fn most_from(slot: Slot, tree: Tree?, length: RowLength, question: Question) -> Int {
   stored = tree else return 0
   overlaps = question.period.from.round_down(length) <= slot.1 < question.period.to
-  if question.source.has(slot.0) and overlaps { stored.most(question.scope) } else { 0 }
+  if question.source.has(slot.0) and overlaps {
+    stored.most(question.scope, question.excluded)
+  } else {
+    0
+  }
 }
 
 // Whether each row starts on a whole minute or hour.
@@ -83,8 +95,8 @@ pub spec fn History.follows(
 ) -> Bool {
   (@is_aligned() or not before.is_aligned()) and every question: Question {
     if question.is_about(link, time) {
-      @least(question) <= before.least(question) + added.least(question.scope)
-        and @most(question) >= before.most(question) + added.most(question.scope)
+      @least(question) <= before.least(question) + added.least(question.scope, question.excluded)
+        and @most(question) >= before.most(question) + added.most(question.scope, question.excluded)
     } else {
       @least(question) <= before.least(question) and @most(question) >= before.most(question)
     }

@@ -25,22 +25,27 @@ spec fn rows_read(
 // The rows that it doesn't read count for nothing.
 proof fn reads_enough(rows: [(Slot, Tree)], source: Source, period: Period, length: RowLength) {
   spec read = rows_read(rows, source, period, length)
-  claim every scope: Scope {
-    question = Question { source, period, scope }
+  claim every scope: Scope, excluded: Exclusions {
+    question = Question { source, period, scope, excluded }
     least_in(read, length, question) == least_in(rows, length, question)
   }
 
-  claim every scope: Scope {
-    question = Question { source, period, scope }
+  claim every scope: Scope, excluded: Exclusions {
+    question = Question { source, period, scope, excluded }
     most_in(read, length, question) == most_in(rows, length, question)
   }
 }
 
 // The traffic that a report is made from, unless it's refused.
-pub spec fn History.gathered(self, source: Source, period: Period) -> Traffic? {
+pub spec fn History.gathered(
+  self,
+  source: Source,
+  period: Period,
+  excluded: Exclusions,
+) -> Traffic? {
   hours = rows_read(@hours.entries(), source, period, 1h)
   minutes = rows_read(@minutes.entries(), source, period, 1m)
-  compacted(try with_rows(try with_rows(Traffic.new(period), hours, 1h), minutes, 1m))
+  compacted(try with_rows(try with_rows(Traffic.new(period, excluded), hours, 1h), minutes, 1m))
 }
 
 fn compacted(traffic: Traffic) -> Traffic? {
@@ -54,11 +59,12 @@ pub proof fn others_change_no_traffic(
   other: History,
   source: Source,
   period: Period,
+  excluded: Exclusions,
 ) {
   require one.is_same_for(other, source)
 
-  spec total = Question { source, period, scope: :everything }
-  claim identical(one.gathered(source, period), other.gathered(source, period))
+  spec total = Question { source, period, scope: :everything, excluded }
+  claim identical(one.gathered(source, period, excluded), other.gathered(source, period, excluded))
   claim one.most(total) == other.most(total)
 
   reads_enough(one.hours.entries(), source, period, 1h)
@@ -91,14 +97,23 @@ spec fn has_gathered(
 ) -> Bool {
   opaque
 
-  claim if result { traffic.period == before.period }
   claim if result {
-    total = Question { source, period: before.period, scope: :everything }
+    traffic.period == before.period and traffic.excluded == before.excluded
+  }
+
+  claim if result {
+    total = Question {
+      source,
+      period: before.period,
+      scope: :everything,
+      excluded: before.excluded,
+    }
+
     traffic.most(:everything) == before.most(:everything) + most_in(rows, length, total)
   }
 
-  traffic.period == before.period and every scope: Scope {
-    question = Question { source, period: before.period, scope }
+  traffic.period == before.period and traffic.excluded == before.excluded and every scope: Scope {
+    question = Question { source, period: before.period, scope, excluded: before.excluded }
     least = before.least(scope) + least_in(rows, length, question)
     most = before.most(scope) + most_in(rows, length, question)
     if scope is :everything {
@@ -116,7 +131,8 @@ spec fn is_read(slot: Slot, length: RowLength, source: Source, period: Period) -
 proof fn next_row_counts(rows: [(Slot, Tree)], done: Int, length: RowLength, total: Question) {
   require 0 <= done < rows.size, total.scope is :everything
   require is_read(rows[done].0, length, total.source, total.period)
-  claim most_in(rows[..done], length, total) + rows[done].1.total <= most_in(rows, length, total)
+  claim most_in(rows[..done], length, total) + rows[done].1.most(:everything, total.excluded)
+    <= most_in(rows, length, total)
 }
 
 proof fn gathers_next_row(

@@ -1,16 +1,26 @@
 // The truth that the bounds are about. The service never keeps it, so only claims use this module.
+import ./exclusions { Exclusions, no_exclusions }
 import ./links { LinkId, Source }
 import ./period { Period, minute_number }
-import ./tree { Reading, Scope, true_bytes_in }
+import ./tree { Reading, Scope, remaining, true_bytes_in }
 
 // One count from a post that was saved. A list of all of them is called a log.
 pub data Posted { link: LinkId, time: Moment, reading: Reading }
 
 // What one figure in a report is about.
-pub data Question { source: Source, period: Period, scope: Scope }
+pub data Question {
+  source: Source,
+  period: Period,
+  scope: Scope,
+  excluded: Exclusions = no_exclusions,
+}
 
 pub spec fn Question.is_about(self, link: LinkId, time: Moment) -> Bool {
   @source.has(link) and @period.from <= time < @period.to
+}
+
+pub spec fn Question.bytes_of(self, readings: [Reading]) -> Int {
+  true_bytes_in(remaining(readings, @excluded), @scope)
 }
 
 pub spec fn as_posted(link: LinkId, time: Moment, readings: [Reading]) -> [Posted] {
@@ -24,7 +34,7 @@ pub spec fn readings_in(log: [Posted], source: Source, period: Period) -> [Readi
 }
 
 pub spec fn true_answer(log: [Posted], question: Question) -> Int {
-  true_bytes_in(readings_in(log, question.source, question.period), question.scope)
+  question.bytes_of(readings_in(log, question.source, question.period))
 }
 
 // A post adds to the answers about its own link and time, and to no others.
@@ -37,7 +47,14 @@ pub proof fn answer_after_post(
 ) {
   claim true_answer(log + as_posted(link, time, readings), question)
     == true_answer(log, question)
-      + (if question.is_about(link, time) { true_bytes_in(readings, question.scope) } else { 0 })
+      + (if question.is_about(link, time) { question.bytes_of(readings) } else { 0 })
+
+  spec before = readings_in(log, question.source, question.period)
+  spec added = readings_in(as_posted(link, time, readings), question.source, question.period)
+  prove readings_in(log + as_posted(link, time, readings), question.source, question.period)
+    == before + added
+  prove if question.is_about(link, time) { added == readings } else { added.is_empty() }
+  prove question.bytes_of(before + added) == question.bytes_of(before) + question.bytes_of(added)
 }
 
 // The rest is about one link's minutes, from the one numbered `first` until just before `end`.

@@ -16,7 +16,7 @@ import ./posted { Posted, Question, readings_in }
 import ./region { Region }
 import ./state { database }
 import ./traffic { Traffic, growth }
-import ./tree { Bounds, Reading, bytes_in, true_bytes_in }
+import ./tree { Bounds, Reading, bytes_in, remaining, true_bytes_in }
 
 pub fn add_routes(edit router: http.Router<Text>) {
   // A report on years of traffic reads every hour of them.
@@ -54,8 +54,13 @@ fn checked_period(from: Moment, to: Moment) -> Period {
 }
 
 // Whether a report on this period has to be given.
-spec fn is_answerable(history: History, source: Source, period: Period) -> Bool {
-  total = Question { source, period, scope: :everything }
+spec fn is_answerable(
+  history: History,
+  source: Source,
+  period: Period,
+  excluded: Exclusions,
+) -> Bool {
+  total = Question { source, period, scope: :everything, excluded }
   period.from < period.to and history.most(total) < 1 << 63
 }
 
@@ -69,9 +74,14 @@ spec fn PeriodReply.is_true_of(self, period: Period, readings: [Reading]) -> Boo
 
 // Whether its total is just what the rows say. With `whole_hours_are_exact`, that rules out a reply
 // that's true only because it's vague.
-spec fn PeriodReply.has_total_of(self, history: History, source: Source) -> Bool {
+spec fn PeriodReply.has_total_of(
+  self,
+  history: History,
+  source: Source,
+  excluded: Exclusions,
+) -> Bool {
   period = Period { from: @from, to: @to }
-  total = Question { source, period, scope: :everything }
+  total = Question { source, period, scope: :everything, excluded }
   @total.at_least == history.least(total) and @total.at_most == history.most(total)
 }
 
@@ -101,11 +111,15 @@ data BlockReply is Json {
 
 fn block_report(history: History, source: Source, query: BlockQuery) -> BlockReply {
   spec asked = Period { from: query.from, to: query.to }
-  claim succeeds == is_answerable(history, source, asked)
-  claim if succeeds { result.period.has_total_of(history, source) }
+  claim succeeds == is_answerable(history, source, asked, query.exclude)
+  claim if succeeds { result.period.has_total_of(history, source, query.exclude) }
+  claim if succeeds and query.exclude.blocks.any(it => it.contains(Block.of_net(query.block))) {
+    result.bytes.at_least == 0 and result.bytes.at_most == 0
+  }
+
   claim if succeeds {
     every log: List<Posted> {
-      readings = readings_in(log, source, asked)
+      readings = remaining(readings_in(log, source, asked), query.exclude)
       if history.accounts_for(log) {
         result.period.is_true_of(asked, readings)
           and result.bytes.has(bytes_in(readings, Region { block: Block.of_net(query.block) }))
@@ -178,10 +192,17 @@ spec fn HeavyBlock.is_true_of(self, rest: Region, readings: [Reading]) -> Bool {
     and @without_children.has(bytes_in(readings, rest))
 }
 
+// Whether the list has no excluded block, and no block inside one.
+spec fn names_none_of(listed: [Region], excluded: Exclusions) -> Bool {
+  every rest in listed {
+    every block in excluded.blocks { not block.contains(rest.block) }
+  }
+}
+
 fn heavy_report(history: History, source: Source, query: HeavyQuery) -> HeavyReply {
   spec asked = Period { from: query.from, to: query.to }
-  claim succeeds == is_answerable(history, source, asked)
-  claim if succeeds { result.period.has_total_of(history, source) }
+  claim succeeds == is_answerable(history, source, asked, query.exclude)
+  claim if succeeds { result.period.has_total_of(history, source, query.exclude) }
   claim if succeeds {
     heavy.holes_are_children(result.regions, [])
       and result.blocks.size == result.regions.size
@@ -197,7 +218,16 @@ fn heavy_report(history: History, source: Source, query: HeavyQuery) -> HeavyRep
 
   claim if succeeds {
     every log: List<Posted> {
-      readings = readings_in(log, source, asked)
+      if history.accounts_for(log) {
+        names_none_of(result.regions, query.exclude)
+          and names_none_of(result.maybe_regions, query.exclude)
+      }
+    }
+  }
+
+  claim if succeeds {
+    every log: List<Posted> {
+      readings = remaining(readings_in(log, source, asked), query.exclude)
       if history.accounts_for(log) {
         result.period.is_true_of(asked, readings)
           and result.threshold * 10_000
@@ -293,9 +323,11 @@ fn growth_report(history: History, source: Source, query: GrowthQuery) -> Growth
   spec first = Period { from: query.before_from, to: query.before_to }
   spec second = Period { from: query.after_from, to: query.after_to }
   claim succeeds
-    == (is_answerable(history, source, first) and is_answerable(history, source, second))
+    == (is_answerable(history, source, first, query.exclude)
+      and is_answerable(history, source, second, query.exclude))
   claim if succeeds {
-    result.before.has_total_of(history, source) and result.after.has_total_of(history, source)
+    result.before.has_total_of(history, source, query.exclude)
+      and result.after.has_total_of(history, source, query.exclude)
   }
 
   claim if succeeds {
@@ -313,8 +345,17 @@ fn growth_report(history: History, source: Source, query: GrowthQuery) -> Growth
 
   claim if succeeds {
     every log: List<Posted> {
-      was = readings_in(log, source, first)
-      now = readings_in(log, source, second)
+      if history.accounts_for(log) {
+        names_none_of(result.regions, query.exclude)
+          and names_none_of(result.maybe_regions, query.exclude)
+      }
+    }
+  }
+
+  claim if succeeds {
+    every log: List<Posted> {
+      was = remaining(readings_in(log, source, first), query.exclude)
+      now = remaining(readings_in(log, source, second), query.exclude)
       if history.accounts_for(log) {
         result.before.is_true_of(first, was)
           and result.after.is_true_of(second, now)
@@ -385,7 +426,13 @@ pub fn block_report_is_private(
   proved require one.is_same_for(other, source)
   claim result
 
-  proof others_change_no_traffic(one, other, source, Period { from: query.from, to: query.to })
+  proof others_change_no_traffic(
+    one,
+    other,
+    source,
+    Period { from: query.from, to: query.to },
+    query.exclude,
+  )
 
   first = outcome(() => block_report(one, source, query))
   second = outcome(() => block_report(other, source, query))
@@ -402,7 +449,13 @@ pub fn heavy_report_is_private(
   proved require one.is_same_for(other, source)
   claim result
 
-  proof others_change_no_traffic(one, other, source, Period { from: query.from, to: query.to })
+  proof others_change_no_traffic(
+    one,
+    other,
+    source,
+    Period { from: query.from, to: query.to },
+    query.exclude,
+  )
 
   first = outcome(() => heavy_report(one, source, query))
   second = outcome(() => heavy_report(other, source, query))
@@ -420,15 +473,21 @@ pub fn growth_report_is_private(
   proved require one.is_same_for(other, source)
   claim result
 
-  proof others_change_no_traffic(one, other, source, Period {
-    from: query.before_from,
-    to: query.before_to,
-  })
+  proof others_change_no_traffic(
+    one,
+    other,
+    source,
+    Period { from: query.before_from, to: query.before_to },
+    query.exclude,
+  )
 
-  proof others_change_no_traffic(one, other, source, Period {
-    from: query.after_from,
-    to: query.after_to,
-  })
+  proof others_change_no_traffic(
+    one,
+    other,
+    source,
+    Period { from: query.after_from, to: query.after_to },
+    query.exclude,
+  )
 
   first = outcome(() => growth_report(one, source, query))
   second = outcome(() => growth_report(other, source, query))

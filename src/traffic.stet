@@ -24,7 +24,7 @@ const gathered_resolution = 4_000
 const max_unfolded_nodes = 50_000
 
 pub fn Traffic.new(period: Period, excluded: Exclusions = no_exclusions) -> Traffic {
-  claim result.period == period and result.allows([])
+  claim result.period == period and result.excluded == excluded and result.allows([])
   claim every scope: Scope { result.least(scope) == 0 and result.most(scope) == 0 }
 
   Traffic { period, excluded, whole: Tree.empty(), partial: Tree.empty(), uncut_period: period }
@@ -32,21 +32,26 @@ pub fn Traffic.new(period: Period, excluded: Exclusions = no_exclusions) -> Traf
 
 // Adds a stored tree whose time, `stored_for`, overlaps the period.
 pub fn Traffic.add(edit self, stored_for: Period, stored: Tree) {
-  claim fails == ((old self).most(:everything) + stored.total > Int.max_value())
-  claim @period == old @period
+  spec excluded = old @excluded
+  claim fails
+    == ((old self).most(:everything) + stored.most(:everything, excluded) > Int.max_value())
+  claim @period == old @period and @excluded == excluded
 
   // A tree counts toward lower bounds only if all of its time is in the period.
   spec is_whole = (old @period).from <= stored_for.from and stored_for.to <= (old @period).to
   claim if succeeds {
     every scope: Scope {
-      @least(scope) <= (old self).least(scope) + (if is_whole { stored.least(scope) } else { 0 })
-        and @most(scope) >= (old self).most(scope) + stored.most(scope)
+      @least(scope)
+          <= (old self).least(scope) + (if is_whole { stored.least(scope, excluded) } else { 0 })
+        and @most(scope) >= (old self).most(scope) + stored.most(scope, excluded)
     }
   }
 
   claim if succeeds {
-    @whole.total == old @whole.total + (if is_whole { stored.total } else { 0 })
-      and @partial.total == old @partial.total + (if is_whole { 0 } else { stored.total })
+    @least(:everything)
+        == (old self).least(:everything)
+          + (if is_whole { stored.least(:everything, excluded) } else { 0 })
+      and @most(:everything) == (old self).most(:everything) + stored.most(:everything, excluded)
   }
 
   // Copying each tree would make a long report about 5% slower.
@@ -84,9 +89,11 @@ fn gather(edit gathered: Tree, stored: Tree) {
   if gathered.nodes.size > max_unfolded_nodes { gathered.fold(gathered_resolution) }
 }
 
-pub spec fn Traffic.least(self, scope: Scope) -> Int { @whole.least(scope) }
+pub spec fn Traffic.least(self, scope: Scope) -> Int { @whole.least(scope, no_exclusions) }
 
-pub spec fn Traffic.most(self, scope: Scope) -> Int { @whole.most(scope) + @partial.most(scope) }
+pub spec fn Traffic.most(self, scope: Scope) -> Int {
+  @whole.most(scope, no_exclusions) + @partial.most(scope, no_exclusions)
+}
 
 pub fn Traffic.total(self) -> Bounds {
   claim result.at_least == @least(:everything) and result.at_most == @most(:everything)
@@ -97,9 +104,7 @@ pub fn Traffic.total(self) -> Bounds {
 // Whether the bounds hold of these readings, for every region.
 pub spec fn Traffic.allows(self, readings: [Reading]) -> Bool {
   every region: Region {
-    surely_in(@whole.nodes, region)
-      <= bytes_in(readings, region)
-      <= possibly_in(@whole.nodes, region) + possibly_in(@partial.nodes, region)
+    @least(:within(region)) <= bytes_in(readings, region) <= @most(:within(region))
   }
 }
 

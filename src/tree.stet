@@ -32,19 +32,11 @@ pub spec fn bytes_in(readings: [Reading], region: Region) -> Int {
   readings.sum(reading => if region.has(reading.address) { reading.bytes } else { 0 })
 }
 
-pub spec fn surely_in(nodes: [Node], region: Region) -> Int {
-  nodes.sum(node => if region.contains(node.block) { node.bytes } else { 0 })
-}
+pub spec fn remaining(readings: [Reading], excluded: Exclusions) -> [Reading] {
+  claim result.size <= readings.size
+  claim if excluded.blocks.is_empty() { result == readings }
 
-pub spec fn possibly_in(nodes: [Node], region: Region) -> Int {
-  nodes.sum(node => if region.may_overlap(node.block) { node.bytes } else { 0 })
-}
-
-// Whether the tree has every byte of these readings, and its bounds hold for every region.
-pub spec fn Tree.summarizes(self, readings: [Reading]) -> Bool {
-  @total == readings.sum(reading => reading.bytes) and every region: Region {
-    surely_in(@nodes, region) <= bytes_in(readings, region) <= possibly_in(@nodes, region)
-  }
+  readings.filter(reading => excluded.leaves(reading.address))
 }
 
 // What a figure counts. No one region has both families, so a total is a case of its own.
@@ -57,24 +49,61 @@ pub spec fn true_bytes_in(readings: [Reading], scope: Scope) -> Int {
   }
 }
 
-pub spec fn Tree.least(self, scope: Scope) -> Int {
-  claim 0 <= result <= @total
+pub proof fn nothing_remains_in(readings: [Reading], excluded: Exclusions, region: Region) {
+  about bytes_in(remaining(readings, excluded), region)
 
-  if scope is :within(region) { surely_in(@nodes, region) } else { @total }
+  require excluded.contains(region.block)
+
+  claim bytes_in(remaining(readings, excluded), region) == 0
 }
 
-pub spec fn Tree.most(self, scope: Scope) -> Int {
-  claim result >= 0
+// Whether all of a node's bytes count toward a figure, wherever in its block they came from.
+spec fn surely_counts(block: Block, scope: Scope, excluded: Exclusions) -> Bool {
+  not excluded.overlaps(block) and if scope is :within(region) { region.contains(block) }
+}
 
-  if scope is :within(region) { possibly_in(@nodes, region) } else { @total }
+spec fn may_count(block: Block, scope: Scope, excluded: Exclusions) -> Bool {
+  not excluded.contains(block) and if scope is :within(region) { region.may_overlap(block) }
+}
+
+pub spec fn surely_in(nodes: [Node], scope: Scope, excluded: Exclusions) -> Int {
+  nodes.sum(node => if surely_counts(node.block, scope, excluded) { node.bytes } else { 0 })
+}
+
+pub spec fn possibly_in(nodes: [Node], scope: Scope, excluded: Exclusions) -> Int {
+  nodes.sum(node => if may_count(node.block, scope, excluded) { node.bytes } else { 0 })
+}
+
+// Whether the tree has every byte of these readings, and its bounds hold for every region, whatever
+// is excluded.
+pub spec fn Tree.summarizes(self, readings: [Reading]) -> Bool {
+  @total == readings.sum(reading => reading.bytes) and every scope: Scope, excluded: Exclusions {
+    @least(scope, excluded)
+      <= true_bytes_in(remaining(readings, excluded), scope)
+      <= @most(scope, excluded)
+  }
+}
+
+pub spec fn Tree.least(self, scope: Scope, excluded: Exclusions) -> Int {
+  claim 0 <= result <= @total
+  claim if scope is :everything and excluded.blocks.is_empty() { result == @total }
+
+  surely_in(@nodes, scope, excluded)
+}
+
+pub spec fn Tree.most(self, scope: Scope, excluded: Exclusions) -> Int {
+  claim result >= 0
+  claim if scope is :everything and excluded.blocks.is_empty() { result == @total }
+
+  possibly_in(@nodes, scope, excluded)
 }
 
 // Whether the tree has just the bytes of `first` and `second`, and bounds that are no narrower than
 // the sums of theirs.
 pub spec fn Tree.covers(self, first: Tree, second: Tree) -> Bool {
-  @total == first.total + second.total and every scope: Scope {
-    @least(scope) <= first.least(scope) + second.least(scope)
-      and @most(scope) >= first.most(scope) + second.most(scope)
+  @total == first.total + second.total and every scope: Scope, excluded: Exclusions {
+    @least(scope, excluded) <= first.least(scope, excluded) + second.least(scope, excluded)
+      and @most(scope, excluded) >= first.most(scope, excluded) + second.most(scope, excluded)
   }
 }
 
@@ -111,8 +140,26 @@ pub fn Tree.merge(edit self, other: Tree) {
 pub data Remainder { sure: Tree, unsure: Tree }
 
 pub fn Tree.without(self, excluded: Exclusions) -> Remainder {
+  claim every scope: Scope {
+    result.sure.least(scope, no_exclusions) == @least(scope, excluded)
+  }
+
+  claim every scope: Scope {
+    result.sure.most(scope, no_exclusions) + result.unsure.most(scope, no_exclusions)
+      == @most(scope, excluded)
+  }
+
   var sure = List<Node>(), unsure = List<Node>()
-  for node in @nodes {
+  for at, node in @nodes {
+    invariant every scope: Scope {
+      surely_in(sure, scope, no_exclusions) == surely_in(@nodes[..at], scope, excluded)
+    }
+
+    invariant every scope: Scope {
+      possibly_in(sure, scope, no_exclusions) + possibly_in(unsure, scope, no_exclusions)
+        == possibly_in(@nodes[..at], scope, excluded)
+    }
+
     if not excluded.overlaps(node.block) {
       sure.push(node)
     } else if not excluded.contains(node.block) {
@@ -128,8 +175,8 @@ fn tree_of_nodes(take nodes: List<Node>) -> Tree {
 }
 
 pub fn Tree.bounds(self, region: Region) -> Bounds {
-  claim result.at_least == surely_in(@nodes, region)
-  claim result.at_most == possibly_in(@nodes, region)
+  claim result.at_least == surely_in(@nodes, :within(region), no_exclusions)
+  claim result.at_most == possibly_in(@nodes, :within(region), no_exclusions)
   claim every readings: List<Reading> {
     if @summarizes(readings) {
       result.at_least <= bytes_in(readings, region) <= result.at_most
@@ -139,8 +186,8 @@ pub fn Tree.bounds(self, region: Region) -> Bounds {
   // A report calls this for each block that it names, and most nodes are far from any one block.
   var at_least = 0, at_most = 0
   for at, node in @nodes {
-    invariant at_least == surely_in(@nodes[..at], region)
-    invariant at_most == possibly_in(@nodes[..at], region)
+    invariant at_least == surely_in(@nodes[..at], :within(region), no_exclusions)
+    invariant at_most == possibly_in(@nodes[..at], :within(region), no_exclusions)
 
     if not region.may_overlap(node.block) { continue }
     at_most += node.bytes
