@@ -54,7 +54,6 @@ pub proof fn answer_after_post(
   prove readings_in(log + as_posted(link, time, readings), question.source, question.period)
     == before + added
   prove if question.is_about(link, time) { added == readings } else { added.is_empty() }
-  prove question.bytes_of(before + added) == question.bytes_of(before) + question.bytes_of(added)
 }
 
 // The rest is about one link's minutes, from the one numbered `first` until just before `end`.

@@ -459,7 +459,6 @@ pub fn heavy_report_is_private(
 
   first = outcome(() => heavy_report(one, source, query))
   second = outcome(() => heavy_report(other, source, query))
-  prove (first is :replied(_)) == (second is :replied(_))
   prove if first is :replied(_) { identical(first, second) }
   proof_only(identical(first, second))
 }
