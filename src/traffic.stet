@@ -3,7 +3,7 @@ import error
 import ./exclusions { Exclusions, no_exclusions }
 import ./period { Period }
 import ./region { Region }
-import ./tree { Bounds, Reading, Scope, Tree, possibly_in, surely_in, bytes_in }
+import ./tree { Bounds, Reading, Scope, Tree, bytes_in }
 
 // A period may begin or end partway through a stored tree's time. Any amount of that tree's traffic
 // may be in the period, so it's kept apart, in `partial`, and counts only toward upper bounds.

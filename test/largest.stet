@@ -120,6 +120,32 @@ fn is_too_many_bytes(operator: web.Client, path: Url) -> Bool {
   false
 }
 
+// Leaves out 19 scattered hosts, and the address whose bytes are too many to add up.
+fn check_most_excluded(operator: web.Client, counts: [Count]) {
+  exclude = counts[..20].map(count => count.address).join(",")
+  rest = 20 * counts[20..].sum(count => count.bytes)
+  all = operator.get_json<BlockReport>(
+    "/traffic?block=::/0&exclude={exclude}&from={earliest}&to={latest}"
+  ).bytes
+  if rest < all.at_least or rest > all.at_most or all.at_least < rest / 10 * 9 {
+    panic("the remaining traffic is wrong")
+  }
+
+  heavy =
+    operator.get_json<Report>("/heavy?percent=0.1&exclude={exclude}&from={earliest}&to={latest}")
+  if heavy.blocks.size < 400 or (heavy.blocks + heavy.maybe).has(Listed { block: "192.0.2.1/32" }) {
+    panic("the remaining heavy blocks are wrong")
+  }
+
+  grown = operator.get_json<Report>(
+    "/growth?percent=0.1&exclude={exclude}&before_from={earliest}&before_to={days_ago(4)}&after_from={earliest}&after_to={latest}"
+  )
+
+  if grown != heavy {
+    panic("growth from only excluded traffic should list the heavy blocks")
+  }
+}
+
 // Sends the largest post to each of 20 links, and then fills one until its total is too large.
 fn check_most_links(counts: List<Count>) {
   var names = List.filled_by(19, i => "{i.zero_pad(40)}")
@@ -165,6 +191,8 @@ fn check_most_links(counts: List<Count>) {
   if is_too_many_bytes(operator, "/heavy?link={names[0]}&from={earliest}&to={latest}") {
     panic("one link's traffic stopped a report on another")
   }
+
+  check_most_excluded(operator, counts)
 }
 
 fn main() {
