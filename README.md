@@ -99,15 +99,39 @@ It then lists nothing for a part of it, so ask again for the period in its reply
 - **Make each direction of a line its own link,** such as `branch-in` and `branch-out`. A link has one
   speed, and two directions that are added together can look full when neither is.
 
+## Leaving out traffic that you know
+
+Say that 203.0.113.7 is the branch's backup server. Exclude its block, to see the rest:
+
+    call $ANN "/heavy?link=branch-in&from=$HOUR:05:00Z&to=$HOUR:06:00Z&exclude=203.0.113.0/24"
+
+```json
+{"link": "branch-in", "excluded": ["203.0.113.0/24"],
+ "period": {"from": "2027-01-05T09:05:00.000Z", "to": "2027-01-05T09:06:00.000Z",
+            "total": {"at_least": 1000000, "at_most": 1000000}},
+ "threshold": 10000,
+ "blocks": [
+   {"block": "192.0.2.1/32", "bytes": {"at_least": 1000000, "at_most": 1000000},
+    "without_children": {"at_least": 1000000, "at_most": 1000000}}],
+ "maybe": []}
+```
+
+**Excluding can't bring back what was folded away.** A tree with too many addresses was folded by its
+whole total, so a host with under 0.1% of that may be lost among its neighbors. In a trial, four hosts
+each had 1.25% of the rest. All were listed when the excluded backup had 90% of the traffic, and none
+when it had 99%. Bytes that were folded into a block around an excluded one count toward upper bounds
+only, so the remaining `total` may be inexact even for whole hours. Its bounds there differed by 0.8%
+and by 8%.
+
 ## Routes
 
 | Who | Route | What it does |
 |-|-|-|
 | Appliance | `POST /traffic` | Adds `counts` to the minute that `time` is in, on `link` |
 | Operator | `GET /links?from&to` | Says how busy each link was, and when it was full |
-| Operator | `GET /heavy?from&to&percent&link` | Lists the heavy blocks, and those that may be |
-| Operator | `GET /growth?before_from&before_to&after_from&after_to&percent&link` | Lists the blocks that grew most, and those that may have |
-| Operator | `GET /traffic?from&to&block&link` | Gives the bounds for any one block or address |
+| Operator | `GET /heavy?from&to&percent&link&exclude` | Lists the heavy blocks, and those that may be |
+| Operator | `GET /growth?before_from&before_to&after_from&after_to&percent&link&exclude` | Lists the blocks that grew most, and those that may have |
+| Operator | `GET /traffic?from&to&block&link&exclude` | Gives the bounds for any one block or address |
 | Administrator | `POST /customers`, `GET /customers` | Adds and lists customers |
 | Administrator | `POST /customers/ID/keys`, `GET /customers/ID/keys` | Issues and lists keys. A token is shown only once |
 | Administrator | `DELETE /customers/ID/keys/KEY_ID` | Revokes a key |
@@ -130,6 +154,12 @@ It then lists nothing for a part of it, so ask again for the period in its reply
   together. With it, a report is what a customer with only that link's posts would get, with `link`
   added. A name that the customer doesn't have gets `unknown_link`, with 422 for a post and 404 for a
   report. Any of a customer's appliances may post to any of its links.
+- **`exclude` is optional,** and has 1 to 20 blocks or addresses, separated by commas, each written as
+  for `block`. They may repeat or overlap. Anything else gets 400, even an empty value. Every total,
+  figure and threshold is then about the remaining traffic, in both periods of `/growth`. An excluded
+  block, or one inside it, is never listed, and `/traffic` gives it 0. One that contains it can be
+  listed. The reply's `excluded` has the entries in the order given. `/links` ignores `exclude`, since a
+  known backup still fills a link.
 - **`/links`** takes whole minutes, in order, or else it's 400 `bad_period`. `bytes` is a link's total,
   and `peak` is the bytes in its busiest minute. `peak_at` is the earliest minute with the largest lower
   bound, and is left out if that's 0. A minute is full if it has at least 90% of what the link's present
@@ -169,7 +199,8 @@ used under 170 MB of memory, and reports that end at the present took about this
 | `/heavy` on one link | 0.02 s | 0.4 s | 0.5 s | 2 s |
 | `/heavy` on all 20 together | 0.3 s | 7 s | 9 s | 50 s |
 
-So on all 20 together, a period of much over two years won't finish in the two minutes.
+So on all 20 together, a period of much over two years won't finish in the two minutes. Excluding
+20 blocks made a report on one link's year take about a third longer.
 
 **Data from before there were links** belongs to `default`. The first start reads it all before it
 serves, which took about a second for a busy customer's year, and an older build can't open it after
@@ -181,19 +212,20 @@ whole hour is in the period.
 
 Proved, unless a call is stopped by a panic or a limit:
 - **The stored trees stay true.** For every period and block, on one link or on all of a customer's,
-  what was posted lies between the least and the most that the trees allow. That holds of a new store,
-  and after each post and each merge. No route or job can change the trees except to add a post or to
-  widen their bounds.
+  what was posted lies between the least and the most that the trees allow, whatever is excluded. That
+  holds of a new store, and after each post and each merge. No route or job can change the trees except
+  to add a post or to widen their bounds.
 - **Every figure in a report is true** of such trees, in `blocks` and in `maybe`: the total, a block's
   traffic with and without its listed children, and its growth. That allows for a period that cuts
-  through a tree's time.
+  through a tree's time. With `exclude`, each is true of the remaining traffic.
 - **No block is in both lists.**
+- **`/traffic` gives 0 for an excluded block,** and for any block inside one.
 - **In `/links`, a link's true total, peak and count of full minutes lie within their bounds,** and the
   bounds are exact unless the period meets an hour that was merged before there were links. The
   minutes' totals are true of a new store and after each post. Once the first start is over, no route
   or job can change them except to add a post to its own link and minute, so a merge changes none.
 - **No byte is lost.** Folding and merging keep the total, and the total that's reported for whole
-  hours is exactly what was posted.
+  hours, without `exclude`, is exactly what was posted.
 - **A post's summary is true of its counts,** and goes in its own link's minute, or in its hour
   if it's late. A merge removes all of one link's minutes in one hour, and no others.
 - **A post is saved only if its time is near the server's clock:** no more than the limit before it,
@@ -201,8 +233,8 @@ Proved, unless a call is stopped by a panic or a limit:
 - **A post that's refused for its time, its link or its bytes leaves the trees and the minutes' totals
   as they were.**
 - **The trees refuse only what doesn't fit.** They refuse a post only if its link's tree has no room,
-  and a report only if a period doesn't end after it starts, or has 2^63 bytes. The server can still
-  refuse either, as for a full disk, a time limit or one of the checks below.
+  and a report only if a period doesn't end after it starts, or has 2^63 bytes that may remain. The
+  server can still refuse either, as for a full disk, a time limit or one of the checks below.
 - **`/heavy`, `/growth` and `/traffic` don't depend on any other customer's trees,** or with `link`, on
   any other link's, and nor do their refusals. That says nothing of how long they take.
 - **No route or job stores a tree of over 2,000 nodes.**
@@ -223,7 +255,8 @@ Where the proofs stop:
 Checked at run time:
 - On every report, each block is checked to qualify for its list without its listed children. It's
   proved that one which passes truly has the threshold, or in `maybe` a quarter of it, and that the
-  threshold is at least its share of the true total.
+  threshold is at least its share of the true total. From that it's proved that no excluded block, and
+  no block inside one, is in either list.
 - On every change, the store checks that:
   - no tree loses bytes, except a minute to the same link's tree for the same hour
   - only an appliance adds bytes, and only to a link that its own customer has
@@ -244,10 +277,13 @@ Only tested:
 - That an hour is merged a day after it ends, the limits on a post's size, and `uncut`.
 - That the limit on lateness is 30 days or `MAX_LATE_DAYS`, and that a retry outlasts it. Also that a
   post that's refused for any other reason changes no report.
+- That `exclude` is read rightly, that `excluded` repeats it, and that excluding changes no later
+  report. The compiler checks that a report saves nothing.
 - That requests are read and replies written rightly, and that blocks nest as CIDR networks do.
 - That each list has the most specific blocks, in order, and leaves out none that qualifies for it.
   Also that `maybe` is empty where all bounds are exact.
 - That folding passes the store's check on heavy nodes, and that the bounds are tight. Over whole
   stored minutes and hours, a block's bounds differ by at most 0.1% of the total for each bit of its
   prefix, which is 3.2% for an IPv4 address and 12.8% for an IPv6 one. In trials it was under 1% for
-  evenly spread addresses, and up to 1.4% when a burst came first.
+  evenly spread addresses, and up to 1.4% when a burst came first. That total includes any excluded
+  traffic.
