@@ -228,16 +228,16 @@ Proved, unless a call is stopped by a panic or a limit:
   hours, without `exclude`, is exactly what was posted.
 - **A post's summary is true of its counts,** and goes in its own link's minute, or in its hour
   if it's late. A merge removes all of one link's minutes in one hour, and no others.
-- **A post is saved only if its time is near the server's clock:** no more than the limit before it,
-  or an hour after. The change that saves it refuses no time in between.
+- **A post is saved only if its time is near the server's clock:** no more than the limit on lateness
+  before it, or an hour after. The check on a post's time lets every time in between through.
 - **A post that's refused for its time, its link or its bytes leaves the trees and the minutes' totals
   as they were.**
-- **The trees refuse only what doesn't fit.** They refuse a post only if its link's tree has no room,
-  and a report only if a period doesn't end after it starts, or has 2^63 bytes that may remain. The
-  server can still refuse either, as for a full disk, a time limit or one of the checks below.
+- **The trees refuse only what doesn't fit.** They refuse a post only if it would pass the limit on
+  bytes for its link's minute or hour. They refuse a report only if a period doesn't end after it
+  starts, or if the upper bound on its total reaches 2^63 bytes.
 - **`/heavy`, `/growth` and `/traffic` don't depend on any other customer's trees,** or with `link`, on
-  any other link's, and nor do their refusals. That says nothing of how long they take.
-- **No route or job stores a tree of over 2,000 nodes.**
+  any other link's. Nor do the trees' refusals.
+- **No route or job stores a tree of over 2,000 blocks.**
 
 Where the proofs stop:
 - They trust the store's tables, that the data on disk was saved by this program, and that a
@@ -246,21 +246,26 @@ Where the proofs stop:
   reply's fields, before those become JSON. They take each report's short handler on trust, which
   looks up the links and their speeds.
 - They trust the code that turns addresses into blocks, names blocks, and says which are inside
-  which (src/block.stet).
+  which (src/block.stet, and `is_below` in src/heavy.stet).
 - They're about one change at a time, so they say nothing of crashes or retries.
+- They don't say that a call gets an answer, or how soon. The server can still refuse one, as for a
+  full disk, a limit on time or CPU, or one of the checks below. Long reports have failed well inside
+  their two minutes (REVIEWS.md).
 - They'd allow bounds on a block that are true but wide, and lists that leave blocks out.
 - They'd allow a new route that makes up a post, a clock or a limit on lateness, or a job that merges
   an hour early.
 
 Checked at run time:
-- On every report, each block is checked to qualify for its list without its listed children. It's
-  proved that one which passes truly has the threshold, or in `maybe` a quarter of it, and that the
-  threshold is at least its share of the true total. From that it's proved that no excluded block, and
-  no block inside one, is in either list.
+- On every report, each block is checked to qualify for its list without its listed children. Given
+  that check, it's proved that:
+  - such a block truly has the threshold, or in `maybe` a quarter of it
+  - no excluded block, and no block inside one, is in either list
+  - the threshold is at least `percent` of the true total. Where the total isn't exact it can be many
+    times that, and a heavy block with exact bounds can then be in neither list
 - On every change, the store checks that:
   - no tree loses bytes, except a minute to the same link's tree for the same hour
   - only an appliance adds bytes, and only to a link that its own customer has
-  - no folded node has over 0.1% of its tree's total
+  - no more than 0.1% of a tree's total is folded into any one block
   - only the administrator changes customers, keys and links
   - no link is removed, and no customer has over 20
 
@@ -282,8 +287,9 @@ Only tested:
 - That requests are read and replies written rightly, and that blocks nest as CIDR networks do.
 - That each list has the most specific blocks, in order, and leaves out none that qualifies for it.
   Also that `maybe` is empty where all bounds are exact.
-- That folding passes the store's check on heavy nodes, and that the bounds are tight. Over whole
+- That folding passes the store's 0.1% check, and that the bounds are tight. Over whole
   stored minutes and hours, a block's bounds differ by at most 0.1% of the total for each bit of its
   prefix, which is 3.2% for an IPv4 address and 12.8% for an IPv6 one. In trials it was under 1% for
   evenly spread addresses, and up to 1.4% when a burst came first. That total includes any excluded
-  traffic.
+  traffic. **A block that contains an excluded one can have wider bounds than this.** With 20 addresses
+  excluded, those of 0.0.0.0/0 differed by 7% in one trial.
