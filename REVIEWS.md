@@ -66,3 +66,55 @@ README.md or NOTES.md names each of the first four, but they can cost more than 
 - **Should an unknown name in a query be refused, as it is in a body?** No page says that it's ignored.
   `POST /traffic?link=branch` gets 200, and its bytes go to `default` for good. `/heavy` with
   `exlude=192.0.2.1` gets 200, and excludes nothing.
+
+## 2027-01-09, of f6b3dc8
+
+The code is that of the review above, so this one looked where that one didn't. It used the built
+server, except that the clock and the full disk were tried in scenes, which run the real `main`.
+- **Data from before links:** 1.1 GB that d2bc70c saved for six customers, with the first start cut off
+  five times. 145 reports were unchanged, 1,200 `/links` replies were true, and 2,000 retries of old
+  posts added nothing.
+- **A clock** that's set back past a merge, that starts at 1970, and that jumps ahead.
+- **A full disk** during a post, a retry, a merge, a restart and the first start on old data. Nothing
+  was lost. A revocation gets 507 too, and the key works until it's sent again.
+- **Each data file** cut short, emptied, removed or with a bit flipped, and the folder reached through a
+  link, opened twice and replaced while in use. None gave a wrong figure, except a journal that was cut
+  in half after a `kill -9`. That's taken for a torn write, so its later posts are gone, with a log line.
+- **46 minutes of 240 busy links,** with 132,000 posts, reports throughout, and a real merge of them
+  all. Every link's total was exact, and no post took over 0.2 s.
+- 200 reports at once, a memory limit of 256 MB, `percent=0.1` on deep IPv6 trees, clustered IPv6
+  addresses, repeated names in a query, and cut-off, chunked and pipelined posts.
+- Not tried: a disk that's really full, and a run of over an hour.
+
+### Bugs
+
+1. **If the server's clock is wrong for a minute, a retry is counted twice, and the last day's minutes
+   are merged early.** It takes a clock that's days ahead, so it should be rare.
+   - Input, in a scene: at 09:00, post 8 bytes for that minute with an `Idempotency-Key`. Then
+     `move_clock(8 * 24h)`, `wait(1m)`, `move_clock(-8 * 24h)` and `wait(10s)`. Ask `/heavy` for that
+     minute, send the same post again with the same key and token, and ask for the hour.
+   - Right: the host with exactly 8 bytes, and then a total of 8. The post is under two minutes old.
+     README.md says that a retry within seven days is counted once, as does rule 1 in NOTES.md, and
+     that minutes are merged a day after their hour ends. Neither says that the server's clock is
+     trusted for these.
+   - Got: for the minute, a total of 0 to 8 and no block. The retry got 200, and the hour's total was
+     then exactly 16, for good. A clock that was two or six days ahead, or a year ahead for 5 s, merged
+     the minutes but kept the key.
+
+Bug 2 of the review above is still there, and needs neither a month's period nor several callers. A
+`/growth` between two days of 20 links, which takes about 30 s, got that 503 at 82 s after the start.
+It didn't come again in the next 45 minutes, in about 300 reports of 10 to 47 s.
+
+### For the owner to decide
+
+- **Should `/growth` miss a new host with 20% of the traffic, because the earlier period was large?**
+  README.md warns of a lower bound under a quarter of the threshold. It doesn't say that the earlier
+  period's error grows with its own total, while the threshold is a share of the later one's. In both
+  cases below, every post has 1,000 bytes for each of 0.0.0.0, 0.16.0.0, 0.32.0.0 and so on, 4,096 in
+  all. The later period is one post that adds 1,024,000 bytes for 203.0.113.7, which is 20 times the
+  threshold, and that host had none before.
+  - The earlier period is the minute before, whose post adds a backup of 4,096,000,000 bytes for
+    198.51.100.1. Both lists are empty. With `exclude=198.51.100.1`, only 0.0.0.0/0 is listed. With a
+    backup a tenth that size, the host is listed.
+  - The earlier period is the 27 days before, with a post each hour and no backup. Both lists are empty.
+    Against seven days, the host is named.
