@@ -1173,6 +1173,58 @@ test "a report takes 1 to 20 excluded blocks, which have to be well formed" {
   })
 }
 
+fn is_unknown_name(reply: Reply, name: Str) -> Bool {
+  is_refused(reply, 400, "unknown_name") and reply.text_at("field") == name
+}
+
+test "a post that names its link in the query is refused, and may be corrected under the same key" {
+  with_server(() => {
+    site = add_site_with_links("acme")
+    keyed = site.appliance.with_header("idempotency-key", "k")
+    counts = [SentCount { address: "192.0.2.1", bytes: 900 }]
+    body = json.object().put("time", "{minute(0)}").put("counts", counts).finish()
+    expect is_unknown_name(keyed.post("/traffic?link=branch", body), "link")
+    expect bounds_at(site.links(0, 60), "links.0.bytes") == (0, 0)
+    expect bounds_at(site.links(0, 60), "links.1.bytes") == (0, 0)
+
+    expect post_to(keyed, "branch", minute(0), [("192.0.2.1", 900)]).status() == 200
+    expect bounds_at(site.links(0, 60), "links.0.bytes") == (900, 900)
+    expect bounds_at(site.links(0, 60), "links.1.bytes") == (0, 0)
+  })
+}
+
+test "a query name that's misspelled, or is another route's, is refused after the caller's check" {
+  with_server(() => {
+    (site, period) = (add_site_with_links("acme"), minutes(0, 60))
+    for pair in ["exlude=192.0.2.1", "precent=5", "Link=branch", "links=", "block=192.0.2.1"] {
+      expect is_unknown_name(site.heavy_in_hour(pair), pair.cut('=').0)
+    }
+
+    for (path, name) in [
+      ("/growth?{from_eight_to_nine}&from={minute(0)}", "from"),
+      ("/growth?{period}", "from"),
+      ("/traffic?block=::/0&{period}&percent=5", "percent"),
+      ("/links?{period}&link=branch", "link"),
+    ] {
+      expect is_unknown_name(site.operator.get(path), name)
+    }
+
+    key = add_key(site.id, "bo", "operator")
+    revoke = "/customers/{site.id}/keys/{key.text_at("id")}"
+    expect is_unknown_name(root().delete("{revoke}?dry_run=1"), "dry_run")
+    expect holder_of(key).get("/heavy?{period}").status() == 200
+
+    for exclude in ["192.0.2.1", "", "backup", "%FF", "::1&exclude=::2"] {
+      expect seen(site.operator.get("/links?{period}&exclude={exclude}")) == seen(site.links(0, 60))
+    }
+
+    expect root().get("/customers?cursor=").status() == 200
+    expect anonymous().get("/healthz?x=1").status() == 200
+    expect anonymous().get("/heavy?{period}&precent=5").status() == 401
+    expect site.appliance.get("/heavy?{period}&precent=5").status() == 403
+  })
+}
+
 // The last build without links saved this folder, at 06:12:56 on 2027-01-09. Its one customer had
 // posted 100,000 bytes at 03:10 three days before, and 500 at 03:00 that day under the key `k`.
 // The files of spare room, and the zeros that padded the journal, are left out.
