@@ -14,8 +14,18 @@ import ./access
 import ./admin
 import ./ingest
 import ./link_report
+import ./query_names
 import ./reports
 import ./state { admin_role, database }
+
+// No route, even one that's added later, succeeds or saves before it has checked its query's names.
+claim before http.route_answers(_, _, answer) inside http.run_route {
+  if answer is :passed(_) { query_names.refuse_unknown_names returned _ }
+}
+
+claim before saved_state.Database.write(_, _, _, _) inside http.run_route {
+  query_names.refuse_unknown_names returned _
+}
 
 fn add_routes(edit router: http.Router<Text>) {
   admin.add_routes(edit router)

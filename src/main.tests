@@ -1225,6 +1225,103 @@ test "a query name that's misspelled, or is another route's, is refused after th
   })
 }
 
+// A request that succeeds as it is. `names` are those that README.md gives its route.
+data Routed {
+  client: TestClient,
+  method: Text,
+  path: Text,
+  names: List<Text> = [],
+  body: Text = "",
+}
+
+fn Routed.send(self, client: TestClient, pair: Str) -> Reply {
+  client.call(@method, "{@path}{if @path.has('?') { "&" } else { "?" }}{pair}", @body)
+}
+
+// Has one for each route but /healthz.
+fn Site.every_route(self, spare_key: Str) -> List<Routed> {
+  (period, own) = (minutes(0, 60), "/customers/{@id}")
+  var routes = List<Routed>()
+  for (path, names) in [
+    ("/traffic?block=::/0&{period}", "from to block link exclude"),
+    ("/heavy?{period}", "from to percent link exclude"),
+    (
+      "/growth?{from_eight_to_nine}",
+      "before_from before_to after_from after_to percent link exclude",
+    ),
+    ("/links?{period}", "from to exclude"),
+  ] {
+    routes.push(Routed {
+      client: @operator,
+      method: "GET",
+      path,
+      names: names.words().map(it => "{it}"),
+    })
+  }
+
+  post = `{"time":"2027-03-01T06:00:00Z","counts":[{"address":"::1","bytes":1}]}`
+  routes + [
+    Routed { client: @appliance, method: "POST", path: "/traffic", body: post },
+    Routed { client: root(), method: "GET", path: "/customers", names: ["cursor"] },
+    Routed { client: root(), method: "GET", path: "{own}/keys", names: ["cursor"] },
+    Routed { client: root(), method: "GET", path: "{own}/links" },
+    Routed { client: root(), method: "POST", path: "/customers", body: `{"name":"a"}` },
+    Routed {
+      client: root(),
+      method: "POST",
+      path: "{own}/keys",
+      body: `{"name":"a","role":"operator"}`,
+    },
+    Routed { client: root(), method: "PUT", path: "{own}/links/a", body: `{"bits_per_second":1}` },
+    Routed { client: root(), method: "DELETE", path: "{own}/keys/{spare_key}" },
+  ]
+}
+
+test "on every route, each name in a query is either read or refused, and a refusal changes nothing" {
+  set_time_limit(120s)
+  with_server(() => {
+    site = add_site("acme")
+    routes = site.every_route(add_key(site.id, "spare", "operator").text_at("id"))
+    reads = routes.filter(route => route.method == "GET")
+    before = reads.map(route => seen(route.send(route.client, "")))
+
+    odd: List<Text> = [
+      "LINK", "link[]", "link.a", "links", "name", "time", "customer", "a;link", "?",
+    ]
+    names = Set.of(routes.flat_map(route => route.names) + odd).keys()
+    for route in routes {
+      for name in names.filter(it => not route.names.has(it)) {
+        for pair in ["{name}=1", "{name}=", name] {
+          expect is_unknown_name(route.send(route.client, pair), name)
+        }
+      }
+
+      expect is_refused(route.send(route.client, "=1"), 400, "unknown_name")
+      expect is_refused(route.send(route.client, "%FF%=%"), 400, "unknown_name")
+      expect Routed { ..route, body: "" }.send(route.client, "&%78=1&y=1").text_at("field") == "x"
+
+      // A name that's taken is read, however it's spelled, so a second value for it is refused.
+      for name in route.names.filter(
+        it => not (it == "exclude" and route.path.starts_with("/links"))
+      ) {
+        escaped = "%{Int(name[0]).hex(2)}{name[1..]}"
+        twice = route.send(route.client, "{escaped}=1&{escaped}=2")
+        expect is_refused(twice, 400, "more than once") and twice.text_at("field") == name
+      }
+
+      expect route.send(anonymous(), "x=1").status() == 401
+      for client in [root(), site.operator, site.appliance].filter(
+        it => it.name != route.client.name
+      ) {
+        expect route.send(client, "x=1").status() == 403
+      }
+    }
+
+    expect reads.map(route => seen(route.send(route.client, ""))) == before
+    for route in routes { expect route.send(route.client, "").status() < 300 }
+  })
+}
+
 // The last build without links saved this folder, at 06:12:56 on 2027-01-09. Its one customer had
 // posted 100,000 bytes at 03:10 three days before, and 500 at 03:00 that day under the key `k`.
 // The files of spare room, and the zeros that padded the journal, are left out.
