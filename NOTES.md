@@ -21,6 +21,7 @@ None.
     changes none of these.
 11. No excluded block, and no block inside one, is ever in `blocks` or `maybe`.
 12. Excluding changes nothing that's stored, and no report that doesn't ask for it.
+13. No request succeeds with part of its query unread, except on `/healthz`, and `exclude` on `/links`.
 
 ## Other rules
 - Hours are kept for good. "Bounded space" is for each minute and hour of each link.
@@ -51,6 +52,8 @@ None.
 - An empty `MAX_LATE_DAYS` counts as not set, as with the other settings.
 - An empty `link` is a name that no customer has, in a post or in a query. A post's `"link": null`
   gets 400.
+- An unknown name in a query is refused after 401 and 403, and before anything else that's wrong with
+  the query, the body's fields or the IDs in the path. If there are several, `field` has the first.
 - A post to an unknown link is refused even if it has no counts.
 - A link's speed can be changed, but not taken away. A link with none is listed without
   `bits_per_second`.

@@ -139,6 +139,9 @@ and by 8%.
 | Administrator | `GET /customers/ID/links` | Lists all of a customer's links, by name |
 | Anyone | `GET /healthz` | Says whether the server is ready |
 
+- **A query name that the route doesn't take** gets 400 `unknown_name`, with that name in `field`, as in
+  a body, and changes nothing. That's so with an empty value too, and case matters. So a post's `link`
+  goes in its body. `/healthz` ignores its whole query, and `/links` ignores `exclude`.
 - **Posts add up, and a saved one can't be removed,** so send each with its own `Idempotency-Key`. A
   retry with the same key and token within seven days is counted once. The key is optional, but a retry
   without one counts twice. A post may have 10 MiB, and 100,000 counts of up to 10^13 bytes.
@@ -238,6 +241,8 @@ Proved, unless a call is stopped by a panic or a limit:
 - **`/heavy`, `/growth` and `/traffic` don't depend on any other customer's trees,** or with `link`, on
   any other link's. Nor do the trees' refusals.
 - **No route or job stores a tree of over 2,000 blocks.**
+- **No route but `/healthz` succeeds, or saves a request, before it has checked its query's names.** That
+  the check refuses just the right names is only tested.
 
 Where the proofs stop:
 - They trust the store's tables, that the data on disk was saved by this program, and that a

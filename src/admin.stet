@@ -6,6 +6,7 @@ import server/auth
 import server/http { Created, Reply, Request, Response, Staff }
 import server/verbs { Verbs }
 import ./links { Link, LinkName, Speed }
+import ./query_names { NoQuery, OnlyNamesOf }
 import ./state { database, Customer, Key, Name, Role }
 
 pub fn add_routes(edit router: http.Router<Text>) {
@@ -26,7 +27,7 @@ data NewCustomer is Json { name: Name }
 data CustomerReply is Json { id: Text, name: Text }
 data CustomerPage is Json { customers: List<CustomerReply>, next: Text? }
 
-fn add_customer(admin: Staff<Text>, request: Request, new: NewCustomer) -> Response {
+fn add_customer(admin: Staff<Text>, _: NoQuery, request: Request, new: NewCustomer) -> Response {
   database.write(request, admin, (state, tx) => {
     id = tx.new_id()
     state.customers.insert(id, Customer { name: new.name })
@@ -34,7 +35,12 @@ fn add_customer(admin: Staff<Text>, request: Request, new: NewCustomer) -> Respo
   })
 }
 
-fn list_customers(_: Staff<Text>, request: Request, paging: Paging) -> CustomerPage {
+fn list_customers(
+  _: Staff<Text>,
+  _: OnlyNamesOf<Paging>,
+  request: Request,
+  paging: Paging,
+) -> CustomerPage {
   database.read(request, state => {
     page = state.customers.all().page(paging.cursor, page_size, (id, customer) => {
       CustomerReply { id, name: customer.name }
@@ -49,7 +55,13 @@ data KeyReply is Json { id: Text, name: Text, role: Role }
 data KeyPage is Json { keys: List<KeyReply>, next: Text? }
 
 // The reply is the only place where the key's token is ever shown.
-fn add_key(admin: Staff<Text>, request: Request, customer: Str, new: NewKey) -> Response {
+fn add_key(
+  admin: Staff<Text>,
+  _: NoQuery,
+  request: Request,
+  customer: Str,
+  new: NewKey,
+) -> Response {
   database.write(request, admin, (state, tx) => {
     if not state.customers.has(customer) { fail error.not_found() }
     (id, token) = (tx.new_id(), auth.new_token())
@@ -59,7 +71,13 @@ fn add_key(admin: Staff<Text>, request: Request, customer: Str, new: NewKey) -> 
   })
 }
 
-fn list_keys(_: Staff<Text>, request: Request, customer: Str, paging: Paging) -> KeyPage {
+fn list_keys(
+  _: Staff<Text>,
+  _: OnlyNamesOf<Paging>,
+  request: Request,
+  customer: Str,
+  paging: Paging,
+) -> KeyPage {
   database.read(request, state => {
     if not state.customers.has(customer) { fail error.not_found() }
     keys = state.keys.all_with_key(it => it.customer, customer)
@@ -71,7 +89,13 @@ fn list_keys(_: Staff<Text>, request: Request, customer: Str, paging: Paging) ->
   })
 }
 
-fn revoke_key(admin: Staff<Text>, request: Request, customer: Str, id: Str) -> Response {
+fn revoke_key(
+  admin: Staff<Text>,
+  _: NoQuery,
+  request: Request,
+  customer: Str,
+  id: Str,
+) -> Response {
   database.write(request, admin, (state, _) => {
     if error.found(state.keys.get(id)).customer != customer { fail error.not_found() }
     state.keys.remove(id)
@@ -85,6 +109,7 @@ data LinkList is Json { links: List<Link> }
 // The name is checked here and not by its type, since a path that doesn't fit gets 404.
 fn set_link(
   admin: Staff<Text>,
+  _: NoQuery,
   request: Request,
   customer: Str,
   name: http.WithSlashes,
@@ -103,7 +128,7 @@ fn set_link(
   })
 }
 
-fn list_links(_: Staff<Text>, request: Request, customer: Str) -> LinkList {
+fn list_links(_: Staff<Text>, _: NoQuery, request: Request, customer: Str) -> LinkList {
   database.read(request, state => {
     if not state.customers.has(customer) { fail error.not_found() }
     LinkList { links: state.links.of(customer) }

@@ -9,6 +9,7 @@ import ./access { Appliance }
 import ./block { Block }
 import ./history { History, stored_resolution }
 import ./links { default_name, unknown_link }
+import ./query_names { NoQuery }
 import ./state { database }
 import ./tree { Reading, Tree }
 
@@ -37,7 +38,7 @@ pub fn Lateness.from_env() -> Lateness {
   Lateness { max: days * 24h }
 }
 
-fn post(appliance: Appliance, request: Request, posted: Post) -> Response {
+fn post(appliance: Appliance, _: NoQuery, request: Request, posted: Post) -> Response {
   // Other writers wait for a change, so a large post is folded before that begins.
   added = request.compute(() => summary_of(posted.counts))
 

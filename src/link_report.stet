@@ -8,6 +8,7 @@ import ./links { Link, LinkId, Speed, link_id }
 import ./loads { Loads }
 import ./period { Period, is_whole_minute, minute_number, minute_start }
 import ./posted { Posted, bytes_during, true_full_minutes, true_peak }
+import ./query_names { OnlyNamesOf }
 import ./state { database }
 import ./tree { Bounds }
 
@@ -15,7 +16,11 @@ pub fn add_routes(edit router: http.Router<Text>) {
   router.with(http.Options { time_limit: 2m }, group => group.read("GET /links", list_usage))
 }
 
-data LinksQuery is http.Query { from: Moment, to: Moment }
+data LinksQuery { from: Moment, to: Moment }
+
+// A known backup still fills a link, so `exclude` is accepted and ignored.
+LinksQuery is http.Query { removed = ["exclude"] }
+
 data LinksReply is Json { from: Moment, to: Moment, links: List<LinkUsage> }
 
 // The last three fields are only for a link that has a speed.
@@ -43,7 +48,12 @@ spec fn LinkUsage.is_exact(self) -> Bool {
   @bytes.is_exact() and @peak.is_exact() and (@full_minutes?.is_exact() else true)
 }
 
-fn list_usage(operator: Operator, request: Request, query: LinksQuery) -> LinksReply {
+fn list_usage(
+  operator: Operator,
+  _: OnlyNamesOf<LinksQuery>,
+  request: Request,
+  query: LinksQuery,
+) -> LinksReply {
   database.read(request, state => {
     links_report(state.history.loads, operator, state.links.of(operator.customer), query)
   })

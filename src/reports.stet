@@ -13,6 +13,7 @@ import ./history { History, others_change_no_traffic }
 import ./links { Source }
 import ./period { Period }
 import ./posted { Posted, Question, readings_in }
+import ./query_names { OnlyNamesOf }
 import ./region { Region }
 import ./state { database }
 import ./traffic { Traffic, growth }
@@ -27,19 +28,34 @@ pub fn add_routes(edit router: http.Router<Text>) {
   })
 }
 
-fn show_block(operator: Operator, request: Request, query: BlockQuery) -> BlockReply {
+fn show_block(
+  operator: Operator,
+  _: OnlyNamesOf<BlockQuery>,
+  request: Request,
+  query: BlockQuery,
+) -> BlockReply {
   database.read(request, state => {
     block_report(state.history, state.links.source(operator, query.link), query)
   })
 }
 
-fn list_heavy(operator: Operator, request: Request, query: HeavyQuery) -> HeavyReply {
+fn list_heavy(
+  operator: Operator,
+  _: OnlyNamesOf<HeavyQuery>,
+  request: Request,
+  query: HeavyQuery,
+) -> HeavyReply {
   database.read(request, state => {
     heavy_report(state.history, state.links.source(operator, query.link), query)
   })
 }
 
-fn list_growth(operator: Operator, request: Request, query: GrowthQuery) -> GrowthReply {
+fn list_growth(
+  operator: Operator,
+  _: OnlyNamesOf<GrowthQuery>,
+  request: Request,
+  query: GrowthQuery,
+) -> GrowthReply {
   database.read(request, state => {
     growth_report(state.history, state.links.source(operator, query.link), query)
   })
