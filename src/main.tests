@@ -343,6 +343,56 @@ test "a retry gets its receipt, even if its time has since become too old" {
   })
 }
 
+// Posts 8 bytes, under the same key each time.
+fn Site.post_8(self, time: Moment) -> Reply {
+  post_counts(@appliance.with_header("idempotency-key", "k"), "{time}", [("192.0.2.1", 8)])
+}
+
+test "a retry gets its receipt for as long as its time is accepted, and never adds to the total" {
+  with_server(() => {
+    (site, posted_at) = (add_site("acme"), Clock.now())
+    time = posted_at.round_down(1h) + 59m
+    for age in [0s, 8 * 24h, 30 * 24h + 30m, 40 * 24h] {
+      wait(posted_at + age - Clock.now())
+      reply = site.post_8(time)
+      expect (age == 40 * 24h and is_too_old(reply)) or reply.int_at("bytes") == 8
+      expect site.total_in_hour_of(time) == (8, 8)
+    }
+  })
+}
+
+test "a retry gets its receipt for as long as MAX_LATE_DAYS allows, or for a week if that's more" {
+  (max_late_days, days) = each((400, 399), (1, 6))
+  with_server(() => {
+    (site, time) = (add_site("acme"), Clock.now().round_down(1h) + 59m)
+    start(["MAX_LATE_DAYS={max_late_days}"])
+    expect site.post_8(time).int_at("bytes") == 8
+
+    wait(days * 24h)
+    expect site.post_8(time).int_at("bytes") == 8
+    expect site.total_in_hour_of(time) == (8, 8)
+  })
+}
+
+// The store drops the keys that it takes to have expired meanwhile.
+fn run_clock_ahead(by: Duration) {
+  move_clock(by)
+  wait(1m)
+  move_clock(-by)
+  wait(10s)
+}
+
+test "a retry is counted once after the server's clock has been eight days ahead for a minute" {
+  with_server(() => {
+    (site, time) = (add_site("acme"), Clock.now())
+    expect site.post_8(time).int_at("bytes") == 8
+
+    run_clock_ahead(8 * 24h)
+    expect site.post_8(time).int_at("bytes") == 8
+    expect site.total_in_hour_of(time) == (8, 8)
+  })
+}
+
 test "MAX_LATE_DAYS lets old history in, and it's still reported once the setting is gone" {
   days = each(365, 36_499)
   with_server(() => {
