@@ -393,6 +393,69 @@ test "a retry is counted once after the server's clock has been eight days ahead
   })
 }
 
+type LateDays = Int where 1 <= it <= 36_500
+type DaysAhead = Int where 1 <= it <= 8
+type Dated = oldest | present | furthest_ahead
+
+// What happens before a retry. Time passes until the post is about to be a week old, or its time is
+// about to be too old, or until some days after that.
+type Delay = week_ends | acceptance_ends | days_pass(u8) | clock_ahead(DaysAhead) | restart
+type Delays = List<Delay> where it.size <= 4
+
+fn check_retries(late_days: LateDays, dated: Dated, delays: [Delay]) {
+  with_server(() => {
+    site = add_site("acme")
+    start(["MAX_LATE_DAYS={late_days}"])
+    posted_at = Clock.now().round_down(1ms)  // as the store reads its clock
+    time = match dated {
+      :oldest => posted_at - late_days * 24h + 1s  // It may take some of that second to arrive.
+      :present => posted_at
+      :furthest_ahead => posted_at + 1h
+    }
+
+    receipt = site.post_8(time)
+    expect receipt.int_at("bytes") == 8
+
+    (week_end, acceptance_end) = (posted_at + 7 * 24h, time + late_days * 24h)
+    promise_end = posted_at + 31 * 365 * 24h  // README.md's limit on any key
+    for delay in delays {
+      match delay {
+        :week_ends => move_clock(max(week_end - 80s - Clock.now(), 0s))
+        :acceptance_ends =>
+          move_clock(max(min(acceptance_end, promise_end) - 80s - Clock.now(), 0s))
+        :days_pass(days) => move_clock(Int(days) * 24h)
+        :clock_ahead(days) => run_clock_ahead(days * 24h)
+        :restart => start([])
+      }
+
+      if Clock.now() > promise_end { break }
+
+      retry = site.post_8(time)
+      may_be_forgotten = Clock.now() > max(week_end, acceptance_end)
+      expect seen(retry) == seen(receipt) or (may_be_forgotten and is_too_old(retry))
+      expect site.total_in_hour_of(time) == (8, 8)
+    }
+  })
+}
+
+test "whenever a retry comes, it adds nothing, and it gets its receipt for as long as is promised" (
+  late_days: LateDays,
+  dated: Dated,
+  delays: Delays,
+) {
+  set_time_limit(120s)
+  check_retries(late_days, dated, delays)
+}
+
+test "a retry gets its receipt at the last moment, just after the clock was eight days ahead" {
+  set_time_limit(120s)
+  check_retries(each(1, 7, 30, 36_500), each(Dated.all), [
+    each(Delay.week_ends, Delay.acceptance_ends),
+    :clock_ahead(8),
+    :days_pass(9),
+  ])
+}
+
 test "MAX_LATE_DAYS lets old history in, and it's still reported once the setting is gone" {
   days = each(365, 36_499)
   with_server(() => {
