@@ -1,12 +1,15 @@
 # Notes
 
 ## Open questions
-None.
+- Is it enough that a key lasts 31 years at most? That's the store's limit, though `MAX_LATE_DAYS` may
+  be 100 years. And a key that an earlier build saved still lasts seven days, since the store can't
+  lengthen it. README.md gives both as limits.
 
 ## What must always hold
 1. No byte that an appliance was told is saved is lost or counted twice, by folding, merging, a
-   crash or a retry with the same idempotency key. Nor does it move to another customer, or to
-   another time than its own hour.
+   crash or a retry with the same idempotency key and token, however late that comes, within
+   README.md's limits on retries. Nor does it move to another customer, or to another time than its
+   own hour.
 2. A block's true traffic, and its true growth, always lie within the reported bounds, in `maybe` as
    in `blocks`. With `exclude`, that's its remaining traffic.
 3. A parent block is in `blocks` only if it still qualifies after its children there are subtracted.
@@ -27,6 +30,8 @@ None.
 - Hours are kept for good. "Bounded space" is for each minute and hour of each link.
 - A minute or hour that a period cuts through counts toward upper bounds only, except in `/links`.
 - `Idempotency-Key` is optional, and a retry without one counts twice.
+- The administrator's idempotency keys last as long as an appliance's. While a key lasts, another
+  request under it gets 409.
 - A saved post can't be removed.
 - There's no quota on a customer's disk or reports.
 - The limit on an hour's bytes needn't be exact. A post is checked only against the tree that it goes

@@ -143,13 +143,14 @@ and by 8%.
   a body, and changes nothing. That's so with an empty value too, and case matters. So a post's `link`
   goes in its body. `/healthz` ignores its whole query, and `/links` ignores `exclude`.
 - **Posts add up, and a saved one can't be removed,** so send each with its own `Idempotency-Key`. A
-  retry with the same key and token within seven days is counted once. The key is optional, but a retry
-  without one counts twice. A post may have 10 MiB, and 100,000 counts of up to 10^13 bytes.
+  retry with the same key and token gets its receipt for as long as its `time` would be accepted, and
+  for seven days at least. After that it gets its receipt or `time_too_old`. Either way it adds nothing,
+  within the [limits on retries](#limits-on-retries). A post may have 10 MiB, and 100,000 counts of up
+  to 10^13 bytes.
 - **A post's `time`** may be up to 30 days (`MAX_LATE_DAYS`), of 24 hours each, before the server's
   clock, and up to an hour after it. Any other gets 422, with `time_too_old` or `time_in_future`, and
-  nothing is saved. A refused post may be corrected and sent again under the same key. A retry of a
-  saved post gets its receipt even if its time has since become too old, and what's stored is
-  reported however old it is.
+  nothing is saved. A refused post may be corrected and sent again under the same key. What's stored
+  is reported however old it is.
 - **A link's name** is 1 to 40 lowercase ASCII letters, digits or hyphens, and its speed is a whole
   number from 1 to 10^14. Links can't be removed, and a customer may have 20, counting `default`.
   Another gets 422 `too_many_links`. `default` has no speed until one is set.
@@ -210,6 +211,24 @@ serves, which took about a second for a busy customer's year, and an older build
 that. Bytes that were already in a merged hour have no known minute. So in `/links`, each minute of
 that hour may have none or all of them, and they count toward the lower bound of `bytes` only if the
 whole hour is in the period.
+
+## Limits on retries
+
+A key's lifetime is fixed when its post is saved. It's `MAX_LATE_DAYS` and an hour, or seven days if
+that's more, and then eight days and an hour more, in case the server's clock jumps. A retry that comes
+after its key is gone is counted again, for good, if its `time` is still accepted.
+
+- **A retry under a new token is a new post,** and so is one without a key. No post is ever removed, so
+  let an appliance finish its retries before you replace its token.
+- **The server's clock is trusted.** A retry is safe after the clock has been up to eight days ahead. A
+  larger jump, even for a minute, can drop keys early, and a retry then counts twice once the clock is
+  put right. A clock that's set back after a key has gone can do the same.
+- **A clock that's ahead merges minutes early,** and putting it right doesn't undo that. No byte is lost
+  and `/links` stays exact, but the other reports then know only the whole hour.
+- **Raising `MAX_LATE_DAYS` doesn't lengthen the keys that are already saved.** So a retry that would have
+  got `time_too_old` can be counted again. Raise it only when no appliance is still retrying an old post.
+- **A post that was saved by a build from before these rules** keeps its key for just seven days.
+- **No key lasts over 31 years,** whatever `MAX_LATE_DAYS` is.
 
 ## What's proved, and what isn't
 
@@ -275,7 +294,8 @@ Checked at run time:
   - no link is removed, and no customer has over 20
 
 Only tested:
-- That a crash or a retry neither loses nor repeats a post, and that a retry is known for seven days.
+- That a crash or a retry neither loses nor repeats a post, and that a retry gets its receipt for as
+  long as is promised, even after the clock has been eight days ahead.
 - That an appliance isn't shut out for posting often, which is tried with a week of one every 5 s.
 - That a key signs in as its own customer and role, and saves nothing once it's revoked. Also that
   a post's reply and the administrator's lists don't depend on other customers' traffic.
@@ -285,8 +305,8 @@ Only tested:
   an unknown link is refused. Also that the links' totals add up to the customer's, and that a link's
   reports are just those of a customer with only its posts.
 - That an hour is merged a day after it ends, the limits on a post's size, and `uncut`.
-- That the limit on lateness is 30 days or `MAX_LATE_DAYS`, and that a retry outlasts it. Also that a
-  post that's refused for any other reason changes no report.
+- That the limit on lateness is 30 days or `MAX_LATE_DAYS`. Also that a post that's refused for any
+  other reason changes no report.
 - That `exclude` is read rightly, that `excluded` repeats it, and that excluding changes no later
   report. The compiler checks that a report saves nothing.
 - That requests are read and replies written rightly, and that blocks nest as CIDR networks do.

@@ -38,6 +38,17 @@ pub fn Lateness.from_env() -> Lateness {
   Lateness { max: days * 24h }
 }
 
+// A key that's dropped while the server's clock is ahead stays gone once the clock is put right.
+// This covers a jump of eight days, with an hour to spare.
+const clock_jump_allowance = 8 * 24h + 1h
+
+// Returns how long a saved post's idempotency key is kept. A retry that outlived its key would be
+// counted again, so the key lasts until the post's time is refused, and for a week at least. The
+// store treats anything over 31 years as 31 years.
+pub fn Lateness.key_lifetime(self) -> Duration {
+  max(max_clock_lead + @max, 7 * 24h) + clock_jump_allowance
+}
+
 fn post(appliance: Appliance, _: NoQuery, request: Request, posted: Post) -> Response {
   // Other writers wait for a change, so a large post is folded before that begins.
   added = request.compute(() => summary_of(posted.counts))

@@ -43,11 +43,13 @@ fn add_routes(edit router: http.Router<Text>) {
   router.health("/healthz", () => true)
 }
 
-// An appliance that loses its link may retry a post days later. Each post has a key of its own, so
-// a limit on keys would shut out an appliance that posts often. They're kept on disk.
-const store_options = saved_state.Options {
-  idempotency_key_ttl: 7 * 24h,
-  max_idempotency_keys_per_caller: system.no_limit,
+// Each post has a key of its own, so a limit on keys would shut out an appliance that posts often.
+// They're kept on disk.
+fn store_options(lateness: ingest.Lateness) -> saved_state.Options {
+  saved_state.Options {
+    idempotency_key_ttl: lateness.key_lifetime(),
+    max_idempotency_keys_per_caller: system.no_limit,
+  }
 }
 
 fn upgrade_history() {
@@ -72,7 +74,7 @@ fn main() {
 
   // Check the settings first, since opening the data may upgrade it, and that can't be undone.
   http_config.validate(host)
-  with saved_state.Store = saved_state_disk.open(database, store_options),
+  with saved_state.Store = saved_state_disk.open(database, store_options(lateness)),
       settings.Given = settings.give(lateness) {
     upgrade_history()
     cores.each(config.core_count(port), _ => {
