@@ -1255,6 +1255,73 @@ test "excluding works on one link or all, before and after a merge, and /links p
   })
 }
 
+// Gives 1,000,000 bytes to each of hosts 1 to 200 in each of 10.0.0.0/24 to 10.0.19.0/24.
+fn Site.post_20_backups(self) {
+  counts = List.filled_by(4_000, i => {
+    SentCount { address: "10.0.{i / 200}.{i % 200 + 1}", bytes: 1_000_000 }
+  })
+
+  expect post_sent(@appliance, "{minute(0)}", counts).status() == 200
+}
+
+fn apart_from_excluded(reply: Reply) -> Text {
+  reply.body.replace(`"excluded":` + reply.json_at("excluded"), "")
+}
+
+test "20 excluded /24s give the same report as the two blocks that they make up, in any order" {
+  with_server(() => {
+    site = add_site_with_links("acme")
+    site.post_20_backups()
+    hosts = List.filled_by(20, i => "192.0.2.{i + 1}")
+    site.post("branch", 0, hosts.map(host => (host[..], 50_000)))
+
+    reply = site.operator.get("/heavy?{minutes(0, 1)}&exclude=10.0.0.0/20,10.0.16.0/22")
+    expect exact_report(reply) == (1_000_000, hosts.map(host => "{host}/32"))
+    expect reply.int_at("threshold") == 10_000
+    for i in 0..20 {
+      expect bounds_at(reply, "blocks.{i}.bytes") == (50_000, 50_000)
+    }
+
+    for step in [1, 7, 19] {
+      entries = List.filled_by(20, i => "10.0.{i * step % 20}.0/24")
+      in_parts = site.operator.get("/heavy?{minutes(0, 1)}&exclude={entries.join(",")}")
+      expect apart_from_excluded(in_parts) == apart_from_excluded(reply)
+      expect in_parts.json_at("excluded") == json.encode(entries)
+    }
+  })
+}
+
+test "a block that several entries cover between them has no traffic" {
+  with_server(() => {
+    site = add_site("acme")
+    site.post_20_backups()
+    for exclude in [
+      List.filled_by(16, i => "10.0.{i}.0/24").join(","),
+      "10.0.12.0/22,10.0.0.0/21,10.0.9.0/24,10.0.8.0/23,10.0.10.0/23",
+    ] {
+      reply = site.operator.get("/traffic?block=10.0.0.0/20&{minutes(0, 1)}&exclude={exclude}")
+      expect bounds_at(reply, "bytes") == (0, 0)
+      expect bounds_at(reply, "period.total") == (800_000_000, 800_000_000)
+    }
+  })
+}
+
+test "neighbors that make no block exclude only themselves" {
+  with_server(() => {
+    site = add_site("acme")
+    site.post("default", 0, [
+      ("10.0.1.5", 100),
+      ("10.0.2.5", 200),
+      ("10.0.0.5", 30),
+      ("10.0.3.5", 4),
+    ])
+    reply = site.operator.get(
+      "/traffic?block=10.0.0.0/22&{minutes(0, 1)}&exclude=10.0.1.0/24,10.0.2.0/24"
+    )
+    expect bounds_at(reply, "bytes") == (34, 34) and bounds_at(reply, "period.total") == (34, 34)
+  })
+}
+
 test "a report takes 1 to 20 excluded blocks, which have to be well formed" {
   with_server(() => {
     site = add_site("acme")
