@@ -1306,6 +1306,32 @@ test "a block that several entries cover between them has no traffic" {
   })
 }
 
+type Parts = List<samples.Part> where 1 <= it.size <= 20
+
+test "apart from `excluded`, each report is the same with its entries split into /24s" (
+  parts: Parts,
+) {
+  set_time_limit(120s)
+  window = samples.Window.backups
+  cells = Set.of(parts.flat_map(part => part.cells())).keys()
+  spellings = [parts, cells.map(cell => samples.Part { cell, free_bits: 0 })].map(
+    entries => entries.map(part => "{window.net(part)}").join(",")
+  )
+
+  with_server(() => {
+    site = add_site("acme")
+    site.post_20_backups()
+    for path in [
+      "/traffic?block={window.net(parts[0])}&{minutes(0, 1)}",
+      "/heavy?{minutes(0, 1)}",
+      "/growth?before_from={minute(-1)}&before_to={minute(0)}&after_from={minute(0)}&after_to={minute(1)}",
+    ] {
+      replies = spellings.map(exclude => site.operator.get("{path}&exclude={exclude}"))
+      expect apart_from_excluded(replies[0]) == apart_from_excluded(replies[1])
+    }
+  })
+}
+
 test "neighbors that make no block exclude only themselves" {
   with_server(() => {
     site = add_site("acme")

@@ -28,6 +28,47 @@ pub fn Prefix.net(self) -> addr.Net {
   addr.Net.new(@host.address(), length) else panic("the length is in range")
 }
 
+// A block of 16 equal cells. It's small enough that generated parts of it often make up a larger
+// one.
+pub table Window | block: Str {
+  all_of_v4      | "0.0.0.0/0"
+  backups        | "10.0.0.0/20"
+  last_v4_hosts  | "255.255.255.240/28"
+  all_of_v6      | "::/0"
+  across_words   | "2001:db8::/62"
+  first_v6_hosts | "::/124"
+  around_mapped  | "::fff0:0:0/92"
+}
+
+pub type Cell = Int where 0 <= it < 16
+pub type CellBits = Int where 0 <= it <= 4
+
+// The part of a window that has this cell, and 2^free_bits cells in all.
+pub data Part { cell: Cell, free_bits: CellBits }
+
+pub fn Part.all() -> List<Part> {
+  List.filled_by(16 * 5, i => Part { cell: i % 16, free_bits: i / 16 })
+}
+
+pub fn Part.cells(self) -> List<Int> {
+  List.filled_by(1 << @free_bits, i => ((@cell >> @free_bits) << @free_bits) + i)
+}
+
+pub fn Window.net(self, part: Part) -> addr.Net {
+  var block = net(@block)
+  for bit in reverse part.free_bits..4 {
+    inside = if ((part.cell >> bit) & 1) == 0 { block.first } else { block.last() }
+    block = addr.Net.new(inside, block.prefix_length + 1) else panic("a cell has an address")
+  }
+
+  block
+}
+
+// The addresses in ::ffff:0:0/96 count as IPv4, so the IPv6 blocks around it have none there.
+pub fn Window.has_addresses_in(self, cell: Int) -> Bool {
+  not (self is :around_mapped and cell == 15)
+}
+
 pub data Sample { host: Host, bytes: u16 }
 
 pub fn tree_of(samples: [Sample]) -> Tree {
