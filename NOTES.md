@@ -25,6 +25,8 @@
 11. No excluded block, and no block inside one, is ever in `blocks` or `maybe`.
 12. Excluding changes nothing that's stored, and no report that doesn't ask for it.
 13. No request succeeds with part of its query unread, except on `/healthz`, and `exclude` on `/links`.
+14. Apart from `excluded`, a report depends on which addresses are excluded, and never on how they're
+    written.
 
 ## Other rules
 - Hours are kept for good. "Bounded space" is for each minute and hour of each link.
@@ -65,6 +67,7 @@
 - A `PUT` whose path ends before the link's name, or goes on past it, matches no route, so it gets 404
   and not 400. A speed of `8000.0` counts as a whole number.
 - Bytes that were folded into a block around an excluded one may or may not remain, so they count
-  toward upper bounds only, even in `total`. That's so even if several entries cover that block
-  between them, as its two halves do.
+  toward upper bounds only, even in `total`.
+- Entries needn't cover ::ffff:0:0/96 to cover an IPv6 block around it, since its addresses count as
+  IPv4. Excluding such a block excludes no IPv4 address.
 - `uncut` doesn't depend on `exclude`. It's sent even if all that the period cuts through is excluded.

@@ -159,11 +159,12 @@ and by 8%.
   added. A name that the customer doesn't have gets `unknown_link`, with 422 for a post and 404 for a
   report. Any of a customer's appliances may post to any of its links.
 - **`exclude` is optional,** and has 1 to 20 blocks or addresses, separated by commas, each written as
-  for `block`. They may repeat or overlap. Anything else gets 400, even an empty value. Every total,
-  figure and threshold is then about the remaining traffic, in both periods of `/growth`. An excluded
-  block, or one inside it, is never listed, and `/traffic` gives it 0. One that contains it can be
-  listed. The reply's `excluded` has the entries in the order given. `/links` ignores `exclude`, since a
-  known backup still fills a link.
+  for `block`. They may repeat or overlap. Anything else gets 400, even an empty value. Entries that
+  cover a block between them exclude that block, just as naming it would. Every total, figure and
+  threshold is then about the remaining traffic, in both periods of `/growth`. An excluded block, or one
+  inside it, is never listed, and `/traffic` gives it 0. One that contains it can be listed. The reply's
+  `excluded` has the entries in the order given. `/links` ignores `exclude`, since a known backup still
+  fills a link.
 - **`/links`** takes whole minutes, in order, or else it's 400 `bad_period`. `bytes` is a link's total,
   and `peak` is the bytes in its busiest minute. `peak_at` is the earliest minute with the largest lower
   bound, and is left out if that's 0. A minute is full if it has at least 90% of what the link's present
@@ -242,6 +243,8 @@ Proved, unless a call is stopped by a panic or a limit:
   through a tree's time. With `exclude`, each is true of the remaining traffic.
 - **No block is in both lists.**
 - **`/traffic` gives 0 for an excluded block,** and for any block inside one.
+- **Joining `exclude`'s entries into wider blocks leaves out just the addresses that they name.** That
+  every block that they cover is found is only tested.
 - **In `/links`, a link's true total, peak and count of full minutes lie within their bounds,** and the
   bounds are exact unless the period meets an hour that was merged before there were links. The
   minutes' totals are true of a new store and after each post. Once the first start is over, no route
@@ -307,8 +310,8 @@ Only tested:
 - That an hour is merged a day after it ends, the limits on a post's size, and `uncut`.
 - That the limit on lateness is 30 days or `MAX_LATE_DAYS`. Also that a post that's refused for any
   other reason changes no report.
-- That `exclude` is read rightly, that `excluded` repeats it, and that excluding changes no later
-  report. The compiler checks that a report saves nothing.
+- That `exclude` is read rightly, that `excluded` repeats it, that the rest of a report doesn't depend on
+  how it's written, and that excluding changes no later report. The compiler checks that a report saves nothing.
 - That requests are read and replies written rightly, and that blocks nest as CIDR networks do.
 - That each list has the most specific blocks, in order, and leaves out none that qualifies for it.
   Also that `maybe` is empty where all bounds are exact.

@@ -21,13 +21,16 @@ pub Block is store.Row
 // Returns the block of just this address. A dual-stack appliance may write an IPv4 address as
 // ::ffff:192.0.2.1, which is the same host as 192.0.2.1.
 pub fn Block.of_address(address: addr.Addr) -> Block {
-  claim result.is_address()
+  claim result.is_address() and not mapped_v4.contains(result)
 
   match address.unmapped() {
     :v4(bits) => Block { family: :v4, high: 0, low: bits, free_bits: 0 }
     :v6(high, low) => Block { family: :v6, high, low, free_bits: 0 }
   }
 }
+
+// This is ::ffff:0:0/96 as an IPv6 block, which no address is in, since those count as IPv4.
+pub const mapped_v4 = Block { family: :v6, high: 0, low: 0xffff_0000_0000, free_bits: 32 }
 
 pub proof fn hosts_are_told_apart(a: addr.Addr, b: addr.Addr) {
   claim Block.of_address(a).contains(Block.of_address(b)) == (a.unmapped() == b.unmapped())
@@ -80,6 +83,22 @@ pub fn common_parent(a: Block, b: Block) -> Block {
   a.widened(free_bits)
 }
 
+// Returns the block whose halves these are, if there is one.
+pub fn whole_of(lower: Block, upper: Block) -> Block? {
+  claim if result is some(whole) {
+    whole.contains(lower) and whole.contains(upper) and every address: Block {
+      if address.is_address() and whole.contains(address) {
+        lower.contains(address) or upper.contains(address)
+      }
+    }
+  }
+
+  if lower.family != upper.family or not is_just_before(lower.last(), upper.first()) { return none }
+
+  whole = common_parent(lower, upper)
+  if whole.first() == lower.first() and whole.last() == upper.last() { whole } else { none }
+}
+
 // Returns the block around this one that has so many free bits.
 fn Block.widened(self, free_bits: FreeBits) -> Block {
   require free_bits >= @free_bits
@@ -112,6 +131,10 @@ fn Block.last(self) -> Bits {
 }
 
 fn is_at_most(a: Bits, b: Bits) -> Bool { a.0 < b.0 or (a.0 == b.0 and a.1 <= b.1) }
+
+fn is_just_before(a: Bits, b: Bits) -> Bool {
+  if a.1 < u64.max_value() { b == (a.0, a.1 + 1) } else { a.0 < b.0 and b == (a.0 + 1, 0) }
+}
 
 // Returns a word whose last `count` bits are set, as far as it has them.
 fn low_ones(count: Int) -> u64 {

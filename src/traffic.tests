@@ -27,7 +27,7 @@ test "a period whose total is too large for an Int is refused" {
   expect gathered.add(hour(1), tree_with([("192.0.2.1", 1)])) fails error.Error { status: 422, .. }
 }
 
-fn excluding(block: Str) -> Exclusions { Exclusions { blocks: [block_at(block)] } }
+fn excluding(block: Str) -> Exclusions { Exclusions.of([block_at(block)]) }
 
 // Has 9 bytes somewhere in 10.0.0.0/29, and 500 at one address beside that.
 fn folded_tree() -> Tree {
@@ -63,7 +63,7 @@ test "the bounds are true of the remaining traffic, however the trees were folde
   prefix: Prefix,
 ) {
   nets = excluded.map(it => it.net())
-  var gathered = Traffic.new(hour(0), Exclusions { blocks: nets.map(it => Block.of_net(it)) })
+  var gathered = Traffic.new(hour(0), Exclusions.of(nets.map(it => Block.of_net(it))))
   for batch in batches {
     var tree = tree_of(batch)
     tree.fold(resolution)
