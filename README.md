@@ -116,12 +116,8 @@ Say that 203.0.113.7 is the branch's backup server. Exclude its block, to see th
  "maybe": []}
 ```
 
-**Excluding can't bring back what was folded away.** A tree with too many addresses was folded by its
-whole total, so a host with under 0.1% of that may be lost among its neighbors. In a trial, four hosts
-each had 1.25% of the rest. All were listed when the excluded backup had 90% of the traffic, and none
-when it had 99%. Bytes that were folded into a block around an excluded one count toward upper bounds
-only, so the remaining `total` may be inexact even for whole hours. Its bounds there differed by 0.8%
-and by 8%.
+Excluding can't bring back what was folded away, and can widen bounds. The
+[limits on reports](#limits-on-reports) say how.
 
 ## Routes
 
@@ -212,6 +208,34 @@ serves, which took about a second for a busy customer's year, and an older build
 that. Bytes that were already in a merged hour have no known minute. So in `/links`, each minute of
 that hour may have none or all of them, and they count toward the lower bound of `bytes` only if the
 whole hour is in the period.
+
+## Limits on reports
+
+Bounds are always true, but they can be too wide for a heavy host to be listed. Here the total includes
+any excluded traffic.
+
+- **A block's bounds** differ by at most 0.1% of the total for each bit of its prefix, over whole stored
+  minutes and hours. That's 3.2% for an IPv4 address and 12.8% for an IPv6 one. In trials it was under
+  1% for evenly spread addresses, and up to 1.4% when a burst came first. With `exclude`, allow 0.125%
+  for each bit.
+- **A block that contains an excluded one has wider bounds,** since bytes that were folded between the
+  two count toward upper bounds only. Each excluded block adds at most 0.1% of the total for each bit
+  by which its prefix is longer. So an excluded /24 adds up to 0.8% to its /16, and 2.4% to 0.0.0.0/0
+  and to the report's `total`, which raises the threshold. Twenty IPv4 addresses could add 64% to
+  those two, and added 2% and 7% in trials.
+- **`/growth` can miss a new host when the earlier period is far larger,** as after a big backup or
+  against 27 days. That period's error grows with its own total, while the threshold is a share of the
+  later one's. A host with 20% of the later traffic can then be in neither list, even with `exclude`.
+  `/heavy` on the later period finds it.
+- **Excluding can't bring back what was folded away.** A tree with too many addresses was folded by its
+  whole total, so a host with under 0.1% of that may be lost among its neighbors. In a trial, four hosts
+  each had 1.25% of the rest. All were listed when the excluded backup had 90% of each post, and none
+  when it had 99%.
+- **A backup that's posted first can hide hosts with over 0.1% of the total, even when it's excluded.**
+  Each later post of theirs is too small by itself, so it's folded away. With that 90% all in the
+  first of 12 posts, none of the four hosts was listed, though each had 0.125% of the total.
+- **A period that cuts a busy minute can hide the hosts of its whole minutes.** The threshold is a share
+  of the total's upper bound, which has all of the cut minute. Ask again for the reply's `uncut`.
 
 ## Limits on retries
 
@@ -315,9 +339,5 @@ Only tested:
 - That requests are read and replies written rightly, and that blocks nest as CIDR networks do.
 - That each list has the most specific blocks, in order, and leaves out none that qualifies for it.
   Also that `maybe` is empty where all bounds are exact.
-- That folding passes the store's 0.1% check, and that the bounds are tight. Over whole
-  stored minutes and hours, a block's bounds differ by at most 0.1% of the total for each bit of its
-  prefix, which is 3.2% for an IPv4 address and 12.8% for an IPv6 one. In trials it was under 1% for
-  evenly spread addresses, and up to 1.4% when a burst came first. That total includes any excluded
-  traffic. **A block that contains an excluded one can have wider bounds than this.** With 20 addresses
-  excluded, those of 0.0.0.0/0 differed by 7% in one trial.
+- That folding passes the store's 0.1% check, and that bounds are no wider than the limits on reports
+  say, with or without `exclude`.

@@ -1923,6 +1923,93 @@ test "over 20 busy links together, an address's bounds are true and within 1% of
   })
 }
 
+// README.md's limit on how far apart a block's bounds may be with `exclude`, where `total` includes
+// the excluded traffic.
+fn widest_gap(block: addr.Net, excluded: [addr.Net], total: Int) -> Int {
+  further_bits = excluded
+    .filter(it => block.contains_net(it))
+    .sum(it => Int(it.prefix_length) - block.prefix_length)
+  total * block.prefix_length / 800 + total * further_bits / 1_000
+}
+
+fn around(address: addr.Addr, length: Int) -> addr.Net {
+  addr.Net.new(address, length) else panic("the length is in range")
+}
+
+// Each late post folds its hour's tree again, so nodes pile up above the excluded blocks. The hours
+// together have enough nodes that a report folds them too.
+test "a block that contains excluded ones has bounds no wider than README.md says" {
+  set_time_limit(120s)
+  (is_v6, excluded_count) = (each(false, true), each(1, 20))
+  (width, root_block) = if is_v6 { (128, "::/0") } else { (32, "0.0.0.0/0") }
+  with_server(() => {
+    (site, first_hour) = (add_site("acme"), minute(0) - 72h)
+    var rng = random.new(5), posted = List<addr.Addr>()
+    for hour in [0, 0, 0, 0, 0, 0, 1, 2, 3, 4, 5, 6] {
+      batch = List.filled_by(2_500, _ => {
+        bits = rng.below(1 << 32) >> (4 * rng.below(4))
+        if is_v6 { addr.Addr.v6(u64(bits) << 32, 1) } else { addr.Addr.v4(u32(bits)) }
+      })
+
+      counts = batch.map(address => SentCount { address: "{address}", bytes: 1_000 })
+      expect post_sent(site.appliance, "{first_hour + 1h * hour}", counts).status() == 200
+      posted.extend(batch)
+    }
+
+    excluded = List.filled_by(excluded_count, i => around(posted[i], width - i % 3 * 8))
+    exclude = excluded.map(it => "{it}").join(",")
+    for (hours, posts) in [(1, 6), (7, 12)] {
+      (period, total) = ("from={first_hour}&to={first_hour + 1h * hours}", posts * 2_500_000)
+      for length in [0, 1, 4, 8, 16, 24, width - 1] {
+        for block in [around(posted[0], length), around(posted[20], length)] {
+          reply = site.operator.get("/traffic?block={block}&{period}&exclude={exclude}")
+          (at_least, at_most) = bounds_at(reply, "bytes")
+          expect at_most - at_least <= widest_gap(block, excluded, total)
+
+          (least_total, most_total) = bounds_at(reply, "period.total")
+          expect 0
+            < most_total - least_total
+            <= widest_gap(samples.net(root_block), excluded, total)
+        }
+      }
+    }
+  })
+}
+
+test "excluding 20 addresses from evenly spread traffic widens the bounds of 0.0.0.0/0 by 2%" {
+  with_server(() => {
+    site = add_site("acme")
+    expect post_sent(site.appliance, "{minute(0)}", evenly_spread()).status() == 200
+    exclude = List.filled_by(20, i => "{1 + 12 * i}.0.0.0").join(",")
+    expect site.bytes("0.0.0.0/0", "{minutes(0, 1)}&exclude={exclude}") == (4_016_000, 4_096_000)
+  })
+}
+
+// Has 1,000 bytes for each of 0.0.0.0, 0.16.0.0, 0.32.0.0 and so on.
+fn evenly_spread() -> List<SentCount> {
+  List.filled_by(4_096, i => SentCount { address: "{addr.Addr.v4(u32(i << 20))}", bytes: 1_000 })
+}
+
+test "/heavy finds a new host that /growth misses after a far larger period" {
+  with_server(() => {
+    site = add_site("acme")
+    for (number, address, bytes) in [
+      (0, "198.51.100.1", 4_096_000_000),
+      (1, "203.0.113.7", 1_024_000),
+    ] {
+      counts = evenly_spread() + [SentCount { address, bytes }]
+      expect post_sent(site.appliance, "{minute(number)}", counts).status() == 200
+    }
+
+    grown = site.operator.get(
+      "/growth?before_from={minute(0)}&before_to={minute(1)}&after_from={minute(1)}&after_to={minute(2)}"
+    )
+
+    expect blocks_in(grown).is_empty() and maybe_in(grown).is_empty()
+    expect blocks_in(site.operator.get("/heavy?{minutes(1, 2)}"))[0] == "203.0.113.7/32"
+  })
+}
+
 // Steady hosts of many sizes, whose first posts are folded away after a burst. Nothing was posted
 // before, so each one has grown by all of its bytes.
 test "a truly heavy host is always named, unless its lower bound is under a quarter" {

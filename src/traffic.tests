@@ -78,6 +78,30 @@ test "the bounds are true of the remaining traffic, however the trees were folde
   expect bounds.at_least <= true_bytes(samples, prefix.net(), nets) <= bounds.at_most
 }
 
+// README.md's limit, at a resolution that's coarse enough for drawn traffic to reach it.
+test "excluding widens bounds by one folded node at most, for each further bit of a prefix" (
+  batches: List<List<Sample>>,
+  resolution: Coarse,
+  excluded: List<Prefix>,
+  prefix: Prefix,
+) {
+  var tree = tree_of([])
+  for batch in batches {
+    tree.merge(tree_of(batch))
+    tree.fold(resolution)
+  }
+
+  (block, nets) = (prefix.net(), excluded.map(it => it.net()))
+  var gathered = Traffic.new(hour(0), Exclusions.of(nets.map(it => Block.of_net(it))))
+  gathered.add(hour(0), tree)
+
+  further_bits =
+    nets.filter(it => block.contains_net(it)).sum(it => Int(it.prefix_length) - block.prefix_length)
+  bounds = gathered.bounds(Region { block: Block.of_net(block) })
+  expect bounds.at_most - bounds.at_least
+    <= (further_bits + block.prefix_length) * (tree.total / resolution)
+}
+
 test "an excluded block's bytes don't blur the rest when a long period is folded" {
   var gathered = Traffic.new(hour(0).spanning(hour(29)), excluding("0.0.16.0/20"))
   for number in 0..30 {
