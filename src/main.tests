@@ -1620,6 +1620,43 @@ test "whatever fails during the first start on old data, each byte is counted on
   })
 }
 
+// One of each report, on the hour that starts then.
+fn reports_on_hour(from: Moment) -> List<Text> {
+  period = "from={from}&to={from + 1h}"
+  [
+    "/traffic?block=0.0.0.0/0&{period}",
+    "/heavy?{period}",
+    "/growth?before_from={from - 1h}&before_to={from}&after_from={from}&after_to={from + 1h}",
+    "/links?{period}",
+  ]
+}
+
+// A scene's reports take no time, so a slow disk makes this one long. slow/long_reports.stet has
+// reports that really are.
+test "a report that's running when the store compacts its files gets its answer" {
+  set_time_limit(120s)
+  hour = minute(0) - 72h
+  path = each(reports_on_hour(hour))
+  with_server(() => {
+    site = add_site("acme")
+    expect site.post_8(hour).status() == 200
+    expected = site.operator.get(path)
+    expect expected.contains(`"at_least":8,"at_most":8`)
+
+    // The first compaction moves the rows to a file. The store looks each minute for whether
+    // another is due, which takes a change and eight hours.
+    wait(2m)
+    site.post("default", 0, [("192.0.2.1", 1)])
+    wait(55s)
+    move_clock(8h)
+
+    since = scenarios.checkpoint()
+    reply = simulate(replay: "slow(Disk.read_at_yielding, 1, 25s)", () => site.operator.get(path))
+    expect seen(reply) == seen(expected)
+    expect scenarios.becomes_true(5s, () => since.was_logged("a compaction ended it"))
+  })
+}
+
 fn set_up_customer(name: Str) -> Customer {
   site = add_site(name)
   _ = site.set_speed("{name}-line", 8_000)

@@ -11,10 +11,10 @@ import tasks
 import web
 
 data Created is Json { id: Text, token: Text = "" }
-data Count is Json { address: Text, bytes: Int }
-data Post is Json { time: Text, counts: List<Count>, link: Text? = none }
-data Receipt is Json { bytes: Int }
-data Bounds is Json { at_least: Int, at_most: Int }
+pub data Count is Json { address: Text, bytes: Int }
+pub data Post is Json { time: Text, counts: List<Count>, link: Text? = none }
+pub data Receipt is Json { bytes: Int }
+pub data Bounds is Json { at_least: Int, at_most: Int }
 data Listed is Json { block: Text }
 data Report is Json { blocks: List<Listed>, maybe: List<Listed> }
 data BlockReport is Json { bytes: Bounds }
@@ -27,12 +27,12 @@ const most_body_bytes = 10 << 20
 const most_bytes = 10_000_000_000_000
 
 // Starts the server, and waits until it says that it's ready.
-fn start() -> exec.Child {
+pub fn start(max_late_days: Literal = "30") -> exec.Child {
   program = settings.program("PROGRAM") else panic("PROGRAM isn't set")
   options = exec.Start {
     output: :pipe,
     error: :inherit,
-    settings: [exec.EnvVar { name: "ADMIN_TOKENS", value: "root:a-long-token-for-the-script" }],
+    settings: [exec.EnvVar { name: "ADMIN_TOKENS", value: "root:a-long-token-for-the-script" }, exec.EnvVar { name: "MAX_LATE_DAYS", value: "{max_late_days}" }],
     overrides: exec.any_environment(),
   }
 
@@ -52,7 +52,7 @@ fn client_for(customer: Str, role: Str) -> web.Client {
 }
 
 // Returns the new customer's appliance and operator. Its links are as fast as a link may be.
-fn add_customer(links: [Text] = []) -> (web.Client, web.Client) {
+pub fn add_customer(links: [Text] = []) -> (web.Client, web.Client) {
   admin = client_with(admin_token)
   customer = admin.post_json<Created>("/customers", `{"name":"Acme"}`).id
   for link in links {
@@ -81,7 +81,7 @@ fn is_bad_request(appliance: web.Client, post: Str) -> Bool {
   false
 }
 
-fn days_ago(days: Int) -> Moment { Clock.now().round_down(1h) - days * 24h }
+pub fn days_ago(days: Int) -> Moment { Clock.now().round_down(1h) - days * 24h }
 
 // A week is how long a post's idempotency key is kept. This is one post every five seconds of it.
 const posts_in_a_week = 7 * 24 * 60 * 12
@@ -110,7 +110,7 @@ fn check_busy_week() {
   }
 }
 
-fn exactly(bytes: Int) -> Bounds { Bounds { at_least: bytes, at_most: bytes } }
+pub fn exactly(bytes: Int) -> Bounds { Bounds { at_least: bytes, at_most: bytes } }
 
 const earliest = "0001-01-01T00:00:00Z"
 const latest = "9999-01-01T00:00:00Z"
