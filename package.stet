@@ -7,3 +7,6 @@ limits src/main.stet
   // `including` lets an operator link a subfolder to another disk, which they name in MORE_DATA.
   may edit ($DATA or data) including $MORE_DATA
   nobody may use saved_state.Tx.skip_proof
+  // A report reads through src/long_reads, or a compaction would end it. The administrator's lists
+  // are short, and in memory.
+  only src/admin, src/long_reads may use saved_state.Database.read, saved_state.read, store.read_state
