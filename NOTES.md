@@ -27,8 +27,11 @@
 13. No request succeeds with part of its query unread, except on `/healthz`, and `exclude` on `/links`.
 14. Apart from `excluded`, a report depends on which addresses are excluded, and never on how they're
     written.
+15. A report that has a running server to itself, apart from posts, gets its answer, or 504 once its two
+    minutes are up. Posts are answered within a second meanwhile.
 
 ## Other rules
+- A report is of the store as it was at one moment, between the request and its reply.
 - Hours are kept for good. "Bounded space" is for each minute and hour of each link.
 - A minute or hour that a period cuts through counts toward upper bounds only, except in `/links`.
 - `Idempotency-Key` is optional, and a retry without one counts twice.

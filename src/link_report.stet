@@ -6,10 +6,10 @@ import server/verbs { Verbs }
 import ./access { Operator }
 import ./links { Link, LinkId, Speed, link_id }
 import ./loads { Loads }
+import ./long_reads { read_report }
 import ./period { Period, is_whole_minute, minute_number, minute_start }
 import ./posted { Posted, bytes_during, true_full_minutes, true_peak }
 import ./query_names { OnlyNamesOf }
-import ./state { database }
 import ./tree { Bounds }
 
 pub fn add_routes(edit router: http.Router<Text>) {
@@ -54,7 +54,7 @@ fn list_usage(
   request: Request,
   query: LinksQuery,
 ) -> LinksReply {
-  database.read(request, state => {
+  read_report(request, state => {
     links_report(state.history.loads, operator, state.links.of(operator.customer), query)
   })
 }

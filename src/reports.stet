@@ -1,4 +1,4 @@
-// The routes from which operators get their reports. A claim can't see through `database.read`, so
+// The routes from which operators get their reports. A claim can't see through `read_report`, so
 // each handler only passes its inputs to a function whose claims are about the whole reply.
 import addr
 import error
@@ -11,11 +11,11 @@ import ./exclusions { Exclusions, no_exclusions }
 import ./heavy
 import ./history { History, others_change_no_traffic }
 import ./links { Source }
+import ./long_reads { read_report }
 import ./period { Period }
 import ./posted { Posted, Question, readings_in }
 import ./query_names { OnlyNamesOf }
 import ./region { Region }
-import ./state { database }
 import ./traffic { Traffic, growth }
 import ./tree { Bounds, Reading, bytes_in, remaining, true_bytes_in }
 
@@ -34,7 +34,7 @@ fn show_block(
   request: Request,
   query: BlockQuery,
 ) -> BlockReply {
-  database.read(request, state => {
+  read_report(request, state => {
     block_report(state.history, state.links.source(operator, query.link), query)
   })
 }
@@ -45,7 +45,7 @@ fn list_heavy(
   request: Request,
   query: HeavyQuery,
 ) -> HeavyReply {
-  database.read(request, state => {
+  read_report(request, state => {
     heavy_report(state.history, state.links.source(operator, query.link), query)
   })
 }
@@ -56,7 +56,7 @@ fn list_growth(
   request: Request,
   query: GrowthQuery,
 ) -> GrowthReply {
-  database.read(request, state => {
+  read_report(request, state => {
     growth_report(state.history, state.links.source(operator, query.link), query)
   })
 }

@@ -32,7 +32,10 @@ pub fn start(max_late_days: Literal = "30") -> exec.Child {
   options = exec.Start {
     output: :pipe,
     error: :inherit,
-    settings: [exec.EnvVar { name: "ADMIN_TOKENS", value: "root:a-long-token-for-the-script" }, exec.EnvVar { name: "MAX_LATE_DAYS", value: "{max_late_days}" }],
+    settings: [
+      exec.EnvVar { name: "ADMIN_TOKENS", value: "root:a-long-token-for-the-script" },
+      exec.EnvVar { name: "MAX_LATE_DAYS", value: "{max_late_days}" },
+    ],
     overrides: exec.any_environment(),
   }
 
