@@ -187,9 +187,9 @@ Excluding can't bring back what was folded away, and can widen bounds. The
 
 **Hours are kept for good,** so it's each minute and hour that takes bounded space, and the disk keeps
 growing. With every tree full, one link's year took 0.5 GB for IPv4 and 0.8 GB for IPv6. A report on
-a day then took 0.6 s, one on a year 5 s, and one on five years 18 s, in about 120 MB of memory. A
-report may take two minutes. **There's no quota** on a customer's disk or reports, and all customers
-share the disk, the cores and the memory.
+a day then took 0.6 s, one on a year 5 s, and one on five years 18 s, in about 120 MB of memory.
+**There's no quota** on a customer's disk or reports, and all customers share the disk, the cores and
+the memory.
 
 **A year of 20 busy links,** with every tree full, took 4.7 GB for IPv4 and 11 GB for IPv6. The server
 used under 170 MB of memory, and reports that end at the present took about this long:
@@ -201,7 +201,18 @@ used under 170 MB of memory, and reports that end at the present took about this
 | `/heavy` on all 20 together | 0.3 s | 7 s | 9 s | 50 s |
 
 So on all 20 together, a period of much over two years won't finish in the two minutes. Excluding
-20 blocks made a report on one link's year take about a third longer.
+20 blocks made a report on one link's year take about a third longer. `/growth` reads both its periods,
+so it takes as long as two reports.
+
+**A report gets its answer, or 504 once its two minutes are up,** if it has a running server to itself,
+apart from posts. Those are still answered within a second. The store compacts its files a minute after
+a start and every eight hours, and a report that's running then may have to begin again, within the same
+two minutes. So if one that usually takes over a minute gets 504, ask again. A damaged file, or a disk
+that fails or hangs, still gives 500, and a shutdown gives 503.
+
+**Many long reports at once share the cores,** so each takes longer, and may get 504. Of 100 reports on
+a month of 20 links, which took 4 s each alone, about half got 504 on four cores. Posts took under 0.1 s
+meanwhile. A server that runs short of memory or of room for requests may also send 503 or 507.
 
 **Data from before there were links** belongs to `default`. The first start reads it all before it
 serves, which took about a second for a busy customer's year, and an older build can't open it after
@@ -300,8 +311,7 @@ Where the proofs stop:
   which (src/block.stet, and `is_below` in src/heavy.stet).
 - They're about one change at a time, so they say nothing of crashes or retries.
 - They don't say that a call gets an answer, or how soon. The server can still refuse one, as for a
-  full disk, a limit on time or CPU, or one of the checks below. Long reports have failed well inside
-  their two minutes (REVIEWS.md).
+  full disk, a limit on time or CPU, or one of the checks below.
 - They'd allow bounds on a block that are true but wide, and lists that leave blocks out.
 - They'd allow a new route that makes up a post, a clock or a limit on lateness, or a job that merges
   an hour early.
@@ -323,6 +333,13 @@ Checked at run time:
 Only tested:
 - That a crash or a retry neither loses nor repeats a post, and that a retry gets its receipt for as
   long as is promised, even after the clock has been eight days ahead.
+- That a report outlasts a compaction, and gets 504 only after two minutes. slow/long_reports.stet tries
+  that on a year of 20 busy links, and times the posts meanwhile. It takes about ten minutes, so the
+  ordinary tests leave it out. To run it, from an empty folder:
+
+      stet build $PROJECT/src/main.stet -o main
+      PROGRAM=$PWD/main PORT=8090 URL=http://127.0.0.1:8090 stet run $PROJECT/slow/long_reports.stet
+
 - That an appliance isn't shut out for posting often, which is tried with a week of one every 5 s.
 - That a key signs in as its own customer and role, and saves nothing once it's revoked. Also that
   a post's reply and the administrator's lists don't depend on other customers' traffic.

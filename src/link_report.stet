@@ -6,14 +6,14 @@ import server/verbs { Verbs }
 import ./access { Operator }
 import ./links { Link, LinkId, Speed, link_id }
 import ./loads { Loads }
-import ./long_reads { read_report }
+import ./long_reads { read_report, report_limits }
 import ./period { Period, is_whole_minute, minute_number, minute_start }
 import ./posted { Posted, bytes_during, true_full_minutes, true_peak }
 import ./query_names { OnlyNamesOf }
 import ./tree { Bounds }
 
 pub fn add_routes(edit router: http.Router<Text>) {
-  router.with(http.Options { time_limit: 2m }, group => group.read("GET /links", list_usage))
+  router.with(report_limits, group => group.read("GET /links", list_usage))
 }
 
 data LinksQuery { from: Moment, to: Moment }

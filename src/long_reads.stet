@@ -6,6 +6,16 @@ import server/http { Request }
 import server/marks
 import ./state { State, database }
 
+// A report on years of traffic reads every hour of them.
+const time_limit = 2m
+
+// A request may compute for a multiple of its `cpu` in all, so this puts that past its time limit.
+// Its read still pauses for other requests as often as any does.
+pub const report_limits = http.Options {
+  time_limit,
+  cpu: time_limit / serving.sliced_cpu_factor + 1s,
+}
+
 const pause_before_retry = 100ms
 
 // Returns `report`'s answer for the store as it was at one moment.
@@ -20,15 +30,11 @@ pub fn read_report<T: Copy + Owned>(
 ) -> T {
   loop {
     return tasks.isolated(() => database.read(request, report)) catch tasks.StopReport(stop) {
-      // Any other stop, as for a damaged file, gets the reply that the server has for it.
-      if stop.reason is not :canceled {
-        serving.pass_on_abort(is_transient: stop.reason is :shutdown)
-      }
+      // The pause ends early once the time is up, or the client has gone.
+      if stop.reason is :canceled and tasks.sleep(pause_before_retry) is :woke { continue }
 
-      // The pause ends early if the client has gone or the time is up, which the server sends
-      // as 504.
-      if tasks.sleep(pause_before_retry) is not :woke { fail error.unavailable() }
-      continue
+      // The server then replies as if the request had been stopped, as with 504 or 500 `damaged`.
+      serving.pass_on_abort(is_transient: stop.reason is :canceled | :shutdown)
     }
   }
 }

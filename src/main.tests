@@ -1657,6 +1657,27 @@ test "a report that's running when the store compacts its files gets its answer"
   })
 }
 
+test "a report that can't finish gets 504 once its two minutes are up" {
+  set_time_limit(120s)
+  with_server(() => {
+    (site, from) = (add_site("acme"), minute(0) - 72h)
+    for hour in 0..12 {
+      expect post_sent(site.appliance, "{from + 1h * hour}", scattered(hour * 2_000, 2_000, 1))
+          .status()
+        == 200
+    }
+
+    wait(2m)  // The first compaction moves the rows to a file.
+    asked_at = Clock.now()
+    slow_reads = List.filled_by(5, i => "slow(Disk.read_at_yielding, {i + 1}, 25s)").join(", ")
+    reply = simulate(
+      replay: slow_reads,
+      () => site.operator.with_timeout(3m).get("/heavy?from={from}&to={from + 12h}"),
+    )
+    expect reply.status() == 504 and Clock.now() - asked_at >= 2m
+  })
+}
+
 fn set_up_customer(name: Str) -> Customer {
   site = add_site(name)
   _ = site.set_speed("{name}-line", 8_000)

@@ -11,7 +11,7 @@ import ./exclusions { Exclusions, no_exclusions }
 import ./heavy
 import ./history { History, others_change_no_traffic }
 import ./links { Source }
-import ./long_reads { read_report }
+import ./long_reads { read_report, report_limits }
 import ./period { Period }
 import ./posted { Posted, Question, readings_in }
 import ./query_names { OnlyNamesOf }
@@ -20,8 +20,7 @@ import ./traffic { Traffic, growth }
 import ./tree { Bounds, Reading, bytes_in, remaining, true_bytes_in }
 
 pub fn add_routes(edit router: http.Router<Text>) {
-  // A report on years of traffic reads every hour of them.
-  router.with(http.Options { time_limit: 2m }, group => {
+  router.with(report_limits, group => {
     group.read("GET /traffic", show_block)
     group.read("GET /heavy", list_heavy)
     group.read("GET /growth", list_growth)
