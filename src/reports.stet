@@ -506,6 +506,12 @@ pub fn growth_report_is_private(
   first = outcome(() => growth_report(one, source, query))
   second = outcome(() => growth_report(other, source, query))
   prove (first is :replied(_)) == (second is :replied(_))
+
+  // Without this step, the next one takes a long search.
+  prove if first is :replied(a) and second is :replied(b) {
+    identical(a.regions, b.regions) and identical(a.maybe_regions, b.maybe_regions)
+  }
+
   prove if first is :replied(_) { identical(first, second) }
   proof_only(identical(first, second))
 }
