@@ -257,12 +257,14 @@ after its key is gone is counted again, for good, if its `time` is still accepte
 - **A retry under a new token is a new post,** and so is one without a key. No post is ever removed, so
   let an appliance finish its retries before you replace its token.
 - **The server's clock is trusted.** A retry is safe after the clock has been up to eight days ahead. A
-  larger jump, even for a minute, can drop keys early, and a retry then counts twice once the clock is
-  put right. A clock that's set back after a key has gone can do the same.
+  larger jump, even for a minute, can drop keys early. Once the clock is put right, a retry then counts
+  twice, or gets `time_too_old` in place of its receipt. A clock that's set back after a key has gone
+  can also count a retry twice.
 - **A clock that's ahead merges minutes early,** and putting it right doesn't undo that. No byte is lost
   and `/links` stays exact, but the other reports then know only the whole hour.
-- **Raising `MAX_LATE_DAYS` doesn't lengthen the keys that are already saved.** So a retry that would have
-  got `time_too_old` can be counted again. Raise it only when no appliance is still retrying an old post.
+- **Raising `MAX_LATE_DAYS` doesn't lengthen the keys that are already saved.** So a retry that would
+  have got `time_too_old` can be counted again. Raise it only when no appliance is still retrying an
+  old post.
 - **A post that was saved by a build from before these rules** keeps its key for just seven days.
 - **No key lasts over 31 years,** whatever `MAX_LATE_DAYS` is.
 
@@ -278,8 +280,8 @@ Proved, unless a call is stopped by a panic or a limit:
   through a tree's time. With `exclude`, each is true of the remaining traffic.
 - **No block is in both lists.**
 - **`/traffic` gives 0 for an excluded block,** and for any block inside one.
-- **Joining `exclude`'s entries into wider blocks leaves out just the addresses that they name.** That
-  every block that they cover is found is only tested.
+- **`exclude`'s entries, once joined into wider blocks, exclude just the addresses that they name.**
+  Finding every block that they cover between them is only tested.
 - **In `/links`, a link's true total, peak and count of full minutes lie within their bounds,** and the
   bounds are exact unless the period meets an hour that was merged before there were links. The
   minutes' totals are true of a new store and after each post. Once the first start is over, no route
@@ -298,8 +300,8 @@ Proved, unless a call is stopped by a panic or a limit:
 - **`/heavy`, `/growth` and `/traffic` don't depend on any other customer's trees,** or with `link`, on
   any other link's. Nor do the trees' refusals.
 - **No route or job stores a tree of over 2,000 blocks.**
-- **No route but `/healthz` succeeds, or saves a request, before it has checked its query's names.** That
-  the check refuses just the right names is only tested.
+- **No route but `/healthz` succeeds, or makes its write, before it has checked its query's names.**
+  That each one refuses just the names that it doesn't read is only tested.
 
 Where the proofs stop:
 - They trust the store's tables, that the data on disk was saved by this program, and that a
@@ -335,7 +337,7 @@ Only tested:
   long as is promised, even after the clock has been eight days ahead.
 - That a report outlasts a compaction, and gets 504 only after two minutes. slow/long_reports.stet tries
   that on a year of 20 busy links, and times the posts meanwhile. It takes about ten minutes, so the
-  ordinary tests leave it out. To run it, from an empty folder:
+  ordinary tests leave it out. Run it from an empty folder, with this one's path in `PROJECT`:
 
       stet build $PROJECT/src/main.stet -o main
       PROGRAM=$PWD/main PORT=8090 URL=http://127.0.0.1:8090 stet run $PROJECT/slow/long_reports.stet
@@ -351,8 +353,9 @@ Only tested:
 - That an hour is merged a day after it ends, the limits on a post's size, and `uncut`.
 - That the limit on lateness is 30 days or `MAX_LATE_DAYS`. Also that a post that's refused for any
   other reason changes no report.
-- That `exclude` is read rightly, that `excluded` repeats it, that the rest of a report doesn't depend on
-  how it's written, and that excluding changes no later report. The compiler checks that a report saves nothing.
+- That `exclude` is read rightly, that `excluded` repeats it, that the rest of a report doesn't depend
+  on how it's written, and that excluding changes no later report. The compiler checks that a report
+  saves nothing.
 - That requests are read and replies written rightly, and that blocks nest as CIDR networks do.
 - That each list has the most specific blocks, in order, and leaves out none that qualifies for it.
   Also that `maybe` is empty where all bounds are exact.
