@@ -1,0 +1,135 @@
+// What the scenes in this folder share. A helper that only one file needs is in that file.
+import json { Json }
+import time
+import server/scenarios { Reply, TestClient, as_user }
+import ../main { admin_token }
+
+// Times. A scene starts just after 09:00 on `first_day`.
+
+const first_day = "2027-03-01"
+
+// A post to this day is accepted, and is late enough to go straight into its hour.
+pub const merged_day = "2027-02-01"
+
+// Takes a time such as "09:00", in UTC.
+pub fn at(clock_time: Str, day: Str = first_day) -> Moment {
+  time.parse("{day}T{clock_time}:00Z") else panic("that's no time")
+}
+
+// A period to ask for. It includes `from`, and ends just before `to`.
+pub data Span is Json { from: Moment, to: Moment }
+
+pub fn between(from: Str, to: Str, day: Str = first_day) -> Span {
+  Span { from: at(from, day), to: at(to, day) }
+}
+
+pub fn starting(from: Moment, length: Duration) -> Span { Span { from, to: from + length } }
+
+pub fn hour_of(moment: Moment) -> Span { starting(moment.round_down(1h), 1h) }
+
+// Callers.
+
+pub fn with_token(name: Str, token: Str) -> TestClient {
+  as_user(name).with_header("authorization", "Bearer {token}")
+}
+
+pub fn root() -> TestClient { with_token("root", admin_token) }
+
+pub fn holder_of(key: Reply) -> TestClient { as_user(key.text_at("name")).with_login(key) }
+
+// Returns a client that sends this `Idempotency-Key` with every request.
+pub fn keyed(client: TestClient, key: Str = "k") -> TestClient {
+  client.with_header("idempotency-key", key)
+}
+
+// Customers.
+
+pub fn add_customer(name: Str) -> Text {
+  root().post("/customers", json.object().put("name", name).finish()).text_at("id")
+}
+
+pub fn add_key(customer: Str, name: Str, role: Str) -> Reply {
+  body = json.object().put("name", name).put("role", role).finish()
+  root().post("/customers/{customer}/keys", body)
+}
+
+pub fn key_path(customer: Str, key: Reply) -> Text {
+  "/customers/{customer}/keys/{key.text_at("id")}"
+}
+
+// A customer, with a client for each role.
+pub data Site { id: Text, appliance: TestClient, operator: TestClient }
+
+pub fn add_site(name: Str) -> Site {
+  id = add_customer(name)
+  appliance = holder_of(add_key(id, "{name}-box", "appliance"))
+  Site { id, appliance, operator: holder_of(add_key(id, "{name}-ann", "operator")) }
+}
+
+// A minute of `branch` is full at 54,000 bytes.
+pub fn add_site_with_links(name: Str) -> Site {
+  site = add_site(name)
+  expect site.set_speed("head", 800_000).status() == 200
+  expect site.set_speed("branch", 8_000).status() == 200
+  site
+}
+
+pub fn Site.set_speed(self, link: Str, speed: Int) -> Reply {
+  root().put("/customers/{@id}/links/{link}", json.object().put("bits_per_second", speed).finish())
+}
+
+// Posts.
+
+// An address, and its bytes.
+pub type Count = (Text, Int)
+
+data CountInJson is Json { address: Text, bytes: Int }
+
+// `when` is a Moment, or the exact text to send.
+pub fn post_body<T: Shown>(when: T, counts: [Count], link: Text? = none) -> Text {
+  var body = json.object().put("time", "{when}")
+  if link is some(name) { body = body.put("link", name) }
+  body.put("counts", counts.map(((address, bytes)) => CountInJson { address, bytes })).finish()
+}
+
+pub fn post<T: Shown>(client: TestClient, when: T, counts: [Count], link: Text? = none) -> Reply {
+  client.post("/traffic", post_body(when, counts, link))
+}
+
+// Sets a scene up, with a post that has to succeed.
+pub fn Site.save(self, when: Moment, counts: [Count], link: Text? = none) {
+  expect post(@appliance, when, counts, link).status() == 200
+}
+
+// Reports. `options` is the rest of the query, such as "percent=10&link=branch".
+
+pub fn traffic_path(block: Str, span: Span, options: Str = "") -> Text {
+  with_options("/traffic?block={block}&{query_for(span)}", options)
+}
+
+fn query_for(span: Span, prefix: Str = "") -> Text {
+  "{prefix}from={span.from}&{prefix}to={span.to}".replace("+", "%2B")
+}
+
+fn with_options(path: Str, options: Str) -> Text {
+  if options.is_empty() { path } else { "{path}&{options}" }
+}
+
+pub fn Site.traffic(self, block: Str, span: Span, options: Str = "") -> Reply {
+  @operator.get(traffic_path(block, span, options))
+}
+
+// Returns a block's bounds.
+pub fn Site.bytes(self, block: Str, span: Span, options: Str = "") -> (Int, Int) {
+  bounds_at(@traffic(block, span, options), "bytes")
+}
+
+// Replies.
+
+pub fn bounds_at(reply: Reply, path: Str) -> (Int, Int) {
+  (reply.int_at("{path}.at_least"), reply.int_at("{path}.at_most"))
+}
+
+pub fn is_refused(reply: Reply, status: Int, code: Str) -> Bool {
+  reply.status() == status and reply.contains(code)
+}
