@@ -69,52 +69,6 @@ fn Site.bytes(self, block: Str, period: Str) -> (Int, Int) {
   bounds_at(@operator.get("/traffic?block={block}&{period}"), "bytes")
 }
 
-test "only an appliance posts, and only counts that make sense" {
-  with_server(() => {
-    site = add_site("acme")
-    counts = [("192.0.2.1", 7), ("2001:db8::1", 5)]
-    expect post_counts(site.appliance, at("09:00"), counts).int_at("bytes") == 12
-    expect post_counts(site.appliance, at("09:00"), []).int_at("bytes") == 0
-
-    expect post_counts(site.operator, at("09:00"), counts).status() == 403
-    expect post_counts(root(), at("09:00"), counts).status() == 403
-    expect post_counts(anonymous(), at("09:00"), counts).status() == 401
-    expect post_counts(site.appliance, at("10:05"), counts).status() == 422
-    expect post_counts(site.appliance, "{Clock.now() + 1h - 1s}", counts).status() == 200
-    expect post_counts(site.appliance, "{Clock.now() + 1h + 1s}", counts).contains("time_in_future")
-    expect post_counts(site.appliance, "yesterday", counts).status() == 400
-    for bad in [("192.0.2.0/24", 1), ("192.0.2.1", -1), ("192.0.2.1", 10_000_000_000_001)] {
-      expect post_counts(site.appliance, at("09:00"), [bad]).status() == 400
-    }
-  })
-}
-
-test "a minute that's full refuses more, and the next one doesn't" {
-  with_server(() => {
-    site = add_site("acme")
-    most = List.filled(100, ("192.0.2.1", 10_000_000_000_000))
-    expect post_counts(site.appliance, at("09:00"), most).status() == 200
-    expect post_counts(site.appliance, at("09:00"), [("192.0.2.1", 1)]).status() == 422
-    expect post_counts(site.appliance, at("09:01"), [("192.0.2.1", 1)]).status() == 200
-  })
-}
-
-test "a merged hour takes late posts up to 60 times a minute's limit, and no more" {
-  with_server(() => {
-    site = add_site("acme")
-    most = List.filled(100, ("192.0.2.1", 10_000_000_000_000))
-    late = "2027-02-01T08:10:00Z"
-    expect post_counts(site.appliance, late, List.filled(59, most).flat_map(it => it)).status()
-      == 200
-    expect post_counts(site.appliance, late, most).status() == 200
-
-    refusal = post_counts(site.appliance, late, [("192.0.2.1", 1)])
-    expect refusal.status() == 422 and refusal.contains("too_many_bytes")
-    expect site.bytes("192.0.2.1", "from=2027-02-01T08:00:00Z&to=2027-02-01T09:00:00Z")
-      == (60_000_000_000_000_000, 60_000_000_000_000_000)
-  })
-}
-
 test "an operator gets a block's traffic, for their own customer and just that period" {
   with_server(() => {
     (site, other) = (add_site("acme"), add_site("other"))
@@ -169,21 +123,6 @@ test "a period that cuts through trees names one that doesn't, and that has an e
   })
 }
 
-test "a post from long ago is refused, and a period may be of any length" {
-  with_server(() => {
-    site = add_site("acme")
-    (first, last) =
-      (Moment.epoch() - Duration.from_ms(1 << 60), Moment.epoch() + Duration.from_ms(1 << 60))
-    for time in [first, Moment.epoch() - 1s, Moment.epoch()] {
-      expect is_too_old(post_counts(site.appliance, "{time}", [("192.0.2.1", 1)]))
-      expect is_too_old(post_counts(site.appliance, "{time}", []))
-    }
-
-    expect post_counts(site.appliance, at("09:00"), [("192.0.2.1", 1)]).status() == 200
-    expect site.bytes("192.0.2.1", "from={first}&to={"{last}".percent_encode()}") == (1, 1)
-  })
-}
-
 fn post_once(site: Site, number: Int) -> Reply {
   client = site.appliance.with_header("idempotency-key", "post-{number}")
   post_counts(client, at("09:00"), [("192.0.2.{number}", 1 << number)])
@@ -229,26 +168,6 @@ fn Site.total_in_hour_of(self, time: Moment) -> (Int, Int) {
 }
 
 fn is_too_old(reply: Reply) -> Bool { reply.status() == 422 and reply.contains("time_too_old") }
-
-test "a post from a clock at 1970 is refused, and may be sent again under the same key" {
-  with_server(() => {
-    site = add_site("acme")
-    keyed = site.appliance.with_header("idempotency-key", "k")
-    expect is_too_old(post_500(keyed, Moment.epoch() + 5m))
-    expect site.bytes("0.0.0.0/0", "from=1970-01-01T00:00:00Z&to=1971-01-01T00:00:00Z") == (0, 0)
-
-    expect post_counts(keyed, at("08:58"), [("192.0.2.1", 500)]).status() == 200
-    expect site.bytes("0.0.0.0/0", between("08:58", "08:59")) == (500, 500)
-  })
-}
-
-test "a post may be exactly 30 days old, and no older" {
-  with_server(() => {
-    site = add_site("acme")
-    expect post_500(site.appliance, Clock.now() - 30 * 24h).status() == 200
-    expect is_too_old(post_500(site.appliance, Clock.now() - 30 * 24h - 1s))
-  })
-}
 
 test "a retry gets its receipt, even if its time has since become too old" {
   with_server(() => {
@@ -375,38 +294,6 @@ test "a retry gets its receipt at the last moment, just after the clock was eigh
     :clock_ahead(8),
     :days_pass(9),
   ])
-}
-
-test "MAX_LATE_DAYS lets old history in, and it's still reported once the setting is gone" {
-  days = each(365, 36_499)
-  with_server(() => {
-    (site, time) = (add_site("acme"), Clock.now() - days * 24h)
-    start(["MAX_LATE_DAYS={max(400, days + 1)}"])
-    expect post_500(site.appliance, time).status() == 200
-
-    start(["MAX_LATE_DAYS="])
-    expect is_too_old(post_500(site.appliance, time))
-    expect site.total_in_hour_of(time) == (500, 500)
-  })
-}
-
-test "a post may be exactly MAX_LATE_DAYS old, and no older" {
-  days = each(1, 400, 36_500)
-  with_server(() => {
-    site = add_site("acme")
-    start(["MAX_LATE_DAYS={days}"])
-    expect post_500(site.appliance, Clock.now() - days * 24h).status() == 200
-    expect is_too_old(post_500(site.appliance, Clock.now() - days * 24h - 1s))
-  })
-}
-
-test "with any other MAX_LATE_DAYS, the server names the setting and doesn't start" {
-  value = each("0", "soon", "36501", "-1", "1.5", "30d")
-  with_server(() => {
-    kill()
-    ended = scenarios.run_command("MAX_LATE_DAYS={value}")
-    expect ended.exit_code == 2 and ended.stderr.contains("MAX_LATE_DAYS")
-  })
 }
 
 test "appliances that happen to use the same idempotency key are each counted" {
@@ -1627,30 +1514,6 @@ test "no reply to anyone else depends on what a customer has posted, to a minute
 }
 
 fn seen(reply: Reply) -> (Int, List<u8>) { (reply.status(), reply.bytes()) }
-
-test "a post that's refused changes no report, whatever it's refused for" {
-  with_server(() => {
-    site = add_site("acme")
-    keyed = site.appliance.with_header("idempotency-key", "k")
-    most = List.filled(100, ("192.0.2.1", 10_000_000_000_000))
-    expect post_counts(keyed, at("09:00"), most[1..]).status() == 200
-    before = report_paths().map(path => seen(site.operator.get(path)))
-
-    one = [("192.0.2.2", 1)]
-    statuses = [
-      post_counts(site.appliance, "2027-01-01T09:00:00Z", one),
-      post_counts(site.appliance, at("11:00"), one),
-      post_counts(site.appliance, at("09:00"), one + most[..1]),
-      post_counts(site.appliance, at("09:01"), one + [("nowhere", 1)]),
-      post_counts(site.operator, at("09:01"), one),
-      post_counts(keyed, at("09:01"), one),
-      post_to(site.appliance, "depot", Clock.now(), one),
-    ].map(reply => reply.status())
-
-    expect statuses == [422, 422, 422, 400, 403, 409, 422]
-    expect report_paths().map(path => seen(site.operator.get(path))) == before
-  })
-}
 
 test "no sequence of requests breaks a rule" (seed: request_search.Seed) {
   request_search.run(with_server, seed, set_up_customer)

@@ -101,10 +101,27 @@ pub fn Site.save(self, when: Moment, counts: [Count], link: Text? = none) {
   expect post(@appliance, when, counts, link).status() == 200
 }
 
+// Returns counts that each have the most bytes allowed. A hundred of them fill a minute.
+pub fn largest_counts(size: Int) -> List<Count> {
+  List.filled(size, ("192.0.2.1", 10_000_000_000_000))
+}
+
 // Reports. `options` is the rest of the query, such as "percent=10&link=branch".
 
 pub fn traffic_path(block: Str, span: Span, options: Str = "") -> Text {
   with_options("/traffic?block={block}&{query_for(span)}", options)
+}
+
+pub fn heavy_path(span: Span, options: Str = "") -> Text {
+  with_options("/heavy?{query_for(span)}", options)
+}
+
+pub fn growth_path(before: Span, after: Span, options: Str = "") -> Text {
+  with_options("/growth?{query_for(before, "before_")}&{query_for(after, "after_")}", options)
+}
+
+pub fn links_path(span: Span, options: Str = "") -> Text {
+  with_options("/links?{query_for(span)}", options)
 }
 
 fn query_for(span: Span, prefix: Str = "") -> Text {
@@ -119,9 +136,49 @@ pub fn Site.traffic(self, block: Str, span: Span, options: Str = "") -> Reply {
   @operator.get(traffic_path(block, span, options))
 }
 
+pub fn Site.heavy(self, span: Span, options: Str = "") -> Reply {
+  @operator.get(heavy_path(span, options))
+}
+
+pub fn Site.growth(self, before: Span, after: Span, options: Str = "") -> Reply {
+  @operator.get(growth_path(before, after, options))
+}
+
+pub fn Site.links(self, span: Span, options: Str = "") -> Reply {
+  @operator.get(links_path(span, options))
+}
+
 // Returns a block's bounds.
 pub fn Site.bytes(self, block: Str, span: Span, options: Str = "") -> (Int, Int) {
   bounds_at(@traffic(block, span, options), "bytes")
+}
+
+pub fn Site.total(self, span: Span) -> (Int, Int) { bounds_at(@heavy(span), "period.total") }
+
+// Every report, on periods that are whole, cut through, empty, backward and as long as can be.
+pub fn report_paths() -> List<Text> {
+  times = [
+    at("00:00", "0001-01-01"),
+    at("09:00", merged_day),
+    at("09:30", merged_day),
+    at("09:00") + 30s,
+    at("09:01") + 30s,
+    at("00:00", "9999-01-01"),
+  ]
+
+  var paths = List<Text>()
+  for from in times {
+    for to in times {
+      span = Span { from, to }
+      paths.push(traffic_path("192.0.2.0/24", span))
+      paths.push(heavy_path(span))
+      paths.push(heavy_path(span, "exclude=192.0.2.200"))
+      paths.push(links_path(span))
+      paths.push(growth_path(Span { from: times[0], to: from }, span))
+    }
+  }
+
+  paths
 }
 
 // Replies.
@@ -133,3 +190,8 @@ pub fn bounds_at(reply: Reply, path: Str) -> (Int, Int) {
 pub fn is_refused(reply: Reply, status: Int, code: Str) -> Bool {
   reply.status() == status and reply.contains(code)
 }
+
+pub fn is_too_old(reply: Reply) -> Bool { is_refused(reply, 422, "time_too_old") }
+
+// Returns what two replies have to share to count as the same.
+pub fn seen(reply: Reply) -> (Int, List<u8>) { (reply.status(), reply.bytes()) }
