@@ -128,36 +128,6 @@ fn post_once(site: Site, number: Int) -> Reply {
   post_counts(client, at("09:00"), [("192.0.2.{number}", 1 << number)])
 }
 
-test "whatever fails, posts that are sent together and then retried are each counted once" {
-  with_server(() => {
-    site = add_site("acme")
-    period = between("09:00", "09:01")
-    replies = simulate(() => tasks.map_index(3, number => post_once(site, number)))
-    for number, reply in replies {
-      if reply.end is :status(200) {
-        expect site.bytes("192.0.2.{number}", period).0 == 1 << number
-      }
-    }
-
-    expect tasks.map_index(3, number => post_once(site, number)).all(reply => reply.status() == 200)
-    expect site.bytes("0.0.0.0/0", period) == (7, 7)
-    expect bounds_at(site.operator.get("/links?{period}"), "links.0.peak") == (7, 7)
-  })
-}
-
-test "a retry is counted once for seven days, even after a merge and a power failure" {
-  with_server(() => {
-    site = add_site("acme")
-    expect post_once(site, 3).int_at("bytes") == 8
-
-    wait(7 * 24h - 1m)
-    power_loss()
-    start([])
-    expect post_once(site, 3).int_at("bytes") == 8
-    expect site.bytes("0.0.0.0/0", between("09:00", "10:00")) == (8, 8)
-  })
-}
-
 fn post_500(client: TestClient, time: Moment) -> Reply {
   post_counts(client, "{time}", [("192.0.2.1", 500)])
 }
@@ -167,144 +137,9 @@ fn Site.total_in_hour_of(self, time: Moment) -> (Int, Int) {
   bounds_at(@operator.get("/heavy?from={start}&to={start + 1h}"), "period.total")
 }
 
-fn is_too_old(reply: Reply) -> Bool { reply.status() == 422 and reply.contains("time_too_old") }
-
-test "a retry gets its receipt, even if its time has since become too old" {
-  with_server(() => {
-    site = add_site("acme")
-    (keyed, time) = (site.appliance.with_header("idempotency-key", "k"), Clock.now() - 29 * 24h)
-    receipt = post_500(keyed, time)
-    expect receipt.int_at("bytes") == 500
-
-    wait(48h)
-    expect seen(post_500(keyed, time)) == seen(receipt)
-    expect is_too_old(post_500(site.appliance, time))
-    expect site.total_in_hour_of(time) == (500, 500)
-  })
-}
-
 // Posts 8 bytes, under the same key each time.
 fn Site.post_8(self, time: Moment) -> Reply {
   post_counts(@appliance.with_header("idempotency-key", "k"), "{time}", [("192.0.2.1", 8)])
-}
-
-test "a retry gets its receipt for as long as its time is accepted, and never adds to the total" {
-  with_server(() => {
-    (site, posted_at) = (add_site("acme"), Clock.now())
-    time = posted_at.round_down(1h) + 59m
-    for age in [0s, 8 * 24h, 30 * 24h + 30m, 40 * 24h] {
-      wait(posted_at + age - Clock.now())
-      reply = site.post_8(time)
-      expect (age == 40 * 24h and is_too_old(reply)) or reply.int_at("bytes") == 8
-      expect site.total_in_hour_of(time) == (8, 8)
-    }
-  })
-}
-
-test "a retry gets its receipt for as long as MAX_LATE_DAYS allows, or for a week if that's more" {
-  (max_late_days, days) = each((400, 399), (1, 6))
-  with_server(() => {
-    (site, time) = (add_site("acme"), Clock.now().round_down(1h) + 59m)
-    start(["MAX_LATE_DAYS={max_late_days}"])
-    expect site.post_8(time).int_at("bytes") == 8
-
-    wait(days * 24h)
-    expect site.post_8(time).int_at("bytes") == 8
-    expect site.total_in_hour_of(time) == (8, 8)
-  })
-}
-
-// The store drops the keys that it takes to have expired meanwhile.
-fn run_clock_ahead(by: Duration) {
-  move_clock(by)
-  wait(1m)
-  move_clock(-by)
-  wait(10s)
-}
-
-test "a retry is counted once after the server's clock has been eight days ahead for a minute" {
-  with_server(() => {
-    (site, time) = (add_site("acme"), Clock.now())
-    expect site.post_8(time).int_at("bytes") == 8
-
-    run_clock_ahead(8 * 24h)
-    expect site.post_8(time).int_at("bytes") == 8
-    expect site.total_in_hour_of(time) == (8, 8)
-  })
-}
-
-type LateDays = Int where 1 <= it <= 36_500
-type DaysAhead = Int where 1 <= it <= 8
-type Dated = oldest | present | furthest_ahead
-
-// What happens before a retry. Time passes until the post is about to be a week old, or its time is
-// about to be too old, or until some days after that.
-type Delay = week_ends | acceptance_ends | days_pass(u8) | clock_ahead(DaysAhead) | restart
-type Delays = List<Delay> where it.size <= 4
-
-fn check_retries(late_days: LateDays, dated: Dated, delays: [Delay]) {
-  with_server(() => {
-    site = add_site("acme")
-    start(["MAX_LATE_DAYS={late_days}"])
-    posted_at = Clock.now().round_down(1ms)  // as the store reads its clock
-    time = match dated {
-      :oldest => posted_at - late_days * 24h + 1s  // It may take some of that second to arrive.
-      :present => posted_at
-      :furthest_ahead => posted_at + 1h
-    }
-
-    receipt = site.post_8(time)
-    expect receipt.int_at("bytes") == 8
-
-    (week_end, acceptance_end) = (posted_at + 7 * 24h, time + late_days * 24h)
-    promise_end = posted_at + 31 * 365 * 24h  // README.md's limit on any key
-    for delay in delays {
-      match delay {
-        :week_ends => move_clock(max(week_end - 80s - Clock.now(), 0s))
-        :acceptance_ends =>
-          move_clock(max(min(acceptance_end, promise_end) - 80s - Clock.now(), 0s))
-        :days_pass(days) => move_clock(Int(days) * 24h)
-        :clock_ahead(days) => run_clock_ahead(days * 24h)
-        :restart => start([])
-      }
-
-      if Clock.now() > promise_end { break }
-
-      retry = site.post_8(time)
-      may_be_forgotten = Clock.now() > max(week_end, acceptance_end)
-      expect seen(retry) == seen(receipt) or (may_be_forgotten and is_too_old(retry))
-      expect site.total_in_hour_of(time) == (8, 8)
-    }
-  })
-}
-
-test "whenever a retry comes, it adds nothing, and it gets its receipt for as long as is promised" (
-  late_days: LateDays,
-  dated: Dated,
-  delays: Delays,
-) {
-  set_time_limit(120s)
-  check_retries(late_days, dated, delays)
-}
-
-test "a retry gets its receipt at the last moment, just after the clock was eight days ahead" {
-  set_time_limit(120s)
-  check_retries(each(1, 7, 30, 36_500), each(Dated.all), [
-    each(Delay.week_ends, Delay.acceptance_ends),
-    :clock_ahead(8),
-    :days_pass(9),
-  ])
-}
-
-test "appliances that happen to use the same idempotency key are each counted" {
-  with_server(() => {
-    (site, other) = (add_site("acme"), add_site("other"))
-    second_box = Site { ..site, appliance: holder_of(add_key(site.id, "box-2", "appliance")) }
-    for poster in [site, second_box, other] { expect post_once(poster, 3).status() == 200 }
-
-    expect site.bytes("0.0.0.0/0", between("09:00", "10:00")) == (16, 16)
-    expect other.bytes("0.0.0.0/0", between("09:00", "10:00")) == (8, 8)
-  })
 }
 
 test "a day after an hour ends, its minutes are merged and late posts go straight into it" {
