@@ -69,65 +69,6 @@ fn Site.bytes(self, block: Str, period: Str) -> (Int, Int) {
   bounds_at(@operator.get("/traffic?block={block}&{period}"), "bytes")
 }
 
-test "an operator gets a block's traffic, for their own customer and just that period" {
-  with_server(() => {
-    (site, other) = (add_site("acme"), add_site("other"))
-    _ = post_counts(site.appliance, at("08:59"), [("192.0.2.1", 1)])
-    _ = post_counts(site.appliance, at("09:00"), [("192.0.2.1", 10), ("2001:db8::1", 20)])
-    _ = post_counts(site.appliance, "2027-03-01T17:00:59+08:00", [("::ffff:192.0.2.9", 100)])
-    _ = post_counts(site.appliance, at("09:01"), [("192.0.2.1", 1_000)])
-    _ = post_counts(other.appliance, at("09:00"), [("192.0.2.1", 10_000)])
-
-    power_loss()
-    start([])
-    period = between("09:00", "09:01")
-    expect site.bytes("192.0.2.0/24", period) == (110, 110)
-    expect site.bytes("::/0", period) == (20, 20)
-    expect site.bytes("192.0.2.1", between("08:00", "10:00")) == (1_011, 1_011)
-    expect other.bytes("0.0.0.0/0", period) == (10_000, 10_000)
-
-    expect site.appliance.get("/traffic?block=::/0&{period}").status() == 403
-    expect root().get("/traffic?block=::/0&{period}").status() == 403
-    expect site.operator.get("/traffic?block=192.0.2.1/24&{period}").status() == 400
-    expect site.operator.get("/traffic?block=::/0&{between("09:00", "09:00")}").status() == 400
-  })
-}
-
-test "a minute that the period cuts through counts only toward upper bounds" {
-  with_server(() => {
-    site = add_site("acme")
-    _ = post_counts(site.appliance, at("09:00"), [("192.0.2.1", 10)])
-    _ = post_counts(site.appliance, at("09:01"), [("192.0.2.1", 100)])
-    reply = site.operator.get("/traffic?block=192.0.2.1&from=2027-03-01T09:00:30Z&to={at("09:02")}")
-    expect bounds_at(reply, "bytes") == (100, 110)
-      and bounds_at(reply, "period.total") == (100, 110)
-    expect reply.text_at("period.uncut.from") == "2027-03-01T09:00:00.000Z"
-
-    rest = site.operator.get("/heavy?exclude=192.0.2.1&from=2027-03-01T09:00:30Z&to={at("09:02")}")
-    expect bounds_at(rest, "period.total") == (0, 0)
-    expect rest.json_at("period.uncut") == reply.json_at("period.uncut")
-  })
-}
-
-test "a period that cuts through trees names one that doesn't, and that has an exact total" {
-  with_server(() => {
-    site = add_site("acme")
-    _ = post_counts(site.appliance, "2027-02-01T08:10:00Z", [("192.0.2.1", 10)])
-    _ = post_counts(site.appliance, at("09:00"), [("192.0.2.1", 100)])
-    cut = site.operator.get("/heavy?from=2027-02-01T08:30:00Z&to=2027-03-01T09:00:30Z")
-    (from, to) = (cut.text_at("period.uncut.from"), cut.text_at("period.uncut.to"))
-    expect from == "2027-02-01T08:00:00.000Z" and to == "2027-03-01T09:01:00.000Z"
-
-    uncut = site.operator.get("/heavy?from={from}&to={to}")
-    expect bounds_at(uncut, "period.total") == (110, 110) and not uncut.contains("uncut")
-  })
-}
-
-fn post_once(site: Site, number: Int) -> Reply {
-  client = site.appliance.with_header("idempotency-key", "post-{number}")
-  post_counts(client, at("09:00"), [("192.0.2.{number}", 1 << number)])
-}
-
 fn post_500(client: TestClient, time: Moment) -> Reply {
   post_counts(client, "{time}", [("192.0.2.1", 500)])
 }
@@ -140,60 +81,6 @@ fn Site.total_in_hour_of(self, time: Moment) -> (Int, Int) {
 // Posts 8 bytes, under the same key each time.
 fn Site.post_8(self, time: Moment) -> Reply {
   post_counts(@appliance.with_header("idempotency-key", "k"), "{time}", [("192.0.2.1", 8)])
-}
-
-test "a day after an hour ends, its minutes are merged and late posts go straight into it" {
-  with_server(() => {
-    site = add_site("acme")
-    _ = post_counts(site.appliance, at("08:10"), [("192.0.2.1", 1)])
-    _ = post_counts(site.appliance, at("08:50"), [("192.0.2.1", 10)])
-    _ = post_counts(site.appliance, at("09:00"), [("192.0.2.1", 100)])
-
-    wait(23h + 58m)
-    expect site.bytes("192.0.2.1", between("08:00", "08:30")) == (1, 1)
-
-    wait(4m)
-    expect site.bytes("192.0.2.1", between("08:00", "08:30")) == (0, 11)
-    expect site.bytes("192.0.2.1", between("08:00", "09:00")) == (11, 11)
-    expect site.bytes("192.0.2.1", between("08:30", "09:01")) == (100, 111)
-
-    _ = post_counts(site.appliance, at("08:20"), [("192.0.2.1", 1_000)])
-    expect site.bytes("192.0.2.1", between("08:00", "08:30")) == (0, 1_011)
-    expect site.bytes("192.0.2.1", between("08:00", "10:00")) == (1_111, 1_111)
-  })
-}
-
-test "whatever fails during a merge, and whoever posts or reads then, the total is kept" {
-  set_time_limit(120s)
-  with_server(() => {
-    site = add_site("acme")
-    _ = post_counts(site.appliance, at("09:10"), [("192.0.2.1", 10)])
-    _ = post_counts(site.appliance, at("09:50"), [("192.0.2.1", 100)])
-    wait(Moment.from_seconds(1_803_981_599) - Clock.now())  // 09:59:59 on the next day
-
-    // This also puts the minutes in the cache. If the disk can't read them, the store stops the
-    // merge and tries it again later, but a scene takes that stop for a panic.
-    path = "/traffic?block=0.0.0.0/0&{between("09:00", "10:00")}"
-    expect bounds_at(site.operator.get(path), "bytes") == (110, 110)
-
-    simulate(() => {
-      wait(1s)
-      replies =
-        tasks.map_index(2, i => if i == 0 { post_once(site, 0) } else { site.operator.get(path) })
-      if replies[1].end is :status(200) {
-        expect bounds_at(replies[1], "bytes") is (110, 110) | (111, 111)
-      }
-
-      wait(2s)
-    })
-
-    expect post_once(site, 0).status() == 200
-    wait(2m)
-    expect bounds_at(site.operator.get(path), "bytes") == (111, 111)
-    expect site.bytes("0.0.0.0/0", between("09:00", "09:30")) == (0, 111)
-    expect bounds_at(site.operator.get("/links?{between("09:00", "09:30")}"), "links.0.bytes")
-      == (11, 11)
-  })
 }
 
 fn blocks_in(reply: Reply, list: Str = "blocks") -> List<Text> {

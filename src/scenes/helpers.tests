@@ -155,6 +155,13 @@ pub fn Site.bytes(self, block: Str, span: Span, options: Str = "") -> (Int, Int)
 
 pub fn Site.total(self, span: Span) -> (Int, Int) { bounds_at(@heavy(span), "period.total") }
 
+// Returns whether this hour's IPv4 traffic has these bytes, and is all in the hour's own tree. A
+// period that leaves out the last minute then cuts through that tree, so it surely has none of
+// them. It's worth asking, since a merge that the store refuses is only logged.
+pub fn Site.is_merged(self, hour: Span, bytes: Int, options: Str = "") -> Bool {
+  @bytes("0.0.0.0/0", starting(hour.from, 59m), options) == (0, bytes)
+}
+
 // Every report, on periods that are whole, cut through, empty, backward and as long as can be.
 pub fn report_paths() -> List<Text> {
   times = [
