@@ -1,4 +1,5 @@
 // What the scenes in this folder share. A helper that only one file needs is in that file.
+import addr
 import json { Json }
 import time
 import server/scenarios { Reply, TestClient, as_user }
@@ -106,6 +107,12 @@ pub fn largest_counts(size: Int) -> List<Count> {
   List.filled(size, ("192.0.2.1", 10_000_000_000_000))
 }
 
+// Returns counts for `size` addresses, from the one numbered `first`, that are spread over all of
+// IPv4.
+pub fn scattered(first: Int, size: Int, bytes: Int) -> List<Count> {
+  List.filled_by(size, i => ("{addr.Addr.v4(u32.wrap((first + i) * 2_654_435_761))}", bytes))
+}
+
 // Reports. `options` is the rest of the query, such as "percent=10&link=branch".
 
 pub fn traffic_path(block: Str, span: Span, options: Str = "") -> Text {
@@ -202,3 +209,11 @@ pub fn is_too_old(reply: Reply) -> Bool { is_refused(reply, 422, "time_too_old")
 
 // Returns what two replies have to share to count as the same.
 pub fn seen(reply: Reply) -> (Int, List<u8>) { (reply.status(), reply.bytes()) }
+
+pub fn is_within(bytes: Int, bounds: (Int, Int)) -> Bool { bounds.0 <= bytes <= bounds.1 }
+
+pub fn blocks_in(reply: Reply, list: Str = "blocks") -> List<Text> {
+  List.filled_by(reply.int_at("{list}.size"), i => reply.text_at("{list}.{i}.block"))
+}
+
+pub fn maybe_in(reply: Reply) -> List<Text> { blocks_in(reply, "maybe") }
