@@ -152,158 +152,6 @@ fn Site.post(self, link: Str, number: Int, counts: [(Str, Int)]) {
   expect post_to(@appliance, link, minute(number), counts).status() == 200
 }
 
-fn Site.post_to_three_links(self) {
-  @post("head", 0, [("192.0.2.1", 1_000_000)])
-  @post("branch", 0, [("203.0.113.7", 900), ("192.0.2.1", 100)])
-  expect post_counts(@appliance, "{minute(0)}", [("198.51.100.1", 50)]).status() == 200
-}
-
-test "a report covers all of a customer's links together, before and after a merge" {
-  with_server(() => {
-    site = add_site_with_links("acme")
-    site.post_to_three_links()
-    for _ in 0..2 {
-      reply = site.operator.get("/heavy?{minutes(0, 60)}&percent=10")
-      expect bounds_at(reply, "period.total") == (1_001_050, 1_001_050)
-      expect reply.int_at("threshold") == 100_105 and blocks_in(reply) == ["192.0.2.1/32"]
-      expect bounds_at(reply, "blocks.0.bytes") == (1_000_100, 1_000_100)
-      expect not reply.body.contains("link")
-
-      wait(26h)
-      expect site.bytes("0.0.0.0/0", minutes(0, 59)) == (0, 1_001_050)
-    }
-  })
-}
-
-test "a report on one link has just that link's traffic, and names it" {
-  with_server(() => {
-    site = add_site_with_links("acme")
-    site.post_to_three_links()
-    reply = site.operator.get("/heavy?{minutes(0, 60)}&percent=10&link=branch")
-    expect reply.text_at("link") == "branch" and reply.int_at("threshold") == 100
-    expect bounds_at(reply, "period.total") == (1_000, 1_000)
-    expect blocks_in(reply) == ["203.0.113.7/32", "192.0.2.1/32"]
-    expect bounds_at(reply, "blocks.0.bytes") == (900, 900)
-    expect bounds_at(reply, "blocks.1.bytes") == (100, 100)
-
-    on_default = site.operator.get("/heavy?{minutes(0, 60)}&percent=10&link=default")
-    expect bounds_at(on_default, "period.total") == (50, 50)
-    expect site.bytes("192.0.2.1", "{minutes(0, 60)}&link=branch") == (100, 100)
-  })
-}
-
-test "a host can grow on one link while it shrinks on all of them together" {
-  with_server(() => {
-    site = add_site_with_links("acme")
-    for (number, on_branch, on_head) in [(0, 100, 5_000), (1, 700, 1_000)] {
-      site.post("branch", number, [("203.0.113.7", on_branch)])
-      site.post("head", number, [("203.0.113.7", on_head)])
-    }
-
-    path = "/growth?before_from={minute(0)}&before_to={minute(1)}"
-      + "&after_from={minute(1)}&after_to={minute(2)}"
-    together = site.operator.get(path)
-    expect blocks_in(together).is_empty() and maybe_in(together).is_empty()
-
-    reply = site.operator.get("{path}&link=branch")
-    expect reply.int_at("threshold") == 7 and blocks_in(reply) == ["203.0.113.7/32"]
-    expect bounds_at(reply, "blocks.0.growth") == (600, 600)
-  })
-}
-
-test "a busy link doesn't fold away a quiet one's hosts, before or after a merge" {
-  with_server(() => {
-    site = add_site_with_links("acme")
-    busy = scattered(1, 10_000, 1_000_000)
-    site.post("head", 0, busy.map(it => (it.address[..], it.bytes)))
-    site.post("branch", 0, [("203.0.113.7", 9), ("192.0.2.1", 1)])
-    for _ in 0..2 {
-      reply = site.operator.get("/heavy?{minutes(0, 60)}&link=branch")
-      expect blocks_in(reply) == ["203.0.113.7/32", "192.0.2.1/32"] and maybe_in(reply).is_empty()
-      expect bounds_at(reply, "blocks.0.bytes") == (9, 9)
-      expect bounds_at(reply, "blocks.1.bytes") == (1, 1)
-
-      wait(26h)
-      expect site.bytes("0.0.0.0/0", "{minutes(0, 59)}&link=branch") == (0, 10)
-    }
-  })
-}
-
-test "a link's reports are those of a customer with only its posts, with the link added" {
-  with_server(() => {
-    (site, alone) = (add_site_with_links("acme"), add_site("alone"))
-    for i, moment in [minute(180) - 28 * 24h, minute(180), minute(181)] {
-      counts = [("192.0.2.1", 100 << i), ("192.0.2.200", 30)]
-      expect post_to(site.appliance, "default", moment, counts).status() == 200
-      expect post_counts(alone.appliance, "{moment}", counts).status() == 200
-      for link in ["branch", "head"] {
-        expect post_to(site.appliance, link, moment - 30m, [("192.0.2.200", 999)]).status() == 200
-      }
-    }
-
-    for path in report_paths().filter(path => not path.starts_with("/links")) {
-      (reply, expected) = (site.operator.get("{path}&link=default"), alone.operator.get(path))
-      expect reply.status() == expected.status()
-      expect reply.body
-        == if reply.status() == 200 {
-          `{"link":"default",` + expected.body[1..]
-        } else {
-          expected.body
-        }
-    }
-  })
-}
-
-test "a report on a link that isn't the customer's is refused" {
-  with_server(() => {
-    (site, other) = (add_site_with_links("acme"), add_site("other"))
-    _ = other.set_speed("depot", 8_000)
-    period = minutes(0, 60)
-    for path in [
-      "/heavy?{period}",
-      "/traffic?block=::/0&{period}",
-      "/growth?{from_eight_to_nine}",
-    ] {
-      for link in ["depot", "Branch", "", "a".repeat(9_000)] {
-        expect is_refused(site.operator.get("{path}&link={link}"), 404, "unknown_link")
-      }
-    }
-  })
-}
-
-test "a post goes only to one of its own customer's links, and its key is for just that link" {
-  with_server(() => {
-    (site, other) = (add_site_with_links("acme"), add_site("other"))
-    _ = other.set_speed("depot", 8_000)
-    (keyed, counts) = (site.appliance.with_header("idempotency-key", "k"), [("192.0.2.1", 7)])
-    for link in ["depot", "Branch", "", "a".repeat(40_000)] {
-      expect is_refused(post_to(keyed, link, minute(0), counts), 422, "unknown_link")
-      expect is_refused(post_to(keyed, link, minute(0), []), 422, "unknown_link")
-    }
-
-    with_null = `{"time":"2027-03-01T09:00:00Z","link":null,"counts":[]}`
-    expect keyed.post("/traffic", with_null).status() == 400
-
-    expect post_to(keyed, "branch", minute(0), counts).status() == 200
-    expect post_to(keyed, "head", minute(0), counts).status() == 409
-    expect site.bytes("0.0.0.0/0", minutes(0, 60)) == (7, 7)
-    expect other.bytes("0.0.0.0/0", minutes(0, 60)) == (0, 0)
-  })
-}
-
-test "each link has its own limit on a minute's bytes, and on an hour's" {
-  (time, size) = each((minute(0), 100), (minute(0) - 72h, 6_000))
-  with_server(() => {
-    site = add_site_with_links("acme")
-    most = List.filled(size, ("192.0.2.1", 10_000_000_000_000))
-    for link in ["head", "branch", "default"] {
-      expect post_to(site.appliance, link, time, most).status() == 200
-      one_more = post_to(site.appliance, link, time, [("192.0.2.1", 1)])
-      expect is_refused(one_more, 422, "too_many_bytes")
-    }
-  })
-}
-
 // Fills `branch` in six minutes, and all but fills it in minute 12.
 fn Site.fill_branch(self) {
   for (number, bytes) in [

@@ -195,6 +195,13 @@ pub fn report_paths() -> List<Text> {
   paths
 }
 
+// One of each report that reads the trees, and so takes `link` and `exclude`. /growth compares the
+// period with the one before it.
+pub fn tree_report_paths(span: Span, block: Str = "0.0.0.0/0") -> List<Text> {
+  before = Span { from: span.from - (span.to - span.from), to: span.from }
+  [traffic_path(block, span), heavy_path(span), growth_path(before, span)]
+}
+
 // Replies.
 
 pub fn bounds_at(reply: Reply, path: Str) -> (Int, Int) {
