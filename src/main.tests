@@ -69,10 +69,6 @@ fn Site.bytes(self, block: Str, period: Str) -> (Int, Int) {
   bounds_at(@operator.get("/traffic?block={block}&{period}"), "bytes")
 }
 
-fn post_500(client: TestClient, time: Moment) -> Reply {
-  post_counts(client, "{time}", [("192.0.2.1", 500)])
-}
-
 fn Site.total_in_hour_of(self, time: Moment) -> (Int, Int) {
   start = time.round_down(1h)
   bounds_at(@operator.get("/heavy?from={start}&to={start + 1h}"), "period.total")
@@ -152,134 +148,12 @@ fn Site.post(self, link: Str, number: Int, counts: [(Str, Int)]) {
   expect post_to(@appliance, link, minute(number), counts).status() == 200
 }
 
-// Fills `branch` in six minutes, and all but fills it in minute 12.
-fn Site.fill_branch(self) {
-  for (number, bytes) in [
-    (10, 54_000),
-    (11, 30_000),
-    (12, 53_999),
-    (20, 60_000),
-    (59, 54_000),
-    (60, 55_000),
-    (61, 54_000),
-  ] {
-    @post("branch", number, [("192.0.2.1", bytes)])
-  }
-
-  second_box = holder_of(add_key(@id, "box-2", "appliance"))
-  expect post_to(second_box, "branch", minute(11) + 59s, [("192.0.2.2", 30_000)]).status() == 200
-}
-
 fn Site.links(self, first: Int, end: Int) -> Reply { @operator.get("/links?{minutes(first, end)}") }
-
-test "each link's total and its busiest minute are listed, by name" {
-  with_server(() => {
-    site = add_site_with_links("acme")
-    site.fill_branch()
-    reply = site.links(0, 120)
-    expect reply.text_at("from") == "{minute(0)}" and reply.text_at("to") == "{minute(120)}"
-    expect List.filled_by(reply.int_at("links.size"), i => reply.text_at("links.{i}.name"))
-      == ["branch", "default", "head"]
-    expect bounds_at(reply, "links.0.bytes") == (390_999, 390_999)
-    expect bounds_at(reply, "links.0.peak") == (60_000, 60_000)
-    expect reply.text_at("links.0.peak_at") == "{minute(11)}"
-    expect reply.json_at("links.1")
-      == `{"name":"default","bytes":{"at_least":0,"at_most":0},"peak":{"at_least":0,"at_most":0}}`
-    expect bounds_at(site.links(11, 60), "links.0.bytes") == (227_999, 227_999)
-  })
-}
 
 // Returns one link's `full_periods`, each with the numbers of its first minute and its end.
 fn full_periods(reply: Reply, link: Int = 0) -> List<(Int, Int)> {
   periods = json.decode<List<Period>>(reply.json_at("links.{link}.full_periods"))
   periods.map(it => ((it.from - minute(0)).seconds() / 60, (it.to - minute(0)).seconds() / 60))
-}
-
-test "a link's full minutes are counted, and their runs are listed, clipped to the period" {
-  with_server(() => {
-    site = add_site_with_links("acme")
-    site.fill_branch()
-    reply = site.links(0, 120)
-    expect reply.int_at("links.0.bits_per_second") == 8_000
-    expect bounds_at(reply, "links.0.full_minutes") == (6, 6)
-    expect full_periods(reply) == [(59, 62), (10, 12), (20, 21)]
-    expect bounds_at(reply, "links.2.full_minutes") == (0, 0) and full_periods(reply, 2).is_empty()
-
-    clipped = site.links(11, 60)
-    expect bounds_at(clipped, "links.0.full_minutes") == (3, 3)
-    expect full_periods(clipped) == [(11, 12), (20, 21), (59, 60)]
-  })
-}
-
-test "a link's figures stay exact after a merge and a restart, and for a late post" {
-  with_server(() => {
-    site = add_site_with_links("acme")
-    site.fill_branch()
-    before = [seen(site.links(0, 120)), seen(site.links(11, 60))]
-
-    wait(48h)
-    power_loss()
-    start([])
-    expect [seen(site.links(0, 120)), seen(site.links(11, 60))] == before
-    cut = site.operator.get("/heavy?{minutes(10, 12)}&link=branch")
-    expect bounds_at(cut, "period.total") == (0, 281_999)
-
-    site.post("branch", 12, [("192.0.2.1", 1)])
-    reply = site.links(0, 120)
-    expect bounds_at(reply, "links.0.full_minutes") == (7, 7)
-    expect full_periods(reply) == [(10, 13), (59, 62), (20, 21)]
-  })
-}
-
-test "past minutes are judged by the link's present speed" {
-  with_server(() => {
-    site = add_site_with_links("acme")
-    site.fill_branch()
-    expect site.set_speed("branch", 8_001).status() == 200
-    reply = site.links(0, 120)
-    expect bounds_at(reply, "links.0.full_minutes") == (3, 3)
-    expect full_periods(reply) == [(11, 12), (20, 21), (60, 61)]
-    expect bounds_at(reply, "links.0.bytes") == (390_999, 390_999)
-    expect bounds_at(reply, "links.0.peak") == (60_000, 60_000)
-  })
-}
-
-test "only an operator lists the links, and only for whole minutes that are in order" {
-  with_server(() => {
-    site = add_site_with_links("acme")
-    for (from, to) in [
-      (minute(0) + 30s, minute(120)),
-      (minute(0), minute(120) + 1ms),
-      (Moment.epoch() - 30s, minute(0)),
-      (minute(1), minute(1)),
-      (minute(1), minute(0)),
-    ] {
-      expect is_refused(site.operator.get("/links?from={from}&to={to}"), 400, "bad_period")
-    }
-
-    for client in [site.appliance, root()] {
-      expect client.get("/links?{minutes(0, 1)}").status() == 403
-    }
-
-    site.post("head", 0, [("192.0.2.1", 7)])
-    ever = site.operator.get("/links?from=0001-01-01T00:00:00Z&to=9999-12-31T23:59:00Z")
-    expect bounds_at(ever, "links.2.bytes") == (7, 7)
-  })
-}
-
-test "a minute from before 1970 is told apart from its neighbors" {
-  with_server(() => {
-    (site, time) = (add_site("acme"), Moment.epoch() - 1h - 1m)
-    start(["MAX_LATE_DAYS=36500"])
-    for offset in [-1s, 0s, 59s, 60s] {
-      expect post_500(site.appliance, time + offset).status() == 200
-    }
-
-    reply = site.operator.get("/links?from={time}&to={time + 2m}")
-    expect bounds_at(reply, "links.0.bytes") == (1_500, 1_500)
-    expect bounds_at(reply, "links.0.peak") == (1_000, 1_000)
-    expect reply.text_at("links.0.peak_at") == "{time}"
-  })
 }
 
 fn Site.heavy_in_hour(self, query: Str) -> Reply {

@@ -224,3 +224,8 @@ pub fn blocks_in(reply: Reply, list: Str = "blocks") -> List<Text> {
 }
 
 pub fn maybe_in(reply: Reply) -> List<Text> { blocks_in(reply, "maybe") }
+
+// Returns `full_periods` for the link at this position in a reply from /links.
+pub fn full_periods(reply: Reply, link: Int = 0) -> List<Span> {
+  json.decode<List<Span>>(reply.json_at("links.{link}.full_periods"))
+}
