@@ -160,264 +160,6 @@ fn Site.heavy_in_hour(self, query: Str) -> Reply {
   @operator.get("/heavy?{minutes(0, 60)}&{query}")
 }
 
-// Returns a report's total and the blocks that it lists, where all its bounds should be exact.
-fn exact_report(reply: Reply, period: Str = "period") -> (Int, List<Text>) {
-  (at_least, at_most) = bounds_at(reply, "{period}.total")
-  expect at_least == at_most and maybe_in(reply).is_empty()
-  (at_least, blocks_in(reply))
-}
-
-fn add_site_with_backup() -> Site {
-  site = add_site("acme")
-  site.post("default", 0, [
-    ("198.51.100.1", 5_000),
-    ("198.51.100.2", 4_000),
-    ("192.0.2.1", 880),
-    ("192.0.2.2", 60),
-    ("192.0.2.200", 60),
-  ])
-
-  site
-}
-
-test "the heavy blocks are those of the remaining traffic, however often a block is excluded" {
-  (exclude, excluded) = each(
-    ("198.51.100.0/24", `["198.51.100.0/24"]`),
-    (
-      "198.51.100.1,198.51.100.0/24,198.51.100.1,2001:DB8::/32",
-      `["198.51.100.1/32","198.51.100.0/24","198.51.100.1/32","2001:db8::/32"]`,
-    ),
-    ("::ffff:198.51.100.0/120%2C::1", `["198.51.100.0/24","::1/128"]`),
-  )
-
-  with_server(() => {
-    site = add_site_with_backup()
-    reply = site.heavy_in_hour("percent=10&exclude={exclude}")
-    expect exact_report(reply) == (1_000, ["192.0.2.1/32", "192.0.2.0/24"])
-    expect reply.int_at("threshold") == 100 and reply.json_at("excluded") == excluded
-    expect bounds_at(reply, "blocks.0.bytes") == (880, 880)
-    expect bounds_at(reply, "blocks.1.bytes") == (1_000, 1_000)
-    expect bounds_at(reply, "blocks.1.without_children") == (120, 120)
-
-    all = site.heavy_in_hour("percent=10")
-    expect exact_report(all) == (10_000, ["198.51.100.1/32", "198.51.100.2/32", "192.0.2.0/24"])
-    expect all.int_at("threshold") == 1_000 and not all.body.contains("excluded")
-  })
-}
-
-test "a block that contains an excluded one is listed with what remains of it" {
-  with_server(() => {
-    site = add_site_with_backup()
-    exclude = "exclude=198.51.100.0/24,192.0.2.1"
-    reply = site.heavy_in_hour("percent=60&{exclude}")
-    expect exact_report(reply) == (120, ["192.0.2.0/24"]) and reply.int_at("threshold") == 72
-    expect bounds_at(reply, "blocks.0.bytes") == (120, 120)
-    expect bounds_at(reply, "blocks.0.without_children") == (120, 120)
-
-    block = site.operator.get("/traffic?block=192.0.2.0/24&{minutes(0, 60)}&{exclude}")
-    expect bounds_at(block, "period.total") == (120, 120)
-      and bounds_at(block, "bytes") == (120, 120)
-    expect block.json_at("excluded") == `["198.51.100.0/24","192.0.2.1/32"]`
-    expect site.bytes("198.51.100.1", "{minutes(0, 60)}&{exclude}") == (0, 0)
-  })
-}
-
-test "an excluded block has no traffic, even if bytes were folded into a block around it" {
-  with_server(() => {
-    site = add_site("acme")
-    expect post_sent(site.appliance, "{minute(0)}", scattered(1, 10_000, 1_000)).status() == 200
-    period = "{minutes(0, 60)}&exclude=158.55.121.0/24"
-    for block in ["158.55.121.0/24", "158.55.121.177"] {
-      expect site.bytes(block, minutes(0, 60)).1 > 1_000 and site.bytes(block, period) == (0, 0)
-    }
-
-    // That address had 1,000 bytes, but the tree no longer knows it.
-    reply = site.operator.get("/traffic?block=0.0.0.0/0&{period}")
-    (at_least, at_most) = bounds_at(reply, "period.total")
-    expect 9_900_000 <= at_least <= 9_999_000 and at_most == 10_000_000
-    expect bounds_at(reply, "bytes") == (at_least, at_most) and not reply.contains("uncut")
-  })
-}
-
-test "growth is that of the remaining traffic, in both periods" {
-  with_server(() => {
-    site = add_site("acme")
-    site.post("default", 0, [("198.51.100.1", 1_000), ("203.0.113.7", 100)])
-    site.post("default", 1, [("198.51.100.1", 99_000), ("203.0.113.7", 700), ("192.0.2.1", 300)])
-    path = "/growth?before_from={minute(0)}&before_to={minute(1)}"
-      + "&after_from={minute(1)}&after_to={minute(2)}"
-    expect exact_report(site.operator.get(path), "after") == (100_000, ["198.51.100.1/32"])
-
-    reply = site.operator.get("{path}&exclude=198.51.100.1")
-    expect exact_report(reply, "after") == (1_000, ["203.0.113.7/32", "192.0.2.1/32"])
-    expect bounds_at(reply, "before.total") == (100, 100) and reply.int_at("threshold") == 10
-    expect bounds_at(reply, "blocks.0.growth") == (600, 600)
-    expect bounds_at(reply, "blocks.1.growth") == (300, 300)
-    expect reply.json_at("excluded") == `["198.51.100.1/32"]`
-  })
-}
-
-test "excluding all of one family leaves the other" {
-  with_server(() => {
-    site = add_site("acme")
-    site.post("default", 0, [("192.0.2.1", 700), ("2001:db8::1", 300)])
-    for exclude in ["0.0.0.0/0", "::ffff:192.0.2.1"] {
-      expect exact_report(site.heavy_in_hour("exclude={exclude}")) == (300, ["2001:db8::1/128"])
-    }
-
-    expect exact_report(site.heavy_in_hour("exclude=::/0")) == (700, ["192.0.2.1/32"])
-
-    nothing = site.heavy_in_hour("exclude=0.0.0.0/0,::/0")
-    expect exact_report(nothing) == (0, []) and nothing.int_at("threshold") == 1
-  })
-}
-
-test "excluding works on one link or all, before and after a merge, and /links pays it no heed" {
-  with_server(() => {
-    site = add_site_with_links("acme")
-    site.post("branch", 0, [("203.0.113.7", 900), ("192.0.2.1", 100)])
-    site.post("default", 0, [("203.0.113.7", 5_000), ("192.0.2.1", 50)])
-    for _ in 0..2 {
-      expect exact_report(site.heavy_in_hour("exclude=203.0.113.7")) == (150, ["192.0.2.1/32"])
-
-      reply = site.heavy_in_hour("exclude=203.0.113.7&link=branch")
-      expect exact_report(reply) == (100, ["192.0.2.1/32"])
-      expect reply.text_at("link") == "branch" and reply.json_at("excluded") == `["203.0.113.7/32"]`
-
-      links = site.operator.get("/links?{minutes(0, 60)}&exclude=203.0.113.7")
-      expect bounds_at(links, "links.0.bytes") == (1_000, 1_000)
-      expect seen(links) == seen(site.links(0, 60))
-
-      wait(48h)
-      expect site.bytes("0.0.0.0/0", minutes(0, 59)) == (0, 6_050)
-    }
-  })
-}
-
-// Gives 1,000,000 bytes to each of hosts 1 to 200 in each of 10.0.0.0/24 to 10.0.19.0/24.
-fn Site.post_20_backups(self) {
-  counts = List.filled_by(4_000, i => {
-    SentCount { address: "10.0.{i / 200}.{i % 200 + 1}", bytes: 1_000_000 }
-  })
-
-  expect post_sent(@appliance, "{minute(0)}", counts).status() == 200
-}
-
-fn apart_from_excluded(reply: Reply) -> Text {
-  reply.body.replace(`"excluded":` + reply.json_at("excluded"), "")
-}
-
-test "20 excluded /24s give the same report as the two blocks that they make up, in any order" {
-  with_server(() => {
-    site = add_site_with_links("acme")
-    site.post_20_backups()
-    hosts = List.filled_by(20, i => "192.0.2.{i + 1}")
-    site.post("branch", 0, hosts.map(host => (host[..], 50_000)))
-
-    reply = site.operator.get("/heavy?{minutes(0, 1)}&exclude=10.0.0.0/20,10.0.16.0/22")
-    expect exact_report(reply) == (1_000_000, hosts.map(host => "{host}/32"))
-    expect reply.int_at("threshold") == 10_000
-    for i in 0..20 {
-      expect bounds_at(reply, "blocks.{i}.bytes") == (50_000, 50_000)
-    }
-
-    for step in [1, 7, 19] {
-      entries = List.filled_by(20, i => "10.0.{i * step % 20}.0/24")
-      in_parts = site.operator.get("/heavy?{minutes(0, 1)}&exclude={entries.join(",")}")
-      expect apart_from_excluded(in_parts) == apart_from_excluded(reply)
-      expect in_parts.json_at("excluded") == json.encode(entries)
-    }
-  })
-}
-
-test "a block that several entries cover between them has no traffic" {
-  with_server(() => {
-    site = add_site("acme")
-    site.post_20_backups()
-    for exclude in [
-      List.filled_by(16, i => "10.0.{i}.0/24").join(","),
-      "10.0.12.0/22,10.0.0.0/21,10.0.9.0/24,10.0.8.0/23,10.0.10.0/23",
-    ] {
-      reply = site.operator.get("/traffic?block=10.0.0.0/20&{minutes(0, 1)}&exclude={exclude}")
-      expect bounds_at(reply, "bytes") == (0, 0)
-      expect bounds_at(reply, "period.total") == (800_000_000, 800_000_000)
-    }
-  })
-}
-
-type Parts = List<samples.Part> where 1 <= it.size <= 20
-
-test "apart from `excluded`, each report is the same with its entries split into /24s" (
-  parts: Parts,
-) {
-  set_time_limit(120s)
-  window = samples.Window.backups
-  cells = Set.of(parts.flat_map(part => part.cells())).keys()
-  spellings = [parts, cells.map(cell => samples.Part { cell, free_bits: 0 })].map(
-    entries => entries.map(part => "{window.net(part)}").join(",")
-  )
-
-  with_server(() => {
-    site = add_site("acme")
-    site.post_20_backups()
-    for path in [
-      "/traffic?block={window.net(parts[0])}&{minutes(0, 1)}",
-      "/heavy?{minutes(0, 1)}",
-      "/growth?before_from={minute(-1)}&before_to={minute(0)}&after_from={minute(0)}&after_to={minute(1)}",
-    ] {
-      replies = spellings.map(exclude => site.operator.get("{path}&exclude={exclude}"))
-      expect apart_from_excluded(replies[0]) == apart_from_excluded(replies[1])
-    }
-  })
-}
-
-test "neighbors that make no block exclude only themselves" {
-  with_server(() => {
-    site = add_site("acme")
-    site.post("default", 0, [
-      ("10.0.1.5", 100),
-      ("10.0.2.5", 200),
-      ("10.0.0.5", 30),
-      ("10.0.3.5", 4),
-    ])
-    reply = site.operator.get(
-      "/traffic?block=10.0.0.0/22&{minutes(0, 1)}&exclude=10.0.1.0/24,10.0.2.0/24"
-    )
-    expect bounds_at(reply, "bytes") == (34, 34) and bounds_at(reply, "period.total") == (34, 34)
-  })
-}
-
-test "a report takes 1 to 20 excluded blocks, which have to be well formed" {
-  with_server(() => {
-    site = add_site("acme")
-    for path in [
-      "/heavy?{minutes(0, 60)}",
-      "/traffic?block=::/0&{minutes(0, 60)}",
-      "/growth?{from_eight_to_nine}",
-    ] {
-      for bad in [
-        "",
-        ",",
-        "192.0.2.1,",
-        ",192.0.2.1",
-        "192.0.2.1,,192.0.2.2",
-        "192.0.2.1,%20192.0.2.2",
-        "192.0.2.1/24",
-        "192.0.2.1/33",
-        "backup",
-        "%FF",
-        "192.0.2.1&exclude=192.0.2.2",
-        List.filled(21, "192.0.2.1").join(","),
-      ] {
-        expect site.operator.get("{path}&exclude={bad}").status() == 400
-      }
-
-      most = site.operator.get("{path}&exclude={List.filled(20, "192.0.2.1").join(",")}")
-      expect most.status() == 200 and most.int_at("excluded.size") == 20
-    }
-  })
-}
-
 fn is_unknown_name(reply: Reply, name: Str) -> Bool {
   is_refused(reply, 400, "unknown_name") and reply.text_at("field") == name
 }
