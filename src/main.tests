@@ -95,28 +95,6 @@ fn scattered(first: Int, size: Int, bytes: Int) -> List<SentCount> {
   })
 }
 
-test "a heavy host whose first bytes were folded away is named as maybe heavy" {
-  set_time_limit(120s)
-  with_server(() => {
-    site = add_site("acme")
-    expect post_sent(site.appliance, at("08:58"), scattered(1, 10_000, 1_000)).status() == 200
-    for i in 0..60 {
-      var counts = scattered(10_001 + i * 1_000, 1_000, 1)
-      counts.push(SentCount { address: "203.0.113.7", bytes: 1_800 })
-      expect post_sent(site.appliance, at("08:58"), counts).status() == 200
-    }
-
-    reply = site.operator.get("/heavy?{between("08:58", "08:59")}")
-    expect bounds_at(reply, "period.total") == (10_168_000, 10_168_000)
-    expect reply.int_at("threshold") == 101_680
-    expect reply.contains("203.0.113.7/32")
-
-    i = maybe_in(reply).find("203.0.113.7/32") else panic("the host is in the wrong list")
-    expect is_within(108_000, bounds_at(reply, "maybe.{i}.bytes"))
-    expect is_within(108_000, bounds_at(reply, "maybe.{i}.without_children"))
-  })
-}
-
 fn Site.set_speed(self, link: Str, speed: Int) -> Reply {
   root().put("/customers/{@id}/links/{link}", json.object().put("bits_per_second", speed).finish())
 }
@@ -637,219 +615,6 @@ test "reports are true of what was posted, when it's been folded and when it's b
 
       wait(26h)
       expect site.is_merged("08")
-    }
-  })
-}
-
-// Forty servers have 90% of each minute, and four hosts have 1.25% each of the rest.
-test "without a backup's block, the hosts that it hid are listed, and no other report changes" {
-  set_time_limit(120s)
-  with_server(() => {
-    site = add_site("acme")
-    hosts = ["192.0.2.1", "192.0.2.200", "198.51.101.1", "203.0.113.7"]
-    known = List.filled_by(40, i => SentCount { address: "198.51.100.{i}", bytes: 900_000 })
-      + hosts.map(address => SentCount { address, bytes: 50_000 })
-    for number in 0..10 {
-      counts = known + scattered(1 + number * 3_800, 3_800, 1_000)
-      expect post_sent(site.appliance, "{minute(number)}", counts).status() == 200
-    }
-
-    for _ in 0..2 {
-      all = site.heavy_in_hour("percent=1")
-      expect not hosts.any(host => all.contains("\"{host}/32"))
-
-      rest = site.heavy_in_hour("exclude=198.51.100.0/24")
-      expect is_within(40_000_000, bounds_at(rest, "period.total"))
-      expect blocks_in(rest).filter(it => it.ends_with("/32")) == hosts.map(host => "{host}/32")
-      expect seen(site.heavy_in_hour("percent=1")) == seen(all)
-
-      wait(26h)
-      expect site.is_merged("06")
-    }
-  })
-}
-
-// Each post has too many addresses to keep, and each minute, hour and late post is folded.
-test "a random address's bounds stay within 1% of the total, before and after a merge" {
-  set_time_limit(120s)
-  with_server(() => {
-    site = add_site("acme")
-    var rng = random.new(3), addresses = List<Text>()
-    for time in [at("08:00"), at("08:00"), at("08:30"), at("09:00"), "2027-02-01T08:00:00Z"] {
-      batch = List.filled_by(3_000, _ => "{addr.Addr.v4(u32(rng.below(1 << 32)))}")
-      expect post_sent(site.appliance, time, batch.map(address => SentCount {
-        address,
-        bytes: 1_000,
-      })).status() == 200
-
-      addresses.extend(batch[..4])
-    }
-
-    periods = [
-      between("08:00", "09:00"),
-      between("09:00", "10:00"),
-      "from=2027-02-01T08:00:00Z&to=2027-02-01T09:00:00Z",
-      "from=2027-02-01T08:00:00Z&to={at("10:00")}",
-    ]
-
-    for _ in 0..2 {
-      for period in periods {
-        for address in addresses {
-          reply = site.operator.get("/traffic?block={address}&{period}")
-          (at_least, at_most) = bounds_at(reply, "bytes")
-          expect (at_most - at_least) * 100 <= reply.int_at("period.total.at_least")
-        }
-      }
-
-      wait(26h)
-      expect site.is_merged("08")
-    }
-  })
-}
-
-// README.md allows 3.2%. There are enough nodes that a report folds them as it gathers.
-test "over 20 busy links together, an address's bounds are true and within 1% of the total" {
-  set_time_limit(120s)
-  with_server(() => {
-    site = add_site("acme")
-    for i in 0..20 {
-      link = if i == 0 { "default" } else { "link-{i}" }
-      expect site.set_speed(link, 8_000).status() == 200
-      for number in 0..2 {
-        counts = scattered(1 + (2 * i + number) * 2_500, 2_500, 1 + i * i)
-        site.post(link, number, counts.map(it => (it.address[..], it.bytes)))
-      }
-    }
-
-    for _ in 0..2 {
-      links = site.links(0, 60)
-      total = List.filled_by(20, i => links.int_at("links.{i}.bytes.at_least")).sum()
-      for i in [0, 7, 19] {
-        address = scattered(1 + i * 5_000, 1, 0)[0].address
-        reply = site.operator.get("/traffic?block={address}&{minutes(0, 60)}")
-        (at_least, at_most) = bounds_at(reply, "bytes")
-        expect bounds_at(reply, "period.total") == (total, total)
-        expect at_least <= 1 + i * i <= at_most and (at_most - at_least) * 100 <= total
-      }
-
-      wait(26h)
-      expect site.bytes("0.0.0.0/0", minutes(0, 59)) == (0, total)
-    }
-  })
-}
-
-// README.md's limit on how far apart a block's bounds may be with `exclude`, where `total` includes
-// the excluded traffic.
-fn widest_gap(block: addr.Net, excluded: [addr.Net], total: Int) -> Int {
-  further_bits = excluded
-    .filter(it => block.contains_net(it))
-    .sum(it => Int(it.prefix_length) - block.prefix_length)
-  total * block.prefix_length / 800 + total * further_bits / 1_000
-}
-
-fn around(address: addr.Addr, length: Int) -> addr.Net {
-  addr.Net.new(address, length) else panic("the length is in range")
-}
-
-// Each late post folds its hour's tree again, so nodes pile up above the excluded blocks. The hours
-// together have enough nodes that a report folds them too.
-test "a block that contains excluded ones has bounds no wider than README.md says" {
-  set_time_limit(120s)
-  (is_v6, excluded_count) = (each(false, true), each(1, 20))
-  (width, root_block) = if is_v6 { (128, "::/0") } else { (32, "0.0.0.0/0") }
-  with_server(() => {
-    (site, first_hour) = (add_site("acme"), minute(0) - 72h)
-    var rng = random.new(5), posted = List<addr.Addr>()
-    for hour in [0, 0, 0, 0, 0, 0, 1, 2, 3, 4, 5, 6] {
-      batch = List.filled_by(2_500, _ => {
-        bits = rng.below(1 << 32) >> (4 * rng.below(4))
-        if is_v6 { addr.Addr.v6(u64(bits) << 32, 1) } else { addr.Addr.v4(u32(bits)) }
-      })
-
-      counts = batch.map(address => SentCount { address: "{address}", bytes: 1_000 })
-      expect post_sent(site.appliance, "{first_hour + 1h * hour}", counts).status() == 200
-      posted.extend(batch)
-    }
-
-    excluded = List.filled_by(excluded_count, i => around(posted[i], width - i % 3 * 8))
-    exclude = excluded.map(it => "{it}").join(",")
-    for (hours, posts) in [(1, 6), (7, 12)] {
-      (period, total) = ("from={first_hour}&to={first_hour + 1h * hours}", posts * 2_500_000)
-      for length in [0, 1, 4, 8, 16, 24, width - 1] {
-        for block in [around(posted[0], length), around(posted[20], length)] {
-          reply = site.operator.get("/traffic?block={block}&{period}&exclude={exclude}")
-          (at_least, at_most) = bounds_at(reply, "bytes")
-          expect at_most - at_least <= widest_gap(block, excluded, total)
-
-          (least_total, most_total) = bounds_at(reply, "period.total")
-          expect 0
-            < most_total - least_total
-            <= widest_gap(samples.net(root_block), excluded, total)
-        }
-      }
-    }
-  })
-}
-
-test "excluding 20 addresses from evenly spread traffic widens the bounds of 0.0.0.0/0 by 2%" {
-  with_server(() => {
-    site = add_site("acme")
-    expect post_sent(site.appliance, "{minute(0)}", evenly_spread()).status() == 200
-    exclude = List.filled_by(20, i => "{1 + 12 * i}.0.0.0").join(",")
-    expect site.bytes("0.0.0.0/0", "{minutes(0, 1)}&exclude={exclude}") == (4_016_000, 4_096_000)
-  })
-}
-
-// Has 1,000 bytes for each of 0.0.0.0, 0.16.0.0, 0.32.0.0 and so on.
-fn evenly_spread() -> List<SentCount> {
-  List.filled_by(4_096, i => SentCount { address: "{addr.Addr.v4(u32(i << 20))}", bytes: 1_000 })
-}
-
-test "/heavy finds a new host that /growth misses after a far larger period" {
-  with_server(() => {
-    site = add_site("acme")
-    for (number, address, bytes) in [
-      (0, "198.51.100.1", 4_096_000_000),
-      (1, "203.0.113.7", 1_024_000),
-    ] {
-      counts = evenly_spread() + [SentCount { address, bytes }]
-      expect post_sent(site.appliance, "{minute(number)}", counts).status() == 200
-    }
-
-    grown = site.operator.get(
-      "/growth?before_from={minute(0)}&before_to={minute(1)}&after_from={minute(1)}&after_to={minute(2)}"
-    )
-
-    expect blocks_in(grown).is_empty() and maybe_in(grown).is_empty()
-    expect blocks_in(site.operator.get("/heavy?{minutes(1, 2)}"))[0] == "203.0.113.7/32"
-  })
-}
-
-// Steady hosts of many sizes, whose first posts are folded away after a burst. Nothing was posted
-// before, so each one has grown by all of its bytes.
-test "a truly heavy host is always named, unless its lower bound is under a quarter" {
-  set_time_limit(120s)
-  var rng = random.new(each(0..4))
-  with_server(() => {
-    site = add_site("acme")
-    hosts = List.filled_by(60, _ => {
-      SentCount { address: "{addr.Addr.v4(u32(rng.below(1 << 32)))}", bytes: rng.below(8_000) }
-    })
-
-    expect post_sent(site.appliance, at("09:00"), scattered(1, 10_000, 1_000)).status() == 200
-    for i in 0..12 {
-      counts = hosts + scattered(10_001 + i * 1_000, 1_000, 1)
-      expect post_sent(site.appliance, at("09:00"), counts).status() == 200
-    }
-
-    period = between("09:00", "10:00")
-    for path in ["/heavy?{period}", "/growth?{from_eight_to_nine}"] {
-      reply = site.operator.get("{path}&percent=0.5")
-      threshold = reply.int_at("threshold")
-      for host in hosts.filter(it => 12 * it.bytes >= threshold) {
-        expect reply.contains("\"{host.address}/32\"")
-          or 4 * site.bytes(host.address, period).0 < threshold
-      }
     }
   })
 }

@@ -1,17 +1,18 @@
-// What `exclude` leaves out of a report, and how it's written. exclude_bounds.tests has what it
-// does to the bounds on folded traffic.
+// What `exclude` leaves out of a report, how it's written, and how far it widens bounds.
+import addr
 import json
+import random
 import server/scenarios { Reply, wait }
 import ../main { with_server }
 import ../samples
 import ./helpers {
-  Count, Site, add_site, add_site_with_links, between, blocks_in, bounds_at, maybe_in, scattered,
-  seen, tree_report_paths,
+  Count, Site, add_site, add_site_with_links, at, between, blocks_in, bounds_at, evenly_spread,
+  is_within, maybe_in, merged_day, scattered, seen, starting, tree_report_paths,
 }
 
 with scenarios
 
-// These scenes post to this hour's first minute.
+// Most of these scenes post to this hour's first minute.
 const hour = between("06:00", "07:00")
 const first_minute = between("06:00", "06:01")
 
@@ -251,5 +252,92 @@ test "a report takes 1 to 20 excluded blocks, which have to be well formed" {
       most = site.operator.get("{path}&exclude={List.filled(20, "192.0.2.1").join(",")}")
       expect most.status() == 200 and most.int_at("excluded.size") == 20
     }
+  })
+}
+
+// Forty servers have 90% of each minute, and four hosts have 1.25% each of the rest.
+test "without a backup's block, the hosts that it hid are listed, and no other report changes" {
+  set_time_limit(120s)
+  with_server(() => {
+    site = add_site("acme")
+    hosts: List<Text> = ["192.0.2.1", "192.0.2.200", "198.51.101.1", "203.0.113.7"]
+    backup: List<Count> = List.filled_by(40, i => ("198.51.100.{i}", 900_000))
+    known = backup + hosts.map(host => (host, 50_000))
+    for i in 0..10 {
+      site.save(hour.from + 1m * i, known + scattered(1 + i * 3_800, 3_800, 1_000))
+    }
+
+    for _ in 0..2 {
+      all = site.heavy(hour, "percent=1")
+      expect not hosts.any(host => all.contains("\"{host}/32"))
+
+      rest = site.heavy(hour, "exclude=198.51.100.0/24")
+      expect is_within(40_000_000, bounds_at(rest, "period.total"))
+      expect blocks_in(rest).filter(it => it.ends_with("/32")) == hosts.map(host => "{host}/32")
+      expect seen(site.heavy(hour, "percent=1")) == seen(all)
+
+      wait(26h)
+      expect site.is_merged(hour, 400_000_000)
+    }
+  })
+}
+
+// README.md's limit on how far apart a block's bounds may be with `exclude`, where `total` includes
+// the excluded traffic.
+fn widest_gap(block: addr.Net, excluded: [addr.Net], total: Int) -> Int {
+  further_bits = excluded
+    .filter(it => block.contains_net(it))
+    .sum(it => Int(it.prefix_length) - block.prefix_length)
+  total * block.prefix_length / 800 + total * further_bits / 1_000
+}
+
+fn around(address: addr.Addr, length: Int) -> addr.Net {
+  addr.Net.new(address, length) else panic("the length is in range")
+}
+
+// Each late post folds its hour's tree again, so nodes pile up above the excluded blocks. The hours
+// together have enough nodes that a report folds them too.
+test "a block that contains excluded ones has bounds no wider than README.md says" {
+  set_time_limit(120s)
+  (is_v6, excluded_count) = (each(false, true), each(1, 20))
+  (width, root_block) = if is_v6 { (128, "::/0") } else { (32, "0.0.0.0/0") }
+  with_server(() => {
+    (site, first_hour) = (add_site("acme"), at("06:00", merged_day))
+    var rng = random.new(5), posted = List<addr.Addr>()
+    for hours_later in [0, 0, 0, 0, 0, 0, 1, 2, 3, 4, 5, 6] {
+      batch = List.filled_by(2_500, _ => {
+        bits = rng.below(1 << 32) >> (4 * rng.below(4))
+        if is_v6 { addr.Addr.v6(u64(bits) << 32, 1) } else { addr.Addr.v4(u32(bits)) }
+      })
+
+      site.save(first_hour + 1h * hours_later, batch.map(address => ("{address}", 1_000)))
+      posted.extend(batch)
+    }
+
+    excluded = List.filled_by(excluded_count, i => around(posted[i], width - i % 3 * 8))
+    exclude = excluded.map(it => "{it}").join(",")
+    for (hours, posts) in [(1, 6), (7, 12)] {
+      (span, total) = (starting(first_hour, 1h * hours), posts * 2_500_000)
+      for length in [0, 1, 4, 8, 16, 24, width - 1] {
+        for block in [around(posted[0], length), around(posted[20], length)] {
+          reply = site.traffic("{block}", span, "exclude={exclude}")
+          (at_least, at_most) = bounds_at(reply, "bytes")
+          expect at_most - at_least <= widest_gap(block, excluded, total)
+
+          (least_total, most_total) = bounds_at(reply, "period.total")
+          widest = widest_gap(samples.net(root_block), excluded, total)
+          expect 0 < most_total - least_total <= widest
+        }
+      }
+    }
+  })
+}
+
+test "excluding 20 addresses from evenly spread traffic widens the bounds of 0.0.0.0/0 by 2%" {
+  with_server(() => {
+    site = add_site("acme")
+    site.save(hour.from, evenly_spread())
+    exclude = List.filled_by(20, i => "{1 + 12 * i}.0.0.0").join(",")
+    expect site.bytes("0.0.0.0/0", first_minute, "exclude={exclude}") == (4_016_000, 4_096_000)
   })
 }

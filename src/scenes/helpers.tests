@@ -102,6 +102,11 @@ pub fn Site.save(self, when: Moment, counts: [Count], link: Text? = none) {
   expect post(@appliance, when, counts, link).status() == 200
 }
 
+// Has 1,000 bytes for each of 0.0.0.0, 0.16.0.0, 0.32.0.0 and so on.
+pub fn evenly_spread() -> List<Count> {
+  List.filled_by(4_096, i => ("{addr.Addr.v4(u32(i << 20))}", 1_000))
+}
+
 // Returns counts that each have the most bytes allowed. A hundred of them fill a minute.
 pub fn largest_counts(size: Int) -> List<Count> {
   List.filled(size, ("192.0.2.1", 10_000_000_000_000))
