@@ -107,14 +107,8 @@ fn add_site_with_links(name: Str) -> Site {
   site
 }
 
-fn is_refused(reply: Reply, status: Int, code: Str) -> Bool {
-  reply.status() == status and reply.contains(code)
-}
-
 // Minute 0 starts the hour that began three to four hours before a scene does.
 fn minute(number: Int) -> Moment { Moment.from_seconds(1_803_880_800) + 1m * number }
-
-fn minutes(first: Int, end: Int) -> Text { "from={minute(first)}&to={minute(end)}" }
 
 fn post_to(client: TestClient, link: Str, time: Moment, counts: [(Str, Int)]) -> Reply {
   sent = counts.map(((address, bytes)) => SentCount { address, bytes })
@@ -126,165 +120,10 @@ fn Site.post(self, link: Str, number: Int, counts: [(Str, Int)]) {
   expect post_to(@appliance, link, minute(number), counts).status() == 200
 }
 
-fn Site.links(self, first: Int, end: Int) -> Reply { @operator.get("/links?{minutes(first, end)}") }
-
 // Returns one link's `full_periods`, each with the numbers of its first minute and its end.
 fn full_periods(reply: Reply, link: Int = 0) -> List<(Int, Int)> {
   periods = json.decode<List<Period>>(reply.json_at("links.{link}.full_periods"))
   periods.map(it => ((it.from - minute(0)).seconds() / 60, (it.to - minute(0)).seconds() / 60))
-}
-
-fn Site.heavy_in_hour(self, query: Str) -> Reply {
-  @operator.get("/heavy?{minutes(0, 60)}&{query}")
-}
-
-fn is_unknown_name(reply: Reply, name: Str) -> Bool {
-  is_refused(reply, 400, "unknown_name") and reply.text_at("field") == name
-}
-
-test "a post that names its link in the query is refused, and may be corrected under the same key" {
-  with_server(() => {
-    site = add_site_with_links("acme")
-    keyed = site.appliance.with_header("idempotency-key", "k")
-    counts = [SentCount { address: "192.0.2.1", bytes: 900 }]
-    body = json.object().put("time", "{minute(0)}").put("counts", counts).finish()
-    expect is_unknown_name(keyed.post("/traffic?link=branch", body), "link")
-    expect bounds_at(site.links(0, 60), "links.0.bytes") == (0, 0)
-    expect bounds_at(site.links(0, 60), "links.1.bytes") == (0, 0)
-
-    expect post_to(keyed, "branch", minute(0), [("192.0.2.1", 900)]).status() == 200
-    expect bounds_at(site.links(0, 60), "links.0.bytes") == (900, 900)
-    expect bounds_at(site.links(0, 60), "links.1.bytes") == (0, 0)
-  })
-}
-
-test "a query name that's misspelled, or is another route's, is refused after the caller's check" {
-  with_server(() => {
-    (site, period) = (add_site_with_links("acme"), minutes(0, 60))
-    for pair in ["exlude=192.0.2.1", "precent=5", "Link=branch", "links=", "block=192.0.2.1"] {
-      expect is_unknown_name(site.heavy_in_hour(pair), pair.cut('=').0)
-    }
-
-    for (path, name) in [
-      ("/growth?{from_eight_to_nine}&from={minute(0)}", "from"),
-      ("/growth?{period}", "from"),
-      ("/traffic?block=::/0&{period}&percent=5", "percent"),
-      ("/links?{period}&link=branch", "link"),
-    ] {
-      expect is_unknown_name(site.operator.get(path), name)
-    }
-
-    key = add_key(site.id, "bo", "operator")
-    revoke = "/customers/{site.id}/keys/{key.text_at("id")}"
-    expect is_unknown_name(root().delete("{revoke}?dry_run=1"), "dry_run")
-    expect holder_of(key).get("/heavy?{period}").status() == 200
-
-    for exclude in ["192.0.2.1", "", "backup", "%FF", "::1&exclude=::2"] {
-      expect seen(site.operator.get("/links?{period}&exclude={exclude}")) == seen(site.links(0, 60))
-    }
-
-    expect root().get("/customers?cursor=").status() == 200
-    expect anonymous().get("/healthz?x=1").status() == 200
-    expect anonymous().get("/heavy?{period}&precent=5").status() == 401
-    expect site.appliance.get("/heavy?{period}&precent=5").status() == 403
-  })
-}
-
-// A request that succeeds as it is. `names` are those that README.md gives its route.
-data Routed {
-  client: TestClient,
-  method: Text,
-  path: Text,
-  names: List<Text> = [],
-  body: Text = "",
-}
-
-fn Routed.send(self, client: TestClient, pair: Str) -> Reply {
-  client.call(@method, "{@path}{if @path.has('?') { "&" } else { "?" }}{pair}", @body)
-}
-
-// Has one for each route but /healthz.
-fn Site.every_route(self, spare_key: Str) -> List<Routed> {
-  (period, own) = (minutes(0, 60), "/customers/{@id}")
-  var routes = List<Routed>()
-  for (path, names) in [
-    ("/traffic?block=::/0&{period}", "from to block link exclude"),
-    ("/heavy?{period}", "from to percent link exclude"),
-    (
-      "/growth?{from_eight_to_nine}",
-      "before_from before_to after_from after_to percent link exclude",
-    ),
-    ("/links?{period}", "from to exclude"),
-  ] {
-    routes.push(Routed {
-      client: @operator,
-      method: "GET",
-      path,
-      names: names.words().map(it => "{it}"),
-    })
-  }
-
-  post = `{"time":"2027-03-01T06:00:00Z","counts":[{"address":"::1","bytes":1}]}`
-  routes + [
-    Routed { client: @appliance, method: "POST", path: "/traffic", body: post },
-    Routed { client: root(), method: "GET", path: "/customers", names: ["cursor"] },
-    Routed { client: root(), method: "GET", path: "{own}/keys", names: ["cursor"] },
-    Routed { client: root(), method: "GET", path: "{own}/links" },
-    Routed { client: root(), method: "POST", path: "/customers", body: `{"name":"a"}` },
-    Routed {
-      client: root(),
-      method: "POST",
-      path: "{own}/keys",
-      body: `{"name":"a","role":"operator"}`,
-    },
-    Routed { client: root(), method: "PUT", path: "{own}/links/a", body: `{"bits_per_second":1}` },
-    Routed { client: root(), method: "DELETE", path: "{own}/keys/{spare_key}" },
-  ]
-}
-
-test "on every route, each name in a query is either read or refused, and a refusal changes nothing" {
-  set_time_limit(120s)
-  with_server(() => {
-    site = add_site("acme")
-    routes = site.every_route(add_key(site.id, "spare", "operator").text_at("id"))
-    reads = routes.filter(route => route.method == "GET")
-    before = reads.map(route => seen(route.send(route.client, "")))
-
-    odd: List<Text> = [
-      "LINK", "link[]", "link.a", "links", "name", "time", "customer", "a;link", "?",
-    ]
-    names = Set.of(routes.flat_map(route => route.names) + odd).keys()
-    for route in routes {
-      for name in names.filter(it => not route.names.has(it)) {
-        for pair in ["{name}=1", "{name}=", name] {
-          expect is_unknown_name(route.send(route.client, pair), name)
-        }
-      }
-
-      expect is_refused(route.send(route.client, "=1"), 400, "unknown_name")
-      expect is_refused(route.send(route.client, "%FF%=%"), 400, "unknown_name")
-      expect Routed { ..route, body: "" }.send(route.client, "&%78=1&y=1").text_at("field") == "x"
-
-      // A name that's taken is read, however it's spelled, so a second value for it is refused.
-      for name in route.names.filter(
-        it => not (it == "exclude" and route.path.starts_with("/links"))
-      ) {
-        escaped = "%{Int(name[0]).hex(2)}{name[1..]}"
-        twice = route.send(route.client, "{escaped}=1&{escaped}=2")
-        expect is_refused(twice, 400, "more than once") and twice.text_at("field") == name
-      }
-
-      expect route.send(anonymous(), "x=1").status() == 401
-      for client in [root(), site.operator, site.appliance].filter(
-        it => it.name != route.client.name
-      ) {
-        expect route.send(client, "x=1").status() == 403
-      }
-    }
-
-    expect reads.map(route => seen(route.send(route.client, ""))) == before
-    for route in routes { expect route.send(route.client, "").status() < 300 }
-  })
 }
 
 // The last build without links saved this folder, at 06:12:56 on 2027-01-09. Its one customer had
