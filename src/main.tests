@@ -20,6 +20,17 @@ pub fn with_server(scene: fn()) {
   scenarios.run(main, settings: ["ADMIN_TOKENS=root:{admin_token}"], scene)
 }
 
+// The same, on a disk that has these files. The scene starts the server itself.
+pub fn with_saved_files(files: [(Str, [u8])], scene: fn()) {
+  scenarios.run(
+    main,
+    autostart: false,
+    settings: ["ADMIN_TOKENS=root:{admin_token}"],
+    files: files,
+    scene,
+  )
+}
+
 fn with_token(name: Str, token: Str) -> TestClient {
   as_user(name).with_header("authorization", "Bearer {token}")
 }
@@ -69,16 +80,6 @@ fn Site.bytes(self, block: Str, period: Str) -> (Int, Int) {
   bounds_at(@operator.get("/traffic?block={block}&{period}"), "bytes")
 }
 
-fn Site.total_in_hour_of(self, time: Moment) -> (Int, Int) {
-  start = time.round_down(1h)
-  bounds_at(@operator.get("/heavy?from={start}&to={start + 1h}"), "period.total")
-}
-
-// Posts 8 bytes, under the same key each time.
-fn Site.post_8(self, time: Moment) -> Reply {
-  post_counts(@appliance.with_header("idempotency-key", "k"), "{time}", [("192.0.2.1", 8)])
-}
-
 fn blocks_in(reply: Reply, list: Str = "blocks") -> List<Text> {
   List.filled_by(reply.int_at("{list}.size"), i => reply.text_at("{list}.{i}.block"))
 }
@@ -87,13 +88,6 @@ fn maybe_in(reply: Reply) -> List<Text> { blocks_in(reply, "maybe") }
 
 const from_eight_to_nine = "before_from=2027-03-01T08:00:00Z&before_to=2027-03-01T09:00:00Z"
   + "&after_from=2027-03-01T09:00:00Z&after_to=2027-03-01T10:00:00Z"
-
-// Counts for `size` addresses, from the one numbered `first`, that are spread over all of IPv4.
-fn scattered(first: Int, size: Int, bytes: Int) -> List<SentCount> {
-  List.filled_by(size, i => {
-    SentCount { address: "{addr.Addr.v4(u32.wrap((first + i) * 2_654_435_761))}", bytes }
-  })
-}
 
 fn Site.set_speed(self, link: Str, speed: Int) -> Reply {
   root().put("/customers/{@id}/links/{link}", json.object().put("bits_per_second", speed).finish())
@@ -124,156 +118,6 @@ fn Site.post(self, link: Str, number: Int, counts: [(Str, Int)]) {
 fn full_periods(reply: Reply, link: Int = 0) -> List<(Int, Int)> {
   periods = json.decode<List<Period>>(reply.json_at("links.{link}.full_periods"))
   periods.map(it => ((it.from - minute(0)).seconds() / 60, (it.to - minute(0)).seconds() / 60))
-}
-
-// The last build without links saved this folder, at 06:12:56 on 2027-01-09. Its one customer had
-// posted 100,000 bytes at 03:10 three days before, and 500 at 03:00 that day under the key `k`.
-// The files of spare room, and the zeros that padded the journal, are left out.
-const data_before_links = embed "../test/before_links/"
-
-// The scene starts the server itself. It's given the customer, and the time of its later post.
-fn with_old_data(scene: fn(Site, Moment)) {
-  settings = ["ADMIN_TOKENS=root:{admin_token}"]
-  scenarios.run(main, autostart: false, settings: settings, files: data_before_links, () => {
-    three_oclock = Moment.from_seconds(1_799_463_600)
-    move_clock(three_oclock + 3h + 30m - Clock.now())
-    site = Site {
-      id: "06649cf6a5dd8858744f3bdea3597f77",
-      appliance: with_token("box", "34788d514941311989ab824b982fe6ee"),
-      operator: with_token("ann", "3847807d28a8fea1d981a918d17e1819"),
-    }
-
-    scene(site, three_oclock)
-  })
-}
-
-test "what was saved before there were links is still reported, merged and known to a retry" {
-  with_old_data((site, recent) => {
-    start([])
-    keyed = site.appliance.with_header("idempotency-key", "k")
-    expect post_counts(keyed, "2027-01-09T03:00:00Z", [("192.0.2.1", 500)]).int_at("bytes") == 500
-    expect site.total_in_hour_of(recent - 72h) == (100_000, 100_000)
-    expect site.bytes("192.0.2.1", "from={recent}&to={recent + 1m}&link=default") == (500, 500)
-
-    wait(26h)
-    expect site.bytes("192.0.2.1", "from={recent}&to={recent + 1m}") == (0, 500)
-  })
-}
-
-fn Site.links_during(self, from: Moment, length: Duration) -> Reply {
-  @operator.get("/links?from={from}&to={from + length}")
-}
-
-// Returns the bounds on the first link's `bytes`, `peak` and `full_minutes`.
-fn figures(reply: Reply) -> List<(Int, Int)> {
-  ["bytes", "peak", "full_minutes"].map(field => bounds_at(reply, "links.0.{field}"))
-}
-
-test "an old minute stays exact, and any minute of an old merged hour may have all of its bytes" {
-  with_old_data((site, recent) => {
-    start([])
-    expect site.set_speed("default", 8_000).status() == 200
-    for _ in 0..2 {
-      expect figures(site.links_during(recent, 1m)) == [(500, 500), (500, 500), (0, 0)]
-
-      whole = site.links_during(recent - 72h, 1h)
-      expect figures(whole) == [(100_000, 100_000), (0, 100_000), (0, 60)]
-      expect not whole.contains("peak_at") and full_periods(whole).is_empty()
-      expect figures(site.links_during(recent - 72h, 30m)) == [(0, 100_000), (0, 100_000), (0, 30)]
-
-      wait(26h)
-      start([])
-    }
-  })
-}
-
-test "a late post to an old merged hour counts in its own minute" {
-  with_old_data((site, recent) => {
-    start([])
-    hour = recent - 72h
-    expect post_counts(site.appliance, "{hour + 5m}", [("192.0.2.1", 60_000)]).status() == 200
-
-    expect site.set_speed("default", 8_000).status() == 200
-    half = site.links_during(hour, 30m)
-    expect figures(half) == [(60_000, 160_000), (60_000, 160_000), (1, 30)]
-    expect half.text_at("links.0.peak_at") == "{hour + 5m}"
-    expect half.text_at("links.0.full_periods.0.to") == "{hour + 6m}"
-
-    // A minute is now full at 135,000 bytes, which only that one may have.
-    expect site.set_speed("default", 20_000).status() == 200
-    expect figures(site.links_during(hour, 1h)) == [(160_000, 160_000), (60_000, 160_000), (0, 1)]
-    expect figures(site.links_during(hour + 6m, 54m)) == [(0, 100_000), (0, 100_000), (0, 0)]
-  })
-}
-
-test "whatever fails during the first start on old data, each byte is counted once" {
-  set_time_limit(120s)
-  with_old_data((site, recent) => {
-    wait(26h)  // so that the old minute is due to be merged at once
-    simulate(() => start([]))
-    start([])
-    reply = site.links_during(recent - 72h, 72h + 1m)
-    expect bounds_at(reply, "links.0.bytes") == (100_500, 100_500)
-    expect bounds_at(reply, "links.0.peak") == (500, 100_000)
-  })
-}
-
-// One of each report, on the hour that starts then.
-fn reports_on_hour(from: Moment) -> List<Text> {
-  period = "from={from}&to={from + 1h}"
-  [
-    "/traffic?block=0.0.0.0/0&{period}",
-    "/heavy?{period}",
-    "/growth?before_from={from - 1h}&before_to={from}&after_from={from}&after_to={from + 1h}",
-    "/links?{period}",
-  ]
-}
-
-// A scene's reports take no time, so a slow disk makes this one long. slow/long_reports.stet has
-// reports that really are.
-test "a report that's running when the store compacts its files gets its answer" {
-  set_time_limit(120s)
-  hour = minute(0) - 72h
-  path = each(reports_on_hour(hour))
-  with_server(() => {
-    site = add_site("acme")
-    expect site.post_8(hour).status() == 200
-    expected = site.operator.get(path)
-    expect expected.contains(`"at_least":8,"at_most":8`)
-
-    // The first compaction moves the rows to a file. The store looks each minute for whether
-    // another is due, which takes a change and eight hours.
-    wait(2m)
-    site.post("default", 0, [("192.0.2.1", 1)])
-    wait(55s)
-    move_clock(8h)
-
-    since = scenarios.checkpoint()
-    reply = simulate(replay: "slow(Disk.read_at_yielding, 1, 25s)", () => site.operator.get(path))
-    expect seen(reply) == seen(expected)
-    expect scenarios.becomes_true(5s, () => since.was_logged("a compaction ended it"))
-  })
-}
-
-test "a report that can't finish gets 504 once its two minutes are up" {
-  set_time_limit(120s)
-  with_server(() => {
-    (site, from) = (add_site("acme"), minute(0) - 72h)
-    for hour in 0..12 {
-      expect post_sent(site.appliance, "{from + 1h * hour}", scattered(hour * 2_000, 2_000, 1))
-          .status()
-        == 200
-    }
-
-    wait(2m)  // The first compaction moves the rows to a file.
-    asked_at = Clock.now()
-    slow_reads = List.filled_by(5, i => "slow(Disk.read_at_yielding, {i + 1}, 25s)").join(", ")
-    reply = simulate(
-      replay: slow_reads,
-      () => site.operator.with_timeout(3m).get("/heavy?from={from}&to={from + 12h}"),
-    )
-    expect reply.status() == 504 and Clock.now() - asked_at >= 2m
-  })
 }
 
 fn set_up_customer(name: Str) -> Customer {
