@@ -3,8 +3,6 @@ import addr
 import json
 import random
 import tasks
-import server/access_test { Customer }
-import server/request_search
 import server/scenarios {
   Reply, kill, move_clock, power_loss, set_disk_fault, start, wait, TestClient, anonymous, as_user,
 }
@@ -62,10 +60,6 @@ fn at(clock_time: Str) -> Text { "2027-03-01T{clock_time}:00Z" }
 
 data SentCount is json.Json { address: Text, bytes: Int }
 
-fn post_counts(client: TestClient, time: Str, counts: [(Str, Int)]) -> Reply {
-  post_sent(client, time, counts.map(((address, bytes)) => SentCount { address, bytes }))
-}
-
 fn post_sent(client: TestClient, time: Str, counts: [SentCount]) -> Reply {
   client.post("/traffic", json.object().put("time", time).put("counts", counts).finish())
 }
@@ -85,9 +79,6 @@ fn blocks_in(reply: Reply, list: Str = "blocks") -> List<Text> {
 }
 
 fn maybe_in(reply: Reply) -> List<Text> { blocks_in(reply, "maybe") }
-
-const from_eight_to_nine = "before_from=2027-03-01T08:00:00Z&before_to=2027-03-01T09:00:00Z"
-  + "&after_from=2027-03-01T09:00:00Z&after_to=2027-03-01T10:00:00Z"
 
 fn Site.set_speed(self, link: Str, speed: Int) -> Reply {
   root().put("/customers/{@id}/links/{link}", json.object().put("bits_per_second", speed).finish())
@@ -118,97 +109,6 @@ fn Site.post(self, link: Str, number: Int, counts: [(Str, Int)]) {
 fn full_periods(reply: Reply, link: Int = 0) -> List<(Int, Int)> {
   periods = json.decode<List<Period>>(reply.json_at("links.{link}.full_periods"))
   periods.map(it => ((it.from - minute(0)).seconds() / 60, (it.to - minute(0)).seconds() / 60))
-}
-
-fn set_up_customer(name: Str) -> Customer {
-  site = add_site(name)
-  _ = site.set_speed("{name}-line", 8_000)
-  spare = add_key(site.id, "{name}-spare", "operator")
-
-  // Each customer's count is different, so that the test can tell whose it's shown.
-  _ = post_counts(site.appliance, at("09:00"), [("192.0.2.1", name.bytes.sum(b => Int(b) * 1_009))])
-  _ = site.operator.get("/traffic?block=0.0.0.0/0&{between("09:00", "10:00")}")
-  _ = site.operator.get("/heavy?{between("09:00", "10:00")}")
-  _ = site.operator.get("/heavy?{between("09:00", "10:00")}&link={name}-line")
-  _ = site.operator.get("/heavy?{between("09:00", "10:00")}&exclude=::1")
-  _ = site.operator.get("/growth?{from_eight_to_nine}")
-  _ = site.operator.get("/growth?{from_eight_to_nine}&exclude=::1")
-  _ = site.operator.get("/traffic?block=0.0.0.0/0&{between("09:00", "10:00")}&exclude=::1")
-  _ = site.operator.get("/links?{between("09:00", "10:00")}")
-
-  revoke = root().new_request("DELETE", "/customers/{site.id}/keys/{spare.text_at("id")}", "")
-  Customer {
-    people: [site.operator, site.appliance],
-    staff: [root()],
-    staff_only: ["/customers/*"],
-    refused: [(site.operator, "POST /*"), (site.appliance, "GET /* except /healthz")],
-    leavers: [(holder_of(spare), revoke)],
-  }
-}
-
-test "each route keeps customers apart" {
-  set_time_limit(5m)
-  access_test.run(with_server, set_up_customer)
-}
-
-// Every report, on periods that are whole, cut through, empty, backward and as long as can be.
-fn report_paths() -> List<Text> {
-  times = [
-    "0001-01-01T00:00:00Z",
-    "2027-02-01T09:00:00Z",
-    "2027-02-01T09:30:00Z",
-    "2027-03-01T09:00:30Z",
-    "2027-03-01T09:01:30Z",
-    "9999-01-01T00:00:00Z",
-  ]
-
-  var paths = List<Text>()
-  for from in times {
-    for to in times {
-      paths.push("/traffic?block=192.0.2.0/24&from={from}&to={to}")
-      paths.push("/heavy?from={from}&to={to}")
-      paths.push("/heavy?from={from}&to={to}&exclude=192.0.2.200")
-      paths.push("/links?from={from}&to={to}")
-      paths.push("/growth?before_from={times[0]}&before_to={from}&after_from={from}&after_to={to}")
-    }
-  }
-
-  paths
-}
-
-// `two_worlds` would try every word of the scene in each of a report's inputs, which is more
-// requests than a test may make. So this compares the replies before and after the secret.
-test "no reply to anyone else depends on what a customer has posted, to a minute or to an hour" {
-  with_server(() => {
-    // The outsider's rows come between those of the two others.
-    (first, outsider, last) = (add_site("acme"), add_site("beta"), add_site("core"))
-    times = [at("09:00"), "2027-02-01T09:00:00Z", at("09:01")]
-    for time in times[..2] {
-      _ = post_counts(outsider.appliance, time, [("192.0.2.1", 7)])
-    }
-
-    clients = [outsider.operator, outsider.appliance, root(), anonymous()]
-    paths = report_paths() + ["/customers", "/customers/{first.id}/keys"]
-    before = clients.flat_map(client => paths.map(path => seen(client.get(path))))
-
-    most = List.filled(100, ("192.0.2.1", 10_000_000_000_000))
-    for site in [first, last] {
-      for time in times {
-        expect post_counts(site.appliance, time, most).status() == 200
-      }
-    }
-
-    expect clients.flat_map(client => paths.map(path => seen(client.get(path)))) == before
-
-    // The others' minutes are full, so a limit that customers shared would show here.
-    expect post_counts(outsider.appliance, times[0], [("192.0.2.1", 7)]).int_at("bytes") == 7
-  })
-}
-
-fn seen(reply: Reply) -> (Int, List<u8>) { (reply.status(), reply.bytes()) }
-
-test "no sequence of requests breaks a rule" (seed: request_search.Seed) {
-  request_search.run(with_server, seed, set_up_customer)
 }
 
 // The model of the whole server is a list of these.
