@@ -1,7 +1,6 @@
 // These tests run the real server on a simulated network, disk and clock.
 import addr
 import json
-import random
 import tasks
 import server/scenarios {
   Reply, kill, move_clock, power_loss, set_disk_fault, start, wait, TestClient, anonymous, as_user,
@@ -55,16 +54,7 @@ fn add_site(name: Str) -> Site {
   Site { id, appliance, operator: holder_of(add_key(id, "{name}-ann", "operator")) }
 }
 
-// A scene starts just after 09:00 on this day.
-fn at(clock_time: Str) -> Text { "2027-03-01T{clock_time}:00Z" }
-
 data SentCount is json.Json { address: Text, bytes: Int }
-
-fn post_sent(client: TestClient, time: Str, counts: [SentCount]) -> Reply {
-  client.post("/traffic", json.object().put("time", time).put("counts", counts).finish())
-}
-
-fn between(from: Str, to: Str) -> Text { "from={at(from)}&to={at(to)}" }
 
 fn bounds_at(reply: Reply, path: Str) -> (Int, Int) {
   (reply.int_at("{path}.at_least"), reply.int_at("{path}.at_most"))
@@ -77,8 +67,6 @@ fn Site.bytes(self, block: Str, period: Str) -> (Int, Int) {
 fn blocks_in(reply: Reply, list: Str = "blocks") -> List<Text> {
   List.filled_by(reply.int_at("{list}.size"), i => reply.text_at("{list}.{i}.block"))
 }
-
-fn maybe_in(reply: Reply) -> List<Text> { blocks_in(reply, "maybe") }
 
 fn Site.set_speed(self, link: Str, speed: Int) -> Reply {
   root().put("/customers/{@id}/links/{link}", json.object().put("bits_per_second", speed).finish())
@@ -111,9 +99,6 @@ fn full_periods(reply: Reply, link: Int = 0) -> List<(Int, Int)> {
   periods.map(it => ((it.from - minute(0)).seconds() / 60, (it.to - minute(0)).seconds() / 60))
 }
 
-// The model of the whole server is a list of these.
-data Posted { address: addr.Addr, bytes: Int, minute: Int }
-
 fn nets_in(reply: Reply, list: Str) -> List<addr.Net> {
   blocks_in(reply, list).map(text => samples.net(text))
 }
@@ -122,84 +107,6 @@ fn nets_in(reply: Reply, list: Str) -> List<addr.Net> {
 fn subtracted_by_list(reply: Reply) -> List<(Text, List<addr.Net>)> {
   listed = nets_in(reply, "blocks")
   [("blocks", listed), ("maybe", listed + nets_in(reply, "maybe"))]
-}
-
-// Checks the heavy blocks of some minutes after 08:00 against everything that was posted.
-fn check_heavy_blocks(site: Site, posted: [Posted], first: Int, end: Int, excluded: [addr.Net]) {
-  exclude = if excluded.is_empty() { "" } else { "&exclude={excluded.map(it => "{it}").join(",")}" }
-  reply =
-    site.operator.get("/heavy?{between(clock_time(first), clock_time(end))}&percent=5{exclude}")
-  in_period = posted.filter(it => {
-    first <= it.minute < end and not excluded.any(block => block.contains(it.address))
-  })
-
-  expect is_within(in_period.sum(it => it.bytes), bounds_at(reply, "period.total"))
-  expect blocks_in(reply).has("10.1.1.1/32")
-  expect not maybe_in(reply).any(block => blocks_in(reply).has(block))
-
-  for (list, subtracted) in subtracted_by_list(reply) {
-    for i, block in nets_in(reply, list) {
-      expect not excluded.any(it => it.contains_net(block))
-
-      children = subtracted.filter(other => other != block and block.contains_net(other))
-      inside = in_period.filter(it => block.contains(it.address))
-      rest = inside.filter(it => not children.any(child => child.contains(it.address)))
-      expect is_within(inside.sum(it => it.bytes), bounds_at(reply, "{list}.{i}.bytes"))
-      expect is_within(rest.sum(it => it.bytes), bounds_at(reply, "{list}.{i}.without_children"))
-      expect rest.sum(it => it.bytes) * (if list == "blocks" { 20 } else { 80 })
-        >= in_period.sum(it => it.bytes)
-    }
-  }
-}
-
-// If a store's rule refuses a merge, that's only logged, and the minutes go on answering.
-fn Site.is_merged(self, hour: Str) -> Bool {
-  (at_least, at_most) = @bytes("0.0.0.0/0", between("{hour}:00", "{hour}:59"))
-  at_least == 0 and at_most > 0
-}
-
-fn clock_time(minute: Int) -> Text {
-  "{(8 + minute / 60).zero_pad(2)}:{(minute % 60).zero_pad(2)}"
-}
-
-fn is_within(bytes: Int, bounds: (Int, Int)) -> Bool { bounds.0 <= bytes <= bounds.1 }
-
-test "reports are true of what was posted, when it's been folded and when it's been merged" {
-  set_time_limit(120s)
-  with_server(() => {
-    site = add_site("acme")
-    var rng = random.new(7), posted = List<Posted>()
-    for minute in [0, 0, 20, 59, 60, 70] {
-      var batch: List<Posted> = [Posted { address: :v4(0x0a01_0101), bytes: 300_000, minute }]
-      for _ in 0..2_500 {
-        low_bits = rng.below(1 << (8 * (1 + rng.below(3))))
-        address: addr.Addr = if rng.below(4) == 0 {
-          :v6(0x2001 << 48, u64(low_bits))
-        } else {
-          :v4(u32(0x0a00_0000 + low_bits))
-        }
-
-        batch.push(Posted { address, bytes: rng.below(1_000), minute })
-      }
-
-      counts = batch.map(it => SentCount { address: "{it.address}", bytes: it.bytes })
-      expect post_sent(site.appliance, at(clock_time(minute)), counts).status() == 200
-      posted.extend(batch)
-    }
-
-    // The first is heavy, and the others are inside folded nodes.
-    excluded =
-      ["10.0.0.0/25", "10.0.200.0/30", "10.77.0.0/24", "2001::7700/120"].map(it => samples.net(it))
-    for _ in 0..2 {
-      for (first, end) in [(0, 120), (0, 60), (0, 65), (15, 120)] {
-        check_heavy_blocks(site, posted, first, end, [])
-        check_heavy_blocks(site, posted, first, end, excluded)
-      }
-
-      wait(26h)
-      expect site.is_merged("08")
-    }
-  })
 }
 
 // A model of the whole server, which works out each figure exactly. That takes so few addresses

@@ -4,6 +4,7 @@ import json { Json }
 import time
 import server/scenarios { Reply, TestClient, as_user }
 import ../main { admin_token }
+import ../samples
 
 // Times. A scene starts just after 09:00 on `first_day`.
 
@@ -233,4 +234,14 @@ pub fn maybe_in(reply: Reply) -> List<Text> { blocks_in(reply, "maybe") }
 // Returns `full_periods` for the link at this position in a reply from /links.
 pub fn full_periods(reply: Reply, link: Int = 0) -> List<Span> {
   json.decode<List<Span>>(reply.json_at("links.{link}.full_periods"))
+}
+
+pub fn nets_in(reply: Reply, list: Str) -> List<addr.Net> {
+  blocks_in(reply, list).map(text => samples.net(text))
+}
+
+// Each of a report's lists, with the blocks that count as its entries' children.
+pub fn subtracted_by_list(reply: Reply) -> List<(Text, List<addr.Net>)> {
+  listed = nets_in(reply, "blocks")
+  [("blocks", listed), ("maybe", listed + nets_in(reply, "maybe"))]
 }
