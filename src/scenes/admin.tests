@@ -4,7 +4,7 @@ import server/scenarios { anonymous, kill, power_loss, set_disk_fault, start, wa
 import ../main { with_server }
 import ./helpers {
   Site, add_customer, add_key, add_site, add_site_with_links, at, between, holder_of, is_refused,
-  key_path, post, root,
+  key_path, keyed, post, root,
 }
 
 with scenarios
@@ -14,6 +14,24 @@ test "only the administrator adds a customer" {
     expect anonymous().post("/customers", `{"name":"Acme"}`).status() == 401
     expect root().post("/customers", `{"name":""}`).status() == 400
     expect root().post("/customers", `{"name":"永豐"}`).text_at("name") == "永豐"
+  })
+}
+
+test "the administrator's retries add one customer and one key, and show a token only once" {
+  with_server(() => {
+    first = keyed(root(), "first")
+    replies = List.filled_by(2, _ => first.post("/customers", `{"name":"Acme"}`))
+    id = replies[0].text_at("id")
+    expect replies.all(reply => reply.status() == 201 and reply.text_at("id") == id)
+    expect is_refused(first.post("/customers", `{"name":"Other"}`), 409, "key_reused")
+    expect root().get("/customers").int_at("customers.size") == 1
+
+    (second, body) = (keyed(root(), "second"), `{"name":"Ann","role":"operator"}`)
+    key = second.post("/customers/{id}/keys", body)
+    retry = second.post("/customers/{id}/keys", body)
+    expect key.status() == 201 and is_refused(retry, 409, "already_done")
+    expect not retry.contains(key.text_at("token")) and not retry.body.contains(`"token":`)
+    expect root().get("/customers/{id}/keys").int_at("keys.size") == 1
   })
 }
 
@@ -35,6 +53,19 @@ test "a key signs in until it's revoked, and is never the administrator" {
     expect root().delete(key_path(other, key)).status() == 404
     expect root().delete(key_path(acme, key)).status() == 204
     expect holder_of(key).get("/customers").status() == 401
+  })
+}
+
+test "revoking a key keeps what it posted, and refuses its retry" {
+  with_server(() => {
+    site = add_site("acme")
+    key = add_key(site.id, "old-box", "appliance")
+    expect post(keyed(holder_of(key)), at("06:00"), [("192.0.2.1", 8)]).status() == 200
+    expect root().delete(key_path(site.id, key)).status() == 204
+    expect root().delete(key_path(site.id, key)).status() == 404
+
+    expect post(keyed(holder_of(key)), at("06:00"), [("192.0.2.1", 8)]).status() == 401
+    expect site.bytes("192.0.2.1", between("06:00", "06:01")) == (8, 8)
   })
 }
 
@@ -126,6 +157,21 @@ test "a link's name and speed have to make sense" {
     expect root().get("/customers/{site.id}/links").int_at("links.size") == 1
     expect site.set_speed("-", 1).status() == 200
     expect site.set_speed("az-09".repeat(8), 100_000_000_000_000).status() == 200
+  })
+}
+
+test "a link is made only by a PUT to its own path, and can't be deleted" {
+  with_server(() => {
+    links = "/customers/{add_customer("acme")}/links"
+    made = root().put("{links}/branch", `{"bits_per_second": 8000.0}`)
+    expect made.status() == 200 and made.json_at("bits_per_second") == "8000"
+    for path in ["{links}/", "{links}/a/b"] {
+      expect root().put(path, `{"bits_per_second":1}`).status() == 404
+    }
+
+    expect root().delete("{links}/branch").status() == 405
+    expect root().get(links).json_at("links")
+      == `[{"name":"branch","bits_per_second":8000},{"name":"default"}]`
   })
 }
 

@@ -341,3 +341,25 @@ test "excluding 20 addresses from evenly spread traffic widens the bounds of 0.0
     expect site.bytes("0.0.0.0/0", first_minute, "exclude={exclude}") == (4_016_000, 4_096_000)
   })
 }
+
+// This is why README.md allows 0.125% for each bit. The truth is 40,985,000.
+test "with exclude, a /1's bounds can be over 0.1% apart, though it contains no excluded block" {
+  set_time_limit(120s)
+  with_server(() => {
+    (site, span) = (add_site("acme"), between("06:00", "06:11"))
+    for m in 0..10 {
+      crowd: List<Count> = List.filled_by(4_096, i => ("10.{m}.{i / 256}.{i % 256}", 1_000))
+      site.save(span.from + 1m * m, crowd + [("100.0.0.1", 2_000), ("200.0.0.1", 2_000)])
+    }
+
+    site.save(at("06:10"), [("100.0.0.2", 5_000), ("200.0.0.2", 5_000)])
+
+    all = site.traffic("0.0.0.0/1", span)
+    expect bounds_at(all, "period.total") == (41_010_000, 41_010_000)
+    expect bounds_at(all, "bytes") == (40_965_000, 41_005_000)
+
+    rest = site.traffic("0.0.0.0/1", span, "exclude=250.0.0.1")
+    expect bounds_at(rest, "period.total") == (40_970_000, 41_010_000)
+    expect bounds_at(rest, "bytes") == (40_960_000, 41_010_000)
+  })
+}

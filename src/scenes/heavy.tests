@@ -29,6 +29,24 @@ test "the heavy blocks are listed with their bounds, the heaviest first" {
   })
 }
 
+test "percent goes from 0.1 to 100, with two places at most" {
+  with_server(() => {
+    (site, span) = (add_site("acme"), between("06:00", "06:01"))
+    site.save(span.from, [("192.0.2.1", 999), ("198.51.100.1", 1)])
+    for (percent, threshold, blocks) in [
+      ("0.1", 1, "192.0.2.1/32 198.51.100.1/32"),
+      ("99.9", 999, "192.0.2.1/32"),
+      ("100", 1_000, "192.0.0.0/5"),
+    ] {
+      reply = site.heavy(span, "percent={percent}")
+      expect reply.int_at("threshold") == threshold and blocks_in(reply).join(" ") == blocks
+    }
+
+    expect bounds_at(site.heavy(span, "percent=100"), "blocks.0.bytes") == (1_000, 1_000)
+    expect site.heavy(span, "percent=0.125").status() == 400
+  })
+}
+
 test "the threshold is 1% unless another is asked for" {
   with_server(() => {
     (site, hour) = (add_site("acme"), between("09:00", "10:00"))
@@ -55,6 +73,25 @@ test "the blocks that grew most are listed, and not those that are just large" {
     expect bounds_at(reply, "blocks.1.after") == (460, 460)
     expect bounds_at(reply, "blocks.1.growth") == (450, 450)
     expect bounds_at(reply, "blocks.1.growth_without_children") == (150, 150)
+  })
+}
+
+test "the periods of /growth may come in either order, or overlap" {
+  with_server(() => {
+    site = add_site("acme")
+    (first, second) = (between("06:00", "06:01"), between("06:01", "06:02"))
+    site.save(first.from, [("192.0.2.1", 700)])
+    site.save(second.from, [("192.0.2.1", 100), ("198.51.100.1", 300)])
+
+    backward = site.growth(second, first)
+    expect backward.int_at("threshold") == 7 and blocks_in(backward) == ["192.0.2.1/32"]
+    expect bounds_at(backward, "blocks.0.growth") == (600, 600)
+
+    overlapping = site.growth(first, between("06:00", "06:02"))
+    expect overlapping.int_at("threshold") == 11
+    expect blocks_in(overlapping) == ["198.51.100.1/32", "192.0.2.1/32"]
+    expect bounds_at(overlapping, "blocks.0.growth") == (300, 300)
+    expect bounds_at(overlapping, "blocks.1.growth") == (100, 100)
   })
 }
 

@@ -2,8 +2,9 @@
 import server/scenarios { wait }
 import ../main { with_server }
 import ./helpers {
-  Count, Site, add_site, add_site_with_links, at, between, blocks_in, bounds_at, is_refused, keyed,
-  largest_counts, maybe_in, merged_day, post, report_paths, scattered, tree_report_paths,
+  Count, Site, add_site, add_site_with_links, at, between, blocks_in, bounds_at, is_refused,
+  is_too_old, keyed, largest_counts, maybe_in, merged_day, post, report_paths, root, scattered,
+  tree_report_paths,
 }
 
 with scenarios
@@ -135,6 +136,16 @@ test "a post goes only to one of its own customer's links, and its key is for ju
     expect post(box, hour.from, counts, link: "head").status() == 409
     expect site.bytes("0.0.0.0/0", hour) == (7, 7)
     expect other.bytes("0.0.0.0/0", hour) == (0, 0)
+  })
+}
+
+test "an unknown link is refused before a bad period, and after an unknown name or a post's time" {
+  with_server(() => {
+    (site, backward) = (add_site("acme"), between("06:01", "06:00"))
+    expect is_refused(site.heavy(backward, "link=depot"), 404, "unknown_link")
+    expect is_refused(site.heavy(backward, "link=depot&x=1"), 400, "unknown_name")
+    expect is_refused(root().get("/customers/nobody/links?x=1"), 400, "unknown_name")
+    expect is_too_old(post(site.appliance, Clock.now() - 31 * 24h, [("192.0.2.1", 1)], "depot"))
   })
 }
 

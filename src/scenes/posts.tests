@@ -2,8 +2,8 @@
 import server/scenarios { anonymous, kill, start }
 import ../main { with_server }
 import ./helpers {
-  Count, Span, add_site, at, between, hour_of, is_refused, is_too_old, keyed, largest_counts,
-  merged_day, post, report_paths, root, seen, starting,
+  Count, Span, add_site, at, between, blocks_in, bounds_at, hour_of, is_refused, is_too_old, keyed,
+  largest_counts, maybe_in, merged_day, post, report_paths, root, seen, starting,
 }
 
 with scenarios
@@ -31,6 +31,23 @@ test "only an appliance posts, and only counts that make sense" {
     ] {
       expect post(site.appliance, at("09:00"), [(address, bytes)]).status() == 400
     }
+  })
+}
+
+test "a post of no bytes leaves no tree for a period to cut through, and no peak" {
+  with_server(() => {
+    site = add_site("acme")
+    receipt = post(site.appliance, at("06:00"), [("192.0.2.1", 0)])
+    expect receipt.status() == 200 and receipt.int_at("bytes") == 0
+
+    heavy = site.heavy(starting(at("06:00") + 30s, 30s))
+    expect bounds_at(heavy, "period.total") == (0, 0) and heavy.int_at("threshold") == 1
+    expect blocks_in(heavy).is_empty()
+      and maybe_in(heavy).is_empty()
+      and not heavy.contains("uncut")
+
+    links = site.links(between("06:00", "06:01"))
+    expect bounds_at(links, "links.0.peak") == (0, 0) and not links.contains("peak_at")
   })
 }
 
