@@ -1,4 +1,4 @@
-// What the stored rows say about a question, for the claims in history.stet.
+// What the stored rows say about a question, for the claims in history's other parts.
 part of history
 
 // Whether the stored trees are true of this log: whatever the links, the period and the
@@ -35,6 +35,12 @@ pub proof fn whole_hours_are_exact(
   prove least_in(history.minutes.entries(), 1m, total)
     == most_in(history.minutes.entries(), 1m, total)
   prove least_in(history.hours.entries(), 1h, total) == most_in(history.hours.entries(), 1h, total)
+}
+
+spec fn History.total(self) -> Int { total_of(@minutes) + total_of(@hours) }
+
+spec fn total_of<By: store.Indexes<Slot, Tree>>(rows: Trees<By>) -> Int {
+  rows.sum(tree => tree.total)
 }
 
 pub spec fn History.least(self, question: Question) -> Int {

@@ -1,192 +1,164 @@
-// Just what a report gathers from a table, for the claims in history.stet. It's worked out from the
-// source's own rows, which gives both the bounds and that no other link's rows matter.
+// Walks the rows that a report is about, and gathers their traffic. Its specs and lemmas are in
+// history_walk_proofs.stet.
 part of history
 
-// Whether the source has the same rows in both.
-pub spec fn History.is_same_for(self, other: History, source: Source) -> Bool {
-  identical(own_rows(@minutes.entries(), source), own_rows(other.minutes.entries(), source))
-    and identical(own_rows(@hours.entries(), source), own_rows(other.hours.entries(), source))
-}
-
-spec fn own_rows(rows: [(Slot, Tree)], source: Source) -> [(Slot, Tree)] {
-  rows.filter(row => source.has(row.0.0))
-}
-
-// The rows that a report reads from one table, in order.
-spec fn rows_read(
-  rows: [(Slot, Tree)],
-  source: Source,
-  period: Period,
-  length: RowLength,
-) -> [(Slot, Tree)] {
-  own_rows(rows, source).filter(row => period.from.round_down(length) <= row.0.1 < period.to)
-}
-
-// The rows that it doesn't read count for nothing.
-proof fn reads_enough(rows: [(Slot, Tree)], source: Source, period: Period, length: RowLength) {
-  spec read = rows_read(rows, source, period, length)
-  claim every scope: Scope, excluded: Exclusions {
-    question = Question { source, period, scope, excluded }
-    least_in(read, length, question) == least_in(rows, length, question)
+pub fn History.traffic(self, source: Source, period: Period, excluded: Exclusions) -> Traffic {
+  claim if succeeds {
+    every log: List<Posted> {
+      readings = remaining(readings_in(log, source, period), excluded)
+      if @accounts_for(log) { result.allows(readings) and result.allows_total(readings) }
+    }
   }
 
-  claim every scope: Scope, excluded: Exclusions {
-    question = Question { source, period, scope, excluded }
-    most_in(read, length, question) == most_in(rows, length, question)
-  }
-}
-
-// The traffic that a report is made from, unless it's refused.
-pub spec fn History.gathered(
-  self,
-  source: Source,
-  period: Period,
-  excluded: Exclusions,
-) -> Traffic? {
-  hours = rows_read(@hours.entries(), source, period, 1h)
-  minutes = rows_read(@minutes.entries(), source, period, 1m)
-  compacted(try with_rows(try with_rows(Traffic.new(period, excluded), hours, 1h), minutes, 1m))
-}
-
-fn compacted(traffic: Traffic) -> Traffic? {
-  var small = copy traffic
-  small.compact()
-  small
-}
-
-pub proof fn others_change_no_traffic(
-  one: History,
-  other: History,
-  source: Source,
-  period: Period,
-  excluded: Exclusions,
-) {
-  require one.is_same_for(other, source)
-
+  // The total, and whether it's too large, depend only on the links that were asked for.
   spec total = Question { source, period, scope: :everything, excluded }
-  claim identical(one.gathered(source, period, excluded), other.gathered(source, period, excluded))
-  claim one.most(total) == other.most(total)
-
-  reads_enough(one.hours.entries(), source, period, 1h)
-  reads_enough(other.hours.entries(), source, period, 1h)
-  reads_enough(one.minutes.entries(), source, period, 1m)
-  reads_enough(other.minutes.entries(), source, period, 1m)
-}
-
-// What comes of adding these rows one by one. It's none if one of them is refused.
-spec fn with_rows(traffic: Traffic, rows: [(Slot, Tree)], length: RowLength) -> Traffic? {
-  (slot, tree) = rows.last() else return traffic
-  before = try with_rows(traffic, rows[..rows.size - 1], length)
-  with_row(before, Period.starting(slot.1, length), tree)
-}
-
-fn with_row(traffic: Traffic, stored_for: Period, stored: Tree) -> Traffic? {
-  var next = copy traffic
-  next.add(stored_for, stored) catch _ { return none }
-  next
-}
-
-// Whether `traffic` is `before` with these rows added. Its totals are exact, and its other bounds
-// are no narrower than the rows'.
-spec fn has_gathered(
-  traffic: Traffic,
-  before: Traffic,
-  rows: [(Slot, Tree)],
-  length: RowLength,
-  source: Source,
-) -> Bool {
-  opaque
-
-  claim if result {
-    traffic.period == before.period and traffic.excluded == before.excluded
+  claim fails == (@most(total) > Int.max_value())
+  claim if succeeds {
+    result.period == period
+      and result.least(:everything) == @least(total)
+      and result.most(:everything) == @most(total)
   }
 
-  claim if result {
-    total = Question {
-      source,
-      period: before.period,
-      scope: :everything,
-      excluded: before.excluded,
-    }
+  claim if fails error.Error(refusal) { identical(refusal, too_many_bytes()) }
+  claim if succeeds { identical(some(result), @gathered(source, period, excluded)) }
 
-    traffic.most(:everything) == before.most(:everything) + most_in(rows, length, total)
-  }
+  proof reads_enough(@hours.entries(), source, period, 1h)
+  proof reads_enough(@minutes.entries(), source, period, 1m)
+  var traffic = Traffic.new(period, excluded)
+  add_rows(edit traffic, @hours, source, 1h)
+  add_rows(edit traffic, @minutes, source, 1m)
+  traffic.compact()
 
-  traffic.period == before.period and traffic.excluded == before.excluded and every scope: Scope {
-    question = Question { source, period: before.period, scope, excluded: before.excluded }
-    least = before.least(scope) + least_in(rows, length, question)
-    most = before.most(scope) + most_in(rows, length, question)
-    if scope is :everything {
-      traffic.least(scope) == least and traffic.most(scope) == most
-    } else {
-      traffic.least(scope) <= least and traffic.most(scope) >= most
+  prove every log: List<Posted>, region: Region {
+    if @accounts_for(log) {
+      traffic.least(:within(region))
+        <= true_answer(log, Question { ..total, scope: :within(region) })
+        <= traffic.most(:within(region))
     }
   }
+
+  traffic
 }
 
-spec fn is_read(slot: Slot, length: RowLength, source: Source, period: Period) -> Bool {
-  source.has(slot.0) and period.from.round_down(length) <= slot.1 < period.to
-}
-
-proof fn next_row_counts(rows: [(Slot, Tree)], done: Int, length: RowLength, total: Question) {
-  require 0 <= done < rows.size, total.scope is :everything
-  require is_read(rows[done].0, length, total.source, total.period)
-  claim most_in(rows[..done], length, total) + rows[done].1.most(:everything, total.excluded)
-    <= most_in(rows, length, total)
-}
-
-proof fn gathers_next_row(
-  first: Traffic,
-  was: Traffic,
-  traffic: Traffic,
-  rows: [(Slot, Tree)],
-  done: Int,
-  length: RowLength,
-  source: Source,
-) {
-  require 0 <= done < rows.size, is_read(rows[done].0, length, source, first.period)
-  require has_gathered(was, first, rows[..done], length, source)
-  require identical(
-    some(traffic),
-    with_row(was, Period.starting(rows[done].0.1, length), rows[done].1),
-  )
-  claim has_gathered(traffic, first, rows[..done + 1], length, source)
-}
-
-// `rows_read` has just the rows in the range, in the order that walks give them.
-proof fn rows_read_are_in_order<By: store.Indexes<Slot, Tree>>(
+// Adds the source's rows that overlap the period, from a table whose rows each cover `length`.
+fn add_rows<By: store.Indexes<Slot, Tree>>(
+  edit traffic: Traffic,
   rows: Trees<By>,
   source: Source,
-  period: Period,
   length: RowLength,
 ) {
+  proved require traffic.most(:everything) <= Int.max_value()
+  spec period = (old traffic).period
+  spec total = Question { source, period, scope: :everything, excluded: (old traffic).excluded }
   spec own = rows_read(rows.entries(), source, period, length)
-  claim is_in_order(own) by { filters_keep_order(rows.entries(), source, period, length) }
-  claim every (slot, tree) in own {
-    is_read(slot, length, source, period) and identical(rows.row(slot), some(tree))
+  claim fails == ((old traffic).most(:everything) + most_in(own, length, total) > Int.max_value())
+  claim if fails error.Error(refusal) { identical(refusal, too_many_bytes()) }
+  claim if succeeds {
+    identical(some(traffic), with_rows(old traffic, own, length))
+  }
+
+  claim if succeeds { has_gathered(traffic, old traffic, own, length, source) }
+
+  links = links_to_read(rows, source)
+  proof rows_read_are_in_order(rows, source, period, length)
+  spec var done = 0
+  for at, link in links {
+    invariant 0 <= done <= own.size and traffic.most(:everything) <= Int.max_value()
+    invariant every i in 0..own.size {
+      (i >= done) == (at < links.size and own[i].0.0 >= links[at])
+    }
+
+    invariant identical(some(traffic), with_rows(old traffic, own[..done], length))
+    invariant has_gathered(traffic, old traffic, own[..done], length, source)
+
+    first: Slot = (link, traffic.period.from.round_down(length))
+    end: Slot = (link, traffic.period.to)
+    walk = rows.all().from(first).before(end)
+    spec on_link = walk.rows_left()
+    prove source.has(link)
+    prove every slot: Slot {
+      is_walked = slot.0 == link and is_read(slot, length, source, period)
+      identical(on_link.get(slot), if is_walked { rows.row(slot) } else { none })
+    }
+
+    prove every i in 0..own.size { on_link.has(own[i].0) == (own[i].0.0 == link) }
+    prove every i in 0..own.size { (i >= done) == (own[i].0.0 >= link) }
+    for row in walk {
+      invariant 0 <= done <= own.size and traffic.most(:everything) <= Int.max_value()
+      invariant every i in 0..own.size {
+        (i >= done) == (_rest.rows_left().has(own[i].0) or own[i].0.0 > link)
+      }
+
+      invariant identical(some(traffic), with_rows(old traffic, own[..done], length))
+
+      // The bounds so far are those of the rows so far.
+      invariant has_gathered(traffic, old traffic, own[..done], length, source)
+
+      prove on_link.has(row.key()) and row.key().0 == link
+      prove any i in done..own.size { own[i].0 == row.key() }
+      prove done < own.size and own[done].0 <= row.key()
+      prove own[done].0 == row.key()
+      prove identical(own[done].1, row.value())
+      prove most_in(own[..done], length, total) + own[done].1.most(:everything, total.excluded)
+          <= most_in(own, length, total) by {
+        next_row_counts(own, done, length, total)
+      }
+
+      spec was = traffic
+      traffic.add(Period.starting(row.key().1, length), row.value())
+      proof gathers_next_row(old traffic, was, traffic, own, done, length, source)
+      spec done += 1
+    }
+  }
+
+  prove done == own.size
+}
+
+// Returns the source's links in order, leaving out none that has a row.
+fn links_to_read<By: store.Indexes<Slot, Tree>>(rows: Trees<By>, source: Source) -> List<LinkId> {
+  claim result.size > 0 and every link in result { source.has(link) }
+  claim every i in 0..result.size {
+    every j in 0..i { result[j] < result[i] }
   }
 
   claim every slot: Slot {
-    if is_read(slot, length, source, period) and rows.row(slot) is not none {
-      any i in 0..own.size { own[i].0 == slot }
+    if source.has(slot.0) and rows.row(slot) is not none { result.has(slot.0) }
+  }
+
+  var links: List<LinkId> = [source.link]
+  (first, end) = source.others else return links
+  var next = next_link(rows, first, end)
+  while next is some(link) {
+    invariant if next is some(found) {
+      first < found < end and every it in links { it < found }
+    }
+
+    invariant every slot: Slot {
+      if source.has(slot.0) and rows.row(slot) is not none {
+        links.has(slot.0) or (next is some(found) and found <= slot.0)
+      }
+    }
+
+    links.push(link)
+    next = next_link(rows, link, end)
+  }
+
+  links
+}
+
+// Returns the first link with a row, of those that are between these two.
+fn next_link<By: store.Indexes<Slot, Tree>>(
+  rows: Trees<By>,
+  after: LinkId,
+  end: LinkId,
+) -> LinkId? {
+  claim if result is some(link) { after < link < end }
+  claim every slot: Slot {
+    if after < slot.0 < end and rows.row(slot) is not none {
+      result is some(link) and link <= slot.0
     }
   }
-}
 
-spec fn is_in_order(rows: [(Slot, Tree)]) -> Bool {
-  every i in 0..rows.size {
-    every j in 0..i { rows[j].0 < rows[i].0 }
-  }
-}
-
-proof fn filters_keep_order(
-  rows: [(Slot, Tree)],
-  source: Source,
-  period: Period,
-  length: RowLength,
-) {
-  require is_in_order(rows)
-  claim is_in_order(rows_read(rows, source, period, length))
-
-  prove is_in_order(own_rows(rows, source))
+  for row in rows.all().after(after).before(end) { return row.key().0 }
+  none
 }

@@ -1,4 +1,4 @@
-// What the loads say about a link's minutes, for the claims in loads.stet and history.stet.
+// What the loads say about a link's minutes, for the claims in loads.stet and history_record.stet.
 part of loads
 
 // The bytes that are known to be in this minute.
