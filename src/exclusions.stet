@@ -74,7 +74,7 @@ pub spec fn Exclusions.leaves(self, address: Block) -> Bool {
 }
 
 pub Exclusions is FromText {
-  misfit = "must be 1 to 20 blocks or addresses, separated by commas"
+  misfit = "must be 1 to {max_entries} blocks or addresses, separated by commas"
 
   fn read(text: Str) -> Exclusions? {
     var entries = List<Block>()

@@ -12,15 +12,17 @@ import ./links { LinkId, Source, link_id }
 import ./loads { Loads, post_is_in_the_loads }
 import ./period { Period }
 import ./posted { Posted, Question, answer_after_post, as_posted, readings_in, true_answer }
+import ./promised
 import ./region { Region }
 import ./traffic { Traffic, too_many_bytes }
 import ./tree { Bytes, Reading, Scope, Tree, remaining, true_bytes_in }
 
-// A stored tree has at most 2,000 nodes.
+// A stored tree has at most twice this many nodes.
 pub const stored_resolution = 1_000
 
 // This is 133 Tbit/s for one link, and keeps an hour's total well within an Int.
 const max_minute_total = 1_000_000_000_000_000
+const max_hour_total = 60 * max_minute_total
 
 // How long after an hour ends its minutes are merged.
 const minutes_kept_for = 24h

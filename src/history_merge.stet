@@ -51,7 +51,7 @@ fn save_hour(edit hours: Trees<store.NoIndexes>, slot: Slot, take hour: Tree) {
   claim hours.differs_only_at(old hours, slot)
   claim hours.row(slot) is some(saved)
     and saved.total == old hour.total
-    and saved.nodes.size <= 2_000
+    and saved.nodes.size <= promised.max_tree_nodes
   claim total_of(hours)
     == total_of(old hours) - ((old hours).row(slot)?.total else 0) + old hour.total
   claim every question: Question {

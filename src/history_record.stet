@@ -11,10 +11,11 @@ pub fn History.record(
   now: Moment,
   max_late: Duration,
 ) {
-  require now > first_minute + 26h and time < last_minute
+  // A post's hour isn't yet due if it goes in a minute, so this puts that after `first_minute`.
+  require now > first_minute + minutes_kept_for + 2h and time < last_minute
 
   // No route or job files traffic under a time that's far from the server's clock.
-  proved require now - max_late <= time <= now + 1h
+  proved require now - max_late <= time <= now + promised.max_post_lead
   spec own = link_id(appliance.customer, link_name)
   claim if fails { identical(self, old self) }
   claim if succeeds { @total() == (old self).total() + added.total }
@@ -40,12 +41,17 @@ pub fn History.record(
   }
 
   // The bytes go in their own row, and are refused only if they don't fit there.
-  spec is_late = now >= time.round_down(1h) + 25h
+  spec is_late = now >= time.round_down(1h) + promised.merge_age
   spec minute = (own, time.round_down(1m))
   spec hour = (own, time.round_down(1h))
   spec in_minute = ((old @minutes).row(minute)?.total else 0) + added.total
   spec in_hour = ((old @hours).row(hour)?.total else 0) + added.total
-  spec fits = if is_late { in_hour <= 60 * 10.power(15) } else { in_minute <= 10.power(15) }
+  spec fits = if is_late {
+    in_hour <= promised.max_hour_bytes
+  } else {
+    in_minute <= promised.max_minute_bytes
+  }
+
   claim succeeds == (fits or added.total == 0)
   claim if succeeds and is_late { (@hours.row(hour)?.total else 0) == in_hour }
   claim if succeeds and not is_late { (@minutes.row(minute)?.total else 0) == in_minute }
@@ -56,7 +62,7 @@ pub fn History.record(
   if now < merge_time(time) {
     add_to_row(edit @minutes, 1m, link, time, added, max_minute_total)
   } else {
-    add_to_row(edit @hours, 1h, link, time, added, 60 * max_minute_total)
+    add_to_row(edit @hours, 1h, link, time, added, max_hour_total)
   }
 
   @loads.add(link, time, added.total)
@@ -79,7 +85,10 @@ fn add_to_row<By: store.Indexes<Slot, Tree>>(
     rows.differs_only_at(old rows, changed) and total_of(rows) == total_of(old rows) + added.total
   }
 
-  claim if succeeds { rows.row(changed) is some(tree) and tree.nodes.size <= 2_000 }
+  claim if succeeds {
+    rows.row(changed) is some(tree) and tree.nodes.size <= promised.max_tree_nodes
+  }
+
   claim if succeeds {
     every question: Question {
       least_in(rows.entries(), length, question)
@@ -103,7 +112,7 @@ fn add_to_row<By: store.Indexes<Slot, Tree>>(
 fn with_added(take stored: Tree, added: Tree, max_total: Int) -> Tree {
   claim fails == (old stored.total + added.total > max_total)
   claim if succeeds {
-    result.covers(old stored, added) and result.nodes.size <= 2_000
+    result.covers(old stored, added) and result.nodes.size <= promised.max_tree_nodes
   }
 
   claim if succeeds {

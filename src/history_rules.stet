@@ -30,8 +30,9 @@ pub fn History.changed_only_for(self, before: History, is_own: fn(LinkId) -> Boo
 }
 
 pub fn History.stayed_small_since(self, before: History) -> Bool {
-  @minutes.all_new_values(before.minutes, tree => tree.nodes.size, size => size <= 2_000)
-    and @hours.all_new_values(before.hours, tree => tree.nodes.size, size => size <= 2_000)
+  most = promised.max_tree_nodes
+  @minutes.all_new_values(before.minutes, tree => tree.nodes.size, size => size <= most)
+    and @hours.all_new_values(before.hours, tree => tree.nodes.size, size => size <= most)
 }
 
 pub fn History.stayed_tight_since(self, before: History) -> Bool {
@@ -41,5 +42,6 @@ pub fn History.stayed_tight_since(self, before: History) -> Bool {
 
 // Whether no folded node has over 0.1% of the total, which is what keeps the bounds close.
 fn is_tight(tree: Tree) -> Bool {
-  tree.nodes.all(node => node.block.is_address() or node.bytes <= tree.total / 1_000)
+  most = tree.total / promised.folded_parts
+  tree.nodes.all(node => node.block.is_address() or node.bytes <= most)
 }

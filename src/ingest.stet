@@ -9,6 +9,7 @@ import ./access { Appliance }
 import ./block { Block }
 import ./history { History, stored_resolution }
 import ./links { default_name, unknown_link }
+import ./promised
 import ./query_names { NoQuery }
 import ./state { database }
 import ./tree { Reading, Tree }
@@ -60,7 +61,7 @@ fn post(appliance: Appliance, _: NoQuery, request: Request, posted: Post) -> Res
   database.write(request, appliance.caller, (state, tx) => {
     claim if succeeds { History.record.calls.size == 1 and History.record returned _ }
     claim if fails { identical(state.history, old state.history) }
-    claim if old tx.now - max_late <= posted.time <= old tx.now + 1h
+    claim if old tx.now - max_late <= posted.time <= old tx.now + promised.max_post_lead
         and (old state.links).has(appliance.customer, posted.link) {
       History.record called
     }

@@ -3,6 +3,7 @@ import error
 import json { Json }
 import server/store
 import ./access { Operator }
+import ./promised
 
 // Every customer has this link, whether or not it has a row.
 pub const default_name = "default"
@@ -121,7 +122,7 @@ fn Links.count(self, customer: Str) -> Int {
 // Makes the link, if the customer doesn't have it yet.
 pub fn Links.set_speed(edit self, customer: Str, name: LinkName, speed: Speed) {
   if not @has(customer, name) and @count(customer) >= max_links {
-    fail error.new(422, "A customer may have 20 links at most.", code: "too_many_links")
+    fail error.new(422, "A customer may have {max_links} links at most.", code: "too_many_links")
   }
 
   @speeds.put((customer, name), speed)
@@ -143,5 +144,8 @@ pub fn Links.lost_none_since(self, before: Links) -> Bool {
 }
 
 pub fn Links.stayed_few_since(self, before: Links) -> Bool {
-  @speeds.all_changes(before.speeds, ((customer, _), _, _) => @count(customer) <= 20)
+  @speeds.all_changes(
+    before.speeds,
+    ((customer, _), _, _) => @count(customer) <= promised.max_links,
+  )
 }
