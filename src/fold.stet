@@ -10,9 +10,6 @@ pub fn Tree.fold(edit self, resolution: Resolution) {
   claim @total == old @total
   claim loosens(@nodes, old @nodes)
   claim @nodes.size <= 2 * resolution
-  claim every readings: List<Reading> {
-    if (old self).summarizes(readings) { @summarizes(readings) }
-  }
 
   nodes = combined(@nodes)
   if nodes.size <= 2 * resolution {

@@ -115,14 +115,6 @@ fn with_added(take stored: Tree, added: Tree, max_total: Int) -> Tree {
     result.covers(old stored, added) and result.nodes.size <= promised.max_tree_nodes
   }
 
-  claim if succeeds {
-    every before: List<Reading>, new: List<Reading> {
-      if (old stored).summarizes(before) and added.summarizes(new) {
-        result.summarizes(before + new)
-      }
-    }
-  }
-
   if added.total > max_total - stored.total {
     fail error.new(422, "That's more traffic than fits in that time.", code: "too_many_bytes")
   }

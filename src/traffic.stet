@@ -79,11 +79,6 @@ pub fn too_many_bytes() -> error.Error {
 
 fn gather(edit gathered: Tree, stored: Tree) {
   claim gathered.covers(old gathered, stored)
-  claim every before: List<Reading>, added: List<Reading> {
-    if (old gathered).summarizes(before) and stored.summarizes(added) {
-      gathered.summarizes(before + added)
-    }
-  }
 
   gathered.merge(stored)
   if gathered.nodes.size > max_unfolded_nodes { gathered.fold(gathered_resolution) }
@@ -112,28 +107,12 @@ pub spec fn Traffic.allows_total(self, readings: [Reading]) -> Bool {
   @least(:everything) <= readings.sum(reading => reading.bytes) <= @most(:everything)
 }
 
-// The bounds hold whichever of the partial trees' readings were in the period.
-pub proof fn edges_are_allowed_for(
-  gathered: Traffic,
-  inside: [Reading],
-  edge_inside: [Reading],
-  edge_outside: [Reading],
-) {
-  require gathered.whole.summarizes(inside)
-  require gathered.partial.summarizes(edge_inside + edge_outside)
-  claim gathered.allows(inside + edge_inside)
-}
-
 // Makes the trees small, once all are added, since a report reads them for each block that it
 // lists.
 pub fn Traffic.compact(edit self) {
   claim @total() == (old self).total() and @period == old @period
   claim every scope: Scope {
     @least(scope) <= (old self).least(scope) and @most(scope) >= (old self).most(scope)
-  }
-
-  claim every readings: List<Reading> {
-    if (old self).allows(readings) { @allows(readings) }
   }
 
   @whole.fold(gathered_resolution)

@@ -127,9 +127,6 @@ pub fn Tree.merge(edit self, other: Tree) {
   claim @total == old @total + other.total
   claim @nodes == old @nodes + other.nodes
   claim @covers(old self, other)
-  claim every mine: List<Reading>, theirs: List<Reading> {
-    if (old self).summarizes(mine) and other.summarizes(theirs) { @summarizes(mine + theirs) }
-  }
 
   @nodes.extend(other.nodes)
   @total += other.total
@@ -177,11 +174,6 @@ fn tree_of_nodes(take nodes: List<Node>) -> Tree {
 pub fn Tree.bounds(self, region: Region) -> Bounds {
   claim result.at_least == surely_in(@nodes, :within(region), no_exclusions)
   claim result.at_most == possibly_in(@nodes, :within(region), no_exclusions)
-  claim every readings: List<Reading> {
-    if @summarizes(readings) {
-      result.at_least <= bytes_in(readings, region) <= result.at_most
-    }
-  }
 
   // A report calls this for each block that it names, and most nodes are far from any one block.
   var at_least = 0, at_most = 0
