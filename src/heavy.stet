@@ -98,19 +98,19 @@ fn is_below(child: Block, parent: Block) -> Bool { child != parent and parent.co
 // block, and `straddling` to one that may have only a part.
 data Change { block: Block, inside: Bounds, straddling: Bounds }
 
-// Returns the nodes of both periods in tree order. A partial tree's bytes needn't be in the period
-// at all, so they're no surer inside a region than straddling it.
+// Returns the nodes of both periods in tree order. An unsure node's bytes may be outside the
+// period, or excluded, so they're no surer inside a region than straddling it.
 fn changes_between(earlier: Traffic, later: Traffic) -> List<Change> {
   var changes = List<Change>()
   for (traffic, sign) in [(earlier, -1), (later, 1)] {
-    for (tree, is_whole) in [(traffic.whole, true), (traffic.partial, false)] {
+    for (tree, is_sure) in [(traffic.sure, true), (traffic.unsure, false)] {
       for node in tree.nodes {
         gain = sign * node.bytes
         all = Bounds { at_least: gain, at_most: gain }
         part = Bounds { at_least: min(gain, 0), at_most: max(gain, 0) }
         changes.push(Change {
           block: node.block,
-          inside: if is_whole { all } else { part },
+          inside: if is_sure { all } else { part },
           straddling: part,
         })
       }

@@ -101,10 +101,10 @@ test "where all bounds are exact, no block is maybe heavy" (
 }
 
 // The period has all of the first tree's time, and half of the second's.
-fn cut_traffic(whole: Tree, partial: Tree) -> Traffic {
+fn cut_traffic(whole: Tree, cut: Tree) -> Traffic {
   var gathered = Traffic.new(Period.starting(Moment.epoch(), 90m))
   gathered.add(Period.starting(Moment.epoch(), 1h), whole)
-  gathered.add(Period.starting(Moment.epoch() + 1h, 1h), partial)
+  gathered.add(Period.starting(Moment.epoch() + 1h, 1h), cut)
   gathered
 }
 
@@ -134,14 +134,15 @@ test "a lower bound that's too large to multiply by four is still compared" {
   expect maybe_heavy([("10.0.0.1", half)], [("10.0.0.1", half)], 2 * half) == "[10.0.0.1/32]"
 }
 
-// What was in a period's whole trees and in its partial ones, and how far they were folded.
-data Drawn { whole: Samples, partial: Samples, resolution: Coarse }
+// What was in a period's whole trees and in those that it cuts through, and how far they were
+// folded.
+data Drawn { whole: Samples, cut: Samples, resolution: Coarse }
 
 fn Drawn.traffic(self) -> Traffic {
-  var whole = tree_of(@whole), partial = tree_of(@partial)
+  var whole = tree_of(@whole), cut = tree_of(@cut)
   whole.fold(@resolution)
-  partial.fold(@resolution)
-  cut_traffic(whole, partial)
+  cut.fold(@resolution)
+  cut_traffic(whole, cut)
 }
 
 type Share = Int where 1 <= it <= 40

@@ -5,14 +5,14 @@ import ./period { Period }
 import ./region { Region }
 import ./tree { Bounds, Reading, Scope, Tree, bytes_in }
 
-// A period may begin or end partway through a stored tree's time. Any amount of that tree's traffic
-// may be in the period, so it's kept apart, in `partial`, and counts only toward upper bounds.
-// So do the bytes that may be an excluded block's.
+// `sure` has the bytes that surely count. `unsure` has those that may not, and so count only toward
+// upper bounds. They're from a stored tree whose time the period cuts through, or from a node
+// that's around an excluded block.
 pub type Traffic {
   pub readonly period: Period,
   pub readonly excluded: Exclusions,
-  pub readonly whole: Tree,
-  pub readonly partial: Tree,
+  pub readonly sure: Tree,
+  pub readonly unsure: Tree,
   // The period, widened just enough to cut through no stored tree.
   pub readonly uncut_period: Period,
 }
@@ -27,7 +27,7 @@ pub fn Traffic.new(period: Period, excluded: Exclusions = no_exclusions) -> Traf
   claim result.period == period and result.excluded == excluded and result.allows([])
   claim every scope: Scope { result.least(scope) == 0 and result.most(scope) == 0 }
 
-  Traffic { period, excluded, whole: Tree.empty(), partial: Tree.empty(), uncut_period: period }
+  Traffic { period, excluded, sure: Tree.empty(), unsure: Tree.empty(), uncut_period: period }
 }
 
 // Adds a stored tree whose time, `stored_for`, overlaps the period.
@@ -63,13 +63,13 @@ pub fn Traffic.add(edit self, stored_for: Period, stored: Tree) {
 }
 
 fn Traffic.add_remainder(edit self, stored_for: Period, sure: Tree, unsure: Tree) {
-  if sure.total + unsure.total > Int.max_value() - @whole.total - @partial.total {
+  if sure.total + unsure.total > Int.max_value() - @sure.total - @unsure.total {
     fail too_many_bytes()
   }
 
-  edit gathered = if @period.contains(stored_for) { @whole } else { @partial }
+  edit gathered = if @period.contains(stored_for) { @sure } else { @unsure }
   gather(edit gathered, sure)
-  gather(edit @partial, unsure)
+  gather(edit @unsure, unsure)
   @uncut_period = @uncut_period.spanning(stored_for)
 }
 
@@ -84,16 +84,16 @@ fn gather(edit gathered: Tree, stored: Tree) {
   if gathered.nodes.size > max_unfolded_nodes { gathered.fold(gathered_resolution) }
 }
 
-pub spec fn Traffic.least(self, scope: Scope) -> Int { @whole.least(scope, no_exclusions) }
+pub spec fn Traffic.least(self, scope: Scope) -> Int { @sure.least(scope, no_exclusions) }
 
 pub spec fn Traffic.most(self, scope: Scope) -> Int {
-  @whole.most(scope, no_exclusions) + @partial.most(scope, no_exclusions)
+  @sure.most(scope, no_exclusions) + @unsure.most(scope, no_exclusions)
 }
 
 pub fn Traffic.total(self) -> Bounds {
   claim result.at_least == @least(:everything) and result.at_most == @most(:everything)
 
-  Bounds { at_least: @whole.total, at_most: @whole.total + @partial.total }
+  Bounds { at_least: @sure.total, at_most: @sure.total + @unsure.total }
 }
 
 // Whether the bounds hold of these readings, for every region.
@@ -115,8 +115,8 @@ pub fn Traffic.compact(edit self) {
     @least(scope) <= (old self).least(scope) and @most(scope) >= (old self).most(scope)
   }
 
-  @whole.fold(gathered_resolution)
-  @partial.fold(gathered_resolution)
+  @sure.fold(gathered_resolution)
+  @unsure.fold(gathered_resolution)
 }
 
 pub fn Traffic.bounds(self, region: Region) -> Bounds {
@@ -126,8 +126,8 @@ pub fn Traffic.bounds(self, region: Region) -> Bounds {
     }
   }
 
-  whole = @whole.bounds(region)
-  Bounds { at_least: whole.at_least, at_most: whole.at_most + @partial.bounds(region).at_most }
+  sure = @sure.bounds(region)
+  Bounds { at_least: sure.at_least, at_most: sure.at_most + @unsure.bounds(region).at_most }
 }
 
 // How many more bytes a region had in the later period than in the earlier.

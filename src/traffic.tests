@@ -11,12 +11,12 @@ test "a long period is folded as it's gathered, and keeps its total and its boun
     })
 
     gathered.add(hour(number), Tree.of(readings))
-    expect gathered.whole.nodes.size <= max_unfolded_nodes
+    expect gathered.sure.nodes.size <= max_unfolded_nodes
   }
 
   gathered.compact()
   expect gathered.total() == Bounds { at_least: 60_000, at_most: 60_000 }
-  expect gathered.whole.nodes.all(node => node.bytes <= 60_000 / 1_000)
+  expect gathered.sure.nodes.all(node => node.bytes <= 60_000 / 1_000)
   bounds = gathered.bounds(Region { block: block_at("0.0.16.0/20") })
   expect 4_000 <= bounds.at_least <= 4_096 <= bounds.at_most <= 4_200
 }
