@@ -1,9 +1,10 @@
 // Finds the most specific blocks that are heavy, or that grew. A heavy block is one that grew from
 // no traffic at all, so one search does both.
 import ./block { Block, common_parent }
+import ./posted { bytes_in }
 import ./region { Region }
 import ./traffic { Traffic, growth }
-import ./tree { Bounds, Reading, bytes_in }
+import ./tree { Bounds, Reading }
 
 // Returns the blocks that surely gained at least `threshold` bytes from `earlier` to `later`, even
 // without the listed blocks inside them, which are their holes. The largest such gain comes first.

@@ -11,11 +11,13 @@ import ./exclusions { Exclusions }
 import ./links { LinkId, Source, link_id }
 import ./loads { Loads, post_is_in_the_loads }
 import ./period { Period }
-import ./posted { Posted, Question, answer_after_post, as_posted, readings_in, true_answer }
+import ./posted {
+  Posted, Question, Scope, answer_after_post, as_posted, readings_in, remaining, true_answer,
+}
 import ./promised
 import ./region { Region }
 import ./traffic { Traffic, too_many_bytes }
-import ./tree { Bytes, Reading, Scope, Tree, remaining, true_bytes_in }
+import ./tree { Bytes, Reading, Tree }
 
 // A stored tree has at most twice this many nodes.
 pub const stored_resolution = 1_000

@@ -2,7 +2,41 @@
 import ./exclusions { Exclusions, no_exclusions }
 import ./links { LinkId, Source }
 import ./period { Period, minute_number }
-import ./tree { Reading, Scope, remaining, true_bytes_in }
+import ./region { Region }
+import ./tree { Reading }
+
+// First come the figures for some readings, then those for a period of a log, and last those for a
+// link's minutes.
+
+// The region's true traffic, if these are all the readings.
+pub spec fn bytes_in(readings: [Reading], region: Region) -> Int {
+  readings.sum(reading => if region.has(reading.address) { reading.bytes } else { 0 })
+}
+
+pub spec fn remaining(readings: [Reading], excluded: Exclusions) -> [Reading] {
+  claim result.size <= readings.size
+  claim if excluded.blocks.is_empty() { result == readings }
+
+  readings.filter(reading => excluded.leaves(reading.address))
+}
+
+// What a figure counts. No one region has both families, so a total is a case of its own.
+pub type Scope = everything | within(Region)
+
+pub spec fn true_bytes_in(readings: [Reading], scope: Scope) -> Int {
+  match scope {
+    :everything => readings.sum(reading => reading.bytes)
+    :within(region) => bytes_in(readings, region)
+  }
+}
+
+pub proof fn nothing_remains_in(readings: [Reading], excluded: Exclusions, region: Region) {
+  about bytes_in(remaining(readings, excluded), region)
+
+  require excluded.contains(region.block)
+
+  claim bytes_in(remaining(readings, excluded), region) == 0
+}
 
 // One count from a post that was saved. A list of all of them is called a log.
 pub data Posted { link: LinkId, time: Moment, reading: Reading }

@@ -13,11 +13,11 @@ import ./history { History, others_change_no_traffic }
 import ./links { Source }
 import ./long_reads { read_report, report_limits }
 import ./period { Period }
-import ./posted { Posted, Question, readings_in }
+import ./posted { Posted, Question, bytes_in, readings_in, remaining, true_bytes_in }
 import ./query_names { OnlyNamesOf }
 import ./region { Region }
 import ./traffic { Traffic, growth }
-import ./tree { Bounds, Reading, bytes_in, remaining, true_bytes_in }
+import ./tree { Bounds, Reading }
 
 pub fn add_routes(edit router: http.Router<Text>) {
   router.with(report_limits, group => {

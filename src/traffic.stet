@@ -2,8 +2,9 @@
 import error
 import ./exclusions { Exclusions, no_exclusions }
 import ./period { Period }
+import ./posted { Scope, bytes_in }
 import ./region { Region }
-import ./tree { Bounds, Reading, Scope, Tree, bytes_in }
+import ./tree { Bounds, Reading, Tree }
 
 // `sure` has the bytes that surely count. `unsure` has those that may not, and so count only toward
 // upper bounds. They're from a stored tree whose time the period cuts through, or from a node

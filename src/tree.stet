@@ -7,6 +7,7 @@ import json { Json }
 import server/store
 import ./block { Block, common_parent }
 import ./exclusions { Exclusions, no_exclusions }
+import ./posted { Scope, remaining, true_bytes_in }
 import ./region { Region }
 
 pub type Bytes = Int where it >= 0
@@ -26,36 +27,6 @@ pub type Tree { pub readonly nodes: List<Node>, pub readonly total: Bytes }
   claim @total == @nodes.sum(node => node.bytes)
 
 pub Tree is store.Row
-
-// The region's true traffic, if these are all the readings.
-pub spec fn bytes_in(readings: [Reading], region: Region) -> Int {
-  readings.sum(reading => if region.has(reading.address) { reading.bytes } else { 0 })
-}
-
-pub spec fn remaining(readings: [Reading], excluded: Exclusions) -> [Reading] {
-  claim result.size <= readings.size
-  claim if excluded.blocks.is_empty() { result == readings }
-
-  readings.filter(reading => excluded.leaves(reading.address))
-}
-
-// What a figure counts. No one region has both families, so a total is a case of its own.
-pub type Scope = everything | within(Region)
-
-pub spec fn true_bytes_in(readings: [Reading], scope: Scope) -> Int {
-  match scope {
-    :everything => readings.sum(reading => reading.bytes)
-    :within(region) => bytes_in(readings, region)
-  }
-}
-
-pub proof fn nothing_remains_in(readings: [Reading], excluded: Exclusions, region: Region) {
-  about bytes_in(remaining(readings, excluded), region)
-
-  require excluded.contains(region.block)
-
-  claim bytes_in(remaining(readings, excluded), region) == 0
-}
 
 // Whether all of a node's bytes count toward a figure, wherever in its block they came from.
 spec fn surely_counts(block: Block, scope: Scope, excluded: Exclusions) -> Bool {
