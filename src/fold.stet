@@ -72,14 +72,14 @@ fn fold_family(nodes: [Node], limit: Bytes) -> List<Node> {
 fn fold_branch(nodes: [Node], limit: Bytes, edit settled: List<Node>) -> Node? {
   require not nodes.is_empty()
   claim terminates
-  claim weight(settled) + weight(listed(result)) == weight(old settled) + weight(nodes)
+  claim weight(settled) + weight(as_list(result)) == weight(old settled) + weight(nodes)
   claim every scope: Scope, excluded: Exclusions {
-    surely_in(settled, scope, excluded) + surely_in(listed(result), scope, excluded)
+    surely_in(settled, scope, excluded) + surely_in(as_list(result), scope, excluded)
       <= surely_in(old settled, scope, excluded) + surely_in(nodes, scope, excluded)
   }
 
   claim every scope: Scope, excluded: Exclusions {
-    possibly_in(settled, scope, excluded) + possibly_in(listed(result), scope, excluded)
+    possibly_in(settled, scope, excluded) + possibly_in(as_list(result), scope, excluded)
       >= possibly_in(old settled, scope, excluded) + possibly_in(nodes, scope, excluded)
   }
 
@@ -120,7 +120,7 @@ fn joined(a: Node, b: Node) -> Node {
   Node { block: common_parent(a.block, b.block), bytes: a.bytes + b.bytes }
 }
 
-spec fn listed(node: Node?) -> [Node] {
+spec fn as_list(node: Node?) -> [Node] {
   if node is some(found) { [found] } else { [] }
 }
 

@@ -6,9 +6,10 @@ import ./region { Region }
 import ./traffic { Traffic, growth }
 import ./tree { Bounds, Reading }
 
-// Returns the blocks that surely gained at least `threshold` bytes from `earlier` to `later`, even
-// without the listed blocks inside them, which are their holes. The largest such gain comes first.
-pub fn listed_blocks(earlier: Traffic, later: Traffic, threshold: Int) -> List<Region> {
+// Returns a report's `blocks`, which surely gained at least `threshold` bytes from `earlier` to
+// `later`, even without the others inside them, which are their holes. The largest such gain comes
+// first.
+pub fn find_blocks(earlier: Traffic, later: Traffic, threshold: Int) -> List<Region> {
   require threshold > 0
   claim every before: List<Reading>, after: List<Reading> {
     if earlier.allows(before) and later.allows(after) {
@@ -18,24 +19,24 @@ pub fn listed_blocks(earlier: Traffic, later: Traffic, threshold: Int) -> List<R
 
   claim holes_are_children(result, [])
 
-  blocks = proposed(earlier, later, (_, gain) => gain.at_least >= threshold)
-  listed = blocks.map(block => without_children(block, blocks))
+  found = proposed(earlier, later, (_, gain) => gain.at_least >= threshold)
+  blocks = found.map(block => without_children(block, found))
 
   // The search isn't proved, so its answer is checked against the bounds, which are.
-  for rest in listed {
+  for rest in blocks {
     if growth(earlier, later, rest).at_least < threshold { panic("a listed block qualifies") }
   }
 
-  listed
+  blocks
 }
 
-// Returns the other blocks that may have gained `threshold` bytes, in the same order. Their holes
-// are the blocks of either list that are inside them.
-pub fn maybe_blocks(
+// Returns its `maybe`, which are the other blocks that may have gained `threshold` bytes, in the
+// same order. Their holes are the blocks of either list that are inside them.
+pub fn find_maybe(
   earlier: Traffic,
   later: Traffic,
   threshold: Int,
-  listed: [Region],
+  blocks: [Region],
 ) -> List<Region> {
   require threshold > 0
   claim every before: List<Reading>, after: List<Reading> {
@@ -46,15 +47,18 @@ pub fn maybe_blocks(
     }
   }
 
-  claim holes_are_children(result, listed)
-  claim share_no_block(result, listed)
+  claim holes_are_children(result, blocks)
+  claim share_no_block(result, blocks)
 
-  sure = listed.map(rest => rest.block)
-  blocks = proposed(earlier, later, (block, gain) => sure.has(block) or may_reach(gain, threshold))
-    .filter(block => not sure.has(block))
-  either = sure + blocks
-  maybe = blocks.map(block => without_children(block, either))
-  prove every i, block in blocks { maybe[i].block == block }
+  in_blocks = blocks.map(rest => rest.block)
+  found = proposed(
+    earlier,
+    later,
+    (block, gain) => in_blocks.has(block) or may_reach(gain, threshold),
+  ).filter(block => not in_blocks.has(block))
+  in_either = in_blocks + found
+  maybe = found.map(block => without_children(block, in_either))
+  prove every i, block in found { maybe[i].block == block }
 
   for rest in maybe {
     if not may_reach(growth(earlier, later, rest), threshold) { panic("a maybe block qualifies") }
@@ -69,24 +73,24 @@ fn may_reach(gain: Bounds, threshold: Int) -> Bool {
   gain.at_most >= threshold and 4 * i128(gain.at_least) >= threshold
 }
 
-// Whether each region's holes are just the blocks of `listed` and `others` that are inside its own.
-pub spec fn holes_are_children(listed: [Region], others: [Region]) -> Bool {
-  every parent in listed {
-    every child in listed + others {
+// Whether each region's holes are just the blocks of `list` and `others` that are inside its own.
+pub spec fn holes_are_children(list: [Region], others: [Region]) -> Bool {
+  every parent in list {
+    every child in list + others {
       if is_below(child.block, parent.block) { parent.holes.has(child.block) }
     }
       and every hole in parent.holes {
-        is_below(hole, parent.block) and (names(listed, hole) or names(others, hole))
+        is_below(hole, parent.block) and (names(list, hole) or names(others, hole))
       }
   }
 }
 
-spec fn names(listed: [Region], block: Block) -> Bool {
-  any rest in listed { rest.block == block }
+spec fn names(list: [Region], block: Block) -> Bool {
+  any rest in list { rest.block == block }
 }
 
-pub spec fn share_no_block(listed: [Region], others: [Region]) -> Bool {
-  every rest in listed { not names(others, rest.block) }
+pub spec fn share_no_block(list: [Region], others: [Region]) -> Bool {
+  every rest in list { not names(others, rest.block) }
 }
 
 fn without_children(block: Block, named: [Block]) -> Region {
@@ -143,8 +147,8 @@ fn plus(a: Bounds, b: Bounds) -> Bounds {
   Bounds { at_least: a.at_least + b.at_least, at_most: a.at_most + b.at_most }
 }
 
-// What a branch passes up: the net gain of its nodes that no listed block accounts for.
-data Unlisted { gain: Bounds = no_gain, has_listed_block: Bool = false }
+// What a branch passes up: the net gain of its nodes that no found block accounts for.
+data Leftover { gain: Bounds = no_gain, has_found_block: Bool = false }
 
 // Searches a branch from its leaves up. `above` is the gain of the nodes above it, any of which may
 // be this branch's. It tries only the blocks that have a node or a fork, since any other has the
@@ -154,8 +158,8 @@ fn search(
   above: Bounds,
   edit found: List<Found>,
   qualifies: fn(Block, Bounds) -> Bool,
-) -> Unlisted {
-  if changes.is_empty() { return Unlisted {} }
+) -> Leftover {
+  if changes.is_empty() { return Leftover {} }
 
   block = common_parent(changes[0].block, changes[changes.size - 1].block)
   own = changes[..changes.partition_point(change => change.block == block)]
@@ -172,12 +176,12 @@ fn search(
   left = search(below[..middle], plus(above, straddling), edit found, qualifies)
   right = search(below[middle..], plus(above, straddling), edit found, qualifies)
 
-  // Bytes that were folded into this node may be a listed child's.
-  has_listed_block = left.has_listed_block or right.has_listed_block
-  gain = plus(plus(left.gain, right.gain), if has_listed_block { straddling } else { inside })
+  // Bytes that were folded into this node may be a found child's.
+  has_found_block = left.has_found_block or right.has_found_block
+  gain = plus(plus(left.gain, right.gain), if has_found_block { straddling } else { inside })
   bounds = plus(gain, above)
-  if not qualifies(block, bounds) { return Unlisted { gain, has_listed_block } }
+  if not qualifies(block, bounds) { return Leftover { gain, has_found_block } }
 
   found.push(Found { block, gain: bounds.at_least })
-  Unlisted { has_listed_block: true }
+  Leftover { has_found_block: true }
 }

@@ -11,7 +11,7 @@ fn traffic_in(tree: Tree) -> Traffic {
 }
 
 fn found_in(earlier: Tree, later: Tree, threshold: Int) -> List<addr.Net> {
-  listed_blocks(traffic_in(earlier), traffic_in(later), threshold).map(rest => rest.block.net())
+  find_blocks(traffic_in(earlier), traffic_in(later), threshold).map(rest => rest.block.net())
 }
 
 fn heavy(counts: [(Str, Int)], threshold: Int) -> Text {
@@ -88,7 +88,7 @@ test "after folding, each listed block truly qualifies, and none that surely doe
 }
 
 fn maybe_between(earlier: Traffic, later: Traffic, threshold: Int) -> List<Region> {
-  maybe_blocks(earlier, later, threshold, listed_blocks(earlier, later, threshold))
+  find_maybe(earlier, later, threshold, find_blocks(earlier, later, threshold))
 }
 
 test "where all bounds are exact, no block is maybe heavy" (
@@ -123,7 +123,7 @@ test "a block may be heavy by a neighbor that's only in a tree that the period c
   expect maybe_heavy([("10.0.0.1", 3)], [("10.0.0.2", 7)], 10) == "[10.0.0.0/30]"
 }
 
-test "a sure block is subtracted whole from those above it, even if it has a maybe block inside" {
+test "an entry of blocks is subtracted whole from those above it, even if it has a maybe block inside" {
   whole = [("10.0.0.1", 6), ("10.0.0.2", 4), ("10.0.0.200", 1)]
   expect heavy(whole, 10) == "[10.0.0.0/30]"
   expect maybe_heavy(whole, [("10.0.0.1", 4), ("10.0.0.200", 6)], 10) == "[10.0.0.1/32]"
@@ -156,15 +156,15 @@ test "with folded and cut trees, both lists are the ones that their definitions 
   threshold = later.total().at_most * share / 100 + 1
   prefixes = all_prefixes(after.whole).map(prefix => Block.of_net(prefix))
 
-  var sure = List<Region>(), maybe = List<Region>()
+  var blocks = List<Region>(), maybe = List<Region>()
   for block in prefixes {
-    rest = Region { block, holes: sure.map(it => it.block).filter(it => block.contains(it)) }
+    rest = Region { block, holes: blocks.map(it => it.block).filter(it => block.contains(it)) }
     if growth(earlier, later, rest).at_least >= threshold {
-      sure.push(rest)
+      blocks.push(rest)
       continue
     }
 
-    holes = (sure + maybe).map(it => it.block).filter(it => block.contains(it))
+    holes = (blocks + maybe).map(it => it.block).filter(it => block.contains(it))
     gain = growth(earlier, later, Region { block, holes })
     if gain.at_most >= threshold and 4 * gain.at_least >= threshold {
       maybe.push(Region { block, holes })
@@ -172,7 +172,7 @@ test "with folded and cut trees, both lists are the ones that their definitions 
   }
 
   for (expected, found) in [
-    (sure, listed_blocks(earlier, later, threshold)),
+    (blocks, find_blocks(earlier, later, threshold)),
     (maybe, maybe_between(earlier, later, threshold)),
   ] {
     in_order =

@@ -262,8 +262,8 @@ fn heavy_report(history: History, source: Source, query: HeavyQuery) -> HeavyRep
   period = checked_period(query.from, query.to)
   traffic = history.traffic(source, period, query.exclude)
   threshold = threshold_for(query.percent, traffic.total())
-  regions = heavy.listed_blocks(Traffic.new(period), traffic, threshold)
-  maybe_regions = heavy.maybe_blocks(Traffic.new(period), traffic, threshold, regions)
+  regions = heavy.find_blocks(Traffic.new(period), traffic, threshold)
+  maybe_regions = heavy.find_maybe(Traffic.new(period), traffic, threshold, regions)
   HeavyReply {
     link: query.link,
     excluded: query.exclude.nets(),
@@ -392,8 +392,8 @@ fn growth_report(history: History, source: Source, query: GrowthQuery) -> Growth
   earlier = history.traffic(source, before, query.exclude)
   later = history.traffic(source, after, query.exclude)
   threshold = threshold_for(query.percent, later.total())
-  regions = heavy.listed_blocks(earlier, later, threshold)
-  maybe_regions = heavy.maybe_blocks(earlier, later, threshold, regions)
+  regions = heavy.find_blocks(earlier, later, threshold)
+  maybe_regions = heavy.find_maybe(earlier, later, threshold, regions)
   GrowthReply {
     link: query.link,
     excluded: query.exclude.nets(),

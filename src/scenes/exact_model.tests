@@ -64,9 +64,9 @@ fn expected_bounds(stored: [Stored], span: Span, counts: fn(addr.Addr) -> Bool) 
   (at_least, at_most)
 }
 
-fn is_in_rest(address: addr.Addr, block: addr.Net, listed: [addr.Net]) -> Bool {
+fn is_in_rest(address: addr.Addr, block: addr.Net, subtracted: [addr.Net]) -> Bool {
   block.contains(address)
-    and not listed.any(it => it != block and block.contains_net(it) and it.contains(address))
+    and not subtracted.any(it => it != block and block.contains_net(it) and it.contains(address))
 }
 
 fn difference(after: (Int, Int), before: (Int, Int)) -> (Int, Int) {
@@ -79,23 +79,23 @@ const candidates: List<Text> = [
 ]
 
 fn expected_blocks(threshold: Int, gain: fn(addr.Net, [addr.Net]) -> Int) -> Set<addr.Net> {
-  var listed = List<addr.Net>()
+  var blocks = List<addr.Net>()
   for block in candidates.map(text => samples.net(text)) {
-    if gain(block, listed) >= threshold { listed.push(block) }
+    if gain(block, blocks) >= threshold { blocks.push(block) }
   }
 
-  Set.of(listed)
+  Set.of(blocks)
 }
 
 fn expected_maybe(
   threshold: Int,
-  listed: [addr.Net],
+  blocks: [addr.Net],
   gain: fn(addr.Net, [addr.Net]) -> (Int, Int),
 ) -> Set<addr.Net> {
   var maybe = List<addr.Net>()
   for block in candidates.map(text => samples.net(text)) {
-    (at_least, at_most) = gain(block, listed + maybe)
-    if not listed.has(block) and at_most >= threshold and 4 * at_least >= threshold {
+    (at_least, at_most) = gain(block, blocks + maybe)
+    if not blocks.has(block) and at_most >= threshold and 4 * at_least >= threshold {
       maybe.push(block)
     }
   }
@@ -110,12 +110,12 @@ fn check_heavy_is_exact(site: Site, stored: [Stored], span: Span, filters: [Text
   threshold = max(total.1.ceil_div(4), 1)
   expect bounds_at(reply, "period.total") == total and reply.int_at("threshold") == threshold
 
-  (listed, maybe) = (nets_in(reply, "blocks"), nets_in(reply, "maybe"))
-  expect Set.of(listed) == expected_blocks(threshold, (block, others) => {
+  (blocks, maybe) = (nets_in(reply, "blocks"), nets_in(reply, "maybe"))
+  expect Set.of(blocks) == expected_blocks(threshold, (block, others) => {
     expected_bounds(stored, span, it => is_in_rest(it, block, others)).0
   })
 
-  expect Set.of(maybe) == expected_maybe(threshold, listed, (block, others) => {
+  expect Set.of(maybe) == expected_maybe(threshold, blocks, (block, others) => {
     expected_bounds(stored, span, it => is_in_rest(it, block, others))
   })
 
@@ -135,11 +135,11 @@ fn expected_growth(
   before: Span,
   after: Span,
   block: addr.Net,
-  listed: [addr.Net],
+  subtracted: [addr.Net],
 ) -> (Int, Int) {
   difference(
-    expected_bounds(stored, after, it => is_in_rest(it, block, listed)),
-    expected_bounds(stored, before, it => is_in_rest(it, block, listed)),
+    expected_bounds(stored, after, it => is_in_rest(it, block, subtracted)),
+    expected_bounds(stored, before, it => is_in_rest(it, block, subtracted)),
   )
 }
 
@@ -150,12 +150,12 @@ fn check_growth_is_exact(site: Site, stored: [Stored], before: Span, after: Span
   expect bounds_at(reply, "after.total") == total and reply.int_at("threshold") == threshold
   expect bounds_at(reply, "before.total") == expected_bounds(stored, before, _ => true)
 
-  (listed, maybe) = (nets_in(reply, "blocks"), nets_in(reply, "maybe"))
-  expect Set.of(listed) == expected_blocks(threshold, (block, others) => {
+  (blocks, maybe) = (nets_in(reply, "blocks"), nets_in(reply, "maybe"))
+  expect Set.of(blocks) == expected_blocks(threshold, (block, others) => {
     expected_growth(stored, before, after, block, others).0
   })
 
-  expect Set.of(maybe) == expected_maybe(threshold, listed, (block, others) => {
+  expect Set.of(maybe) == expected_maybe(threshold, blocks, (block, others) => {
     expected_growth(stored, before, after, block, others)
   })
 

@@ -242,6 +242,6 @@ pub fn nets_in(reply: Reply, list: Str) -> List<addr.Net> {
 
 // Each of a report's lists, with the blocks that count as its entries' children.
 pub fn subtracted_by_list(reply: Reply) -> List<(Text, List<addr.Net>)> {
-  listed = nets_in(reply, "blocks")
-  [("blocks", listed), ("maybe", listed + nets_in(reply, "maybe"))]
+  blocks = nets_in(reply, "blocks")
+  [("blocks", blocks), ("maybe", blocks + nets_in(reply, "maybe"))]
 }
