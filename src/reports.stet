@@ -2,15 +2,16 @@
 // each handler only passes its inputs to a function whose claims are about the whole reply.
 import addr
 import error
+import format { Flat }
 import json { Json }
 import server/http { Request }
 import server/verbs { Verbs }
 import ./access { Operator }
 import ./block { Block }
 import ./exclusions { Exclusions, no_exclusions }
-import ./heavy
 import ./history { History, others_change_no_traffic }
 import ./links { Source }
+import ./listing { Listing, listing_of }
 import ./long_reads { read_report, report_limits }
 import ./period { Period }
 import ./posted { Posted, Question, bytes_in, readings_in, remaining, true_bytes_in }
@@ -185,21 +186,12 @@ HeavyQuery is http.Query { null_is_none = false }
 
 data HeavyBlock is Json { block: addr.Net, bytes: Bounds, without_children: Bounds }
 
-// `regions` and `maybe_regions` have each entry's block less its children, for claims to name.
-data HeavyReply {
+data HeavyReply is Json {
   link: Text?,
   excluded: List<addr.Net>?,
   period: PeriodReply,
   threshold: Int,
-  blocks: List<HeavyBlock>,
-  maybe: List<HeavyBlock>,
-  regions: ProofOnly<List<Region>> = proof_only([]),
-  maybe_regions: ProofOnly<List<Region>> = proof_only([]),
-}
-
-HeavyReply is Json {
-  skip regions
-  skip maybe_regions
+  listing: Flat<Listing<HeavyBlock>>,
 }
 
 spec fn HeavyBlock.is_true_of(self, rest: Region, readings: [Reading]) -> Bool {
@@ -207,54 +199,22 @@ spec fn HeavyBlock.is_true_of(self, rest: Region, readings: [Reading]) -> Bool {
     and @without_children.has(bytes_in(readings, rest))
 }
 
-// Whether the list has no excluded block, and no block inside one.
-spec fn names_none_of(listed: [Region], excluded: Exclusions) -> Bool {
-  every rest in listed {
-    every block in excluded.blocks { not block.contains(rest.block) }
-  }
-}
-
 fn heavy_report(history: History, source: Source, query: HeavyQuery) -> HeavyReply {
   spec asked = Period { from: query.from, to: query.to }
   claim succeeds == is_answerable(history, source, asked, query.exclude)
   claim if succeeds { result.period.has_total_of(history, source, query.exclude) }
-  claim if succeeds {
-    heavy.holes_are_children(result.regions, [])
-      and result.blocks.size == result.regions.size
-      and every i, rest in result.regions { result.blocks[i].block == rest.block.net() }
-  }
-
-  claim if succeeds {
-    heavy.holes_are_children(result.maybe_regions, result.regions)
-      and heavy.share_no_block(result.maybe_regions, result.regions)
-      and result.maybe.size == result.maybe_regions.size
-      and every i, rest in result.maybe_regions { result.maybe[i].block == rest.block.net() }
-  }
-
-  claim if succeeds {
-    every log: List<Posted> {
-      if history.accounts_for(log) {
-        names_none_of(result.regions, query.exclude)
-          and names_none_of(result.maybe_regions, query.exclude)
-      }
-    }
-  }
-
+  claim if succeeds { result.listing.value.is_well_formed(entry => entry.block) }
   claim if succeeds {
     every log: List<Posted> {
       readings = remaining(readings_in(log, source, asked), query.exclude)
+      listing = result.listing.value
       if history.accounts_for(log) {
         result.period.is_true_of(asked, readings)
           and result.threshold * 10_000
             >= true_bytes_in(readings, :everything) * query.percent.units
-          and every i, rest in result.regions {
-            result.blocks[i].is_true_of(rest, readings)
-              and bytes_in(readings, rest) >= result.threshold
-          }
-          and every i, rest in result.maybe_regions {
-            result.maybe[i].is_true_of(rest, readings)
-              and 4 * bytes_in(readings, rest) >= result.threshold
-          }
+          and listing.each_entry((entry, rest) => entry.is_true_of(rest, readings))
+          and listing.qualifies([], readings, result.threshold)
+          and listing.names_none_of(query.exclude)
       }
     }
   }
@@ -262,17 +222,13 @@ fn heavy_report(history: History, source: Source, query: HeavyQuery) -> HeavyRep
   period = checked_period(query.from, query.to)
   traffic = history.traffic(source, period, query.exclude)
   threshold = threshold_for(query.percent, traffic.total())
-  regions = heavy.find_blocks(Traffic.new(period), traffic, threshold)
-  maybe_regions = heavy.find_maybe(Traffic.new(period), traffic, threshold, regions)
+  listing = listing_of(Traffic.new(period), traffic, threshold, rest => heavy_block(traffic, rest))
   HeavyReply {
     link: query.link,
     excluded: query.exclude.nets(),
     period: period_reply(traffic),
     threshold,
-    blocks: regions.map(rest => heavy_block(traffic, rest)),
-    maybe: maybe_regions.map(rest => heavy_block(traffic, rest)),
-    regions: proof_only(regions),
-    maybe_regions: proof_only(maybe_regions),
+    listing: Flat(listing),
   }
 }
 
@@ -317,21 +273,13 @@ spec fn GrownBlock.is_true_of(self, rest: Region, before: [Reading], after: [Rea
     and @growth_without_children.has(bytes_in(after, rest) - bytes_in(before, rest))
 }
 
-data GrowthReply {
+data GrowthReply is Json {
   link: Text?,
   excluded: List<addr.Net>?,
   before: PeriodReply,
   after: PeriodReply,
   threshold: Int,
-  blocks: List<GrownBlock>,
-  maybe: List<GrownBlock>,
-  regions: ProofOnly<List<Region>> = proof_only([]),
-  maybe_regions: ProofOnly<List<Region>> = proof_only([]),
-}
-
-GrowthReply is Json {
-  skip regions
-  skip maybe_regions
+  listing: Flat<Listing<GrownBlock>>,
 }
 
 fn growth_report(history: History, source: Source, query: GrowthQuery) -> GrowthReply {
@@ -345,44 +293,19 @@ fn growth_report(history: History, source: Source, query: GrowthQuery) -> Growth
       and result.after.has_total_of(history, source, query.exclude)
   }
 
-  claim if succeeds {
-    heavy.holes_are_children(result.regions, [])
-      and result.blocks.size == result.regions.size
-      and every i, rest in result.regions { result.blocks[i].block == rest.block.net() }
-  }
-
-  claim if succeeds {
-    heavy.holes_are_children(result.maybe_regions, result.regions)
-      and heavy.share_no_block(result.maybe_regions, result.regions)
-      and result.maybe.size == result.maybe_regions.size
-      and every i, rest in result.maybe_regions { result.maybe[i].block == rest.block.net() }
-  }
-
-  claim if succeeds {
-    every log: List<Posted> {
-      if history.accounts_for(log) {
-        names_none_of(result.regions, query.exclude)
-          and names_none_of(result.maybe_regions, query.exclude)
-      }
-    }
-  }
-
+  claim if succeeds { result.listing.value.is_well_formed(entry => entry.block) }
   claim if succeeds {
     every log: List<Posted> {
       was = remaining(readings_in(log, source, first), query.exclude)
       now = remaining(readings_in(log, source, second), query.exclude)
+      listing = result.listing.value
       if history.accounts_for(log) {
         result.before.is_true_of(first, was)
           and result.after.is_true_of(second, now)
           and result.threshold * 10_000 >= true_bytes_in(now, :everything) * query.percent.units
-          and every i, rest in result.regions {
-            result.blocks[i].is_true_of(rest, was, now)
-              and bytes_in(now, rest) - bytes_in(was, rest) >= result.threshold
-          }
-          and every i, rest in result.maybe_regions {
-            result.maybe[i].is_true_of(rest, was, now)
-              and 4 * (bytes_in(now, rest) - bytes_in(was, rest)) >= result.threshold
-          }
+          and listing.each_entry((entry, rest) => entry.is_true_of(rest, was, now))
+          and listing.qualifies(was, now, result.threshold)
+          and listing.names_none_of(query.exclude)
       }
     }
   }
@@ -392,18 +315,14 @@ fn growth_report(history: History, source: Source, query: GrowthQuery) -> Growth
   earlier = history.traffic(source, before, query.exclude)
   later = history.traffic(source, after, query.exclude)
   threshold = threshold_for(query.percent, later.total())
-  regions = heavy.find_blocks(earlier, later, threshold)
-  maybe_regions = heavy.find_maybe(earlier, later, threshold, regions)
+  listing = listing_of(earlier, later, threshold, rest => grown_block(earlier, later, rest))
   GrowthReply {
     link: query.link,
     excluded: query.exclude.nets(),
     before: period_reply(earlier),
     after: period_reply(later),
     threshold,
-    blocks: regions.map(rest => grown_block(earlier, later, rest)),
-    maybe: maybe_regions.map(rest => grown_block(earlier, later, rest)),
-    regions: proof_only(regions),
-    maybe_regions: proof_only(maybe_regions),
+    listing: Flat(listing),
   }
 }
 
@@ -509,7 +428,7 @@ pub fn growth_report_is_private(
 
   // Without this step, the next one takes a long search.
   prove if first is :replied(a) and second is :replied(b) {
-    identical(a.regions, b.regions) and identical(a.maybe_regions, b.maybe_regions)
+    identical(a.listing.value.behind, b.listing.value.behind)
   }
 
   prove if first is :replied(_) { identical(first, second) }
