@@ -61,6 +61,8 @@ pub proof fn others_change_no_traffic(
   period: Period,
   excluded: Exclusions,
 ) {
+  about one.is_same_for(other, source), one.gathered(source, period, excluded)
+
   require one.is_same_for(other, source)
 
   spec total = Question { source, period, scope: :everything, excluded }
