@@ -8,7 +8,7 @@ import json { Json }
 import random
 import tasks
 import web
-import ../test/largest { Bounds, Count, Post, Receipt, add_customer, days_ago, exactly, start }
+import ../test/built_server { Bounds, Count, Post, add_customer, days_ago, exactly, send, start }
 
 data Totaled is Json { total: Bounds }
 data Report is Json { period: Totaled?, before: Totaled?, after: Totaled? }
@@ -25,8 +25,7 @@ fn post_year(appliance: web.Client, links: [Text], from: Moment) -> Int {
       })
 
       bytes += counts.sum(count => count.bytes)
-      post = Post { time: "{from + 1h * hour}", counts, link }
-      _ = appliance.post_json<Receipt>("/traffic", json.encode(post))
+      send(appliance, Post { time: from + 1h * hour, counts, link })
     }
 
     bytes
@@ -38,8 +37,7 @@ fn post_year(appliance: web.Client, links: [Text], from: Moment) -> Int {
 // Posts one count to the present minute, and returns whether that took a second at most.
 fn post_is_prompt(appliance: web.Client) -> Bool {
   began = Clock.monotonic()
-  post = Post { time: "{Clock.now()}", counts: [Count { address: "192.0.2.1", bytes: 1 }] }
-  _ = appliance.post_json<Receipt>("/traffic", json.encode(post))
+  send(appliance, Post { time: Clock.now(), counts: [Count { address: "192.0.2.1", bytes: 1 }] })
   Clock.monotonic() - began <= 1s
 }
 
