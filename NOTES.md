@@ -30,10 +30,10 @@
 
 ### Posts
 - All the appliances that post to a link add to the same trees, so reports don't tell them apart.
-- If a post's hour is already due to be merged, it goes into that hour's tree.
-- A post that would take its link's minute past 10^15 bytes, or its hour past 60 times that, is refused
-  whole, with 422 `too_many_bytes`. It's checked only against the tree that it goes in, and a merge keeps
-  every byte, even if that takes the hour over its limit.
+- If a post's hour is already due to be merged, it goes into that hour's tree. A post is held only to the
+  limit on bytes for the tree that it goes in, and a merge keeps every byte, even past the hour's limit.
+- An idempotency key lasts `MAX_LATE_DAYS` and an hour, or seven days if that's more, and then eight days
+  and an hour more, in case the clock jumps.
 - A post to an unknown link is refused even if it has no counts.
 
 ### Reports

@@ -1,5 +1,5 @@
 // Gives the built server a year of 20 busy links, and asks for reports on all of it just after a
-// start. That takes about ten minutes and 4 GB of disk, so the gate doesn't run it. README.md says
+// start. That takes about ten minutes and 4 GB of disk, so the gate doesn't run it. AGENTS.md says
 // how to.
 import addr
 import error

@@ -1,4 +1,4 @@
-// The limits that README.md and NOTES.md promise, for claims and `State.rules` to check against.
+// The limits that README.md promises, for claims and `State.rules` to check against.
 // The code that keeps each promise has its own constant, on purpose, so that a slip in either one
 // breaks a proof or a rule. Don't define one by the other, or use these in that code.
 
