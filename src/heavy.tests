@@ -123,7 +123,7 @@ test "a block may be heavy by a neighbor that's only in a tree that the period c
   expect maybe_heavy([("10.0.0.1", 3)], [("10.0.0.2", 7)], 10) == "[10.0.0.0/30]"
 }
 
-test "an entry of blocks is subtracted whole from those above it, even if it has a maybe block inside" {
+test "a heavy block is subtracted whole from those above it, even if it has a maybe block inside" {
   whole = [("10.0.0.1", 6), ("10.0.0.2", 4), ("10.0.0.200", 1)]
   expect heavy(whole, 10) == "[10.0.0.0/30]"
   expect maybe_heavy(whole, [("10.0.0.1", 4), ("10.0.0.200", 6)], 10) == "[10.0.0.1/32]"

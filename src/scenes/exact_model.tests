@@ -269,14 +269,9 @@ test "the server's figures and lists are the model's" (
         for link in [none, some(asked)] {
           for blocks in [excluded, List<Text>()] {
             counted = remaining(own.filter(it => link is none or link == it.sent.line), blocks)
-            check_heavy_is_exact(sites[Int(party)], counted, after, filters_for(link, blocks))
-            check_growth_is_exact(
-              sites[Int(party)],
-              counted,
-              before,
-              after,
-              filters_for(link, blocks),
-            )
+            filters = filters_for(link, blocks)
+            check_heavy_is_exact(sites[Int(party)], counted, after, filters)
+            check_growth_is_exact(sites[Int(party)], counted, before, after, filters)
           }
         }
 
